@@ -1,0 +1,118 @@
+// Factors that are known to be right. Only this module can make a Factor, so the code that searches
+// for one doesn't have to be trusted.
+import ./mersenne { Exponent, mersenne, smallest_divisor }
+
+pub type Divisor =
+  | number(u64)
+  | mersenne(Exponent)  // 2^d - 1, which may be too long to write out
+
+pub type Factor { pub readonly exponent: Exponent, pub readonly divisor: Divisor }
+  claim is_proper_factor(value(@divisor), mersenne(@exponent))
+
+spec fn is_proper_factor(divisor: Int, number: Int) -> Bool {
+  1 < divisor < number and number % divisor == 0
+}
+
+spec fn value(divisor: Divisor) -> Int {
+  match divisor {
+    :number(number) => number
+    :mersenne(exponent) => mersenne(exponent)
+  }
+}
+
+// Returns none unless the candidate divides 2^exponent - 1, and is neither 1 nor that number.
+pub fn confirm(exponent: Exponent, candidate: u64) -> Factor? {
+  claim (result is not none) == is_proper_factor(candidate, mersenne(exponent))
+  claim if result is some(factor) {
+    factor.exponent == exponent and factor.divisor == :number(candidate)
+  }
+
+  if candidate < 2 or not is_below_mersenne(candidate, exponent) { return none }
+  remainder = power_of_two(exponent, candidate)
+  proof one_less_is_multiple(Int(2).power(exponent), candidate)
+  if remainder != 1 { return none }
+  Factor { exponent, divisor: :number(candidate) }
+}
+
+// If d divides the exponent, 2^d - 1 divides its number. Returns none for a prime exponent.
+pub fn of_composite_exponent(exponent: Exponent) -> Factor? {
+  claim if result is some(factor) { factor.exponent == exponent }
+
+  divisor = smallest_divisor(exponent)
+  if divisor == exponent { return none }
+  proof divisor_gives_factor(divisor, exponent)
+  Factor { exponent, divisor: :mersenne(divisor) }
+}
+
+pub fn Factor.text(self) -> Text {
+  match @divisor {
+    :number(number) => "{number}"
+    :mersenne(exponent) if exponent < 64 => "{(u64(1) << exponent) - 1}"
+    :mersenne(exponent) => "2^{exponent}-1"
+  }
+}
+
+fn is_below_mersenne(number: u64, exponent: Exponent) -> Bool {
+  claim result == (number < mersenne(exponent))
+
+  proof shift_is_power(exponent)
+  exponent > 64 or number < (i128(1) << exponent) - 1
+}
+
+// Returns 2^exponent modulo the modulus, by plain division.
+fn power_of_two(exponent: Size, modulus: u64) -> u64 {
+  require modulus >= 2
+  decreases exponent
+  claim result == Int(2).power(exponent) % modulus
+
+  if exponent == 0 { return 1 }
+  root = power_of_two(exponent / 2, modulus)
+  half = Int(exponent / 2)
+  proof power_of_sum(2, half, half)
+  proof product_of_remainders(Int(2).power(half), Int(2).power(half), modulus)
+  square = multiply(root, root, modulus)
+  if exponent % 2 == 0 { return square }
+  proof product_of_remainders(Int(2).power(2 * half), 2, modulus)
+  multiply(square, 2 % modulus, modulus)
+}
+
+fn multiply(a: u64, b: u64, modulus: u64) -> u64 {
+  require a < modulus
+  claim result == a * b % modulus
+
+  (quotient, remainder) = a.mul_high(b).div_wide(a *% b, modulus)
+  proof division_is_unique(a * b, modulus, quotient, remainder)
+  remainder
+}
+
+proof fn product_of_remainders(a: Int, b: Int, modulus: Int) {
+  require a >= 0, b >= 0, modulus > 0
+  claim (a % modulus) * (b % modulus) % modulus == a * b % modulus
+}
+
+proof fn one_less_is_multiple(number: Int, modulus: Int) {
+  require number >= 1, modulus >= 2
+  claim ((number - 1) % modulus == 0) == (number % modulus == 1)
+}
+
+proof fn power_of_one(n: Int) {
+  decreases n
+  claim Int(1).power(n) == 1
+
+  if n > 0 { power_of_one(n - 1) }
+}
+
+proof fn divisor_gives_factor(divisor: Int, exponent: Int) {
+  require 2 <= divisor < exponent, exponent % divisor == 0
+  claim is_proper_factor(mersenne(divisor), mersenne(exponent))
+
+  // Modulo 2^d - 1, the number 2^d is 1, and so is every power of it.
+  prove mersenne(divisor) >= 3
+
+  power_of_power(2, divisor, exponent / divisor)
+  one_less_is_multiple(Int(2).power(divisor), mersenne(divisor))
+  power_of_remainder(Int(2).power(divisor), exponent / divisor, mersenne(divisor))
+  power_of_one(exponent / divisor)
+  one_less_is_multiple(Int(2).power(exponent), mersenne(divisor))
+  power_of_sum(2, divisor, exponent - divisor)
+}

@@ -1,0 +1,27 @@
+fn confirmed(exponent: Exponent, candidate: u64) -> Text? {
+  confirm(exponent, candidate).map(factor => factor.text())
+}
+
+test confirmed {
+  11, 23                     => "23"
+  11, 47                     => none
+  11, 0                      => none
+  11, 1                      => none
+  11, 2047                   => none
+  67, 761_838_257_287        => "761838257287"
+  64, 0xffff_ffff_ffff_ffff  => none
+  128, 0xffff_ffff_ffff_ffff => "18446744073709551615"
+}
+
+fn composite_factor(exponent: Exponent) -> Text? {
+  of_composite_exponent(exponent).map(factor => factor.text())
+}
+
+test composite_factor {
+  2    => none
+  4    => "3"
+  11   => none
+  35   => "31"
+  3721 => "2305843009213693951"
+  4489 => "2^67-1"
+}
