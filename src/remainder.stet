@@ -1,0 +1,43 @@
+// Remainders modulo the prime 2^61 - 1, which check the arithmetic on long numbers. A wrong bit
+// always changes a number's remainder, and random damage leaves it alone one time in 2^61.
+
+const bits = 61
+pub const modulus: u64 = (1 << bits) - 1
+const lanes = 8
+
+pub type Remainder = u64 where it < modulus
+
+pub fn add(a: Remainder, b: Remainder) -> Remainder { (a + b) % modulus }
+
+pub fn subtract(a: Remainder, b: Remainder) -> Remainder { (a + modulus - b) % modulus }
+
+pub fn multiply(a: Remainder, b: Remainder) -> Remainder { u64(i128(a) * b % modulus) }
+
+pub fn of_mersenne(exponent: Size) -> Remainder { (u64(1) << (exponent % bits)) - 1 }
+
+// Limbs are digits in base 2^64, with the lowest first. Each lane takes every eighth limb, by
+// Horner's rule.
+pub simd fn of_limbs(limbs: [u64]) -> Remainder {
+  whole_rows = limbs.size / lanes
+  var sums = [u64(0); lanes]
+  for lane, limb in limbs[whole_rows * lanes..] { sums[lane] = shorten(limb) }
+  for row in reverse 0..whole_rows {
+    for lane in 0..lanes {
+      sums[lane] = shift(sums[lane], 64 * lanes % bits) +% shorten(limbs[row * lanes + lane])
+    }
+  }
+
+  var total: u64 = 0
+  for lane in reverse 0..lanes { total = shift(total, 64 % bits) + shorten(sums[lane]) }
+  total % modulus
+}
+
+// Returns a number below 2^62 with the same remainder.
+inline fn shorten(number: u64) -> u64 { (number & modulus) + (number >> bits) }
+
+// Returns a number below 2^62 with the same remainder as number * 2^count.
+inline fn shift(number: u64, count: Int) -> u64 {
+  require 0 <= count < 58
+
+  ((number <<% count) & modulus) + (number >> (bits - count))
+}
