@@ -1,0 +1,63 @@
+import big { Nat }
+import ./model
+import ./squarer { square_exactly }
+
+fn state_after(exponent: Exponent, steps: Size) -> State {
+  var state = State.start(exponent)
+  state.advance(steps, square_exactly)
+  state
+}
+
+test "finds the known primes" {
+  primes = List.filled_by(129, i => i + 2).filter(p => state_after(p, p).verdict() == :prime)
+  expect primes == [2, 3, 5, 7, 13, 17, 19, 31, 61, 89, 107, 127]
+}
+
+test "2^11 - 1 leaves the textbook residue" {
+  expect state_after(11, 9).verdict() == :composite(1736)
+}
+
+test "the residue is the model's, however the steps are split" (counts: List<u8>) {
+  exponent = each(61, 67, 193)
+  var state = State.start(exponent)
+  for count in counts {
+    state.advance(count, square_exactly)
+    expect Nat.from_limbs(state.residue) == model.residue_after(exponent, state.steps)
+  }
+}
+
+test "there's no verdict before the last step" { expect state_after(127, 124).verdict() is none }
+
+test "a residue that was wiped isn't called prime" {
+  var state = state_after(67, 65)
+  state.residue.fill(0)
+  expect state.verdict() is none
+}
+
+test "any wrong bit in a square fails the check, and leaves the last good state" {
+  exponent = each(61, 89, 131)
+  good = state_after(exponent, 20)
+  for bit in 0..2 * exponent {
+    var state = copy good, squares = 0
+    expect state.advance(5, (number, edit square) => {
+      square_exactly(number, edit square)
+      squares += 1
+      if squares == 1 + bit % 5 { square[bit / 64] ^= u64(1) << (bit % 64) }
+    }) fails FailedCheck {}
+
+    expect state == good
+  }
+}
+
+test "a square that's garbage is caught, and doesn't panic" (garbage: u64) {
+  var state = state_after(each(89, 127, 131), 20)
+  expect state.advance(1, (_, edit square) => square.fill(garbage)) fails FailedCheck {}
+}
+
+test "a residue that's damaged between steps fails the next check" {
+  var state = state_after(127, 20)
+  bit = each(0..128)
+  state.residue[bit / 64] ^= u64(1) << (bit % 64)
+  expect not state.is_intact()
+  expect state.advance(1, square_exactly) fails FailedCheck {}
+}
