@@ -27,6 +27,17 @@ pub fn State.start(exponent: Exponent) -> State {
   State { exponent, steps: 0, residue, remainder: seed }
 }
 
+// Returns none if the parts don't fit the exponent. The result may still be damaged.
+pub fn State.from_parts(
+  exponent: Exponent,
+  steps: Size,
+  take residue: List<u64>,
+  remainder: Remainder,
+) -> State? {
+  if steps > exponent - 2 or residue.size != limb_count(exponent) { return none }
+  State { exponent, steps, residue, remainder }
+}
+
 pub fn State.steps_left(self) -> Size { @exponent - 2 - @steps }
 
 pub fn State.is_intact(self) -> Bool { remainder.of_limbs(@residue) == @remainder }

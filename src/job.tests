@@ -1,0 +1,34 @@
+import ./faults
+
+fn finish(edit job: Job) -> Text {
+  loop {
+    if job.stage is :done(finding) { return finding.line() }
+    job.advance(1000)
+    expect job.failed_checks == 0
+  }
+}
+
+fn line(exponent: Exponent) -> Text {
+  var job = Job.new(exponent)
+  finish(edit job)
+}
+
+test line {
+  2   => "M2 prime residue 0000000000000000\n"
+  9   => "M9 composite factor 7\n"
+  11  => "M11 composite residue 00000000000006C8\n"
+  127 => "M127 prime residue 0000000000000000\n"
+}
+
+test "a state that's damaged in memory is replaced by its spare" {
+  var job = Job.new(101)
+  job.advance(5000)
+  :testing(good, _) = edit job.stage else panic("the test has only begun")
+  before = copy good
+  good = faults.damaged(good)
+
+  job.advance(1000)
+  expect job.failed_checks == 1
+  expect job.stage is :testing(restored, _) and restored == before
+  expect finish(edit job) == line(101)
+}
