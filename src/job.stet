@@ -5,12 +5,16 @@ import ./lucas_lehmer { FailedCheck, State }
 import ./mersenne { Exponent }
 import ./reduce
 import ./squarer
+import ./trial { Bits, Span }
 
 // An amount of computing, in units of about a nanosecond. It's estimated and not timed, so that a
 // run is repeatable.
 pub type Work = Size
 
+const candidate_work = 5
+
 pub type Stage =
+  | factoring(Span)
   // The spare is a second copy of the good state, in case that one is damaged in memory.
   | testing(good: State, spare: State)
   | done(Finding)
@@ -21,19 +25,19 @@ pub data Job {
   failed_checks: Size = 0,  // since the last slice that passed
 }
 
-pub fn Job.new(exponent: Exponent) -> Job {
+pub fn Job.new(exponent: Exponent, factor_bits: Bits) -> Job {
   if factor.of_composite_exponent(exponent) is some(found) {
     return Job { exponent, stage: :done(:factored(found)) }
   }
 
-  Job { exponent, stage: testing_from(State.start(exponent)) }
+  Job { exponent, stage: :factoring(trial.span(exponent, factor_bits)) }
 }
 
 pub fn testing_from(take state: State) -> Stage { :testing(copy state, state) }
 
 // Does about this much work, and at least one step. If a check fails, none of it is kept.
 pub fn Job.advance(edit self, work: Work) {
-  @take_steps(work) catch FailedCheck {} {
+  @work_on_stage(work) catch FailedCheck {} {
     @failed_checks += 1
     if edit @stage is :testing(good, spare) and not good.is_intact() { good = copy spare }
     return
@@ -42,16 +46,31 @@ pub fn Job.advance(edit self, work: Work) {
   @failed_checks = 0
 }
 
-fn Job.take_steps(edit self, work: Work) {
-  :testing(good, spare) = edit @stage else return
-  good.advance(max(work / step_work(@exponent), 1), squarer.square_exactly)
-  if good.steps_left() > 0 {
-    spare = copy good
-    return
+fn Job.work_on_stage(edit self, work: Work) {
+  match edit @stage {
+    :factoring(ks) => @stage = try_factors(@exponent, ks, work)
+    :testing(good, spare) => {
+      good.advance(max(work / step_work(@exponent), 1), squarer.square_exactly)
+      if good.steps_left() > 0 {
+        spare = copy good
+      } else {
+        verdict = good.verdict() else fail FailedCheck {}
+        @stage = :done(:tested(good.exponent, verdict))
+      }
+    }
+    :done(_) => {}
+  }
+}
+
+// Returns the stage that follows.
+fn try_factors(exponent: Exponent, ks: Span, work: Work) -> Stage {
+  stop = ks.next + min(max(work / candidate_work, 1), ks.end - ks.next)
+  if trial.find_factor(exponent, Span { next: ks.next, end: stop }) is some(candidate) {
+    return :done(:factored(factor.confirm(exponent, candidate) else fail FailedCheck {}))
   }
 
-  verdict = good.verdict() else fail FailedCheck {}
-  @stage = :done(:tested(good.exponent, verdict))
+  if stop < ks.end { return :factoring(Span { next: stop, end: ks.end }) }
+  testing_from(State.start(exponent))
 }
 
 fn step_work(exponent: Exponent) -> Work { 200 + 20 * reduce.limb_count(exponent) }

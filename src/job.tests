@@ -8,20 +8,23 @@ fn finish(edit job: Job) -> Text {
   }
 }
 
-fn line(exponent: Exponent) -> Text {
-  var job = Job.new(exponent)
+fn line(exponent: Exponent, factor_bits: Bits) -> Text {
+  var job = Job.new(exponent, factor_bits)
   finish(edit job)
 }
 
 test line {
-  2   => "M2 prime residue 0000000000000000\n"
-  9   => "M9 composite factor 7\n"
-  11  => "M11 composite residue 00000000000006C8\n"
-  127 => "M127 prime residue 0000000000000000\n"
+  2, 64   => "M2 prime residue 0000000000000000\n"
+  9, 0    => "M9 composite factor 7\n"
+  11, 5   => "M11 composite factor 23\n"
+  59, 20  => "M59 composite factor 179951\n"
+  7, 64   => "M7 prime residue 0000000000000000\n"
+  11, 0   => "M11 composite residue 00000000000006C8\n"
+  127, 20 => "M127 prime residue 0000000000000000\n"
 }
 
 test "a state that's damaged in memory is replaced by its spare" {
-  var job = Job.new(101)
+  var job = Job { exponent: 101, stage: testing_from(State.start(101)) }
   job.advance(5000)
   :testing(good, _) = edit job.stage else panic("the test has only begun")
   before = copy good
@@ -30,5 +33,5 @@ test "a state that's damaged in memory is replaced by its spare" {
   job.advance(1000)
   expect job.failed_checks == 1
   expect job.stage is :testing(restored, _) and restored == before
-  expect finish(edit job) == line(101)
+  expect finish(edit job) == line(101, 0)
 }

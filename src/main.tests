@@ -24,9 +24,27 @@ test "each exponent in the range gets a line" with scenarios {
   })
 }
 
+test "factors are tried first, as far as the user asks" with scenarios {
+  with_tool(() => {
+    expect run_command("11").stdout == "M11 composite factor 23\n"
+    expect run_command("11 --factor-bits 4").stdout == "M11 composite residue 00000000000006C8\n"
+    expect run_command("67 --factor-bits 28").stdout == "M67 composite factor 193707721\n"
+  })
+}
+
 test "a wrong command line is refused" with scenarios {
   with_tool(() => {
-    for arguments in ["", "1", "0 5", "-3", "7 5", "x", "4294967296", "2 3 4"] {
+    for arguments in [
+      "",
+      "1",
+      "0 5",
+      "-3",
+      "7 5",
+      "x",
+      "4294967296",
+      "2 3 4",
+      "11 --factor-bits 65",
+    ] {
       result = run_command(arguments)
       expect result.exit_code == 2 and result.stdout == ""
     }
