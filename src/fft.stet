@@ -12,6 +12,9 @@ pub type Lanes = [F64; lanes]
 // One complex number for each lane.
 pub data Row { re: Lanes, im: Lanes }
 
+// A smaller block gains too little from being handed to an idle core.
+const min_rows_for_a_core = 4096
+
 pub const zero_row = Row { re: [0.0; lanes], im: [0.0; lanes] }
 
 // Splitting stops at blocks of 4 to 7 rows, which are squared term by term. That costs no more than
@@ -74,6 +77,9 @@ fn square_block(edit rows: [Row], roots: [Row], node: Size) {
     5 => square_leaves<5>(edit rows, roots[2 * node])
     6 => square_leaves<6>(edit rows, roots[2 * node])
     7 => square_leaves<7>(edit rows, roots[2 * node])
+    _ if quarter >= min_rows_for_a_core => rows.parallel_chunks(quarter, (start, edit block) => {
+      square_block(edit block, roots, 4 * node + start / quarter)
+    })
     else => for i in 0..4 {
       square_block(edit rows[i * quarter..(i + 1) * quarter], roots, 4 * node + i)
     }

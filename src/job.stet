@@ -4,7 +4,7 @@ import ./finding { Finding }
 import ./lucas_lehmer { FailedCheck, State }
 import ./mersenne { Exponent }
 import ./reduce
-import ./squarer
+import ./squarer { Squarer, square_exactly }
 import ./trial { Bits, Span }
 
 // An amount of computing, in units of about a nanosecond. It's estimated and not timed, so that a
@@ -22,7 +22,8 @@ pub type Stage =
 pub data Job {
   exponent: Exponent,
   stage: Stage,
-  failed_checks: Size = 0,  // since the last slice that passed
+  failed_checks: Size = 0,   // since the last slice that passed
+  squarer: Squarer? = none,  // made when it's first needed, since it's large
 }
 
 pub fn Job.new(exponent: Exponent, factor_bits: Bits) -> Job {
@@ -50,7 +51,18 @@ fn Job.work_on_stage(edit self, work: Work) {
   match edit @stage {
     :factoring(ks) => @stage = try_factors(@exponent, ks, work)
     :testing(good, spare) => {
-      good.advance(max(work / step_work(@exponent), 1), squarer.square_exactly)
+      steps = max(work / step_work(@exponent), 1)
+
+      // A rounding error would come back on every try, so the third does without floats.
+      if @failed_checks >= 2 {
+        good.advance(steps, square_exactly)
+      } else {
+        // A failed check drops the squarer, as the fault may be in its tables.
+        var squarer = @squarer.take() else Squarer.new(good.residue.size)
+        good.advance(steps, (number, edit square) => squarer.square(number, edit square))
+        if good.steps_left() > 0 { @squarer = squarer }
+      }
+
       if good.steps_left() > 0 {
         spare = copy good
       } else {
@@ -73,4 +85,4 @@ fn try_factors(exponent: Exponent, ks: Span, work: Work) -> Stage {
   testing_from(State.start(exponent))
 }
 
-fn step_work(exponent: Exponent) -> Work { 200 + 20 * reduce.limb_count(exponent) }
+fn step_work(exponent: Exponent) -> Work { 400 + 28 * reduce.limb_count(exponent) }

@@ -35,3 +35,12 @@ test "a state that's damaged in memory is replaced by its spare" {
   expect job.stage is :testing(restored, _) and restored == before
   expect finish(edit job) == line(101, 0)
 }
+
+test "after two failed checks, a slice is squared without floats" {
+  var job = Job { exponent: 101, stage: testing_from(State.start(101)), failed_checks: 2 }
+  job.advance(1000)
+  expect job.failed_checks == 0 and job.squarer is none
+  job.advance(1000)
+  expect job.squarer is not none
+  expect finish(edit job) == line(101, 0)
+}
