@@ -36,6 +36,18 @@ pub fn Job.new(exponent: Exponent, factor_bits: Bits) -> Job {
 
 pub fn testing_from(take state: State) -> Stage { :testing(copy state, state) }
 
+// Returns how much of a slice the job can fill.
+pub fn Job.work_in(self, slice: Work) -> Work {
+  work_left = match @stage {
+    :factoring(ks) =>
+      i128(ks.end - ks.next) * candidate_work + i128(@exponent) * step_work(@exponent)
+    :testing(good, _) => i128(good.steps_left()) * step_work(@exponent)
+    :done(_) => 0
+  }
+
+  Int(min(work_left, slice))
+}
+
 // Does about this much work, and at least one step. If a check fails, none of it is kept.
 pub fn Job.advance(edit self, work: Work) {
   @work_on_stage(work) catch FailedCheck {} {

@@ -1,5 +1,6 @@
 // mersenne FIRST [LAST] [OPTIONS]
 import cli
+import cores
 import io
 import ./mersenne { Exponent }
 import ./run { Settings }
@@ -25,7 +26,7 @@ fn main() -> u8 {
     factor_bits: options.factor_bits,
   }
 
-  run_search(Search { plan }, Settings {})
+  run_search(Search { plan }, Settings { cores: cores.count() })
 }
 
 fn run_search(take search: Search, settings: Settings) -> u8 {

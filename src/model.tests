@@ -19,3 +19,28 @@ pub fn residue_after(exponent: Size, steps: Size) -> Nat {
 
   residue
 }
+
+// The line for an exponent below 4,000, if every odd number below 2^factor_bits is tried.
+pub fn line(exponent: Size, factor_bits: Size) -> Text {
+  number = mersenne_number(exponent)
+  for divisor in 2..exponent {
+    if exponent % divisor == 0 {
+      return "M{exponent} composite factor {mersenne_number(divisor)}\n"
+    }
+  }
+
+  for odd in 3..1 << factor_bits by 2 {
+    divisor = Nat.from_u64(u64(odd))
+    if divisor != number and modulo(number, divisor).is_zero() {
+      return "M{exponent} composite factor {odd}\n"
+    }
+  }
+
+  residue = if exponent == 2 { Nat.zero() } else { residue_after(exponent, exponent - 2) }
+  verdict = if residue.is_zero() { "prime" } else { "composite" }
+  "M{exponent} {verdict} residue {residue.low_bits(64).to_radix(16).upper_ascii().pad_start(16, '0')}\n"
+}
+
+pub fn output(first: Size, last: Size, factor_bits: Size) -> Text {
+  List.filled_by(last - first + 1, i => line(first + i, factor_bits)).join("")
+}

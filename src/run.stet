@@ -6,14 +6,14 @@ import ./search { Search }
 
 const max_failed_checks = 3
 
-pub data Settings { slice: Work = 20_000_000 }
+pub data Settings { cores: Size = 1, slice: Work = 20_000_000 }
 
 pub type Stop = checks_keep_failing(Exponent) | output_lost(io.Error)
 
 pub fn to_end(edit search: Search, settings: Settings) {
   var printed = 0
   while not search.is_done() {
-    search.advance(settings.slice)
+    search.advance(settings.slice, settings.cores)
     print_findings(search, printed)
     printed = search.findings.size
     for job in search.jobs { report_failed_check(job) }

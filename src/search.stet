@@ -15,12 +15,22 @@ pub data Search { plan: Plan, findings: List<Finding> = [], jobs: List<Job> = []
 
 pub fn Search.is_done(self) -> Bool { @plan.first + @findings.size > @plan.last }
 
-// Does about one slice of work.
-pub fn Search.advance(edit self, slice: Work) {
-  next = @plan.first + @findings.size
-  if @jobs.is_empty() and next <= @plan.last { @jobs.push(@plan.job(next)) }
-  for edit job in @jobs { job.advance(slice) }
+// Does about one slice of work on each core.
+pub fn Search.advance(edit self, slice: Work, cores: Size) {
+  @start_jobs(slice, cores)
+  @jobs.parallel_each((_, edit job) => job.advance(slice))
   @collect_findings()
+}
+
+// A long job keeps one core busy, while short ones are started many at a time.
+fn Search.start_jobs(edit self, slice: Work, cores: Size) {
+  var work = @jobs.sum(job => job.work_in(slice))
+  for exponent in @plan.first + @findings.size + @jobs.size..=@plan.last {
+    if work >= cores * slice { return }
+    job = @plan.job(exponent)
+    work += job.work_in(slice)
+    @jobs.push(job)
+  }
 }
 
 fn Search.collect_findings(edit self) {
