@@ -6,8 +6,8 @@ import ./trial { Bits }
 
 pub data Plan { first: Exponent, last: Exponent, factor_bits: Bits? = none } where first <= last
 
-fn Plan.job(self, exponent: Exponent) -> Job {
-  Job.new(exponent, @factor_bits else trial.default_bits(exponent))
+pub fn Plan.factor_bits_for(self, exponent: Exponent) -> Bits {
+  @factor_bits else trial.default_bits(exponent)
 }
 
 // The findings are for the plan's first exponents, and the jobs for the ones that follow.
@@ -27,13 +27,14 @@ fn Search.start_jobs(edit self, slice: Work, cores: Size) {
   var work = @jobs.sum(job => job.work_in(slice))
   for exponent in @plan.first + @findings.size + @jobs.size..=@plan.last {
     if work >= cores * slice { return }
-    job = @plan.job(exponent)
+    job = Job.new(exponent, @plan.factor_bits_for(exponent))
     work += job.work_in(slice)
     @jobs.push(job)
   }
 }
 
-fn Search.collect_findings(edit self) {
+// Moves the finished jobs at the front into the findings.
+pub fn Search.collect_findings(edit self) {
   var finished = 0
   for job in @jobs {
     :done(finding) = job.stage else break

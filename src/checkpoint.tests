@@ -1,0 +1,71 @@
+import ./faults
+import ./model
+
+// This has primes, composite exponents, factors, and numbers with no small factor.
+const plan = Plan { first: 58, last: 73, factor_bits: 12 }
+
+fn search_after(rounds: Size) -> Search {
+  var search = Search { plan }
+  for _ in 0..rounds { search.advance(50, 2) }
+  search
+}
+
+test "a search that's restored after every round ends as the model does" {
+  var search = Search { plan }
+  (slice, cores) = each((50, 1), (50, 4), (5000, 2))
+  while not search.is_done() {
+    search.advance(slice, cores)
+    restored = decode(encode(search), plan) else panic("it was just encoded")
+    expect restored.findings == search.findings
+    expect restored.jobs.map(job => job.stage) == search.jobs.map(job => job.stage)
+    search = restored
+  }
+
+  expect search.findings.map(finding => finding.line()).join("") == model.output(58, 73, 12)
+}
+
+test "a checkpoint with a wrong bit or a missing end is refused" {
+  var encoded = encode(search_after(80))
+  for size in 0..encoded.size { expect decode(encoded[..size], plan) is none }
+  for bit in 0..8 * encoded.size {
+    encoded[bit / 8] ^= u8(1) << (bit % 8)
+    expect decode(encoded, plan) is none
+    encoded[bit / 8] ^= u8(1) << (bit % 8)
+  }
+
+  expect decode(encoded, plan) is not none
+}
+
+test "another plan's checkpoint is refused" {
+  other =
+    each(Plan { ..plan, first: 57 }, Plan { ..plan, last: 74 }, Plan { ..plan, factor_bits: none })
+  expect decode(encode(search_after(3)), other) is none
+}
+
+fn with_checksum(take body: List<u8>) -> List<u8> {
+  body.put_le32(crc.crc32(0, body))
+  body
+}
+
+fn is_accepted(take entries: List<Entry>) -> Bool {
+  only = Plan { first: 11, last: 11 }
+  decode(with_checksum(bytes.encode(Checkpoint { plan: only, entries })), only) is not none
+}
+
+test "a wrong entry is refused, even under the right checksum" {
+  bad = faults.damaged(State.start(11))
+  expect is_accepted([:factor(23)]) and is_accepted([:testing(0, [4], 4)])
+  expect not is_accepted([:factor(47)])
+  expect not is_accepted([:factor(23), :composite_exponent])
+  expect not is_accepted([:composite_exponent])
+  expect not is_accepted([:factoring(0)]) and not is_accepted([:factoring(1000)])
+  expect not is_accepted([:testing(0, bad.residue, bad.remainder)])
+  expect not is_accepted([:testing(10, [4], 4)]) and not is_accepted([:testing(0, [], 0)])
+}
+
+test "no entries make the reader panic" (entries: List<Entry>) {
+  restored = decode(with_checksum(bytes.encode(Checkpoint { plan, entries })), plan)
+  if restored is some(search) {
+    expect search.findings.size + search.jobs.size == entries.size
+  }
+}
