@@ -10,12 +10,18 @@ import ./trial { Bits }
 // Tests whether 2^p - 1 is prime, for each exponent p from FIRST to LAST.
 data Options {
   first: Exponent,
-  last: Exponent?,     // the same as FIRST if it's left out
-  factor_bits: Bits?,  // try factors below 2^N (by default, N grows with the exponent)
+  last: Exponent?,            // the same as FIRST if it's left out
+  factor_bits: Bits?,         // try factors below 2^N (by default, N grows with the exponent)
+  checkpoints: cli.File?,     // the folder for saved progress (default: checkpoints)
+  save_every: Duration = 1m,  // how often to save progress
 } where first <= (last else first), "LAST is below FIRST"
 
 Options is cli.Cli {
-  first as "FIRST", last as "LAST", factor_bits as "--factor-bits N"
+  first as "FIRST",
+  last as "LAST",
+  factor_bits as "--factor-bits N",
+  checkpoints as "--checkpoints DIR",
+  save_every as "--save-every TIME"
 }
 
 fn main() -> u8 {
@@ -26,7 +32,16 @@ fn main() -> u8 {
     factor_bits: options.factor_bits,
   }
 
-  run_search(Search { plan }, Settings { cores: cores.count() })
+  folder: Path = if options.checkpoints is some(named) { named.path() } else { "checkpoints" }
+  run_plan(plan, Settings { folder, save_every: options.save_every, cores: cores.count() })
+}
+
+fn run_plan(plan: Plan, settings: Settings) -> u8 {
+  search = run.resume_or_start(settings.folder, plan) catch e {
+    return io.report(2, "mersenne: can't read the checkpoint: {e}")
+  }
+
+  run_search(search, settings)
 }
 
 fn run_search(take search: Search, settings: Settings) -> u8 {

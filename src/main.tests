@@ -1,8 +1,13 @@
 // These tests run the real main on a simulated machine.
-import server/scenarios { CommandResult, run_command, start_command }
+import server/scenarios {
+  CommandResult, check_concurrent, read_file_bytes, run_command, set_disk_fault, start_command,
+  write_file,
+}
+import ./checkpoint
 import ./faults
 import ./job { Job }
 import ./lucas_lehmer { State }
+import ./model
 
 fn with_tool(scene: fn()) { scenarios.run(main, autostart: false, scene) }
 
@@ -62,7 +67,10 @@ test "output that can't be written is reported" with scenarios {
 // Tests 2^127 - 1 from these states, as if memory had left them so.
 fn run_from(good: State, spare: State) -> u8 {
   jobs = [Job { exponent: 127, stage: :testing(good, spare) }]
-  run_search(Search { plan: Plan { first: 127, last: 127 }, jobs }, Settings {})
+  run_search(
+    Search { plan: Plan { first: 127, last: 127 }, jobs },
+    Settings { folder: "checkpoints", save_every: 1m },
+  )
 }
 
 const went_back = "mersenne: M127 failed a check, and goes back to its last good state\n"
@@ -78,7 +86,104 @@ test "a run recovers from a failed check" with scenarios {
 test "a run that can't recover gives no verdict" with scenarios {
   bad = faults.damaged(State.start(127))
   scenarios.run(() => run_from(bad, bad), autostart: false, () => {
+    not_saved = "mersenne: couldn't save: the state in memory is damaged\n"
     gave_up = "mersenne: M127 keeps failing its checks, so this machine may be faulty\n"
-    expect run_command("") == CommandResult { exit_code: 1, stderr: went_back.repeat(2) + gave_up }
+    expect run_command("")
+      == CommandResult { exit_code: 1, stderr: went_back.repeat(2) + not_saved + gave_up }
   })
+}
+
+const save_file = "checkpoints/M100-101-8bits.save"
+const copy_file = "checkpoints/M100-101-8bits.copy"
+const short_plan = Plan { first: 100, last: 101, factor_bits: 8 }
+const short_command = "100 101 --factor-bits 8"
+const resuming = "mersenne: resuming at M101, step 40 of 99\n"
+const forty_steps = 40 * 456  // in the work that a step of M101 is estimated to take
+
+// Runs the short plan in a few slices, and saves after each.
+fn with_frequent_saves(scene: fn()) {
+  scenarios.run(
+    () => run_plan(short_plan, Settings {
+      folder: "checkpoints",
+      save_every: 0s,
+      slice: forty_steps,
+    }),
+    autostart: false,
+    scene,
+  )
+}
+
+fn halfway() -> List<u8> {
+  var search = Search { plan: short_plan }
+  for _ in 0..2 { search.advance(forty_steps, 1) }
+  checkpoint.encode(search)
+}
+
+fn finished(stderr: Str) -> CommandResult {
+  CommandResult { stdout: model.output(100, 101, 8), stderr }
+}
+
+fn is_damaged(file: Str) -> Text { "mersenne: {file} is damaged, and won't be used\n" }
+
+test "a run saves as it goes, and removes its checkpoint at the end" with scenarios {
+  with_frequent_saves(() => {
+    saves = [0, 40, 80].map(step => "mersenne: saved at M101, step {step} of 99\n")
+    expect run_command("") == finished(saves.join(""))
+    expect read_file_bytes(save_file) is none and read_file_bytes(copy_file) is none
+  })
+}
+
+test "a run resumes from its checkpoint, and prints every line" with scenarios {
+  with_tool(() => {
+    write_file("elsewhere/M100-101-8bits.save", halfway())
+    expect run_command(short_command) == finished("")
+    expect run_command("{short_command} --checkpoints elsewhere") == finished(resuming)
+  })
+}
+
+test "a damaged checkpoint gives way to its copy, and then to a fresh start" with scenarios {
+  with_tool(() => {
+    write_file(save_file, halfway()[1..])
+    write_file(copy_file, halfway())
+    expect run_command(short_command) == finished(is_damaged(save_file) + resuming)
+
+    write_file(save_file, "")
+    write_file(copy_file, halfway()[1..])
+    expect run_command(short_command) == finished(is_damaged(save_file) + is_damaged(copy_file))
+  })
+}
+
+test "a run doesn't start over a checkpoint that it can't read" with scenarios {
+  with_tool(() => {
+    write_file("{save_file}/inner", "")
+    result = run_command(short_command)
+    expect result.exit_code == 2 and result.stdout == ""
+    expect result.stderr.starts_with("mersenne: can't read the checkpoint")
+  })
+}
+
+test "a full disk is reported, and the run goes on" with scenarios {
+  with_frequent_saves(() => {
+    set_disk_fault(:full)
+    result = run_command("")
+    expect result.exit_code == 0 and result.stdout == model.output(100, 101, 8)
+    expect result.stderr.count("mersenne: couldn't save") == 3
+  })
+}
+
+test "no kill, power cut or disk failure changes the next run's output" with scenarios {
+  with_frequent_saves(() => {
+    first = simulate(() => run_command(""))
+    expect model.output(100, 101, 8).starts_with(first.stdout)
+
+    // The second run may resume from any of the saves, or find none.
+    second = run_command("")
+    expect second.exit_code == 0 and second.stdout == model.output(100, 101, 8)
+    expect not second.stderr.contains("damaged")
+    expect read_file_bytes(save_file) is none and read_file_bytes(copy_file) is none
+  })
+}
+
+test "two runs of one plan don't disturb each other" with scenarios {
+  with_frequent_saves(() => check_concurrent("", "", reads: [""]))
 }

@@ -1,22 +1,69 @@
-// Runs a search to its end, and prints what it finds.
+// Runs a search to its end, prints what it finds, and saves it along the way.
 import io
 import ./job { Job, Work }
 import ./mersenne { Exponent }
-import ./search { Search }
+import ./saves
+import ./search { Plan, Search }
 
 const max_failed_checks = 3
 
-pub data Settings { cores: Size = 1, slice: Work = 20_000_000 }
+pub data Settings { folder: Path, save_every: Duration, cores: Size = 1, slice: Work = 20_000_000 }
 
 pub type Stop = checks_keep_failing(Exponent) | output_lost(io.Error)
 
+pub fn resume_or_start(folder: Path, plan: Plan) -> Search {
+  search = saves.load(folder, plan) else return Search { plan }
+  Log.line("mersenne: resuming {progress(search)}")
+  search
+}
+
+// A resumed search's earlier findings are printed again, so the output is always whole.
 pub fn to_end(edit search: Search, settings: Settings) {
-  var printed = 0
-  while not search.is_done() {
-    search.advance(settings.slice, settings.cores)
+  work_until_done(edit search, settings) catch stop {
+    save(search, settings.folder)
+    fail stop
+  }
+
+  saves.remove(settings.folder, search.plan) catch e {
+    Log.line("mersenne: couldn't remove the checkpoint: {e}")
+  }
+}
+
+fn work_until_done(edit search: Search, settings: Settings) {
+  var printed = 0, saved_at = Clock.monotonic()
+  loop {
     print_findings(search, printed)
     printed = search.findings.size
+    if search.is_done() { return }
+    search.advance(settings.slice, settings.cores)
     for job in search.jobs { report_failed_check(job) }
+    if not search.is_done() and Clock.monotonic() - saved_at >= settings.save_every {
+      save(search, settings.folder)
+      saved_at = Clock.monotonic()
+    }
+  }
+}
+
+// A failure is only reported, since stopping would throw away the work that wasn't saved.
+fn save(search: Search, folder: Path) {
+  saves.save(folder, search) catch failure {
+    match failure {
+      :damaged_in_memory => Log.line("mersenne: couldn't save: the state in memory is damaged")
+      :disk(e) => Log.line("mersenne: couldn't save: {e}")
+    }
+
+    return
+  }
+
+  Log.line("mersenne: saved {progress(search)}")
+}
+
+fn progress(search: Search) -> LogLine {
+  job = search.jobs.first() else return "after M{search.plan.first + search.findings.size - 1}"
+  match job.stage {
+    :factoring(ks) => "at M{job.exponent}, candidate {ks.next} of {ks.end - 1}"
+    :testing(good, _) => "at M{job.exponent}, step {good.steps} of {job.exponent - 2}"
+    :done(_) => "after M{job.exponent}"
   }
 }
 

@@ -1,0 +1,52 @@
+// Checkpoints on disk. Each is saved twice, so that damage to one file costs nothing.
+//
+// There's no lock. Every plan has its own files, a save replaces a file whole, and two runs of one
+// plan compute the same things, so either's checkpoint is right for both.
+import io
+import ./checkpoint
+import ./search { Plan, Search }
+
+pub type SaveError = damaged_in_memory | disk(io.Error)
+
+// The first is written first, so it's never the older one.
+fn files(folder: Path, plan: Plan) -> [Path; 2] {
+  depth = if plan.factor_bits is some(bits) { "-{bits}bits" } else { "" }
+  name = "M{plan.first}-{plan.last}{depth}"
+  ["{folder}/{name}.save", "{folder}/{name}.copy"]
+}
+
+// Returns none if there's no good checkpoint. But it fails if there's none and a file can't be
+// read, since starting over would replace work that may still be good.
+pub fn load(folder: Path, plan: Plan) -> Search? {
+  var read_error: io.Error? = none
+  for file in files(folder, plan) {
+    encoded = io.read(file) catch e {
+      if e.reason is not :missing { read_error = e }
+      continue
+    }
+
+    if checkpoint.decode(encoded, plan) is some(search) { return search }
+    Log.line("mersenne: {file} is damaged, and won't be used")
+  }
+
+  if read_error is some(e) { fail e }
+  none
+}
+
+pub fn save(folder: Path, search: Search) {
+  // A good checkpoint is only ever replaced by bytes that can be resumed from.
+  claim before io.save(_, written) { last checkpoint.decode(written, _) returned some(_) }
+
+  encoded = checkpoint.encode(search)
+  if checkpoint.decode(encoded, search.plan) is none { fail SaveError.damaged_in_memory }
+  {
+    io.make_folders(folder)
+    for file in files(folder, search.plan) { io.save(file, encoded) }
+  } catch e {
+    fail SaveError.disk(e)
+  }
+}
+
+pub fn remove(folder: Path, plan: Plan) {
+  for file in files(folder, plan) { io.remove(file) }
+}
