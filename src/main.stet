@@ -2,6 +2,7 @@
 import cli
 import cores
 import io
+import sockets
 import ./mersenne { Exponent }
 import ./run { Settings }
 import ./search { Plan, Search }
@@ -33,7 +34,18 @@ fn main() -> u8 {
   }
 
   folder: Path = if options.checkpoints is some(named) { named.path() } else { "checkpoints" }
-  run_plan(plan, Settings { folder, save_every: options.save_every, cores: cores.count() })
+  until_signal(() => run_plan(plan, Settings {
+    folder,
+    save_every: options.save_every,
+    cores: cores.count(),
+  }))
+}
+
+// A signal lets the run end its slice and save, however long that takes. A second Ctrl-C doesn't.
+fn until_signal(work: fn() -> u8) -> u8 {
+  (exit_code, received) = sockets.until_signal([:int, :term, :hup], forever, work)
+  if received is some(signal) { Signals.exit_with_signal(signal) }
+  exit_code
 }
 
 fn run_plan(plan: Plan, settings: Settings) -> u8 {
@@ -47,6 +59,7 @@ fn run_plan(plan: Plan, settings: Settings) -> u8 {
 fn run_search(take search: Search, settings: Settings) -> u8 {
   run.to_end(edit search, settings) catch stop {
     return match stop {
+      :interrupted => 130
       :checks_keep_failing(exponent) => io.report(
         1,
         "mersenne: M{exponent} keeps failing its checks, so this machine may be faulty",

@@ -102,15 +102,8 @@ const forty_steps = 40 * 456  // in the work that a step of M101 is estimated to
 
 // Runs the short plan in a few slices, and saves after each.
 fn with_frequent_saves(scene: fn()) {
-  scenarios.run(
-    () => run_plan(short_plan, Settings {
-      folder: "checkpoints",
-      save_every: 0s,
-      slice: forty_steps,
-    }),
-    autostart: false,
-    scene,
-  )
+  settings = Settings { folder: "checkpoints", save_every: 0s, slice: forty_steps }
+  scenarios.run(() => until_signal(() => run_plan(short_plan, settings)), autostart: false, scene)
 }
 
 fn halfway() -> List<u8> {
@@ -186,4 +179,17 @@ test "no kill, power cut or disk failure changes the next run's output" with sce
 
 test "two runs of one plan don't disturb each other" with scenarios {
   with_frequent_saves(() => check_concurrent("", "", reads: [""]))
+}
+
+test "a signal saves the run, and the next one goes on from there" with scenarios {
+  with_frequent_saves(() => {
+    set_disk_fault(:slow(1s))
+    process = start_command("")
+    expect scenarios.becomes_true(1h, () => process.stdout() != "")
+    process.signal(:int)
+    expect process.wait_for_exit(1h) == 130
+
+    // The first line is printed just before the slice that ends at step 40.
+    expect run_command("") == finished(resuming + "mersenne: saved at M101, step 80 of 99\n")
+  })
 }

@@ -1,5 +1,6 @@
 // Runs a search to its end, prints what it finds, and saves it along the way.
 import io
+import tasks
 import ./job { Job, Work }
 import ./mersenne { Exponent }
 import ./saves
@@ -9,7 +10,7 @@ const max_failed_checks = 3
 
 pub data Settings { folder: Path, save_every: Duration, cores: Size = 1, slice: Work = 20_000_000 }
 
-pub type Stop = checks_keep_failing(Exponent) | output_lost(io.Error)
+pub type Stop = interrupted | checks_keep_failing(Exponent) | output_lost(io.Error)
 
 pub fn resume_or_start(folder: Path, plan: Plan) -> Search {
   search = saves.load(folder, plan) else return Search { plan }
@@ -24,7 +25,7 @@ pub fn to_end(edit search: Search, settings: Settings) {
     fail stop
   }
 
-  saves.remove(settings.folder, search.plan) catch e {
+  tasks.uncanceled(forever, () => saves.remove(settings.folder, search.plan)) catch e {
     Log.line("mersenne: couldn't remove the checkpoint: {e}")
   }
 }
@@ -35,6 +36,7 @@ fn work_until_done(edit search: Search, settings: Settings) {
     print_findings(search, printed)
     printed = search.findings.size
     if search.is_done() { return }
+    if not tasks.yield_now() { fail Stop.interrupted }
     search.advance(settings.slice, settings.cores)
     for job in search.jobs { report_failed_check(job) }
     if not search.is_done() and Clock.monotonic() - saved_at >= settings.save_every {
@@ -46,7 +48,7 @@ fn work_until_done(edit search: Search, settings: Settings) {
 
 // A failure is only reported, since stopping would throw away the work that wasn't saved.
 fn save(search: Search, folder: Path) {
-  saves.save(folder, search) catch failure {
+  tasks.uncanceled(forever, () => saves.save(folder, search)) catch failure {
     match failure {
       :damaged_in_memory => Log.line("mersenne: couldn't save: the state in memory is damaged")
       :disk(e) => Log.line("mersenne: couldn't save: {e}")
@@ -70,7 +72,9 @@ fn progress(search: Search) -> LogLine {
 fn print_findings(search: Search, from: Size) {
   if from == search.findings.size { return }
   lines = search.findings[from..].map(finding => finding.line()).join("")
-  io.write_stdout(lines) catch e { fail Stop.output_lost(e) }
+  io.write_stdout(lines) catch e {
+    fail if e.reason is :canceled { Stop.interrupted } else { Stop.output_lost(e) }
+  }
 }
 
 fn report_failed_check(job: Job) {
