@@ -3,7 +3,6 @@
 // If w * w is c, then t^n - c is (t^(n/2) - w)(t^(n/2) + w). So a polynomial is split into its two
 // remainders, each is squared in the same way, and the results are joined. That's a fast Fourier
 // transform in which a whole block shares one root, and nothing has to be reordered.
-import arrays
 import math { tau }
 
 pub const lanes = 8
@@ -42,14 +41,18 @@ fn root_of(node: Int, turns: Lanes) -> Row {
     for edit angle in angles { angle = (angle + F64((node >> level) & 1)) / 2.0 }
   }
 
-  on_circle(arrays.map(angles, angle => angle / 2.0))
+  on_circle(angles, 0.5)
 }
 
-pub fn on_circle(turns: Lanes) -> Row {
-  Row {
-    re: arrays.map(turns, turn => (tau * turn).cos()),
-    im: arrays.map(turns, turn => (tau * turn).sin()),
+// Returns the points of the unit circle at these angles, each multiplied by `times`.
+pub fn on_circle(turns: Lanes, times: F64) -> Row {
+  var points = zero_row
+  for lane, turn in turns {
+    radians = tau * (turn * times).floor_mod(1.0)
+    (points.re[lane], points.im[lane]) = (radians.cos(), radians.sin())
   }
+
+  points
 }
 
 // Joining doesn't halve its results, so a square comes out this many times too large.

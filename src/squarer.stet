@@ -3,7 +3,6 @@
 // A number is cut into n digits of 16 bits, which are the coefficients of a polynomial. Modulo
 // t^n - i, that polynomial's square has its low half in the real parts and its high half in the
 // imaginary ones. And t^n - i has eight factors t^(n/8) - c, one for each lane of the transform.
-import arrays
 import big { Nat }
 import ./fft { Fft, Lanes, Row, lanes, on_circle, zero_row }
 
@@ -12,8 +11,8 @@ const digits_per_limb = 4
 const digit_mask: u64 = (1 << digit_bits) - 1
 const sign_bit: u64 = 1 << (digit_bits - 1)
 
-// The eight values of c, which are the eighth roots of i.
-const lane_turns: Lanes = arrays.map([0, 1, 2, 3, 4, 5, 6, 7], lane => (F64(lane) + 0.25) / 8.0)
+// The eight values of c, which are the eighth roots of i: 1/32, 5/32, 9/32 of a turn, and so on.
+const lane_turns: Lanes = [0.03125, 0.15625, 0.28125, 0.40625, 0.53125, 0.65625, 0.78125, 0.90625]
 
 // Floats near 1.5 * 2^52 are one apart, so adding this rounds a float and leaves it in the low
 // bits.
@@ -34,7 +33,7 @@ pub fn Squarer.new(limb_count: Size) -> Squarer {
   var into_lanes = [zero_row; lanes], into_parts = [zero_row; lanes]
   scale = 1.0 / F64(lanes * transform.gain())
   for part in 0..lanes {
-    into_lanes[part] = on_circle(arrays.map(lane_turns, turn => (turn * F64(part)).floor_mod(1.0)))
+    into_lanes[part] = on_circle(lane_turns, F64(part))
     for lane in 0..lanes {
       into_parts[lane].re[part] = into_lanes[part].re[lane] * scale
       into_parts[lane].im[part] = -into_lanes[part].im[lane] * scale

@@ -1,6 +1,5 @@
 // Trial factoring. For an odd prime p, every factor of 2^p - 1 has the form 2kp + 1, and is 1 or 7
 // modulo 8. A sieve drops most values of k, and the rest are tried by Montgomery multiplication.
-import arrays
 import ./mersenne { Exponent, smallest_divisor }
 
 pub type Bits = Int where 0 <= it <= 64
@@ -106,8 +105,12 @@ fn first_factor(exponent: Exponent, candidates: [u64]) -> u64? {
 
 // Says for each odd modulus whether 2^exponent is 1. A number x is held as x * 2^64 modulo it.
 fn divide_mersenne(exponent: Exponent, moduli: [u64; side_by_side]) -> [Bool; side_by_side] {
-  inverses = arrays.map(moduli, word_inverse)
-  ones = arrays.map(moduli, modulus => (0 -% modulus) % modulus)
+  var inverses = [u64(0); side_by_side], ones = [u64(0); side_by_side]
+  for i, modulus in moduli {
+    inverses[i] = word_inverse(modulus)
+    ones[i] = (0 -% modulus) % modulus
+  }
+
   var powers = copy ones
   for bit in reverse 0..exponent.bit_width() {
     for i in 0..side_by_side { powers[i] = square(powers[i], moduli[i], inverses[i]) }
