@@ -60,6 +60,11 @@ pub fn Job.advance(edit self, work: Work) {
 }
 
 fn Job.work_on_stage(edit self, work: Work) {
+  // A verdict only ever comes from a state that has finished its test.
+  claim if old @stage is not :done(_) and @stage is :done(:tested(_, verdict)) {
+    last State.verdict returned given and given == verdict
+  }
+
   match edit @stage {
     :factoring(ks) => @stage = try_factors(@exponent, ks, work)
     :testing(good, spare) => {

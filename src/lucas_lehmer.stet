@@ -82,6 +82,11 @@ fn is_right_step(
   quotient: Remainder,
   after: Remainder,
 ) -> Bool {
+  claim result
+    == ((before * before - quotient * remainder.of_mersenne(exponent) - after - 2)
+        % remainder.modulus
+      == 0)
+
   multiple = remainder.multiply(quotient, remainder.of_mersenne(exponent))
   remainder.multiply(before, before) == remainder.add(multiple, remainder.add(after, 2))
 }

@@ -7,14 +7,29 @@ pub spec fn mersenne(exponent: Int) -> Int { Int(2).power(exponent) - 1 }
 // Returns the exponent itself if it's prime.
 pub fn smallest_divisor(exponent: Exponent) -> Exponent {
   claim result <= exponent and exponent % result == 0
+  claim every smaller in 2..result { exponent % smaller != 0 }
 
   var divisor = 2
   while divisor * divisor <= exponent {
+    invariant every smaller in 2..divisor { exponent % smaller != 0 }
+
     if exponent % divisor == 0 { return divisor }
     divisor += 1
   }
 
+  prove every larger in divisor..exponent { exponent % larger != 0 } by {
+    divisors_pair_up(exponent, larger, divisor)
+  }
+
   exponent
+}
+
+// A divisor above the square root has a partner below it.
+proof fn divisors_pair_up(number: Int, larger: Int, root: Int) {
+  require 2 <= root <= larger < number < root * root
+  claim if number % larger == 0 {
+    2 <= number / larger < root and number % (number / larger) == 0
+  }
 }
 
 test smallest_divisor {
