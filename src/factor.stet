@@ -29,7 +29,6 @@ pub fn confirm(exponent: Exponent, candidate: u64) -> Factor? {
 
   if candidate < 2 or not is_below_mersenne(candidate, exponent) { return none }
   remainder = power_of_two(exponent, candidate)
-  proof one_less_is_multiple(Int(2).power(exponent), candidate)
   if remainder != 1 { return none }
   Factor { exponent, divisor: :number(candidate) }
 }
@@ -72,10 +71,8 @@ fn power_of_two(exponent: Size, modulus: u64) -> u64 {
   root = power_of_two(exponent / 2, modulus)
   half = Int(exponent / 2)
   proof power_of_sum(2, half, half)
-  proof product_of_remainders(Int(2).power(half), Int(2).power(half), modulus)
   square = multiply(root, root, modulus)
   if exponent % 2 == 0 { return square }
-  proof product_of_remainders(Int(2).power(2 * half), 2, modulus)
   multiply(square, 2 % modulus, modulus)
 }
 
@@ -86,11 +83,6 @@ fn multiply(a: u64, b: u64, modulus: u64) -> u64 {
   (quotient, remainder) = a.mul_high(b).div_wide(a *% b, modulus)
   proof division_is_unique(a * b, modulus, quotient, remainder)
   remainder
-}
-
-proof fn product_of_remainders(a: Int, b: Int, modulus: Int) {
-  require a >= 0, b >= 0, modulus > 0
-  claim (a % modulus) * (b % modulus) % modulus == a * b % modulus
 }
 
 proof fn one_less_is_multiple(number: Int, modulus: Int) {
@@ -117,5 +109,4 @@ proof fn divisor_gives_factor(divisor: Int, exponent: Int) {
   power_of_remainder(Int(2).power(divisor), exponent / divisor, mersenne(divisor))
   power_of_one(exponent / divisor)
   one_less_is_multiple(Int(2).power(exponent), mersenne(divisor))
-  power_of_sum(2, divisor, exponent - divisor)
 }

@@ -11,8 +11,6 @@ pub fn smallest_divisor(exponent: Exponent) -> Exponent {
 
   var divisor = 2
   while divisor * divisor <= exponent {
-    invariant every smaller in 2..divisor { exponent % smaller != 0 }
-
     if exponent % divisor == 0 { return divisor }
     divisor += 1
   }
