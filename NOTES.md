@@ -15,3 +15,20 @@
 4. A run that was stopped and resumed reports just what an uninterrupted one does.
 5. Work that fails its check is never kept. The run goes back to its last good state.
 6. A crash or a damaged checkpoint may cost time, but never changes an answer.
+
+## Other rules
+- Exponents go from 2 to 4,294,967,295, and a range includes both of its ends.
+- A prime exponent's factor is the smallest that it has. A composite exponent's is written out if it
+  fits in 64 bits, and otherwise as in `2^67-1`.
+- The search for factors stops near the number's square root, and a number with none there still
+  gets the whole test. By default it goes to 3b - 10 bits for an exponent of b bits, kept within 16
+  to 64.
+- A failed check is reported on standard error, and loses one slice of work: about 20 ms, or one
+  step if that's longer. The third try squares without floats, and if it fails too the run stops.
+- Each range and `--factor-bits` has its own checkpoint, so a run with others starts afresh. It's
+  saved in two files, which are removed when the range is done.
+- If both files are damaged, the run says so and starts over. If neither is good and one can't be
+  read, it refuses to start.
+- Each save is reported on standard error. One that fails doesn't stop the run.
+- A run whose output is lost, even to `| head`, saves before it exits. A second Ctrl-C ends a run
+  without waiting for its save.
