@@ -6,11 +6,11 @@ remainder modulo 2^61 - 1, and a long run saves its progress.
 
 Build it with `stet build -o mersenne`.
 
-    $ ./mersenne 59 62
-    M59 composite factor 179951
-    M60 composite factor 3
-    M61 prime residue 0000000000000000
-    M62 composite factor 3
+    $ ./mersenne 29 32
+    M29 composite factor 233
+    M30 composite factor 3
+    M31 prime residue 0000000000000000
+    M32 composite factor 3
     $ ./mersenne 67
     M67 composite residue 677D24EE8AE3B2C2
     $ ./mersenne 67 --factor-bits 28
@@ -47,9 +47,9 @@ from a four-core Xeon with AVX-512. With only AVX2, squaring takes up to twice a
   the fast search finds, or that a checkpoint holds, meet this by passing a proved check each time.
   That check accepts every true factor. Finding factors and printing them are only tested.
 - A composite exponent always yields a factor.
-- A test gives a verdict only after all p - 2 steps, and the verdict is prime just when the residue
-  is 0. A job reaches a verdict in no other way. Carrying a verdict through a checkpoint, where a
-  CRC-32 guards it, and on to the output is only tested.
+- A test gives a verdict only once it has counted p - 2 steps, and the verdict is prime just when the
+  residue is 0. Working on an exponent reaches a verdict in no other way. That the counted steps were
+  really taken is only tested, as is carrying a verdict through a checkpoint and on to the output.
 - A batch of steps that fails its check leaves the test's state just as it was.
 
 ## What's checked as it runs
