@@ -1,5 +1,6 @@
 // Trial factoring. For an odd prime p, every factor of 2^p - 1 has the form 2kp + 1, and is 1 or 7
-// modulo 8. A sieve drops most values of k, and the rest are tried by Montgomery multiplication.
+// modulo 8. A sieve drops most values of k, and the rest are tried side by side.
+import ./divides { Candidates }
 import ./mersenne { Exponent, smallest_divisor }
 
 pub type Bits = Int where 0 <= it <= 64
@@ -11,9 +12,6 @@ const sieve_size = 1 << 15
 
 const sieve_primes: List<Int> =
   List.filled_by(4000, i => i + 3).filter(n => smallest_divisor(n) == n)
-
-// Each multiplication waits for the one before, so several candidates are tried side by side.
-const side_by_side = 4
 
 // One more bit doubles the search, and finds a factor about one time in `bits`. That's worth it
 // until the search costs that share of a test, whose work grows with the square of the exponent.
@@ -33,7 +31,9 @@ pub fn find_factor(exponent: Exponent, ks: Span) -> u64? {
   for start in ks.next..ks.end by sieve_size {
     edit block = is_ruled_out[..min(sieve_size, ks.end - start)]
     sieve(strides, start, edit block)
-    if first_factor(exponent, survivors(exponent, start, block)) is some(found) { return found }
+    offsets = survivors(block)
+    candidates = Candidates { first: candidate(exponent, start), step: 2 * u64(exponent), offsets }
+    if candidates.first_divisor(exponent) is some(found) { return found }
   }
 
   none
@@ -82,7 +82,7 @@ fn sieve(strides: [Stride], start: Int, edit is_ruled_out: [Bool]) {
   }
 }
 
-fn survivors(exponent: Exponent, start: Int, is_ruled_out: [Bool]) -> List<u64> {
+fn survivors(is_ruled_out: [Bool]) -> List<u16> {
   // Every offset is stored and few are kept, which avoids a branch that can't be predicted.
   var offsets = List.filled(is_ruled_out.size, u16(0)), count = 0
   for offset, is_out in is_ruled_out {
@@ -90,52 +90,6 @@ fn survivors(exponent: Exponent, start: Int, is_ruled_out: [Bool]) -> List<u64> 
     count += Int(not is_out)
   }
 
-  offsets[..count].map(offset => candidate(exponent, start + offset))
+  offsets.truncate(count)
+  offsets
 }
-
-fn first_factor(exponent: Exponent, candidates: [u64]) -> u64? {
-  for group in candidates.chunks(side_by_side) {
-    var moduli = [group[0]; side_by_side]  // A short group is filled up with its first.
-    moduli[..group.size].copy_from(group)
-    if divide_mersenne(exponent, moduli).find(true) is some(at) { return moduli[at] }
-  }
-
-  none
-}
-
-// Says for each odd modulus whether 2^exponent is 1. A number x is held as x * 2^64 modulo it.
-fn divide_mersenne(exponent: Exponent, moduli: [u64; side_by_side]) -> [Bool; side_by_side] {
-  var inverses = [u64(0); side_by_side], ones = [u64(0); side_by_side]
-  for i, modulus in moduli {
-    inverses[i] = word_inverse(modulus)
-    ones[i] = (0 -% modulus) % modulus
-  }
-
-  var powers = copy ones
-  for bit in reverse 0..exponent.bit_width() {
-    for i in 0..side_by_side { powers[i] = square(powers[i], moduli[i], inverses[i]) }
-    if (exponent >> bit) & 1 == 1 {
-      for i in 0..side_by_side { powers[i] = double(powers[i], moduli[i]) }
-    }
-  }
-
-  var divides = [false; side_by_side]
-  for i in 0..side_by_side { divides[i] = powers[i] == ones[i] }
-  divides
-}
-
-// Returns an odd number's inverse modulo 2^64. Each of Newton's steps doubles the 5 right bits.
-inline fn word_inverse(odd: u64) -> u64 {
-  var guess = (3 *% odd) ^ 2
-  for _ in 0..4 { guess = guess *% (2 -% odd *% guess) }
-  guess
-}
-
-inline fn square(number: u64, modulus: u64, modulus_inverse: u64) -> u64 {
-  multiple = (number *% number *% modulus_inverse).mul_high(modulus)
-  subtract(number.mul_high(number), multiple, modulus)
-}
-
-inline fn double(number: u64, modulus: u64) -> u64 { subtract(number, modulus -% number, modulus) }
-
-inline fn subtract(a: u64, b: u64, modulus: u64) -> u64 { a -% b +% (modulus & (0 -% u64(a < b))) }

@@ -43,17 +43,6 @@ test "the last candidates fit in 64 bits" {
   expect find_factor(exponent, Span { next: end - 1000, end }) is none
 }
 
-test "the fast arithmetic finds a factor that needs all 64 bits" {
-  moduli: [u64; 4] = [u64.max_value(), u64.max_value() - 2, 3, 7]
-  expect divide_mersenne(128, moduli) == [true, false, true, false]
-}
-
-test "the fast arithmetic agrees with the proved check" (exponent: Exponent, number: u64) {
-  odd = number | 3
-  multiple = max(exponent, 65)
-  expect divide_mersenne(multiple, [odd; 4])[0] == (factor.confirm(multiple, odd) is not none)
-}
-
 test "the sieve drops only candidates of the wrong form or with a small factor" (start: u32) {
   exponent = each(3, 101, 1_000_003)
   var is_ruled_out = [false; 64]
