@@ -11,7 +11,7 @@ import ./trial { Bits, Span }
 // run is repeatable.
 pub type Work = Size
 
-const candidate_work = 5
+const candidate_work = 1
 
 pub type Stage =
   | factoring(Span)
@@ -48,9 +48,10 @@ pub fn Job.work_in(self, slice: Work) -> Work {
   Int(min(work_left, slice))
 }
 
-// Does about this much work, and at least one step. If a check fails, none of it is kept.
-pub fn Job.advance(edit self, work: Work) {
-  @work_on_stage(work) catch FailedCheck {} {
+// Does about this much work on each core that it can use, and at least one step. If a check fails,
+// none of it is kept.
+pub fn Job.advance(edit self, work: Work, cores: Size = 1) {
+  @work_on_stage(work, cores) catch FailedCheck {} {
     @failed_checks += 1
     if edit @stage is :testing(good, spare) and not good.is_intact() { good = copy spare }
     return
@@ -59,14 +60,14 @@ pub fn Job.advance(edit self, work: Work) {
   @failed_checks = 0
 }
 
-fn Job.work_on_stage(edit self, work: Work) {
+fn Job.work_on_stage(edit self, work: Work, cores: Size) {
   // A verdict only ever comes from a state that has finished its test.
   claim if old @stage is not :done(_) and @stage is :done(:tested(_, verdict)) {
     last State.verdict returned given and given == verdict
   }
 
   match edit @stage {
-    :factoring(ks) => @stage = try_factors(@exponent, ks, work)
+    :factoring(ks) => @stage = try_factors(@exponent, ks, work * cores)
     :testing(good, spare) => {
       steps = max(work / step_work(@exponent), 1)
 

@@ -18,7 +18,8 @@ pub fn Search.is_done(self) -> Bool { @plan.first + @findings.size > @plan.last 
 // Does about one slice of work on each core.
 pub fn Search.advance(edit self, slice: Work, cores: Size) {
   @start_jobs(slice, cores)
-  @jobs.parallel_each((_, edit job) => job.advance(slice))
+  cores_each = max(cores / max(@jobs.count(job => job.stage is not :done(_)), 1), 1)
+  @jobs.parallel_each((_, edit job) => job.advance(slice, cores_each))
   @collect_findings()
 }
 

@@ -1,17 +1,23 @@
 // Trial factoring. For an odd prime p, every factor of 2^p - 1 has the form 2kp + 1, and is 1 or 7
 // modulo 8. A sieve drops most values of k, and the rest are tried side by side.
+import parallel
 import ./divides { Candidates }
-import ./mersenne { Exponent, smallest_divisor }
+import ./mersenne { Exponent }
+import ./sieve { Marks }
 
 pub type Bits = Int where 0 <= it <= 64
 
 // The values of k from `next` up to, but not including, `end`.
 pub data Span { next: Int, end: Int } where 1 <= next <= end
 
-const sieve_size = 1 << 15
+// The values of k are dealt into classes by their remainder modulo 4 * 3 * 5 * 7. Only 96 of those
+// can hold a factor, and each is sieved by itself.
+const wheel = 420
+const wheel_primes = [3, 5, 7]
 
-const sieve_primes: List<Int> =
-  List.filled_by(4000, i => i + 3).filter(n => smallest_divisor(n) == n)
+// A span is searched a stretch at a time. The longest leaves a class's marks within the L1 cache.
+const shortest_stretch = 1 << 16
+const longest_stretch = wheel << 18
 
 // One more bit doubles the search, and finds a factor about one time in `bits`. That's worth it
 // until the search costs that share of a test, whose work grows with the square of the exponent.
@@ -26,38 +32,84 @@ pub fn span(exponent: Exponent, bits: Bits) -> Span {
 
 // Returns the smallest prime factor in the span, if it has one. The exponent has to be prime.
 pub fn find_factor(exponent: Exponent, ks: Span) -> u64? {
-  strides = sieve_strides(exponent, ks.end - ks.next)
-  var is_ruled_out = List.filled(min(sieve_size, ks.end - ks.next), false)
-  for start in ks.next..ks.end by sieve_size {
-    edit block = is_ruled_out[..min(sieve_size, ks.end - start)]
-    sieve(strides, start, edit block)
-    offsets = survivors(block)
-    candidates = Candidates { first: candidate(exponent, start), step: 2 * u64(exponent), offsets }
-    if candidates.first_divisor(exponent) is some(found) { return found }
+  var next = ks.next
+  while next < ks.end {
+    // All of a stretch is searched, and most factors come early. So the first ones are short.
+    end = next + min((3 * next).clamp(shortest_stretch, longest_stretch), ks.end - next)
+    if search_stretch(exponent, Span { next, end }) is some(found) { return found }
+    next = end
   }
 
   none
 }
 
+fn search_stretch(exponent: Exponent, ks: Span) -> u64? {
+  strides = sieve_strides(exponent, ks)
+  classes = List
+    .filled_by(min(wheel, ks.end - ks.next), class => class)
+    .filter(class => can_hold_factor(exponent, ks.next + class))
+  found = if ks.end - ks.next <= shortest_stretch {
+    classes.map(class => search_class(exponent, ks, class, strides))
+  } else {
+    parallel.map(classes, class => search_class(exponent, ks, class, strides))
+  }
+
+  found.filter_map(factor => factor).min()
+}
+
 fn candidate(exponent: Exponent, k: Int) -> u64 { 2 * u64(k) * u64(exponent) + 1 }
 
-// The candidate for k is ruled out if k is `offset` modulo `step`.
-data Stride { step: Int, offset: Int } where 0 <= offset < step
+// A prime above 2p might be a candidate itself, so it rules out nothing.
+fn is_below_candidates(prime: Int, exponent: Exponent) -> Bool { prime <= 2 * exponent }
 
-fn sieve_strides(exponent: Exponent, count: Int) -> List<Stride> {
-  var strides = List<Stride>()
-  for k in 0..4 {
-    if candidate(exponent, k) % 8 is 3 | 5 { strides.push(Stride { step: 4, offset: k }) }
+// The answer is the same for every k in a class.
+fn can_hold_factor(exponent: Exponent, k: Int) -> Bool {
+  number = candidate(exponent, k)
+  if number % 8 is 3 | 5 { return false }
+  for prime in wheel_primes {
+    if number % u64(prime) == 0 and is_below_candidates(prime, exponent) { return false }
   }
 
-  for prime in sieve_primes {
-    // A prime above 2p might be a candidate itself, and one above the count would save little.
-    if prime > min(2 * exponent, count) { break }
-    if prime == exponent { continue }
-    strides.push(Stride { step: prime, offset: prime - inverse(2 * exponent, prime) })
+  true
+}
+
+// Term t of a class is the candidate for k = ks.next + class + wheel * t.
+fn search_class(exponent: Exponent, ks: Span, class: Size, strides: [Stride]) -> u64? {
+  sieve_class(ks, class, strides).search(
+    (term, offsets) => Candidates {
+      first: candidate(exponent, ks.next + class + wheel * term),
+      step: 2 * wheel * u64(exponent),
+      offsets,
+    }.first_divisor(exponent)
+  )
+}
+
+// The prime divides the term `first + class * per_class` of each class, modulo the prime.
+data Stride { prime: u16, first: u16, per_class: u16 }
+
+fn sieve_class(ks: Span, class: Size, strides: [Stride]) -> Marks {
+  var marks = Marks.new((ks.end - ks.next - class).ceil_div(wheel))
+  for stride in strides {
+    marks.rule_out((u32(stride.first) + u32(class) * stride.per_class) % stride.prime, stride.prime)
   }
 
-  strides
+  marks
+}
+
+fn sieve_strides(exponent: Exponent, ks: Span) -> List<Stride> {
+  // A prime would save little if it were near the number of terms in a class.
+  limit = (ks.end - ks.next) / wheel / 2
+  count =
+    sieve.primes.partition_point(prime => prime <= limit and is_below_candidates(prime, exponent))
+  sieve.primes[..count].filter_map(prime => {
+    if wheel % prime == 0 or prime == exponent { return none }
+    per_unit = prime - inverse(2 * wheel * exponent, prime)
+    Stride {
+      prime: u16(prime),
+      first: u16(Int(candidate(exponent, ks.next) % u64(prime)) * per_unit % prime),
+      per_class: u16(2 * exponent * per_unit % prime),
+    }
+  })
 }
 
 // Returns the inverse modulo a prime, by Euclid's algorithm.
@@ -69,27 +121,4 @@ fn inverse(number: Int, prime: Int) -> Int {
   }
 
   b_times.floor_mod(prime)
-}
-
-fn sieve(strides: [Stride], start: Int, edit is_ruled_out: [Bool]) {
-  is_ruled_out.fill(false)
-  for stride in strides {
-    var at = (stride.offset - start).floor_mod(stride.step)
-    while at < is_ruled_out.size {
-      is_ruled_out[at] = true
-      at += stride.step
-    }
-  }
-}
-
-fn survivors(is_ruled_out: [Bool]) -> List<u16> {
-  // Every offset is stored and few are kept, which avoids a branch that can't be predicted.
-  var offsets = List.filled(is_ruled_out.size, u16(0)), count = 0
-  for offset, is_out in is_ruled_out {
-    offsets[count] = u16(offset)
-    count += Int(not is_out)
-  }
-
-  offsets.truncate(count)
-  offsets
 }

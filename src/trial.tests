@@ -1,4 +1,5 @@
 import ./factor
+import ./mersenne { smallest_divisor }
 
 fn smallest_factor(exponent: Exponent, bits: Bits) -> u64? {
   find_factor(exponent, span(exponent, bits))
@@ -30,7 +31,7 @@ test "agrees with trying every odd number" {
 }
 
 test "a factor is found wherever it falls in the span" {
-  before = each(0, 1, 2, 3, 4, 5, sieve_size - 1, sieve_size, sieve_size + 1)
+  before = each(0, 1, 2, 3, 4, 5, wheel - 1, wheel, wheel + 1, 32_767, 32_768, 32_769, 70_000)
   k = 5_685_360_129  // This gives Cole's larger factor of 2^67 - 1.
   expect find_factor(67, Span { next: k - before, end: k + 1 }) == 761_838_257_287
   expect find_factor(67, Span { next: k - before, end: k }) is none
@@ -43,13 +44,39 @@ test "the last candidates fit in 64 bits" {
   expect find_factor(exponent, Span { next: end - 1000, end }) is none
 }
 
-test "the sieve drops only candidates of the wrong form or with a small factor" (start: u32) {
+test "the smallest of several factors is found, though another's class comes first" {
+  // These have the factors 233, 1103 and 2089, and 431, 9719 and 2099863.
+  expect find_factor(29, Span { next: 5, end: 1000 }) == 1103
+  expect find_factor(43, Span { next: 6, end: 30_000 }) == 9719
+  expect find_factor(43, Span { next: 114, end: 30_000 }) == 2_099_863
+}
+
+test "a factor is found on either side of a stretch's end" {
+  k = 1_445_580  // This gives Cole's smaller factor of 2^67 - 1.
+  for next in k / 4 - 1..=k / 4 + 1 {
+    expect find_factor(67, Span { next, end: k + 1 }) == 193_707_721
+  }
+}
+
+test "the sieve drops only candidates of the wrong form or with a small factor" (
+  start: u32,
+  class: u16,
+) {
   exponent = each(3, 101, 1_000_003)
-  var is_ruled_out = [false; 64]
-  sieve(sieve_strides(exponent, 100), start, edit is_ruled_out)
-  for offset, is_out in is_ruled_out {
-    number = candidate(exponent, start + offset)
-    divisors = List.filled_by(min(2 * exponent, 100) - 1, i => u64(i + 2))
-    expect is_out == (number % 8 is 3 | 5 or divisors.any(divisor => number % divisor == 0))
+  ks = Span { next: 1 + Int(start), end: 1 + Int(start) + 200 * wheel }
+  k = ks.next + class % wheel
+  var kept = List<u16>()
+  if can_hold_factor(exponent, k) {
+    _ = sieve_class(ks, class % wheel, sieve_strides(exponent, ks)).search((_, offsets) => {
+      kept.extend(offsets)
+      none
+    })
+  }
+
+  divisors = List.filled_by(min(2 * exponent, 100) - 1, i => u64(i + 2))
+  for term in 0..200 {
+    number = candidate(exponent, k + wheel * term)
+    is_out = number % 8 is 3 | 5 or divisors.any(divisor => number % divisor == 0)
+    expect kept.has(u16(term)) != is_out
   }
 }
