@@ -1,28 +1,26 @@
 // Squares a polynomial modulo t^n - c, for eight complex values of c at once.
 //
-// If w * w is c, then t^n - c is (t^(n/2) - w)(t^(n/2) + w). So a polynomial is split into its two
-// remainders, each is squared in the same way, and the results are joined. That's a fast Fourier
-// transform in which a whole block shares one root, and nothing has to be reordered.
+// A polynomial is split into two, four or eight remainders, each is squared in the same way, and
+// the results are joined. That's a fast Fourier transform in which a whole block shares one root,
+// and nothing has to be reordered.
 import math { tau }
-
-pub const lanes = 8
-pub type Lanes = [F64; lanes]
-
-// One complex number for each lane.
-pub data Row { re: Lanes, im: Lanes }
+import ./butterfly { half_square, join, split }
+import ./row { Lanes, Point, Row, lanes, on_circle, zero_row }
 
 // A smaller block gains too little from being handed to an idle core.
 const min_rows_for_a_core = 4096
 
-pub const zero_row = Row { re: [0.0; lanes], im: [0.0; lanes] }
-
 // Splitting stops at blocks of 4 to 7 rows, which are squared term by term. That costs no more than
 // splitting them, and lets a length be within a quarter of what's needed.
-pub type Fft {
-  pub readonly size: Size,
-  // The blocks form a tree, with the root at 1 and node n's halves at 2n and 2n + 1. This has each
-  // inner node's w.
-  roots: List<Row>,
+pub type Fft { pub readonly size: Size, leaves: Size, levels: List<Level> }
+
+// The blocks at one depth, each of which is split into `radix` parts. A block's root is a point
+// that depends on the block, times a turn that depends on the lane. Keeping the two apart makes the
+// tables eight times smaller.
+data Level {
+  radix: Int,
+  points: List<Point>,  // `radix` for each block, in the order that `split` takes them
+  turns: [Row; 8],      // each less 1
 }
 
 // The size is at least `min_size`, and a multiple of 4. Each lane's c is given as an angle in
@@ -31,185 +29,158 @@ pub fn Fft.new(min_size: Size, turns: Lanes) -> Fft {
   var leaves = 4
   while 7 * leaves < min_size { leaves *= 2 }
   size = leaves * max(min_size.ceil_div(leaves), 4)
-  Fft { size, roots: List.filled_by(leaves, node => root_of(max(node, 1), turns)) }
+
+  var levels = List<Level>(), blocks = 1
+  for radix in radixes(leaves / 4) + [4] {
+    levels.push(Level.new(blocks, radix, turns))
+    blocks *= radix
+  }
+
+  Fft { size, leaves, levels }
+}
+
+// Returns the fewest splits that make this many parts, which is a power of two.
+fn radixes(parts: Size) -> List<Int> {
+  match parts {
+    1 => []
+    2 | 4 => [parts]
+    16 => [4, 4]
+    else => [8] + radixes(parts / 8)
+  }
 }
 
 // Every angle is a fraction over a power of two, so it's exact until the sine is taken.
-fn root_of(node: Int, turns: Lanes) -> Row {
-  var angles = copy turns
-  for level in reverse 0..node.bit_width() - 1 {
-    for edit angle in angles { angle = (angle + F64((node >> level) & 1)) / 2.0 }
+fn Level.new(blocks: Size, radix: Int, lane_turns: Lanes) -> Level {
+  points = List.filled_by(blocks * radix, at => {
+    angle = F64(u32(at / radix).reverse_bits()) / F64(radix << 32)
+    on_circle(if at % radix == 0 { angle + 0.125 } else { angle * F64(at % radix) })
+  })
+
+  var turns = [zero_row; 8]
+  for power in 0..radix {
+    for lane in 0..lanes {
+      radians = tau * (lane_turns[lane] * F64(max(power, 1)) / F64(blocks * radix))
+      turns[power].re[lane] = -2.0 * (radians / 2.0).sin().powi(2)
+      turns[power].im[lane] = radians.sin()
+    }
   }
 
-  on_circle(angles, 0.5)
+  Level { radix, points, turns }
 }
 
-// Returns the points of the unit circle at these angles, each multiplied by `times`.
-pub fn on_circle(turns: Lanes, times: F64) -> Row {
-  var points = zero_row
-  for lane, turn in turns {
-    radians = tau * (turn * times).floor_mod(1.0)
-    (points.re[lane], points.im[lane]) = (radians.cos(), radians.sin())
+inline fn Level.powers<r>(self, block: Size) -> [Row; r] {
+  points = @points.chunk(block, r)
+  var powers = [zero_row; r]
+  for k in 0..r {
+    powers[k] = points[k].in_every_lane().times_one_plus(@turns[k])
   }
 
-  points
+  powers
 }
 
-// Joining doesn't halve its results, so a square comes out this many times too large.
-pub fn Fft.gain(self) -> Size { @roots.size }
+// A square comes out this many times too large.
+pub fn Fft.gain(self) -> Size { @leaves / 2 }
 
 // Row j has the coefficients of t^j.
 pub fn Fft.square(self, edit rows: [Row]) {
   require rows.size == @size
 
-  // Blocks are split in four, so an odd number of levels needs one split in two.
-  if @roots.size.trailing_zeros() % 2 == 0 { return square_block(edit rows, @roots, 1) }
-  half = rows.size / 2
-  split_in_two(edit rows[..half], edit rows[half..], @roots[1])
-  square_block(edit rows[..half], @roots, 2)
-  square_block(edit rows[half..], @roots, 3)
-  join_two(edit rows[..half], edit rows[half..], @roots[1])
+  square_block(edit rows, @levels, 0)
 }
 
-// Each quarter is finished before the next is begun, so most of the work is done in the cache.
-fn square_block(edit rows: [Row], roots: [Row], node: Size) {
-  quarter = rows.size / 4
-  split_in_four(edit rows, roots[node], roots[2 * node])
-  match quarter {
-    4 => square_leaves<4>(edit rows, roots[2 * node])
-    5 => square_leaves<5>(edit rows, roots[2 * node])
-    6 => square_leaves<6>(edit rows, roots[2 * node])
-    7 => square_leaves<7>(edit rows, roots[2 * node])
-    _ if quarter >= min_rows_for_a_core => rows.parallel_chunks(quarter, (start, edit block) => {
-      square_block(edit block, roots, 4 * node + start / quarter)
+// Each part is finished before the next is begun, so most of the work is done in the cache.
+fn square_block(edit rows: [Row], levels: [Level], block: Size) {
+  if levels.size == 1 {
+    return square_last_blocks(edit rows, levels[0], block, rows.size)
+  }
+
+  level = levels[0]
+  part_size = rows.size / level.radix
+  match level.radix {
+    2 => split_block<2>(edit rows, level, block)
+    4 => split_block<4>(edit rows, level, block)
+    else => split_block<8>(edit rows, level, block)
+  }
+
+  first = block * level.radix
+  if levels.size == 2 {
+    square_last_blocks(edit rows, levels[1], first, part_size)
+  } else if part_size >= min_rows_for_a_core {
+    rows.parallel_chunks(part_size, (start, edit part) => {
+      square_block(edit part, levels[1..], first + start / part_size)
     })
-    else => for i in 0..4 {
-      square_block(edit rows[i * quarter..(i + 1) * quarter], roots, 4 * node + i)
+  } else {
+    for i in 0..level.radix {
+      square_block(edit rows.chunk(i, part_size), levels[1..], first + i)
     }
   }
 
-  join_four(edit rows, roots[node], roots[2 * node])
-}
-
-simd fn split_in_two(edit low: [Row], edit high: [Row], root: Row) {
-  require low.size == high.size
-
-  for j in 0..low.size { (low[j], high[j]) = split(low[j], high[j], root) }
-}
-
-simd fn join_two(edit low: [Row], edit high: [Row], root: Row) {
-  require low.size == high.size
-
-  for j in 0..low.size { (low[j], high[j]) = join(low[j], high[j], root) }
-}
-
-// Two levels in one pass over memory. The second half's root is i times the first half's.
-simd fn split_in_four(edit rows: [Row], root: Row, half_root: Row) {
-  quarter = rows.size / 4
-  other_root = half_root.times_i()
-  for j in 0..quarter {
-    (a, c) = split(rows[j], rows[j + 2 * quarter], root)
-    (b, d) = split(rows[j + quarter], rows[j + 3 * quarter], root)
-    (rows[j], rows[j + quarter]) = split(a, b, half_root)
-    (rows[j + 2 * quarter], rows[j + 3 * quarter]) = split(c, d, other_root)
+  match level.radix {
+    2 => join_block<2>(edit rows, level, block)
+    4 => join_block<4>(edit rows, level, block)
+    else => join_block<8>(edit rows, level, block)
   }
 }
 
-simd fn join_four(edit rows: [Row], root: Row, half_root: Row) {
-  quarter = rows.size / 4
-  other_root = half_root.times_i()
-  for j in 0..quarter {
-    (a, b) = join(rows[j], rows[j + quarter], half_root)
-    (c, d) = join(rows[j + 2 * quarter], rows[j + 3 * quarter], other_root)
-    (rows[j], rows[j + 2 * quarter]) = join(a, c, root)
-    (rows[j + quarter], rows[j + 3 * quarter]) = join(b, d, root)
+simd fn split_block<r>(edit rows: [Row], level: Level, block: Size) {
+  split_rows<r>(edit rows, rows.size / r, level.powers<r>(block))
+}
+
+simd fn join_block<r>(edit rows: [Row], level: Level, block: Size) {
+  join_rows<r>(edit rows, rows.size / r, level.powers<r>(block))
+}
+
+inline fn split_rows<r>(edit rows: [Row], part_size: Size, powers: [Row; r]) {
+  require r * part_size <= rows.size
+
+  for j in 0..part_size {
+    var x = [zero_row; r]
+    for k in 0..r { x[k] = rows[j + k * part_size] }
+    y = split<r>(x, powers)
+    for k in 0..r { rows[j + k * part_size] = y[k] }
   }
 }
 
-// Squares four blocks of n rows, whose values of c are w, -w, iw and -iw.
-simd fn square_leaves<n>(edit rows: [Row], w: Row) {
-  require rows.size == 4 * n
+inline fn join_rows<r>(edit rows: [Row], part_size: Size, powers: [Row; r]) {
+  require r * part_size <= rows.size
 
-  minus_w = w.times_i().times_i()
-  square_leaf<n>(edit rows[..n], w)
-  square_leaf<n>(edit rows[n..2 * n], minus_w)
-  square_leaf<n>(edit rows[2 * n..3 * n], w.times_i())
-  square_leaf<n>(edit rows[3 * n..], minus_w.times_i())
+  for j in 0..part_size {
+    var y = [zero_row; r]
+    for k in 0..r { y[k] = rows[j + k * part_size] }
+    x = join<r>(y, powers)
+    for k in 0..r { rows[j + k * part_size] = x[k] }
+  }
 }
 
-inline fn square_leaf<n>(edit rows: [Row], c: Row) {
-  require rows.size == n
+fn square_last_blocks(edit rows: [Row], level: Level, first: Size, block_size: Size) {
+  match block_size / 4 {
+    4 => square_leaves<4>(edit rows, level, first)
+    5 => square_leaves<5>(edit rows, level, first)
+    6 => square_leaves<6>(edit rows, level, first)
+    else => square_leaves<7>(edit rows, level, first)
+  }
+}
+
+// Squares blocks of four leaves of n rows. The leaves' values of c are v, -v, iv and -iv.
+simd fn square_leaves<n>(edit rows: [Row], level: Level, first: Size) {
+  for i in 0..rows.size / (4 * n) {
+    edit block = rows.chunk(i, 4 * n)
+    powers = level.powers<4>(first + i)
+    split_rows<4>(edit block, n, powers)
+    v = powers[1]
+    square_leaf<n>(edit block, 0, v)
+    square_leaf<n>(edit block, n, v.times_i().times_i())
+    square_leaf<n>(edit block, 2 * n, v.times_i())
+    square_leaf<n>(edit block, 3 * n, v.times_i().times_i().times_i())
+    join_rows<4>(edit block, n, powers)
+  }
+}
+
+inline fn square_leaf<n>(edit rows: [Row], at: Size, c: Row) {
+  require at + n <= rows.size
 
   var terms = [zero_row; n]
-  for j in 0..n { terms[j] = rows[j] }
-  for j in 0..n {
-    // Since t^n is c, the coefficient of t^(j + n) wraps around to t^j.
-    low = coefficient<n>(terms, j)
-    rows[j] = if j == n - 1 { low } else { low.plus_product(coefficient<n>(terms, j + n), c) }
-  }
-}
-
-// Returns the coefficient of t^power in the square of the terms.
-inline fn coefficient<n>(terms: [Row; n], power: Int) -> Row {
-  var sum = zero_row
-  for j in 0..n {
-    if j < power - j < n { sum = sum.plus_product(terms[j], terms[power - j]) }
-  }
-
-  sum = sum.plus(sum)
-  if power % 2 == 0 { sum.plus_product(terms[power / 2], terms[power / 2]) } else { sum }
-}
-
-// Returns a + bw and a - bw.
-inline fn split(a: Row, b: Row, w: Row) -> (Row, Row) {
-  sum = a.plus_product(b, w)
-  var difference = zero_row
-  for k in 0..lanes {
-    difference.re[k] = a.re[k].mul_add(2.0, -sum.re[k])
-    difference.im[k] = a.im[k].mul_add(2.0, -sum.im[k])
-  }
-
-  (sum, difference)
-}
-
-// Returns a + b and (a - b) / w, which is twice what was split.
-inline fn join(a: Row, b: Row, w: Row) -> (Row, Row) {
-  var quotient = zero_row
-  for k in 0..lanes {
-    (re, im) = (a.re[k] - b.re[k], a.im[k] - b.im[k])
-    quotient.re[k] = re.mul_add(w.re[k], im * w.im[k])
-    quotient.im[k] = im.mul_add(w.re[k], -(re * w.im[k]))
-  }
-
-  (a.plus(b), quotient)
-}
-
-inline fn Row.plus(self, other: Row) -> Row {
-  var sum = zero_row
-  for k in 0..lanes {
-    sum.re[k] = @re[k] + other.re[k]
-    sum.im[k] = @im[k] + other.im[k]
-  }
-
-  sum
-}
-
-pub inline fn Row.plus_product(self, a: Row, b: Row) -> Row {
-  var sum = zero_row
-  for k in 0..lanes {
-    sum.re[k] = (-a.im[k]).mul_add(b.im[k], a.re[k].mul_add(b.re[k], @re[k]))
-    sum.im[k] = a.im[k].mul_add(b.re[k], a.re[k].mul_add(b.im[k], @im[k]))
-  }
-
-  sum
-}
-
-inline fn Row.times_i(self) -> Row {
-  var turned = zero_row
-  for k in 0..lanes {
-    turned.re[k] = -@im[k]
-    turned.im[k] = @re[k]
-  }
-
-  turned
+  for j in 0..n { terms[j] = rows[at + j] }
+  square = half_square<n>(terms, c)
+  for j in 0..n { rows[at + j] = square[j] }
 }

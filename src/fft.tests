@@ -15,7 +15,7 @@ fn plain_coefficient(rows: [Row], lane: Size, power: Size) -> (F64, F64) {
 }
 
 test "agrees with squaring term by term, for each kind of leaf and split" {
-  fft = Fft.new(each(16, 20, 24, 28, 32, 56, 80, 192), turns)
+  fft = Fft.new(each(16, 20, 24, 28, 32, 56, 80, 192, 256), turns)
   var rng = random.new(1), rows = List.filled(fft.size, zero_row)
   for edit row in rows {
     for lane in 0..lanes { (row.re[lane], row.im[lane]) = (rng.float(), rng.float()) }

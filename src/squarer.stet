@@ -4,7 +4,8 @@
 // t^n - i, that polynomial's square has its low half in the real parts and its high half in the
 // imaginary ones. And t^n - i has eight factors t^(n/8) - c, one for each lane of the transform.
 import big { Nat }
-import ./fft { Fft, Lanes, Row, lanes, on_circle, zero_row }
+import ./fft { Fft }
+import ./row { Lanes, Row, lanes, on_circle, zero_row }
 
 const digit_bits = 16
 const digits_per_limb = 4
@@ -33,8 +34,9 @@ pub fn Squarer.new(limb_count: Size) -> Squarer {
   var into_lanes = [zero_row; lanes], into_parts = [zero_row; lanes]
   scale = 1.0 / F64(lanes * transform.gain())
   for part in 0..lanes {
-    into_lanes[part] = on_circle(lane_turns, F64(part))
     for lane in 0..lanes {
+      weight = on_circle(lane_turns[lane] * F64(part))
+      (into_lanes[part].re[lane], into_lanes[part].im[lane]) = (weight.re, weight.im)
       into_parts[lane].re[part] = into_lanes[part].re[lane] * scale
       into_parts[lane].im[part] = -into_lanes[part].im[lane] * scale
     }
