@@ -35,6 +35,13 @@ inline fn split_two(a: Row, b: Row, w: Row) -> (Row, Row) {
 
 // Undoes `split`, but comes out r times too large.
 pub inline fn join<r>(y: [Row; r], powers: [Row; r]) -> [Row; r] {
+  var x = join_unturned<r>(y)
+  for k in 1..r { x[k] = x[k].over(powers[k]) }
+  x
+}
+
+// Row k of the result has still to be divided by v^k.
+pub inline fn join_unturned<r>(y: [Row; r]) -> [Row; r] {
   var x = copy y
   if r == 2 { (x[0], x[1]) = (y[0].plus(y[1]), y[0].minus(y[1])) }
   for at in 0..r - 3 by 4 {
@@ -54,7 +61,6 @@ pub inline fn join<r>(y: [Row; r], powers: [Row; r]) -> [Row; r] {
     (x[3], x[7]) = (x[3].plus_scaled(three, -root_half), x[3].plus_scaled(three, root_half))
   }
 
-  for k in 1..r { x[k] = x[k].over(powers[k]) }
   x
 }
 

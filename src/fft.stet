@@ -1,42 +1,30 @@
-// Squares a polynomial modulo t^n - c, for eight complex values of c at once.
-//
-// A polynomial is split into two, four or eight remainders, each is squared in the same way, and
-// the results are joined. That's a fast Fourier transform in which a whole block shares one root,
-// and nothing has to be reordered.
-import math { tau }
-import ./butterfly { half_square, join, split }
-import ./row { Lanes, Point, Row, lanes, on_circle, zero_row }
+// Squares the polynomial whose coefficients are a number's digits.
+import ./block { Level }
+import ./ends { first_pass, lane_turns, last_pass }
+import ./row { Row, zero_row }
+import ./shape { Place, runs }
 
-// A smaller block gains too little from being handed to an idle core.
-const min_rows_for_a_core = 4096
-
-// Splitting stops at blocks of 4 to 7 rows, which are squared term by term. That costs no more than
-// splitting them, and lets a length be within a quarter of what's needed.
-pub type Fft { pub readonly size: Size, leaves: Size, levels: List<Level> }
-
-// The blocks at one depth, each of which is split into `radix` parts. A block's root is a point
-// that depends on the block, times a turn that depends on the lane. Keeping the two apart makes the
-// tables eight times smaller.
-data Level {
-  radix: Int,
-  points: List<Point>,  // `radix` for each block, in the order that `split` takes them
-  turns: [Row; 8],      // each less 1
+pub type Fft {
+  levels: List<Level>,
+  blocks: List<List<Row>>,  // eight, each with a row for each place
+  // What the coefficients in each of the square's runs have to be multiplied by.
+  pub readonly scales: List<F64>,
 }
 
-// The size is at least `min_size`, and a multiple of 4. Each lane's c is given as an angle in
-// turns.
-pub fn Fft.new(min_size: Size, turns: Lanes) -> Fft {
-  var leaves = 4
-  while 7 * leaves < min_size { leaves *= 2 }
-  size = leaves * max(min_size.ceil_div(leaves), 4)
-
+pub fn Fft.new(places: Size) -> Fft {
+  leaves = 1 << (places.bit_width() - 3)
   var levels = List<Level>(), blocks = 1
-  for radix in radixes(leaves / 4) + [4] {
-    levels.push(Level.new(blocks, radix, turns))
+  for radix in [8] + radixes(leaves / 4) + [4] {
+    levels.push(Level.new(blocks, radix, lane_turns))
     blocks *= radix
   }
 
-  Fft { size, leaves, levels }
+  Fft {
+    levels,
+    blocks: List.filled(8, List.filled(places, zero_row)),
+    // Joining doesn't halve its results, and the leaves give half of their squares.
+    scales: List.filled_by(2 * runs, run => ends.scale_of(run) * 2.0 / F64(blocks)),
+  }
 }
 
 // Returns the fewest splits that make this many parts, which is a power of two.
@@ -49,138 +37,34 @@ fn radixes(parts: Size) -> List<Int> {
   }
 }
 
-// Every angle is a fraction over a power of two, so it's exact until the sine is taken.
-fn Level.new(blocks: Size, radix: Int, lane_turns: Lanes) -> Level {
-  points = List.filled_by(blocks * radix, at => {
-    angle = F64(u32(at / radix).reverse_bits()) / F64(radix << 32)
-    on_circle(if at % radix == 0 { angle + 0.125 } else { angle * F64(at % radix) })
-  })
-
-  var turns = [zero_row; 8]
-  for power in 0..radix {
-    for lane in 0..lanes {
-      radians = tau * (lane_turns[lane] * F64(max(power, 1)) / F64(blocks * radix))
-      turns[power].re[lane] = -2.0 * (radians / 2.0).sin().powi(2)
-      turns[power].im[lane] = radians.sin()
-    }
-  }
-
-  Level { radix, points, turns }
+pub fn Fft.square(edit self, digits: [Place]) {
+  spread(digits, @levels[0], edit @blocks)
+  for number in 0..8 { block.square(edit @blocks[number], @levels[1..], number) }
+  gather(@levels[0], edit @blocks)
 }
 
-inline fn Level.powers<r>(self, block: Size) -> [Row; r] {
-  points = @points.chunk(block, r)
-  var powers = [zero_row; r]
-  for k in 0..r {
-    powers[k] = points[k].in_every_lane().times_one_plus(@turns[k])
-  }
+// After `square`, returns the coefficients of the runs from 16 * group, at this place and some that
+// follow it. A row has eight runs in its real parts, and the next eight in its imaginary ones.
+pub fn Fft.coefficients(self, group: Size, place: Size) -> [Row] { @blocks[group][place..] }
 
-  powers
-}
+simd fn spread(digits: [Place], level: Level, edit blocks: [List<Row>]) {
+  require blocks.size == 8
 
-// A square comes out this many times too large.
-pub fn Fft.gain(self) -> Size { @leaves / 2 }
-
-// Row j has the coefficients of t^j.
-pub fn Fft.square(self, edit rows: [Row]) {
-  require rows.size == @size
-
-  square_block(edit rows, @levels, 0)
-}
-
-// Each part is finished before the next is begun, so most of the work is done in the cache.
-fn square_block(edit rows: [Row], levels: [Level], block: Size) {
-  if levels.size == 1 {
-    return square_last_blocks(edit rows, levels[0], block, rows.size)
-  }
-
-  level = levels[0]
-  part_size = rows.size / level.radix
-  match level.radix {
-    2 => split_block<2>(edit rows, level, block)
-    4 => split_block<4>(edit rows, level, block)
-    else => split_block<8>(edit rows, level, block)
-  }
-
-  first = block * level.radix
-  if levels.size == 2 {
-    square_last_blocks(edit rows, levels[1], first, part_size)
-  } else if part_size >= min_rows_for_a_core {
-    rows.parallel_chunks(part_size, (start, edit part) => {
-      square_block(edit part, levels[1..], first + start / part_size)
-    })
-  } else {
-    for i in 0..level.radix {
-      square_block(edit rows.chunk(i, part_size), levels[1..], first + i)
-    }
-  }
-
-  match level.radix {
-    2 => join_block<2>(edit rows, level, block)
-    4 => join_block<4>(edit rows, level, block)
-    else => join_block<8>(edit rows, level, block)
+  powers = level.powers<8>(0)
+  for j, place in digits {
+    rows = first_pass(place, powers)
+    for k in 0..8 { blocks[k][j] = rows[k] }
   }
 }
 
-simd fn split_block<r>(edit rows: [Row], level: Level, block: Size) {
-  split_rows<r>(edit rows, rows.size / r, level.powers<r>(block))
-}
+simd fn gather(level: Level, edit blocks: [List<Row>]) {
+  require blocks.size == 8
 
-simd fn join_block<r>(edit rows: [Row], level: Level, block: Size) {
-  join_rows<r>(edit rows, rows.size / r, level.powers<r>(block))
-}
-
-inline fn split_rows<r>(edit rows: [Row], part_size: Size, powers: [Row; r]) {
-  require r * part_size <= rows.size
-
-  for j in 0..part_size {
-    var x = [zero_row; r]
-    for k in 0..r { x[k] = rows[j + k * part_size] }
-    y = split<r>(x, powers)
-    for k in 0..r { rows[j + k * part_size] = y[k] }
+  powers = level.powers<8>(0)
+  for j in 0..blocks[0].size {
+    var rows = [zero_row; 8]
+    for k in 0..8 { rows[k] = blocks[k][j] }
+    coefficients = last_pass(rows, powers)
+    for k in 0..8 { blocks[k][j] = coefficients[k] }
   }
-}
-
-inline fn join_rows<r>(edit rows: [Row], part_size: Size, powers: [Row; r]) {
-  require r * part_size <= rows.size
-
-  for j in 0..part_size {
-    var y = [zero_row; r]
-    for k in 0..r { y[k] = rows[j + k * part_size] }
-    x = join<r>(y, powers)
-    for k in 0..r { rows[j + k * part_size] = x[k] }
-  }
-}
-
-fn square_last_blocks(edit rows: [Row], level: Level, first: Size, block_size: Size) {
-  match block_size / 4 {
-    4 => square_leaves<4>(edit rows, level, first)
-    5 => square_leaves<5>(edit rows, level, first)
-    6 => square_leaves<6>(edit rows, level, first)
-    else => square_leaves<7>(edit rows, level, first)
-  }
-}
-
-// Squares blocks of four leaves of n rows. The leaves' values of c are v, -v, iv and -iv.
-simd fn square_leaves<n>(edit rows: [Row], level: Level, first: Size) {
-  for i in 0..rows.size / (4 * n) {
-    edit block = rows.chunk(i, 4 * n)
-    powers = level.powers<4>(first + i)
-    split_rows<4>(edit block, n, powers)
-    v = powers[1]
-    square_leaf<n>(edit block, 0, v)
-    square_leaf<n>(edit block, n, v.times_i().times_i())
-    square_leaf<n>(edit block, 2 * n, v.times_i())
-    square_leaf<n>(edit block, 3 * n, v.times_i().times_i().times_i())
-    join_rows<4>(edit block, n, powers)
-  }
-}
-
-inline fn square_leaf<n>(edit rows: [Row], at: Size, c: Row) {
-  require at + n <= rows.size
-
-  var terms = [zero_row; n]
-  for j in 0..n { terms[j] = rows[at + j] }
-  square = half_square<n>(terms, c)
-  for j in 0..n { rows[at + j] = square[j] }
 }

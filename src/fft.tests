@@ -1,44 +1,59 @@
 import random
+import ./fold { Folder }
+import ./mersenne { Exponent }
+import ./remainder
+import ./shape { Shape }
 
-const turns: Lanes = [0.0, 0.125, 0.25, 0.375, 0.5, 0.625, 0.75, 0.03125]
-
-// Returns the real and imaginary parts of one coefficient of the square, term by term.
-fn plain_coefficient(rows: [Row], lane: Size, power: Size) -> (F64, F64) {
-  var re = 0.0, im = 0.0
-  for j, a in rows {
-    b = rows.get(power - j) else continue
-    re += a.re[lane] * b.re[lane] - a.im[lane] * b.im[lane]
-    im += a.re[lane] * b.im[lane] + a.im[lane] * b.re[lane]
+fn random_digits(shape: Shape) -> List<Place> {
+  var rng = random.new(1), number = List.filled(shape.places, [F32(0); runs])
+  for at in 0..shape.digits() {
+    number[at % shape.places][at / shape.places] =
+      F32(rng.below(1 << shape.digit_bits) - (1 << (shape.digit_bits - 1)))
   }
 
-  (re, im)
+  number
 }
 
-test "agrees with squaring term by term, for each kind of leaf and split" {
-  fft = Fft.new(each(16, 20, 24, 28, 32, 56, 80, 192, 256), turns)
-  var rng = random.new(1), rows = List.filled(fft.size, zero_row)
-  for edit row in rows {
-    for lane in 0..lanes { (row.re[lane], row.im[lane]) = (rng.float(), rng.float()) }
-  }
+fn Fft.coefficient(self, run: Size, place: Size) -> F64 {
+  row = @coefficients(run / 16, place)[0]
+  (if run % 16 < 8 { row.re[run % 8] } else { row.im[run % 8] }) * @scales[run]
+}
 
-  var square = copy rows
-  fft.square(edit square)
-  for lane, turn in turns {
-    (cos, sin) = ((tau * turn).cos(), (tau * turn).sin())
-    for power, row in square {
-      (low_re, low_im) = plain_coefficient(rows, lane, power)
-      (high_re, high_im) = plain_coefficient(rows, lane, power + rows.size)
-      expect (row.re[lane] / F64(fft.gain()) - (low_re + high_re * cos - high_im * sin)).abs()
-        < 1e-11
-      expect (row.im[lane] / F64(fft.gain()) - (low_im + high_re * sin + high_im * cos)).abs()
-        < 1e-11
+test "the error is what the shape expects, where the digits are longest" {
+  shape = Shape.new(each(22_000, 39_000, 89_000, 131_000, 340_000))
+  var fft = Fft.new(shape.places), total = 0.0
+  fft.square(random_digits(shape))
+  for run in 0..2 * runs {
+    for place in 0..shape.places {
+      coefficient = fft.coefficient(run, place)
+      total += (coefficient - coefficient.round()).powi(2)
     }
   }
+
+  deviation = (total / F64(2 * runs * shape.places)).sqrt()
+  expect 0.85 < deviation / shape.typical_error() < 1.1
 }
 
-test "the size is a multiple of 4, and at most a quarter too large" {
-  for wanted in 16..300 {
-    size = Fft.new(wanted, turns).size
-    expect size % 4 == 0 and wanted <= size <= wanted + wanted / 4
-  }
+// Squares some digits, lets `damage` change the square, and returns what the check is given.
+fn checked_square(exponent: Exponent, damage: fn(edit Fft)) -> u64 {
+  shape = Shape.new(exponent)
+  var fft = Fft.new(shape.places), number = random_digits(shape)
+  var folder = Folder.new(shape, fft.scales)
+  fft.square(number)
+  damage(edit fft)
+  step = folder.fold(fft, edit number)
+  remainder.add(remainder.multiply(step.quotient, remainder.of_mersenne(exponent)), step.after)
+}
+
+test "a coefficient that's rounded wrongly changes the remainders that are checked" {
+  right = checked_square(16_001, (edit _fft) => {})
+  run = each(0, 1, 8, 61, 62, 63, 64, 100, 124)
+  place = each(0, 8, 9, 15)
+  wrong = checked_square(16_001, (edit fft) => {
+    edit row = fft.blocks[run / 16][place]
+    edit coefficients = if run % 16 < 8 { row.re } else { row.im }
+    coefficients[run % 8] += 1.0 / fft.scales[run]
+  })
+
+  expect wrong == remainder.add(right, remainder.times_power_of_two(1, 16 * (16 * run + place)))
 }

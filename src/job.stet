@@ -1,10 +1,11 @@
 // The work on one exponent, done a slice at a time.
+import ./exact { square_exactly }
 import ./factor
 import ./finding { Finding }
 import ./lucas_lehmer { FailedCheck, State }
 import ./mersenne { Exponent }
 import ./reduce
-import ./squarer { Squarer, square_exactly }
+import ./squarer { Squarer }
 import ./trial { Bits, Span }
 
 // An amount of computing, in units of about a nanosecond. It's estimated and not timed, so that a
@@ -12,6 +13,9 @@ import ./trial { Bits, Span }
 pub type Work = Size
 
 const candidate_work = 1
+
+// A shorter number is squared sooner term by term.
+const min_exponent_to_transform = 4096
 
 pub type Stage =
   | factoring(Span)
@@ -72,12 +76,12 @@ fn Job.work_on_stage(edit self, work: Work, cores: Size) {
       steps = max(work / step_work(@exponent), 1)
 
       // A rounding error would come back on every try, so the third does without floats.
-      if @failed_checks >= 2 {
+      if @failed_checks >= 2 or @exponent < min_exponent_to_transform {
         good.advance(steps, square_exactly)
       } else {
         // A failed check drops the squarer, as the fault may be in its tables.
-        var squarer = @squarer.take() else Squarer.new(good.residue.size)
-        good.advance(steps, (number, edit square) => squarer.square(number, edit square))
+        var squarer = @squarer.take() else Squarer.new(@exponent)
+        good.advance_by(steps, edit squarer)
         if good.steps_left() > 0 { @squarer = squarer }
       }
 

@@ -37,10 +37,12 @@ test "a state that's damaged in memory is replaced by its spare" {
 }
 
 test "after two failed checks, a slice is squared without floats" {
-  var job = Job { exponent: 101, stage: testing_from(State.start(101)), failed_checks: 2 }
+  var expected = State.start(4253)
+  expected.advance(4211, square_exactly)
+  var job = Job { exponent: 4253, stage: testing_from(expected), failed_checks: 2 }
   job.advance(1000)
   expect job.failed_checks == 0 and job.squarer is none
   job.advance(1000)
   expect job.squarer is not none
-  expect finish(edit job) == line(101, 0)
+  expect finish(edit job) == "M4253 prime residue 0000000000000000\n"
 }

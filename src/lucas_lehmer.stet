@@ -3,6 +3,7 @@
 import ./mersenne { Exponent }
 import ./reduce { limb_count }
 import ./remainder { Remainder }
+import ./squarer { Squarer }
 
 // The remainder is kept beside the residue, so that damage to either one shows.
 pub type State {
@@ -72,6 +73,29 @@ pub fn State.advance(edit self, count: Size, square: fn([u64], edit [u64])) {
   }
 
   self = State { exponent: @exponent, steps: @steps + steps, residue, remainder: expected }
+}
+
+// The same, but by the transform. The squarer is for this exponent, and isn't trusted either.
+pub fn State.advance_by(edit self, count: Size, edit squarer: Squarer) {
+  claim if fails { identical(self, old self) }
+  claim @exponent == old @exponent
+  claim if succeeds { @steps == min(old @steps + count, @exponent - 2) }
+
+  steps = min(count, @steps_left())
+  var expected = @remainder
+  squarer.load(@residue)
+  for _ in 0..steps {
+    step = squarer.step()
+    if not is_right_step(@exponent, expected, step.quotient, step.after) { fail FailedCheck {} }
+    expected = step.after
+  }
+
+  // The squarer's number differs from the residue by a small multiple of the modulus.
+  var residue = List.filled(@residue.size, u64(0))
+  multiple = remainder.multiply(squarer.store(edit residue), remainder.of_mersenne(@exponent))
+  after = remainder.of_limbs(residue)
+  if remainder.add(multiple, after) != expected { fail FailedCheck {} }
+  self = State { exponent: @exponent, steps: @steps + steps, residue, remainder: after }
 }
 
 // Checks that before^2 = quotient * (2^p - 1) + after + 2, on the remainders of those numbers. That

@@ -1,7 +1,7 @@
 // Remainders modulo the prime 2^61 - 1, which check the arithmetic on long numbers. A wrong bit
 // always changes a number's remainder, and random damage leaves it alone one time in 2^61.
 
-const bits = 61
+pub const bits = 61
 pub const modulus: u64 = (1 << bits) - 1
 const lanes = 8
 
@@ -12,6 +12,12 @@ pub fn add(a: Remainder, b: Remainder) -> Remainder { (a + b) % modulus }
 pub fn subtract(a: Remainder, b: Remainder) -> Remainder { (a + modulus - b) % modulus }
 
 pub fn multiply(a: Remainder, b: Remainder) -> Remainder { u64(i128(a) * b % modulus) }
+
+pub fn of_int(number: Int) -> Remainder { u64(number.floor_mod(Int(modulus))) }
+
+pub fn times_power_of_two(a: Remainder, count: Size) -> Remainder {
+  shift(a, count % bits) % modulus
+}
 
 pub fn of_mersenne(exponent: Size) -> Remainder { (u64(1) << (exponent % bits)) - 1 }
 
@@ -33,11 +39,12 @@ pub simd fn of_limbs(limbs: [u64]) -> Remainder {
 }
 
 // Returns a number below 2^62 with the same remainder.
-inline fn shorten(number: u64) -> u64 { (number & modulus) + (number >> bits) }
+pub inline fn shorten(number: u64) -> u64 { (number & modulus) + (number >> bits) }
 
-// Returns a number below 2^62 with the same remainder as number * 2^count.
-inline fn shift(number: u64, count: Int) -> u64 {
-  require 0 <= count < 58
+// Returns a number with the same remainder as number * 2^count. It's below 2^61 plus half of the
+// number, and below 2^62 if the count is below 58.
+pub inline fn shift(number: u64, count: Int) -> u64 {
+  require 0 <= count < bits
 
   ((number <<% count) & modulus) + (number >> (bits - count))
 }

@@ -26,3 +26,7 @@ test "the remainder of a Mersenne number" {
   number = Nat.from_u64(1).shl(exponent).checked_sub(Nat.from_u64(1)) else panic("it's positive")
   expect of_mersenne(exponent) == by_division(number.limbs)
 }
+
+test "a remainder times a power of two" (a: Remainder, count: u8) {
+  expect times_power_of_two(a, count) == by_division(Nat.from_u64(a).shl(count).limbs)
+}

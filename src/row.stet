@@ -9,6 +9,9 @@ pub data Row { re: Lanes, im: Lanes }
 
 pub const zero_row = Row { re: [0.0; lanes], im: [0.0; lanes] }
 
+// Floats near this one are 1 apart, so adding it rounds a float and leaves that in the low bits.
+pub const rounder = 6_755_399_441_055_744.0
+
 pub data Point { re: F64, im: F64 }
 
 // Returns the point of the unit circle at this angle. Whole quarter turns are taken away first,
@@ -115,6 +118,17 @@ pub inline fn Row.over(self, root: Row) -> Row {
   }
 
   quotient
+}
+
+// Returns self * (1 - i * slope).
+pub inline fn Row.turned_back(self, slope: F64) -> Row {
+  var turned = zero_row
+  for k in 0..lanes {
+    turned.re[k] = @im[k].mul_add(slope, @re[k])
+    turned.im[k] = (-@re[k]).mul_add(slope, @im[k])
+  }
+
+  turned
 }
 
 pub inline fn Row.times_i(self) -> Row {

@@ -1,33 +1,72 @@
 import random
+import ./exact { square_exactly }
 import ./lucas_lehmer { FailedCheck, State }
-import ./remainder
+import ./reduce { limb_count }
 
-fn expect_exact(edit squarer: Squarer, take number: List<u64>) {
-  number[number.size - 1] &= u64.max_value() >> 1
-  var fast = List.filled(2 * number.size, u64(1)), exact = List.filled(2 * number.size, u64(2))
-  squarer.square(number, edit fast)
-  square_exactly(number, edit exact)
-  expect fast == exact
+// Returns the state that has these limbs, cut to a residue.
+fn state_of(exponent: Exponent, take limbs: List<u64>) -> State {
+  limbs.grow_to(limb_count(exponent), 0)
+  limbs.truncate(limb_count(exponent))
+  limbs[limbs.size - 1] &= (u64(1) << (exponent % 64)) - 1
+  if limbs.sum(limb => limb.count_ones()) == exponent { limbs[0] -= 1 }
+  check = remainder.of_limbs(limbs)
+  State.from_parts(exponent, 0, limbs, check) else panic("it fits")
 }
 
-test "agrees with exact multiplication on any number" (limbs: List<u64>, top: u64) {
-  var squarer = Squarer.new(limbs.size + 1)
-  expect_exact(edit squarer, limbs + [top])
+fn expect_exact(edit squarer: Squarer, take limbs: List<u64>) {
+  var plain = state_of(squarer.shape.exponent, limbs)
+  var fast = copy plain
+  plain.advance(2, square_exactly)
+  fast.advance_by(2, edit squarer)
+  expect fast == plain
+}
+
+fn random_limbs(exponent: Exponent) -> List<u64> {
+  var rng = random.new(1), limbs = List<u64>()
+  for _ in 0..limb_count(exponent) {
+    limbs.push((u64(rng.below(1 << 32)) << 32) | u64(rng.below(1 << 32)))
+  }
+
+  limbs
+}
+
+test "agrees with exact multiplication on any number" (limbs: List<u64>, more_bits: u8) {
+  var squarer = Squarer.new(max(64 * limbs.size, 256) + more_bits)
+  expect_exact(edit squarer, limbs)
+}
+
+test "agrees on random numbers, for any exponent" (more: u16) {
+  var squarer = Squarer.new(4096 + Int(more))
+  expect_exact(edit squarer, random_limbs(squarer.shape.exponent))
+}
+
+// Returns the largest exponent that needs no more places than this.
+fn largest_for(places: Size) -> Exponent {
+  var low = 2, high = 22 * runs * places
+  while low + 1 < high {
+    middle = (low + high) / 2
+    if Shape.new(middle).places <= places { low = middle } else { high = middle }
+  }
+
+  low
 }
 
 test "agrees on random numbers that fill each size of transform, or just overflow it" {
-  count = each(32, 40, 48, 56, 64, 112, 128, 320, 1024) + each(0, 1)
-  var rng = random.new(1), squarer = Squarer.new(count), number = List<u64>()
-  for _ in 0..count {
-    number.push((u64(rng.below(1 << 32)) << 32) | u64(rng.below(1 << 32)))
-  }
+  exponent = largest_for(each(16, 20, 24, 28, 32, 56, 64, 128, 320)) + each(0, 1)
+  var squarer = Squarer.new(exponent)
+  expect_exact(edit squarer, random_limbs(exponent))
+}
 
-  expect_exact(edit squarer, number)
+test "agrees wherever the number ends in a run, and in a digit" {
+  for exponent in 4096..4096 + 16 * 17 by 15 {
+    var squarer = Squarer.new(exponent)
+    expect_exact(edit squarer, random_limbs(exponent))
+  }
 }
 
 test "agrees on extreme digits and long carries, one after another" {
-  count = each(1, 32, 100)
-  var squarer = Squarer.new(count)
+  exponent = each(256, 2047, 6399, 6400)
+  var squarer = Squarer.new(exponent)
   for limb in [
     u64.max_value(),
     0x8000_8000_8000_8000,
@@ -36,24 +75,40 @@ test "agrees on extreme digits and long carries, one after another" {
     1,
     0,
   ] {
-    expect_exact(edit squarer, List.filled(count, limb))
+    expect_exact(edit squarer, List.filled(limb_count(exponent), limb))
   }
 }
 
-test "a number that's long enough to be shared among cores has the right remainder" {
-  number = List.filled_by(33_000, i => (u64(i * i) *% 0x9e37_79b9_7f4a_7c15) >> 1)
-  var squarer = Squarer.new(number.size), square = List.filled(2 * number.size, u64(0))
-  squarer.square(number, edit square)
-  root = remainder.of_limbs(number)
-  expect remainder.of_limbs(square) == remainder.multiply(root, root)
+test "a residue is stored as it was loaded, and after a step that takes it below zero" {
+  var squarer = Squarer.new(each(4096, 4111, 30_011))
+  for small in [u64(0), 1, 2] {
+    var plain = state_of(squarer.shape.exponent, [small])
+    var fast = copy plain
+    for steps in [0, 1] {
+      plain.advance(steps, square_exactly)
+      fast.advance_by(steps, edit squarer)
+      expect fast == plain
+    }
+  }
+}
+
+test "a number that's long enough to be shared among cores passes its checks" {
+  var state = state_of(2_112_001, random_limbs(2_112_001)), squarer = Squarer.new(2_112_001)
+  state.advance_by(1, edit squarer)
+  expect state.is_intact()
 }
 
 test "a damaged table fails the test's check, and doesn't panic" {
-  var squarer = Squarer.new(32), state = State.start(2039)
+  var squarer = Squarer.new(2039), state = State.start(2039)
   state.advance(20, square_exactly)
-  squarer.into_parts[3].re[5] = each(F64.nan(), F64.infinity(), 1e300, 0.0)
-  expect state.advance(
-    1,
-    (number, edit square) => squarer.square(number, edit square),
-  ) fails FailedCheck {}
+  squarer.folder.scales[9] = each(F64.nan(), F64.infinity(), 1e300, 0.0)
+  expect state.advance_by(1, edit squarer) fails FailedCheck {}
+}
+
+test "a damaged digit changes the stored residue's remainder, and doesn't panic" {
+  var squarer = Squarer.new(2039), residue = List.filled(limb_count(2039), u64(0))
+  squarer.load(residue)
+  squarer.number[each(0, 15)][each(0, 7)] = each(F32.nan(), F32.infinity(), -1e30, 1.0)
+  multiple = remainder.multiply(squarer.store(edit residue), remainder.of_mersenne(2039))
+  expect remainder.add(multiple, remainder.of_limbs(residue)) != 0
 }
