@@ -8,9 +8,6 @@ import math { tau }
 import ./butterfly { half_square, join, split }
 import ./row { Lanes, Point, Row, lanes, on_circle, zero_row }
 
-// A smaller block gains too little from being handed to an idle core.
-const min_rows_for_a_core = 4096
-
 // The blocks at one depth, each of which is split into `radix` parts. A block's root is a point
 // that depends on the block, times a turn that depends on the lane. Keeping the two apart makes the
 // tables eight times smaller.
@@ -66,10 +63,6 @@ pub fn square(edit rows: [Row], levels: [Level], block: Size) {
   first = block * level.radix
   if levels.size == 2 {
     square_last_blocks(edit rows, levels[1], first, part_size)
-  } else if part_size >= min_rows_for_a_core {
-    rows.parallel_chunks(part_size, (start, edit part) => {
-      square(edit part, levels[1..], first + start / part_size)
-    })
   } else {
     for i in 0..level.radix {
       square(edit rows.chunk(i, part_size), levels[1..], first + i)

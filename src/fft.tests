@@ -38,7 +38,7 @@ test "the error is what the shape expects, where the digits are longest" {
 fn checked_square(exponent: Exponent, damage: fn(edit Fft)) -> u64 {
   shape = Shape.new(exponent)
   var fft = Fft.new(shape.places), number = random_digits(shape)
-  var folder = Folder.new(shape, fft.scales)
+  var folder = Folder.new(shape, fft.scales, fft.columns)
   fft.square(number)
   damage(edit fft)
   step = folder.fold(fft, edit number)
@@ -50,7 +50,7 @@ test "a coefficient that's rounded wrongly changes the remainders that are check
   run = each(0, 1, 8, 61, 62, 63, 64, 100, 124)
   place = each(0, 8, 9, 15)
   wrong = checked_square(16_001, (edit fft) => {
-    edit row = fft.blocks[run / 16][place]
+    edit row = fft.by_columns[run / 16][place]
     edit coefficients = if run % 16 < 8 { row.re } else { row.im }
     coefficients[run % 8] += 1.0 / fft.scales[run]
   })

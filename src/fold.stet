@@ -3,6 +3,7 @@
 // Since 2^p is 1 there, the square's high half is shifted down and added to its low half. The
 // halves are cut at a digit's end, a few bits past p, so the shift is by whole digits less those
 // bits. The same pass sums the digits of the high half and of the result, for the step's check.
+import parallel
 import ./fft { Fft }
 import ./remainder { Remainder }
 import ./row { Lanes, Row, lanes, rounder }
@@ -29,8 +30,9 @@ data Piece { carries: Floats, sums: Step }
 // A longer piece's sums might not be exact.
 const max_piece_size = 1024
 
-pub fn Folder.new(shape: Shape, scales: [F64]) -> Folder {
-  var low_scales = [[0.0; runs]; 2], count = 1
+// There are at least as many pieces as the transform has columns, for the cores to share.
+pub fn Folder.new(shape: Shape, scales: [F64], columns: Size) -> Folder {
+  var low_scales = [[0.0; runs]; 2], count = columns
   for run in 0..=shape.digits() / shape.places { low_scales[0][run] = scales[run] }
   for run in 0..shape.digits() / shape.places { low_scales[1][run] = scales[run] }
   while shape.places / count > max_piece_size { count *= 2 }
@@ -41,9 +43,12 @@ pub fn Folder.new(shape: Shape, scales: [F64]) -> Folder {
 // Sets the number to the transform's square, less 2 and a multiple of the modulus.
 pub fn Folder.fold(edit self, fft: Fft, edit number: [Place]) -> Step {
   size = number.size / @pieces.size
-  for k in 0..@pieces.size {
-    @pieces[k] = @fold_piece(fft, k * size, edit number.chunk(k, size))
-  }
+  var pieces = replace(edit @pieces, [])
+  parallel.each_index(pieces.size, k => {
+    pieces[k] = @fold_piece(fft, k * size, edit number.chunk(k, size))
+  })
+
+  @pieces = pieces
 
   // The last piece's carries go to the start of the next run.
   var high: Remainder = 0, after: Remainder = 0, carries = [0.0; runs]

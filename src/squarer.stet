@@ -11,11 +11,10 @@ import ./shape { Place, Shape, runs }
 
 pub type Squarer { shape: Shape, fft: Fft, folder: Folder, number: List<Place> }
 
-pub fn Squarer.new(exponent: Exponent) -> Squarer { with_shape(Shape.new(exponent)) }
-
-fn with_shape(shape: Shape) -> Squarer {
+pub fn Squarer.new(exponent: Exponent) -> Squarer {
+  shape = Shape.new(exponent)
   fft = Fft.new(shape.places)
-  folder = Folder.new(shape, fft.scales)
+  folder = Folder.new(shape, fft.scales, fft.columns)
   Squarer { shape, fft, folder, number: List.filled(shape.places, [F32(0); runs]) }
 }
 

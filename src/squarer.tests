@@ -52,7 +52,7 @@ fn largest_for(places: Size) -> Exponent {
 }
 
 test "agrees on random numbers that fill each size of transform, or just overflow it" {
-  exponent = largest_for(each(16, 20, 24, 28, 32, 56, 64, 128, 320)) + each(0, 1)
+  exponent = largest_for(each(16, 20, 24, 28, 32, 56, 64, 128, 256, 320)) + each(0, 1)
   var squarer = Squarer.new(exponent)
   expect_exact(edit squarer, random_limbs(exponent))
 }
@@ -92,8 +92,9 @@ test "a residue is stored as it was loaded, and after a step that takes it below
   }
 }
 
-test "a number that's long enough to be shared among cores passes its checks" {
-  var state = state_of(2_112_001, random_limbs(2_112_001)), squarer = Squarer.new(2_112_001)
+test "a number that's long enough for the most columns passes its checks" {
+  var state = state_of(5_000_011, random_limbs(5_000_011)), squarer = Squarer.new(5_000_011)
+  expect squarer.fft.columns == 64
   state.advance_by(1, edit squarer)
   expect state.is_intact()
 }
