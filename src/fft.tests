@@ -38,7 +38,7 @@ test "the error is what the shape expects, where the digits are longest" {
 fn checked_square(exponent: Exponent, damage: fn(edit Fft)) -> u64 {
   shape = Shape.new(exponent)
   var fft = Fft.new(shape.places), number = random_digits(shape)
-  var folder = Folder.new(shape, fft.scales, fft.columns)
+  folder = Folder.new(shape, fft.scales, fft.columns)
   fft.square(number)
   damage(edit fft)
   step = folder.fold(fft, edit number)

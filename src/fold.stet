@@ -6,56 +6,58 @@
 import parallel
 import ./fft { Fft }
 import ./remainder { Remainder }
-import ./row { Lanes, Row, lanes, rounder }
+import ./row { Lanes, lanes, rounder }
 import ./shape { Place, Shape, runs, spare_digits }
+import ./tally { Half, Tally, all, loaded, mul_add, split_digits, zeros }
 
 // For a step, before^2 = quotient * (2^p - 1) + after + 2. These are the remainders of those two.
 pub data Step { quotient: Remainder, after: Remainder }
 
-// One number for each run.
-type Floats = [F64; runs]
-
+// The high half begins partway through a run, so each half has one set of scales for its first
+// places, and another for the rest. The low half's are 0 for the runs of the high one.
 pub data Folder {
   shape: Shape,
-  scales: List<F64>,
-  // The same, with zeros for the high half. That begins partway through a run, so the first is for
-  // the places before that, and the second for the rest.
-  low_scales: [Floats; 2],
-  pieces: List<Piece>,
+  low_scales: [[Half; 2]; 2],
+  high_scales: [[Half; 2]; 2],
+  piece_count: Size,
 }
 
 // The places are cut into pieces, each of which starts with no carries.
-data Piece { carries: Floats, sums: Step }
-
-// A longer piece's sums might not be exact.
-const max_piece_size = 1024
+data Piece { carries: [F64; runs] = [0.0; runs], sums: Step = Step { quotient: 0, after: 0 } }
 
 // There are at least as many pieces as the transform has columns, for the cores to share.
 pub fn Folder.new(shape: Shape, scales: [F64], columns: Size) -> Folder {
-  var low_scales = [[0.0; runs]; 2], count = columns
-  for run in 0..=shape.digits() / shape.places { low_scales[0][run] = scales[run] }
-  for run in 0..shape.digits() / shape.places { low_scales[1][run] = scales[run] }
-  while shape.places / count > max_piece_size { count *= 2 }
-  empty = Piece { carries: [0.0; runs], sums: Step { quotient: 0, after: 0 } }
-  Folder { shape, scales: scales.list(), low_scales, pieces: List.filled(count, empty) }
+  var piece_count = columns
+  while shape.places / piece_count > tally.max_places { piece_count *= 2 }
+  top_run = shape.digits() / shape.places
+  Folder {
+    shape,
+    low_scales: [halves_of(scales[..top_run + 1]), halves_of(scales[..top_run])],
+    high_scales: [halves_of(scales[top_run..][..runs]), halves_of(scales[top_run + 1..][..runs])],
+    piece_count,
+  }
+}
+
+inline fn halves_of(numbers: [F64]) -> [Half; 2] {
+  var halves = [zeros; 2]
+  for run, number in numbers { halves[run / 32][run / lanes % 4][run % lanes] = number }
+  halves
 }
 
 // Sets the number to the transform's square, less 2 and a multiple of the modulus.
-pub fn Folder.fold(edit self, fft: Fft, edit number: [Place]) -> Step {
-  size = number.size / @pieces.size
-  var pieces = replace(edit @pieces, [])
+pub fn Folder.fold(self, fft: Fft, edit number: [Place]) -> Step {
+  size = number.size / @piece_count
+  var pieces = List.filled(@piece_count, Piece {})
   parallel.each_index(pieces.size, k => {
     pieces[k] = @fold_piece(fft, k * size, edit number.chunk(k, size))
   })
 
-  @pieces = pieces
-
   // The last piece's carries go to the start of the next run.
   var high: Remainder = 0, after: Remainder = 0, carries = [0.0; runs]
-  carries[1..].copy_from(@pieces[@pieces.size - 1].carries[..runs - 1])
-  for k, piece in @pieces {
+  carries[1..].copy_from(pieces[pieces.size - 1].carries[..runs - 1])
+  for k, piece in pieces {
     add_carries(
-      if k == 0 { carries } else { @pieces[k - 1].carries },
+      if k == 0 { carries } else { pieces[k - 1].carries },
       @shape.base(),
       edit number[k * size..][..spare_digits],
     )
@@ -73,170 +75,152 @@ pub fn Folder.fold(edit self, fft: Fft, edit number: [Place]) -> Step {
   }
 }
 
-// The high half is copied this many places at a time, so that its runs can be read from any lane.
-const span_size = 16
-const groups_copied = 5
+// Some places in a row, and where the high half has the coefficients that are added to them.
+data Span { place: Size, high_run: Size, high_place: Size, first_bit: tally.Bit }
 
 simd fn Folder.fold_piece(self, fft: Fft, first: Size, edit places: [Place]) -> Piece {
   shape = @shape
-  (top_run, top_place) = (shape.digits() / shape.places, shape.digits() % shape.places)
-  (base, shift) = (shape.base(), F64(1 << shape.excess_bits()))
-  var low_carries = [[rounder; lanes]; 8], high_carries = [[rounder; lanes]; 8]
-  var low_sums = [[[0.0; lanes]; 8]; bins], high_sums = [[[0.0; lanes]; 8]; bins]
-  var high = [[0.0; 2 * lanes * groups_copied]; span_size]
-  if first == 0 { low_carries[0] = less_two }
+  var low = Tally {}, high = Tally {}
+  if first == 0 { low.carries[0][0][0] -= 2.0 }
 
-  var done = 0, bit: Bit = 0
+  // A span ends where either half reaches the end of a tile, or the scales change.
+  (top_run, top_place) = (shape.digits() / shape.places, shape.digits() % shape.places)
+  var done = 0
   while done < places.size {
     place = first + done
-    (high_run, high_place) = if place + top_place < shape.places {
-      (top_run, place + top_place)
-    } else {
-      (top_run + 1, place + top_place - shape.places)
+    wraps = Int(place + top_place >= shape.places)
+    span = Span {
+      place,
+      high_run: top_run + wraps,
+      high_place: place + top_place - wraps * shape.places,
+      first_bit: done * shape.digit_bits % remainder.bits,
     }
 
+    var size = min(fft.coefficients(0, place).size, fft.coefficients(0, span.high_place).size)
+    size = min(size, if place < top_place { top_place - place } else { size })
+    edit digits = places[done..][..min(size, places.size - done)]
     low_scales = @low_scales[Int(place >= top_place)]
-    high_scales = @scales[high_run..][..runs]
-    group = min(high_run / 16, 8 - groups_copied)
-    offset = high_run - 16 * group
-
-    var size = min(
-      min(span_size, places.size - done),
-      min(fft.coefficients(0, place).size, fft.coefficients(0, high_place).size),
-    )
-    if place < top_place { size = min(size, top_place - place) }
-    for g in 0..groups_copied {
-      for j, row in fft.coefficients(group + g, high_place)[..size] {
-        for k in 0..lanes {
-          (high[j][16 * g + k], high[j][16 * g + lanes + k]) = (row.re[k], row.im[k])
-        }
-      }
+    if span.high_run % 16 < lanes {
+      @fold_span<0>(fft, span, low_scales, @high_scales[wraps], edit low, edit high, edit digits)
+    } else {
+      @fold_span<1>(fft, span, low_scales, @high_scales[wraps], edit low, edit high, edit digits)
     }
 
-    (a, b) = (fft.coefficients(0, place)[..size], fft.coefficients(1, place)[..size])
-    (c, d) = (fft.coefficients(2, place)[..size], fft.coefficients(3, place)[..size])
-    edit span = places[done..][..size]
-    for j in 0..size {
-      low = [a[j].re, a[j].im, b[j].re, b[j].im, c[j].re, c[j].im, d[j].re, d[j].im]
-      (bin, weight) = (bit / bin_bits, weights[bit])
-      for part in 0..8 {
-        for k in 0..lanes {
-          run = lanes * part + k
-          (high_digit, high_carry) = split_digit(
-            high[j][offset + run].mul_add(high_scales[run], high_carries[part][k]),
-            base,
-          )
-          total =
-            high_digit.mul_add(shift, low[part][k].mul_add(low_scales[run], low_carries[part][k]))
-          (digit, carry) = split_digit(total, base)
-          (high_carries[part][k], low_carries[part][k]) = (high_carry, carry)
-          high_sums[bin][part][k] = high_digit.mul_add(weight, high_sums[bin][part][k])
-          low_sums[bin][part][k] = digit.mul_add(weight, low_sums[bin][part][k])
-          span[j][run] = F32(digit)
-        }
-      }
-
-      bit = (bit + shape.digit_bits) % remainder.bits
-    }
-
-    done += size
+    done += digits.size
   }
 
+  shift = F64(1 << shape.excess_bits())
   var carries = [0.0; runs]
-  for part in 0..8 {
-    for k in 0..lanes {
-      high_carries[part][k] -= rounder
-      low_carries[part][k] = high_carries[part][k].mul_add(shift, low_carries[part][k] - rounder)
-      carries[lanes * part + k] = low_carries[part][k]
+  for half in 0..2 {
+    high_carries = mul_add(all(rounder), all(-1.0), high.carries[half])
+    low.carries[half] = mul_add(high_carries, all(shift), low.carries[half])
+    for part in 0..4 {
+      for k in 0..lanes {
+        carries[32 * half + lanes * part + k] = low.carries[half][part][k] - rounder
+      }
     }
   }
 
   Piece {
     carries,
     sums: Step {
-      quotient: remainder_of(high_sums, high_carries, bit, first, shape),
-      after: remainder_of(low_sums, low_carries, bit, first, shape),
+      quotient: high.remainder(first, places.size, shape),
+      after: low.remainder(first, places.size, shape),
     },
   }
 }
 
-const less_two: Lanes = [
-  rounder - 2.0,
-  rounder,
-  rounder,
-  rounder,
-  rounder,
-  rounder,
-  rounder,
-  rounder,
-]
+// The high half's first run is in the real parts of a group if `skip` is 0, and else the imaginary.
+simd fn Folder.fold_span<skip>(
+  self,
+  fft: Fft,
+  span: Span,
+  low_scales: [Half; 2],
+  high_scales: [Half; 2],
+  edit low: Tally,
+  edit high: Tally,
+  edit places: [Place],
+) {
+  (bits, base, shift) = (@shape.digit_bits, @shape.base(), F64(1 << @shape.excess_bits()))
+  var picks = [u64(0); lanes]
+  for k in 0..lanes { picks[k] = u64(span.high_run % lanes + k) }
 
-// Takes a whole number plus the rounder. Returns its lowest digit, and the rest plus the rounder.
-inline fn split_digit(total: F64, base: F64) -> (F64, F64) {
-  carry = total.mul_add(1.0 / base, rounder - rounder / base)
-  (total - carry.mul_add(base, rounder - rounder * base), carry)
-}
+  for half in 0..2 {
+    group = span.high_run / 16 + 2 * half
+    a = fft.coefficients(2 * half, span.place)[..places.size]
+    b = fft.coefficients(2 * half + 1, span.place)[..places.size]
+    c = fft.coefficients(group, span.high_place)[..places.size]
+    d = fft.coefficients(group + 1, span.high_place)[..places.size]
+    e = fft.coefficients(min(group + 2, 7), span.high_place)[..places.size]
 
-// Modulo 2^61 - 1, a digit's weight is 2^bit for a bit below 61. Those are dealt into three bins,
-// so that a bin's sum fits in a float.
-type Bit = Int where 0 <= it < remainder.bits
-const bins = 3
-const bin_bits = 21
-const weights: List<F64> = List.filled_by(remainder.bits, bit => F64(1 << (bit % bin_bits)))
+    var low_carries = loaded(low.carries[half]), high_carries = loaded(high.carries[half])
+    var bit = span.first_bit
+    for j in 0..places.size {
+      highs = [c[j].re, c[j].im, d[j].re, d[j].im, e[j].re, e[j].im]
+      var aligned = zeros
+      for part in 0..4 {
+        aligned[part] = pick(highs[part + skip], highs[part + skip + 1], picks)
+      }
 
-type Sums = [Lanes; 8]
+      high_totals = mul_add(aligned, high_scales[half], high_carries)
+      low_totals = mul_add([a[j].re, a[j].im, b[j].re, b[j].im], low_scales[half], low_carries)
 
-// Returns the remainder of a piece's digits and carries. The carries' weight is 2^end.
-inline fn remainder_of(
-  sums: [Sums; bins],
-  carries: Sums,
-  end: Bit,
-  first: Size,
-  shape: Shape,
-) -> Remainder {
-  run_bits = shape.places * shape.digit_bits % remainder.bits
-  var totals = lane_totals(carries, run_bits, end)
-  for bin in 0..bins {
-    more = lane_totals(sums[bin], run_bits, bin * bin_bits)
-    for k in 0..lanes { totals[k] = remainder.shorten(totals[k] +% more[k]) }
-  }
-
-  var total: u64 = 0
-  for k in reverse 0..lanes { total = remainder.shift(total, run_bits) +% totals[k] }
-  remainder.times_power_of_two(total % remainder.modulus, first * shape.digit_bits)
-}
-
-// Adds up the eight runs in each lane by Horner's rule, and multiplies by 2^bit. The sums wrap so
-// that a damaged float gives a wrong remainder, and not a panic.
-inline fn lane_totals(sums: Sums, run_bits: Bit, bit: Bit) -> [u64; lanes] {
-  part_bits = lanes * run_bits % remainder.bits
-  var totals = [u64(0); lanes]
-  for part in 0..8 {
-    for k in 0..lanes {
-      positive = (sums[7 - part][k] + rounder).bits() +% (remainder.modulus -% rounder.bits())
-      totals[k] = remainder.shift(totals[k], part_bits) +% positive
+      (high_digits, high_rest) = split_digits(high_totals, base)
+      (digits, low_rest) = split_digits(mul_add(high_digits, all(shift), low_totals), base)
+      (high_carries, low_carries) = (high_rest, low_rest)
+      high.add(half, high_digits, bit)
+      low.add(half, digits, bit)
+      store(digits, half, edit places[j])
+      bit += if bit + bits < remainder.bits { bits } else { bits - remainder.bits }
     }
-  }
 
-  for k in 0..lanes { totals[k] = remainder.shift(totals[k], bit) }
-  totals
+    (low.carries[half], high.carries[half]) = (loaded(low_carries), loaded(high_carries))
+  }
+}
+
+// Returns the lanes that have these numbers, counting through both.
+inline fn pick(first: Lanes, second: Lanes, picks: [u64; lanes]) -> Lanes {
+  var both = [0.0; 2 * lanes], picked = [0.0; lanes]
+  for k in 0..lanes { (both[k], both[lanes + k]) = (first[k], second[k]) }
+  for k in 0..lanes { picked[k] = both[Int(picks[k] & 15)] }
+  picked
+}
+
+inline fn store(digits: Half, half: Size, edit place: Place) {
+  for part in 0..4 {
+    for k in 0..lanes { place[32 * half + lanes * part + k] = F32(digits[part][k]) }
+  }
 }
 
 // By the last place, what's left of a carry is too small to matter to its digit's size.
-simd fn add_carries(amounts: Floats, base: F64, edit places: [Place]) {
+simd fn add_carries(amounts: [F64; runs], base: F64, edit places: [Place]) {
   require places.size == spare_digits
 
-  var carries = [0.0; runs]
-  for run in 0..runs { carries[run] = amounts[run] + rounder }
-  for edit place in places[..spare_digits - 1] {
-    for run in 0..runs {
-      (digit, carry) = split_digit(carries[run] + F64(place[run]), base)
-      (place[run], carries[run]) = (F32(digit), carry)
+  for half in 0..2 {
+    var totals = zeros
+    for part in 0..4 {
+      for k in 0..lanes {
+        totals[part][k] = amounts[32 * half + lanes * part + k] + rounder
+      }
+    }
+
+    for j in 0..spare_digits {
+      for part in 0..4 {
+        for k in 0..lanes {
+          totals[part][k] += F64(places[j][32 * half + lanes * part + k])
+        }
+      }
+
+      (digits, carries) = split_digits(totals, base)
+      if j < spare_digits - 1 {
+        store(digits, half, edit places[j])
+      } else {
+        store(mul_add(all(rounder), all(-1.0), totals), half, edit places[j])
+      }
+
+      totals = loaded(carries)
     }
   }
-
-  edit last = places[spare_digits - 1]
-  for run in 0..runs { last[run] += F32(carries[run] - rounder) }
 }
 
 // Moves the spare digits to the bottom of the number, and returns their value.

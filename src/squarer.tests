@@ -102,7 +102,7 @@ test "a number that's long enough for the most columns passes its checks" {
 test "a damaged table fails the test's check, and doesn't panic" {
   var squarer = Squarer.new(2039), state = State.start(2039)
   state.advance(20, square_exactly)
-  squarer.folder.scales[9] = each(F64.nan(), F64.infinity(), 1e300, 0.0)
+  squarer.folder.low_scales[1][0][0][3] = each(F64.nan(), F64.infinity(), 1e300, 0.0)
   expect state.advance_by(1, edit squarer) fails FailedCheck {}
 }
 
