@@ -2,10 +2,10 @@
 //
 // A block of coefficients is split into two, four or eight remainders, each is squared in the same
 // way, and the results are joined. That's a fast Fourier transform in which a whole block shares
-// one root, and nothing has to be reordered. Splitting stops at leaves of 4 to 7 rows, which are
-// squared term by term. That costs no more than splitting them, and allows more lengths.
+// one root, and nothing has to be reordered. Splitting stops at leaves of 4 to 11 rows, which are
+// squared term by term. That costs little more than splitting them, and allows more lengths.
 import math { tau }
-import ./butterfly { half_square, join, split }
+import ./butterfly { half_square, join, part_roots, split }
 import ./row { Lanes, Point, Row, lanes, on_circle, zero_row }
 
 // The blocks at one depth, each of which is split into `radix` parts. A block's root is a point
@@ -107,34 +107,39 @@ inline fn join_rows<r>(edit rows: [Row], part_size: Size, powers: [Row; r]) {
 }
 
 fn square_last_blocks(edit rows: [Row], level: Level, first: Size, block_size: Size) {
-  match block_size / 4 {
-    4 => square_leaves<4>(edit rows, level, first)
-    5 => square_leaves<5>(edit rows, level, first)
-    6 => square_leaves<6>(edit rows, level, first)
-    else => square_leaves<7>(edit rows, level, first)
+  match level.radix {
+    2 => square_blocks_of<2>(edit rows, level, first, block_size / 2)
+    4 => square_blocks_of<4>(edit rows, level, first, block_size / 4)
+    else => square_blocks_of<8>(edit rows, level, first, block_size / 8)
   }
 }
 
-// Squares blocks of four leaves of n rows. The leaves' values of c are v, -v, iv and -iv.
-simd fn square_leaves<n>(edit rows: [Row], level: Level, first: Size) {
-  for i in 0..rows.size / (4 * n) {
-    edit block = rows.chunk(i, 4 * n)
-    powers = level.powers<4>(first + i)
-    split_rows<4>(edit block, n, powers)
-    v = powers[1]
-    square_leaf<n>(edit block, 0, v)
-    square_leaf<n>(edit block, n, v.times_i().times_i())
-    square_leaf<n>(edit block, 2 * n, v.times_i())
-    square_leaf<n>(edit block, 3 * n, v.times_i().times_i().times_i())
-    join_rows<4>(edit block, n, powers)
+fn square_blocks_of<r>(edit rows: [Row], level: Level, first: Size, leaf_size: Size) {
+  match leaf_size {
+    4 => square_leaves<r, 4>(edit rows, level, first)
+    5 => square_leaves<r, 5>(edit rows, level, first)
+    6 => square_leaves<r, 6>(edit rows, level, first)
+    7 => square_leaves<r, 7>(edit rows, level, first)
+    9 => square_leaves<r, 9>(edit rows, level, first)
+    else => square_leaves<r, 11>(edit rows, level, first)
   }
 }
 
-inline fn square_leaf<n>(edit rows: [Row], at: Size, c: Row) {
-  require at + n <= rows.size
+// Squares blocks of r leaves of n rows.
+simd fn square_leaves<r, n>(edit rows: [Row], level: Level, first: Size) {
+  for i in 0..rows.size / (r * n) {
+    edit block = rows.chunk(i, r * n)
+    powers = level.powers<r>(first + i)
+    split_rows<r>(edit block, n, powers)
+    for leaf, c in part_roots<r>(powers) { square_leaf<n>(edit block.chunk(leaf, n), c) }
+    join_rows<r>(edit block, n, powers)
+  }
+}
+
+inline fn square_leaf<n>(edit rows: [Row], c: Row) {
+  require rows.size == n
 
   var terms = [zero_row; n]
-  for j in 0..n { terms[j] = rows[at + j] }
-  square = half_square<n>(terms, c)
-  for j in 0..n { rows[at + j] = square[j] }
+  for j in 0..n { terms[j] = rows[j] }
+  for j in 0..n { rows[j] = half_square<n>(terms, c, j) }
 }

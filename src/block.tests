@@ -20,6 +20,11 @@ test "agrees with squaring term by term, for each kind of leaf and split" {
     ([4], 5),
     ([4], 6),
     ([4], 7),
+    ([4], 9),
+    ([2], 5),
+    ([2], 11),
+    ([8], 9),
+    ([4, 8], 4),
     ([2, 4], 4),
     ([2, 4], 7),
     ([4, 4], 5),

@@ -64,20 +64,23 @@ pub inline fn join_unturned<r>(y: [Row; r]) -> [Row; r] {
   x
 }
 
-// Returns half of the terms' square, modulo t^n - c.
-pub inline fn half_square<n>(terms: [Row; n], c: Row) -> [Row; n] {
-  var square = [zero_row; n]
-  for j in 0..n {
-    // Since t^n is c, the coefficient of t^(j + n) wraps around to t^j.
-    low = half_coefficient<n>(terms, j)
-    square[j] = if j == n - 1 {
-      low
-    } else {
-      low.plus_product(half_coefficient<n>(terms, j + n), c)
-    }
+// Returns the value of c for each of the remainders that `split` leaves.
+pub inline fn part_roots<r>(powers: [Row; r]) -> [Row; r] {
+  var roots = [zero_row; r]
+  for pair in 0..r / 2 {
+    root = powers[if pair < 2 { 1 } else { 0 }]
+    roots[2 * pair] = if pair % 2 == 0 { root } else { root.times_i() }
+    roots[2 * pair + 1] = zero_row.minus(roots[2 * pair])
   }
 
-  square
+  roots
+}
+
+// Returns one coefficient of half of the terms' square, modulo t^n - c.
+pub inline fn half_square<n>(terms: [Row; n], c: Row, power: Int) -> Row {
+  // Since t^n is c, the coefficient of t^(power + n) wraps around.
+  low = half_coefficient<n>(terms, power)
+  if power == n - 1 { low } else { low.plus_product(half_coefficient<n>(terms, power + n), c) }
 }
 
 inline fn half_coefficient<n>(terms: [Row; n], power: Int) -> Row {

@@ -6,7 +6,7 @@
 import ./block { Level }
 import ./ends { first_pass, lane_turns, last_pass }
 import ./row { Row, zero_row }
-import ./shape { Place, runs }
+import ./shape { Place, leaf_size, runs }
 import ./tiles { Tile }
 
 pub type Fft {
@@ -22,9 +22,9 @@ pub type Fft {
 pub fn Fft.new(places: Size) -> Fft {
   columns = if places >= 4096 { 64 } else if places >= 256 { 8 } else { 1 }
   tile_size = places / columns
-  leaves = 1 << (tile_size.bit_width() - 3)
+  leaves = tile_size / leaf_size(places)
   var levels = List<Level>(), blocks = 1
-  for radix in radixes(8 * columns) + radixes(leaves / 4) + [4] {
+  for radix in radixes(8 * columns) + radixes(leaves) {
     levels.push(Level.new(blocks, radix, lane_turns))
     blocks *= radix
   }

@@ -20,7 +20,7 @@ fn Fft.coefficient(self, run: Size, place: Size) -> F64 {
 }
 
 test "the error is what the shape expects, where the digits are longest" {
-  shape = Shape.new(each(22_000, 39_000, 89_000, 131_000, 340_000))
+  shape = Shape.new(each(11_000, 22_000, 39_000, 89_000, 101_000, 131_000, 340_000, 470_000))
   var fft = Fft.new(shape.places), total = 0.0
   fft.square(random_digits(shape))
   for run in 0..2 * runs {
@@ -46,14 +46,14 @@ fn checked_square(exponent: Exponent, damage: fn(edit Fft)) -> u64 {
 }
 
 test "a coefficient that's rounded wrongly changes the remainders that are checked" {
-  right = checked_square(16_001, (edit _fft) => {})
+  right = checked_square(20_011, (edit _fft) => {})
   run = each(0, 1, 8, 61, 62, 63, 64, 100, 124)
   place = each(0, 8, 9, 15)
-  wrong = checked_square(16_001, (edit fft) => {
+  wrong = checked_square(20_011, (edit fft) => {
     edit row = fft.by_columns[run / 16][place]
     edit coefficients = if run % 16 < 8 { row.re } else { row.im }
     coefficients[run % 8] += 1.0 / fft.scales[run]
   })
 
-  expect wrong == remainder.add(right, remainder.times_power_of_two(1, 16 * (16 * run + place)))
+  expect wrong == remainder.add(right, remainder.times_power_of_two(1, 20 * (16 * run + place)))
 }

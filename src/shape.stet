@@ -15,25 +15,35 @@ pub const spare_digits = 4
 pub type Shape {
   pub readonly exponent: Exponent,
   pub readonly digit_bits: DigitBits,
-  pub readonly places: Size,  // 4 to 7 times a power of two, and at least 16
+  pub readonly places: Size,  // a leaf's size times 2, 4, 8 or a higher power of two
 }
 
 // Returns the shape with the fewest places, and for those the shortest digits.
 pub fn Shape.new(exponent: Exponent) -> Shape {
-  var places = 16
+  var scale = 1
   loop {
-    for digit_bits in 16..=22 {
-      shape = Shape { exponent, digit_bits, places }
-      if shape.is_usable() { return shape }
+    for multiple in [8, 9, 10, 11, 12, 14] {
+      for digit_bits in 16..=22 {
+        shape = Shape { exponent, digit_bits, places: multiple * scale }
+        if shape.is_usable() { return shape }
+      }
     }
 
-    places += 1 << (places.bit_width() - 3)
+    scale *= 2
   }
+}
+
+// The transform splits this many places down to leaves of 4, 5, 6, 7, 9 or 11.
+pub fn leaf_size(places: Size) -> Size {
+  multiple = places >> (places.bit_width() - 4)
+  if multiple % 2 == 0 { multiple / 2 } else { multiple }
 }
 
 fn Shape.is_usable(self) -> Bool {
   fills_whole_limbs = 8 * @places * @digit_bits % 64 == 0
-  fills_whole_limbs and @digits() + spare_digits <= runs * @places and @typical_error() <= max_error
+  can_be_split = @places % 2 == 0
+  has_room = @digits() + spare_digits <= runs * @places
+  can_be_split and fills_whole_limbs and has_room and @typical_error() <= max_error
 }
 
 // A coefficient is rounded wrongly if its error reaches a half, which is ten times this.

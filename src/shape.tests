@@ -5,7 +5,7 @@ test "every exponent fits its shape, which wastes at most a quarter of its bits"
   expect shape.digits() * shape.digit_bits == exponent + shape.excess_bits()
   expect 1 <= shape.excess_bits() <= shape.digit_bits
   expect shape.digits() + spare_digits <= runs * shape.places
-  expect shape.places == 16 or 4 * exponent >= 3 * runs * shape.places * shape.digit_bits
+  expect shape.places == 8 or 4 * exponent >= 3 * runs * shape.places * shape.digit_bits
 }
 
 fn sizes(exponent: Exponent) -> (Size, Int) {
@@ -14,9 +14,9 @@ fn sizes(exponent: Exponent) -> (Size, Int) {
 }
 
 test sizes {
-  4096          => (16, 16)
-  100_391       => (80, 20)
-  13_466_917    => (12_288, 18)
+  4096          => (8, 16)
+  100_391       => (72, 22)
+  13_466_917    => (11_264, 19)
   136_279_841   => (114_688, 19)
   4_294_967_295 => (4_194_304, 17)
 }

@@ -52,7 +52,9 @@ fn largest_for(places: Size) -> Exponent {
 }
 
 test "agrees on random numbers that fill each size of transform, or just overflow it" {
-  exponent = largest_for(each(16, 20, 24, 28, 32, 56, 64, 128, 256, 320)) + each(0, 1)
+  exponent = largest_for(
+    each(8, 10, 12, 14, 16, 18, 20, 22, 24, 28, 32, 56, 64, 72, 88, 128, 256, 320)
+  ) + each(0, 1)
   var squarer = Squarer.new(exponent)
   expect_exact(edit squarer, random_limbs(exponent))
 }
@@ -109,7 +111,7 @@ test "a damaged table fails the test's check, and doesn't panic" {
 test "a damaged digit changes the stored residue's remainder, and doesn't panic" {
   var squarer = Squarer.new(2039), residue = List.filled(limb_count(2039), u64(0))
   squarer.load(residue)
-  squarer.number[each(0, 15)][each(0, 7)] = each(F32.nan(), F32.infinity(), -1e30, 1.0)
+  squarer.number[each(0, 7)][each(0, 7)] = each(F32.nan(), F32.infinity(), -1e30, 1.0)
   multiple = remainder.multiply(squarer.store(edit residue), remainder.of_mersenne(2039))
   expect remainder.add(multiple, remainder.of_limbs(residue)) != 0
 }
