@@ -19,8 +19,13 @@ pub type Fft {
   pub readonly scales: List<F64>,
 }
 
+// A transform with one column is too short to be worth sharing among cores.
+pub fn columns_for(places: Size) -> Size {
+  if places >= 4096 { 64 } else if places >= 256 { 8 } else { 1 }
+}
+
 pub fn Fft.new(places: Size) -> Fft {
-  columns = if places >= 4096 { 64 } else if places >= 256 { 8 } else { 1 }
+  columns = columns_for(places)
   tile_size = places / columns
   leaves = tile_size / leaf_size(places)
   var levels = List<Level>(), blocks = 1

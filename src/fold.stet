@@ -17,8 +17,8 @@ pub data Step { quotient: Remainder, after: Remainder }
 // places, and another for the rest. The low half's are 0 for the runs of the high one.
 pub data Folder {
   shape: Shape,
-  low_scales: [[Half; 2]; 2],
-  high_scales: [[Half; 2]; 2],
+  low_scales: List<[Half; 2]>,
+  high_scales: List<[Half; 2]>,
   piece_count: Size,
 }
 

@@ -5,7 +5,7 @@ import ./finding { Finding }
 import ./lucas_lehmer { FailedCheck, State }
 import ./mersenne { Exponent }
 import ./reduce
-import ./squarer { Squarer }
+import ./squarer { Squarer, is_shared_among_cores }
 import ./trial { Bits, Span }
 
 // An amount of computing, in units of about a nanosecond. It's estimated and not timed, so that a
@@ -15,7 +15,12 @@ pub type Work = Size
 const candidate_work = 1
 
 // A shorter number is squared sooner term by term.
-const min_exponent_to_transform = 4096
+const min_exponent_to_transform = 5000
+
+// Loading a squarer and storing its result cost about as much as a step. So a slice takes this many
+// steps, unless that would make it over `max_stretch` times as long.
+const min_steps_to_transform = 32
+const max_stretch = 50
 
 pub type Stage =
   | factoring(Span)
@@ -27,7 +32,7 @@ pub data Job {
   exponent: Exponent,
   stage: Stage,
   failed_checks: Size = 0,   // since the last slice that passed
-  squarer: Squarer? = none,  // made when it's first needed, since it's large
+  squarer: Squarer? = none,  // kept between slices if it's slow to make
 }
 
 pub fn Job.new(exponent: Exponent, factor_bits: Bits) -> Job {
@@ -40,17 +45,20 @@ pub fn Job.new(exponent: Exponent, factor_bits: Bits) -> Job {
 
 pub fn testing_from(take state: State) -> Stage { :testing(copy state, state) }
 
-// Returns how much of a slice the job can fill.
-pub fn Job.work_in(self, slice: Work) -> Work {
-  work_left = match @stage {
+pub fn Job.is_done(self) -> Bool { @stage is :done(_) }
+
+// Assumes that no factor will be found.
+pub fn Job.work_left(self) -> i128 {
+  match @stage {
     :factoring(ks) =>
       i128(ks.end - ks.next) * candidate_work + i128(@exponent) * step_work(@exponent)
     :testing(good, _) => i128(good.steps_left()) * step_work(@exponent)
     :done(_) => 0
   }
-
-  Int(min(work_left, slice))
 }
+
+// Returns how much of a slice the job can fill.
+pub fn Job.work_in(self, slice: Work) -> Work { Int(min(@work_left(), slice)) }
 
 // Does about this much work on each core that it can use, and at least one step. If a check fails,
 // none of it is kept.
@@ -73,7 +81,8 @@ fn Job.work_on_stage(edit self, work: Work, cores: Size) {
   match edit @stage {
     :factoring(ks) => @stage = try_factors(@exponent, ks, work * cores)
     :testing(good, spare) => {
-      steps = max(work / step_work(@exponent), 1)
+      is_shared = is_shared_among_cores(@exponent)
+      steps = steps_in(if is_shared { work * cores } else { work }, @exponent)
 
       // A rounding error would come back on every try, so the third does without floats.
       if @failed_checks >= 2 or @exponent < min_exponent_to_transform {
@@ -82,7 +91,7 @@ fn Job.work_on_stage(edit self, work: Work, cores: Size) {
         // A failed check drops the squarer, as the fault may be in its tables.
         var squarer = @squarer.take() else Squarer.new(@exponent)
         good.advance_by(steps, edit squarer)
-        if good.steps_left() > 0 { @squarer = squarer }
+        if is_shared and good.steps_left() > 0 { @squarer = squarer }
       }
 
       if good.steps_left() > 0 {
@@ -107,4 +116,14 @@ fn try_factors(exponent: Exponent, ks: Span, work: Work) -> Stage {
   testing_from(State.start(exponent))
 }
 
-fn step_work(exponent: Exponent) -> Work { 400 + 28 * reduce.limb_count(exponent) }
+fn steps_in(work: Work, exponent: Exponent) -> Size {
+  steps = max(work / step_work(exponent), 1)
+  if exponent < min_exponent_to_transform { return steps }
+  max(steps, min(min_steps_to_transform, max_stretch * work / step_work(exponent)))
+}
+
+fn step_work(exponent: Exponent) -> Work {
+  limbs = reduce.limb_count(exponent)
+  if exponent < min_exponent_to_transform { return 400 + 28 * limbs }
+  1000 + limbs * exponent.bit_width() * 3 / 4
+}

@@ -36,13 +36,33 @@ test "a state that's damaged in memory is replaced by its spare" {
   expect finish(edit job) == line(101, 0)
 }
 
+fn steps_taken(job: Job) -> Size {
+  :testing(good, _) = job.stage else panic("the test has only begun")
+  good.steps
+}
+
 test "after two failed checks, a slice is squared without floats" {
-  var expected = State.start(4253)
-  expected.advance(4211, square_exactly)
-  var job = Job { exponent: 4253, stage: testing_from(expected), failed_checks: 2 }
+  var job = Job { exponent: 400_009, stage: testing_from(State.start(400_009)), failed_checks: 2 }
   job.advance(1000)
   expect job.failed_checks == 0 and job.squarer is none
   job.advance(1000)
-  expect job.squarer is not none
-  expect finish(edit job) == "M4253 prime residue 0000000000000000\n"
+  expect job.squarer is not none and steps_taken(job) == 2
+}
+
+test "a test ends rightly after slices with floats and without" {
+  var state = State.start(9689), squarer = Squarer.new(9689)
+  state.advance_by(9600, edit squarer)
+  var job = Job { exponent: 9689, stage: testing_from(state), failed_checks: 2 }
+  job.advance(1000)
+  expect job.failed_checks == 0
+  expect finish(edit job) == "M9689 prime residue 0000000000000000\n"
+}
+
+test steps_in {
+  20_000_000, 101           => 43_859
+  20_000_000, 100_391       => 952
+  80_000_000, 13_466_917    => 32
+  80_000_000, 136_279_841   => 32
+  80_000_000, 4_294_967_291 => 2
+  1, 4_294_967_291          => 1
 }

@@ -18,6 +18,10 @@ pub fn Squarer.new(exponent: Exponent) -> Squarer {
   Squarer { shape, fft, folder, number: List.filled(shape.places, [F32(0); runs]) }
 }
 
+pub fn is_shared_among_cores(exponent: Exponent) -> Bool {
+  fft.columns_for(Shape.new(exponent).places) > 1
+}
+
 pub fn Squarer.load(edit self, residue: [u64]) { digits.from_limbs(residue, @shape, edit @number) }
 
 // Replaces the number s with s * s - 2, less a multiple of the modulus.
