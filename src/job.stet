@@ -65,7 +65,10 @@ pub fn Job.work_in(self, slice: Work) -> Work { Int(min(@work_left(), slice)) }
 pub fn Job.advance(edit self, work: Work, cores: Size = 1) {
   @work_on_stage(work, cores) catch FailedCheck {} {
     @failed_checks += 1
-    if edit @stage is :testing(good, spare) and not good.is_intact() { good = copy spare }
+    if edit @stage is :testing(good, spare) {
+      if good.is_intact() { spare.copy_from(good) } else { good.copy_from(spare) }
+    }
+
     return
   }
 
@@ -87,16 +90,15 @@ fn Job.work_on_stage(edit self, work: Work, cores: Size) {
       // A rounding error would come back on every try, so the third does without floats.
       if @failed_checks >= 2 or @exponent < min_exponent_to_transform {
         good.advance(steps, square_exactly)
+        spare.copy_from(good)
       } else {
         // A failed check drops the squarer, as the fault may be in its tables.
         var squarer = @squarer.take() else Squarer.new(@exponent)
-        good.advance_by(steps, edit squarer)
+        good.advance_by(steps, edit squarer, edit spare)
         if is_shared and good.steps_left() > 0 { @squarer = squarer }
       }
 
-      if good.steps_left() > 0 {
-        spare = copy good
-      } else {
+      if good.steps_left() == 0 {
         verdict = good.verdict() else fail FailedCheck {}
         @stage = :done(:tested(good.exponent, verdict))
       }

@@ -24,7 +24,8 @@ test line {
 }
 
 test "a state that's damaged in memory is replaced by its spare" {
-  var job = Job { exponent: 101, stage: testing_from(State.start(101)) }
+  exponent = each(101, 5003)
+  var job = Job { exponent, stage: testing_from(State.start(exponent)) }
   job.advance(5000)
   :testing(good, _) = edit job.stage else panic("the test has only begun")
   before = copy good
@@ -33,7 +34,20 @@ test "a state that's damaged in memory is replaced by its spare" {
   job.advance(1000)
   expect job.failed_checks == 1
   expect job.stage is :testing(restored, _) and restored == before
-  expect finish(edit job) == line(101, 0)
+  expect finish(edit job) == line(exponent, 0)
+}
+
+test "a damaged spare is renewed by the next slice, whether that passes or fails" {
+  var job = Job { exponent: 5003, stage: testing_from(State.start(5003)) }
+  :testing(_, spare) = edit job.stage else panic("the test has only begun")
+  spare = faults.damaged(spare)
+
+  // A squarer for another exponent fails its checks.
+  is_faulty = each(false, true)
+  if is_faulty { job.squarer = Squarer.new(5009) }
+  job.advance(100_000)
+  expect job.failed_checks == Int(is_faulty)
+  expect job.stage is :testing(good, renewed) and renewed == good and good.is_intact()
 }
 
 fn steps_taken(job: Job) -> Size {
@@ -50,8 +64,8 @@ test "after two failed checks, a slice is squared without floats" {
 }
 
 test "a test ends rightly after slices with floats and without" {
-  var state = State.start(9689), squarer = Squarer.new(9689)
-  state.advance_by(9600, edit squarer)
+  var state = State.start(9689), spare = copy state, squarer = Squarer.new(9689)
+  state.advance_by(9600, edit squarer, edit spare)
   var job = Job { exponent: 9689, stage: testing_from(state), failed_checks: 2 }
   job.advance(1000)
   expect job.failed_checks == 0

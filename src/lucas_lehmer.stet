@@ -76,12 +76,17 @@ pub fn State.advance(edit self, count: Size, square: fn([u64], edit [u64])) {
 }
 
 // The same, but by the transform. The squarer is for this exponent, and isn't trusted either.
-pub fn State.advance_by(edit self, count: Size, edit squarer: Squarer) {
+// To save memory, the new state is built in the spare. A failure of the last check spoils that.
+pub fn State.advance_by(edit self, count: Size, edit squarer: Squarer, edit spare: State) {
+  require spare.exponent == @exponent
   claim if fails { identical(self, old self) }
   claim @exponent == old @exponent
   claim if succeeds { @steps == min(old @steps + count, @exponent - 2) }
 
   steps = min(count, @steps_left())
+
+  // A step would catch a damaged residue. Without one, it has to be kept from the spare.
+  if steps == 0 and not @is_intact() { fail FailedCheck {} }
   var expected = @remainder
   squarer.load(@residue)
   for _ in 0..steps {
@@ -91,11 +96,21 @@ pub fn State.advance_by(edit self, count: Size, edit squarer: Squarer) {
   }
 
   // The squarer's number differs from the residue by a small multiple of the modulus.
-  var residue = List.filled(@residue.size, u64(0))
-  multiple = remainder.multiply(squarer.store(edit residue), remainder.of_mersenne(@exponent))
-  after = remainder.of_limbs(residue)
+  quotient = squarer.store(edit spare.residue)
+  multiple = remainder.multiply(quotient, remainder.of_mersenne(@exponent))
+  after = remainder.of_limbs(spare.residue)
   if remainder.add(multiple, after) != expected { fail FailedCheck {} }
-  self = State { exponent: @exponent, steps: @steps + steps, residue, remainder: after }
+  (spare.steps, spare.remainder) = (@steps + steps, after)
+  @copy_from(spare)
+}
+
+// Unlike assigning a copy, this needs no more memory.
+pub fn State.copy_from(edit self, other: State) {
+  require other.exponent == @exponent
+  claim @exponent == old @exponent and @steps == other.steps
+
+  @residue.copy_from(other.residue)
+  (@steps, @remainder) = (other.steps, other.remainder)
 }
 
 // Checks that before^2 = quotient * (2^p - 1) + after + 2, on the remainders of those numbers. That

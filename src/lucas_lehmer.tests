@@ -65,24 +65,25 @@ test "a residue that's damaged between steps fails the next check" {
 test "the transform's residue is the plain one, however the steps are split" (counts: [u8; 3]) {
   exponent = each(1279, 4099, 4159)
   var plain = State.start(exponent), fast = State.start(exponent), squarer = Squarer.new(exponent)
+  var spare = copy fast
   for count in counts {
     plain.advance(count % 16, square_exactly)
-    fast.advance_by(count % 16, edit squarer)
+    fast.advance_by(count % 16, edit squarer, edit spare)
     expect fast == plain
   }
 }
 
 test "the transform finds a prime, and stops at its last step" {
-  var state = state_after(1279, 1270), squarer = Squarer.new(1279)
-  state.advance_by(100, edit squarer)
+  var state = state_after(1279, 1270), spare = copy state, squarer = Squarer.new(1279)
+  state.advance_by(100, edit squarer, edit spare)
   expect state.verdict() == :prime
 }
 
 test "a damaged residue fails the transform's check too, and is left as it was" {
-  var state = state_after(1279, 20), squarer = Squarer.new(1279)
+  var state = state_after(1279, 20), spare = copy state, squarer = Squarer.new(1279)
   bit = each(0, 15, 16, 640, 1278, 1279)
   state.residue[bit / 64] ^= u64(1) << (bit % 64)
   before = copy state
-  expect state.advance_by(each(0, 1, 2), edit squarer) fails FailedCheck {}
-  expect state == before
+  expect state.advance_by(each(0, 1, 2), edit squarer, edit spare) fails FailedCheck {}
+  expect state == before and spare == state_after(1279, 20)
 }

@@ -21,7 +21,7 @@ pub fn resume_or_start(folder: Path, plan: Plan) -> Search {
 // A resumed search's earlier findings are printed again, so the output is always whole.
 pub fn to_end(edit search: Search, settings: Settings) {
   work_until_done(edit search, settings) catch stop {
-    save(search, settings.folder)
+    save(edit search, settings.folder)
     fail stop
   }
 
@@ -40,14 +40,16 @@ fn work_until_done(edit search: Search, settings: Settings) {
     search.advance(settings.slice, settings.cores)
     for job in search.jobs { report_failed_check(job) }
     if not search.is_done() and Clock.monotonic() - saved_at >= settings.save_every {
-      save(search, settings.folder)
+      save(edit search, settings.folder)
       saved_at = Clock.monotonic()
     }
   }
 }
 
 // A failure is only reported, since stopping would throw away the work that wasn't saved.
-fn save(search: Search, folder: Path) {
+fn save(edit search: Search, folder: Path) {
+  // Saving takes several copies of each residue, for which this makes room.
+  for edit job in search.jobs { job.squarer = none }
   tasks.uncanceled(forever, () => saves.save(folder, search)) catch failure {
     match failure {
       :damaged_in_memory => Log.line("mersenne: couldn't save: the state in memory is damaged")

@@ -13,11 +13,17 @@ fn state_of(exponent: Exponent, take limbs: List<u64>) -> State {
   State.from_parts(exponent, 0, limbs, check) else panic("it fits")
 }
 
+fn advance(edit state: State, steps: Size, edit squarer: Squarer) {
+  var spare = copy state
+  state.advance_by(steps, edit squarer, edit spare)
+  expect spare == state
+}
+
 fn expect_exact(edit squarer: Squarer, take limbs: List<u64>) {
   var plain = state_of(squarer.shape.exponent, limbs)
   var fast = copy plain
   plain.advance(2, square_exactly)
-  fast.advance_by(2, edit squarer)
+  advance(edit fast, 2, edit squarer)
   expect fast == plain
 }
 
@@ -88,7 +94,7 @@ test "a residue is stored as it was loaded, and after a step that takes it below
     var fast = copy plain
     for steps in [0, 1] {
       plain.advance(steps, square_exactly)
-      fast.advance_by(steps, edit squarer)
+      advance(edit fast, steps, edit squarer)
       expect fast == plain
     }
   }
@@ -97,7 +103,7 @@ test "a residue is stored as it was loaded, and after a step that takes it below
 test "a number that's long enough for the most columns passes its checks" {
   var state = state_of(5_000_011, random_limbs(5_000_011)), squarer = Squarer.new(5_000_011)
   expect squarer.fft.columns == 64
-  state.advance_by(1, edit squarer)
+  advance(edit state, 1, edit squarer)
   expect state.is_intact()
 }
 
@@ -105,7 +111,7 @@ test "a damaged table fails the test's check, and doesn't panic" {
   var squarer = Squarer.new(2039), state = State.start(2039)
   state.advance(20, square_exactly)
   squarer.folder.low_scales[1][0][0][3] = each(F64.nan(), F64.infinity(), 1e300, 0.0)
-  expect state.advance_by(1, edit squarer) fails FailedCheck {}
+  expect advance(edit state, 1, edit squarer) fails FailedCheck {}
 }
 
 test "a damaged digit changes the stored residue's remainder, and doesn't panic" {
