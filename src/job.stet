@@ -84,14 +84,14 @@ fn Job.work_on_stage(edit self, work: Work, cores: Size) {
   match edit @stage {
     :factoring(ks) => @stage = try_factors(@exponent, ks, work * cores)
     :testing(good, spare) => {
-      is_shared = is_shared_among_cores(@exponent)
-      steps = steps_in(if is_shared { work * cores } else { work }, @exponent)
-
       // A rounding error would come back on every try, so the third does without floats.
       if @failed_checks >= 2 or @exponent < min_exponent_to_transform {
-        good.advance(steps, square_exactly)
+        good.advance(exact_steps(work, @exponent), square_exactly)
         spare.copy_from(good)
       } else {
+        is_shared = is_shared_among_cores(@exponent)
+        steps = transform_steps(if is_shared { work * cores } else { work }, @exponent)
+
         // A failed check drops the squarer, as the fault may be in its tables.
         var squarer = @squarer.take() else Squarer.new(@exponent)
         good.advance_by(steps, edit squarer, edit spare)
@@ -118,14 +118,16 @@ fn try_factors(exponent: Exponent, ks: Span, work: Work) -> Stage {
   testing_from(State.start(exponent))
 }
 
-fn steps_in(work: Work, exponent: Exponent) -> Size {
+fn exact_steps(work: Work, exponent: Exponent) -> Size { max(work / exact_step_work(exponent), 1) }
+
+fn transform_steps(work: Work, exponent: Exponent) -> Size {
   steps = max(work / step_work(exponent), 1)
-  if exponent < min_exponent_to_transform { return steps }
   max(steps, min(min_steps_to_transform, max_stretch * work / step_work(exponent)))
 }
 
 fn step_work(exponent: Exponent) -> Work {
-  limbs = reduce.limb_count(exponent)
-  if exponent < min_exponent_to_transform { return 400 + 28 * limbs }
-  1000 + limbs * exponent.bit_width() * 3 / 4
+  if exponent < min_exponent_to_transform { return exact_step_work(exponent) }
+  1000 + reduce.limb_count(exponent) * exponent.bit_width() * 3 / 4
 }
+
+fn exact_step_work(exponent: Exponent) -> Work { 400 + 28 * reduce.limb_count(exponent) }

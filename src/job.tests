@@ -57,10 +57,10 @@ fn steps_taken(job: Job) -> Size {
 
 test "after two failed checks, a slice is squared without floats" {
   var job = Job { exponent: 400_009, stage: testing_from(State.start(400_009)), failed_checks: 2 }
-  job.advance(1000)
-  expect job.failed_checks == 0 and job.squarer is none
-  job.advance(1000)
-  expect job.squarer is not none and steps_taken(job) == 2
+  job.advance(100_000)
+  expect job.failed_checks == 0 and job.squarer is none and steps_taken(job) == 1
+  job.advance(100_000)
+  expect job.squarer is not none and steps_taken(job) == 33
 }
 
 test "a test ends rightly after slices with floats and without" {
@@ -72,8 +72,7 @@ test "a test ends rightly after slices with floats and without" {
   expect finish(edit job) == "M9689 prime residue 0000000000000000\n"
 }
 
-test steps_in {
-  20_000_000, 101           => 43_859
+test transform_steps {
   20_000_000, 100_391       => 952
   80_000_000, 13_466_917    => 32
   80_000_000, 136_279_841   => 32
