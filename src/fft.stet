@@ -3,6 +3,7 @@
 // The first pass makes eight blocks, with a row for each place. A long number's places are cut into
 // columns, which cut each block into tiles. Cores share out the first and last passes by columns,
 // and the rest by blocks.
+import parallel
 import ./block { Level }
 import ./ends { first_pass, lane_turns, last_pass }
 import ./row { Row, zero_row }
@@ -38,7 +39,7 @@ pub fn Fft.new(places: Size) -> Fft {
     levels,
     columns,
     tile_size,
-    by_columns: List.filled_by(8 * columns, _ => List.filled(tile_size, zero_row)),
+    by_columns: parallel.filled_by(8 * columns, _ => List.filled(tile_size, zero_row)),
     by_blocks: List.filled(8 * columns, Tile()),
     // Joining doesn't halve its results, and the leaves give half of their squares.
     scales: List.filled_by(2 * runs, run => ends.scale_of(run) * 2.0 / F64(blocks)),
