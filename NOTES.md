@@ -23,8 +23,12 @@
 - The search for factors stops near the number's square root, and a number with none there still
   gets the whole test. By default it goes to 3b - 10 bits for an exponent of b bits, kept within 16
   to 64.
-- A failed check is reported on standard error, and loses one slice of work: about 20 ms, or one
-  step if that's longer. The third try squares without floats, and if it fails too the run stops.
+- Work is done in slices of about 20 ms. A long number's slice is stretched to 32 steps, but not
+  past a second or two unless one step takes longer. Signals and saves wait for the slices in hand.
+- A failed check is reported on standard error, and loses one slice of work. The third try squares
+  without floats, and if it fails too the run stops.
+- On several cores, a range's last tests of exponents below about 300,000 are brought to an end
+  together, so their lines come at once.
 - Each range and `--factor-bits` has its own checkpoint, so a run with others starts afresh. It's
   saved in two files, which are removed when the range is done.
 - If both files are damaged, the run says so and starts over. If neither is good and one can't be
