@@ -131,7 +131,10 @@ simd fn square_leaves<r, n>(edit rows: [Row], level: Level, first: Size) {
     edit block = rows.chunk(i, r * n)
     powers = level.powers<r>(first + i)
     split_rows<r>(edit block, n, powers)
-    for leaf, c in part_roots<r>(powers) { square_leaf<n>(edit block.chunk(leaf, n), c) }
+    roots = part_roots<r>(powers)
+
+    // Counting to r would unroll this loop, which makes the program several times larger.
+    for leaf in 0..level.radix { square_leaf<n>(edit block.chunk(leaf, n), roots[leaf]) }
     join_rows<r>(edit block, n, powers)
   }
 }
