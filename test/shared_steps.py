@@ -9,6 +9,7 @@ import subprocess
 def run_past(exponent, step, cores):
     """Returns what the run says, once it has saved this step or a later one and been stopped."""
     command = [os.environ["PROGRAM"], str(exponent), "--factor-bits", "0", "--save-every", "0s"]
+    command += ["--checkpoints", "long_numbers"]
     environment = {**os.environ, "STET_CORES": str(cores)}
     run = subprocess.Popen(command, stderr=subprocess.PIPE, text=True, env=environment)
     try:
