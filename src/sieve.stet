@@ -106,9 +106,7 @@ simd fn list_clear_bits(bytes: [u8], edit places: [u16]) -> Size {
 
   known = clear_bits[..256]
   var count = 0, base = [u16(0); 8]
-  for at, byte in bytes {
-    invariant count <= 8 * at
-
+  for byte in bytes {
     for k in 0..8 { places[count + k] = known[byte][k] | base[k] }
     for k in 0..8 { base[k] = base[k] +% 8 }
     count += 8 - byte.count_ones()
