@@ -59,3 +59,10 @@ pub proof fn compare_top(limbs: [u64], limit: Int) {
     prove weight(top) * limbs[top] >= weight(top) * limit
   }
 }
+
+pub proof fn zero_has_zero_limbs(limbs: [u64]) {
+  decreases limbs.size
+  claim (limbs_value(limbs) == 0) == every limb in limbs { limb == 0 }
+
+  if limbs.size > 0 { zero_has_zero_limbs(limbs[1..]) }
+}

@@ -1,9 +1,33 @@
 // The Lucas-Lehmer test. Start at 4, and replace s with s * s - 2 modulo 2^p - 1, p - 2 times. For
 // an odd prime p, the number is prime just when that leaves 0.
-import ./mersenne { Exponent }
+part proofs/lucas_lehmer
+
+import big { limbs_value }
+import ./limbs
+import ./mersenne { Exponent, mersenne }
+import ./modular
 import ./reduce { limb_count }
 import ./remainder { Remainder }
 import ./squarer { Squarer }
+
+// The test's value after this many steps. It doesn't cover the even prime, whose number is 3.
+// That's prime, so it starts at 0.
+pub spec fn term(exponent: Exponent, steps: Int) -> Int {
+  decreases steps
+  claim 0 <= result < mersenne(exponent)
+
+  proof power_grows_with_exponent(2, min(exponent, 3), exponent)
+
+  if steps <= 0 {
+    return if exponent == 2 { 0 } else { 4 }
+  }
+
+  before = term(exponent, steps - 1)
+  (before * before - 2 + mersenne(exponent)) % mersenne(exponent)
+}
+
+// These are the textbook's examples.
+claim term(5, 3) == 0 and term(11, 9) == 1736
 
 // The remainder is kept beside the residue, so that damage to either one shows.
 pub type State {
@@ -13,18 +37,32 @@ pub type State {
   pub readonly remainder: Remainder,
 } where steps <= exponent - 2 and residue.size == limb_count(exponent)
 
+// The state holds the value that the test has after its steps, and that value's remainder.
+pub spec fn State.is_true(self) -> Bool {
+  limbs_value(@residue) == term(@exponent, @steps)
+    and @remainder == limbs_value(@residue) % remainder.modulus
+}
+
 // A composite's residue is cut to its low 64 bits, which is how hunters compare their results.
 pub type Verdict = prime | composite(u64)
+
+pub spec fn is_true_verdict(exponent: Exponent, verdict: Verdict) -> Bool {
+  last = term(exponent, exponent - 2)
+  match verdict {
+    :prime => last == 0
+    :composite(residue) => last != 0 and residue == last % (1 << 64)
+  }
+}
 
 pub data FailedCheck {}
 
 pub fn State.start(exponent: Exponent) -> State {
-  claim result.exponent == exponent and result.steps == 0
+  claim result.exponent == exponent and result.steps == 0 and result.is_true()
 
-  // The test doesn't cover the even prime. Its number, 3, is prime, so it starts at 0.
   seed: u64 = if exponent == 2 { 0 } else { 4 }
   var residue = List.filled(limb_count(exponent), u64(0))
   residue[0] = seed
+  proof big.value_of_zeros(residue[1..])
   State { exponent, steps: 0, residue, remainder: seed }
 }
 
@@ -50,6 +88,9 @@ pub fn State.verdict(self) -> Verdict? {
     (verdict is :prime) == every limb in @residue { limb == 0 }
   }
 
+  claim if @is_true() and result is some(verdict) { is_true_verdict(@exponent, verdict) }
+
+  proof limbs.zero_has_zero_limbs(@residue)
   if @steps_left() > 0 or not @is_intact() { return none }
   if @residue.all(limb => limb == 0) { :prime } else { :composite(@residue[0]) }
 }
@@ -61,13 +102,23 @@ pub fn State.advance(edit self, count: Size, square: fn([u64], edit [u64])) {
   claim @exponent == old @exponent
   claim if succeeds { @steps == min(old @steps + count, @exponent - 2) }
 
+  // This is proved for the exact square, which is the only one that the program passes.
+  claim if (old self).is_true() { succeeds and @is_true() }
+
   steps = min(count, @steps_left())
   var residue = copy @residue, expected = @remainder
   var product = List.filled(2 * residue.size, u64(0))
-  for _ in 0..steps {
+  for taken in 0..steps {
+    invariant if @is_true() {
+      limbs_value(residue) == term(@exponent, @steps + taken)
+        and expected == limbs_value(residue) % remainder.modulus
+    }
+
+    spec before = limbs_value(residue)
     square(residue, edit product)
     quotient = reduce.square_minus_two(product, @exponent, edit residue)
     after = remainder.of_limbs(residue)
+    proof if @is_true() { exact_step_passes(@exponent, before, quotient) }
     if not is_right_step(@exponent, expected, quotient, after) { fail FailedCheck {} }
     expected = after
   }
@@ -113,18 +164,20 @@ pub fn State.copy_from(edit self, other: State) {
   (@steps, @remainder) = (other.steps, other.remainder)
 }
 
-// Checks that before^2 = quotient * (2^p - 1) + after + 2, on the remainders of those numbers. That
+// Says that before^2 = quotient * (2^p - 1) + after + 2, of the remainders of those numbers. That
 // covers both the square and its reduction.
+spec fn balances(exponent: Exponent, before: Int, quotient: Int, after: Int) -> Bool {
+  multiple = quotient * (mersenne(exponent) % remainder.modulus)
+  (before * before - multiple - after - 2) % remainder.modulus == 0
+}
+
 fn is_right_step(
   exponent: Exponent,
   before: Remainder,
   quotient: Remainder,
   after: Remainder,
 ) -> Bool {
-  claim result
-    == ((before * before - quotient * remainder.of_mersenne(exponent) - after - 2)
-        % remainder.modulus
-      == 0)
+  claim result == balances(exponent, before, quotient, after)
 
   multiple = remainder.multiply(quotient, remainder.of_mersenne(exponent))
   remainder.multiply(before, before) == remainder.add(multiple, remainder.add(after, 2))
