@@ -66,3 +66,15 @@ pub proof fn zero_has_zero_limbs(limbs: [u64]) {
 
   if limbs.size > 0 { zero_has_zero_limbs(limbs[1..]) }
 }
+
+pub proof fn largest_has_full_limbs(limbs: [u64]) {
+  decreases limbs.size
+  claim (limbs_value(limbs) == weight(limbs.size) - 1)
+    == every limb in limbs { limb == u64.max_value() }
+
+  if limbs.size > 0 {
+    largest_has_full_limbs(limbs[1..])
+    big.value_upper_bound(limbs[1..])
+    next_weight(limbs.size - 1)
+  }
+}

@@ -73,13 +73,23 @@ pub fn State.from_parts(
   take residue: List<u64>,
   remainder: Remainder,
 ) -> State? {
+  claim (result is not none) == (steps <= exponent - 2 and residue.size == limb_count(exponent))
+  claim if result is some(state) {
+    identical(state, State { exponent, steps, residue, remainder })
+  }
+
   if steps > exponent - 2 or residue.size != limb_count(exponent) { return none }
   State { exponent, steps, residue, remainder }
 }
 
 pub fn State.steps_left(self) -> Size { @exponent - 2 - @steps }
 
-pub fn State.is_intact(self) -> Bool { remainder.of_limbs(@residue) == @remainder }
+pub fn State.is_intact(self) -> Bool {
+  spec value = limbs_value(@residue)
+  claim result == (value < mersenne(@exponent) and value % remainder.modulus == @remainder)
+
+  reduce.is_reduced(@residue, @exponent) and remainder.of_limbs(@residue) == @remainder
+}
 
 // Returns none until the test is complete, and for a residue that's damaged.
 pub fn State.verdict(self) -> Verdict? {
@@ -126,13 +136,47 @@ pub fn State.advance(edit self, count: Size, square: fn([u64], edit [u64])) {
   self = State { exponent: @exponent, steps: @steps + steps, residue, remainder: expected }
 }
 
-// The same, but by the transform. The squarer is for this exponent, and isn't trusted either.
-// To save memory, the new state is built in the spare. A failure of the last check spoils that.
+// The same, but by the transform, whose squarer is for this exponent. Its squares aren't trusted,
+// but its sums are: it takes the remainders of the quotient and the result that it worked out. A
+// slip in one of those fails the check too. But one that was derived from the other would pass any
+// square, so squarer.tests compares each with exact arithmetic.
+//
+// To save memory, the new state is built in the spare. A failure of the last checks spoils that.
 pub fn State.advance_by(edit self, count: Size, edit squarer: Squarer, edit spare: State) {
   require spare.exponent == @exponent
   claim if fails { identical(self, old self) }
   claim @exponent == old @exponent
   claim if succeeds { @steps == min(old @steps + count, @exponent - 2) }
+  claim if succeeds { @is_intact() and identical(spare, self) }
+  claim spare.exponent == @exponent
+
+  // Each step that's counted was taken, starting from this state's residue, and passed its check.
+  claim before Squarer.load(_, residue) { residue == old @residue and not Squarer.step called }
+  claim before Squarer.step(_) { Squarer.load called }
+  claim if succeeds { Squarer.step.calls.size == @steps - old @steps }
+  claim if succeeds {
+    is_right_step.calls.size == @steps - old @steps and is_right_step never returned false
+  }
+
+  // Each check is of the step just taken, and starts from the remainder that the last one ended on.
+  claim before is_right_step(exponent, before, quotient, after) {
+    exponent == old @exponent
+      and Squarer.step.calls.size == is_right_step.calls.size + 1
+      and checks_end_on(before, old @remainder)
+      and last Squarer.step returned step
+      and step.quotient == quotient
+      and step.after == after
+  }
+
+  // What's kept has the last check's remainder, less the multiple of 2^p - 1 that storing took
+  // away.
+  claim if succeeds {
+    last Squarer.store returned quotient
+      and checks_end_on(
+        (quotient * remainder.of_mersenne(@exponent) + @remainder) % remainder.modulus,
+        old @remainder,
+      )
+  }
 
   steps = min(count, @steps_left())
 
@@ -140,7 +184,10 @@ pub fn State.advance_by(edit self, count: Size, edit squarer: Squarer, edit spar
   if steps == 0 and not @is_intact() { fail FailedCheck {} }
   var expected = @remainder
   squarer.load(@residue)
-  for _ in 0..steps {
+  for taken in 0..steps {
+    invariant Squarer.step.calls.size == taken and is_right_step.calls.size == taken
+    invariant checks_end_on(expected, @remainder)
+
     step = squarer.step()
     if not is_right_step(@exponent, expected, step.quotient, step.after) { fail FailedCheck {} }
     expected = step.after
@@ -151,14 +198,20 @@ pub fn State.advance_by(edit self, count: Size, edit squarer: Squarer, edit spar
   multiple = remainder.multiply(quotient, remainder.of_mersenne(@exponent))
   after = remainder.of_limbs(spare.residue)
   if remainder.add(multiple, after) != expected { fail FailedCheck {} }
+  if not reduce.is_reduced(spare.residue, @exponent) { fail FailedCheck {} }
   (spare.steps, spare.remainder) = (@steps + steps, after)
   @copy_from(spare)
+}
+
+spec fn checks_end_on(end: Int, start: Int) -> Bool {
+  (not is_right_step called and end == start)
+    or (last is_right_step(_, _, _, after) returned true and end == after)
 }
 
 // Unlike assigning a copy, this needs no more memory.
 pub fn State.copy_from(edit self, other: State) {
   require other.exponent == @exponent
-  claim @exponent == old @exponent and @steps == other.steps
+  claim identical(self, other)
 
   @residue.copy_from(other.residue)
   (@steps, @remainder) = (other.steps, other.remainder)

@@ -34,6 +34,14 @@ test "a residue that was wiped isn't called prime" {
   expect state.verdict() is none
 }
 
+test "a residue of 2^p - 1, which stands for 0, isn't called composite" {
+  exponent = each(3, 61, 127, 521)
+  var state = state_after(exponent, exponent)
+  state.residue.copy_from(model.mersenne_number(exponent).limbs)
+  state.remainder = remainder.of_limbs(state.residue)
+  expect state.verdict() is none
+}
+
 test "any wrong bit in a square fails the check, and leaves the last good state" {
   exponent = each(61, 89, 131)
   good = state_after(exponent, 20)

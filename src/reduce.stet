@@ -111,6 +111,17 @@ fn add_halves(square: [u64], exponent: Exponent, edit sum: [u64]) -> Remainder {
 // The top limb's bits below p.
 fn top_mask(exponent: Exponent) -> u64 { (u64(1) << (exponent % 64)) - 1 }
 
+pub fn is_reduced(residue: [u64], exponent: Exponent) -> Bool {
+  require residue.size == limb_count(exponent)
+  claim result == (limbs_value(residue) < mersenne(exponent)) by {
+    compare_with_modulus(residue, exponent)
+  }
+
+  top = residue.size - 1
+  if residue[top] != top_mask(exponent) { return residue[top] < top_mask(exponent) }
+  residue[..top].any(limb => limb != u64.max_value())
+}
+
 fn has_carry(residue: [u64], exponent: Exponent) -> Bool {
   require residue.size == limb_count(exponent)
   claim result == (limbs_value(residue) > mersenne(exponent))

@@ -109,3 +109,22 @@ proof fn masked(before: [u64], exponent: Exponent, after: [u64]) {
     cases exponent % 64
   }
 }
+
+proof fn compare_with_modulus(residue: [u64], exponent: Exponent) {
+  spec top = exponent / 64
+  spec mask = (1 << (exponent % 64)) - 1
+  spec is_below = limbs_value(residue) < mersenne(exponent)
+
+  require residue.size == top + 1
+
+  claim if residue[top] != mask { is_below == (residue[top] < mask) }
+  claim if residue[top] == mask {
+    is_below == any limb in residue[..top] { limb != u64.max_value() }
+  }
+
+  top_unit(exponent)
+  limbs.split_top(residue)
+  limbs.compare_top(residue, mask)
+  limbs.compare_top(residue, mask + 1)
+  limbs.largest_has_full_limbs(residue[..top])
+}
