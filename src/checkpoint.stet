@@ -51,23 +51,26 @@ fn finding_entry(finding: Finding) -> Entry {
 // Returns none if the bytes are damaged, or are for another plan. Factors and unfinished residues
 // are checked again, in case they were damaged in memory before the CRC was taken.
 pub fn decode(encoded: [u8], plan: Plan) -> Search? {
+  claim if result is some(search) { search.plan == plan }
+
   checksum = try encoded.le32(encoded.size - 4)
   body = encoded[..encoded.size - 4]
   if crc.crc32(0, body) != checksum { return none }
   saved = try bytes.try_decode<Checkpoint>(body)
-  if saved.plan != plan or saved.entries.size > plan.last - plan.first + 1 { return none }
+  if saved.plan != plan or saved.entries.size > plan.size() { return none }
 
-  var search = Search { plan }
+  var jobs = List<Job>()
   for offset, entry in saved.entries {
     exponent = plan.first + offset
-    search.jobs.push(Job { exponent, stage: try restore(entry, exponent, plan) })
+    jobs.push(Job.at(exponent, try restore(entry, exponent, plan)))
   }
 
-  search.collect_findings()
-  search
+  Search.with_jobs(plan, jobs)
 }
 
 fn restore(entry: Entry, exponent: Exponent, plan: Plan) -> Stage? {
+  claim if result is some(stage) { stage.is_for(exponent) }
+
   match entry {
     :factoring(next) => {
       end = trial.span(exponent, plan.factor_bits_for(exponent)).end

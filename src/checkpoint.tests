@@ -5,13 +5,13 @@ import ./model
 const plan = Plan { first: 58, last: 73, factor_bits: 12 }
 
 fn search_after(rounds: Size) -> Search {
-  var search = Search { plan }
+  var search = Search.new(plan)
   for _ in 0..rounds { search.advance(50, 2) }
   search
 }
 
 test "a search that's restored after every round ends as the model does" {
-  var search = Search { plan }
+  var search = Search.new(plan)
   (slice, cores) = each((50, 1), (50, 4), (5000, 2))
   while not search.is_done() {
     search.advance(slice, cores)

@@ -5,6 +5,13 @@ import ./mersenne { Exponent }
 
 pub type Finding = factored(Factor) | tested(Exponent, Verdict)
 
+pub spec fn Finding.exponent(self) -> Int {
+  match self {
+    :factored(factor) => factor.exponent
+    :tested(exponent, _) => exponent
+  }
+}
+
 pub fn Finding.line(self) -> Text {
   match self {
     :factored(factor) => "M{factor.exponent} composite factor {factor.text()}\n"

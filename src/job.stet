@@ -28,14 +28,25 @@ pub type Stage =
   | testing(good: State, spare: State)
   | done(Finding)
 
-pub data Job {
-  exponent: Exponent,
-  stage: Stage,
-  failed_checks: Size = 0,   // since the last slice that passed
-  squarer: Squarer? = none,  // kept between slices if it's slow to make
+pub spec fn Stage.is_for(self, exponent: Int) -> Bool {
+  match self {
+    :factoring(_) => true
+    :testing(good, spare) => good.exponent == exponent and spare.exponent == exponent
+    :done(finding) => finding.exponent() == exponent
+  }
 }
 
+pub type Job {
+  pub readonly exponent: Exponent,
+  pub readonly stage: Stage,
+  pub readonly failed_checks: Size = 0,  // since the last slice that passed
+  squarer: Squarer? = none,              // kept between slices if it's slow to make
+}
+  claim @stage.is_for(@exponent)
+
 pub fn Job.new(exponent: Exponent, factor_bits: Bits) -> Job {
+  claim result.exponent == exponent
+
   if factor.of_composite_exponent(exponent) is some(found) {
     return Job { exponent, stage: :done(:factored(found)) }
   }
@@ -43,9 +54,17 @@ pub fn Job.new(exponent: Exponent, factor_bits: Bits) -> Job {
   Job { exponent, stage: :factoring(trial.span(exponent, factor_bits)) }
 }
 
+pub fn Job.at(exponent: Exponent, take stage: Stage) -> Job {
+  proved require stage.is_for(exponent)
+
+  Job { exponent, stage }
+}
+
 pub fn testing_from(take state: State) -> Stage { :testing(copy state, state) }
 
 pub fn Job.is_done(self) -> Bool { @stage is :done(_) }
+
+pub fn Job.drop_squarer(edit self) { @squarer = none }
 
 // Assumes that no factor will be found.
 pub fn Job.work_left(self) -> i128 {
@@ -63,6 +82,8 @@ pub fn Job.work_in(self, slice: Work) -> Work { Int(min(@work_left(), slice)) }
 // Does about this much work on each core that it can use, and at least one step. If a check fails,
 // none of it is kept.
 pub fn Job.advance(edit self, work: Work, cores: Size = 1) {
+  claim @exponent == old @exponent
+
   @work_on_stage(work, cores) catch FailedCheck {} {
     @failed_checks += 1
     if edit @stage is :testing(good, spare) {
@@ -76,6 +97,8 @@ pub fn Job.advance(edit self, work: Work, cores: Size = 1) {
 }
 
 fn Job.work_on_stage(edit self, work: Work, cores: Size) {
+  claim @exponent == old @exponent
+
   // A verdict only ever comes from a state that has finished its test.
   claim if old @stage is not :done(_) and @stage is :done(:tested(_, verdict)) {
     last State.verdict returned given and given == verdict

@@ -66,11 +66,11 @@ test "output that can't be written is reported" with scenarios {
 
 // Tests 2^127 - 1 from these states, as if memory had left them so.
 fn run_from(good: State, spare: State) -> u8 {
-  jobs = [Job { exponent: 127, stage: :testing(good, spare) }]
-  run_search(
-    Search { plan: Plan { first: 127, last: 127 }, jobs },
-    Settings { folder: "checkpoints", save_every: 1m },
-  )
+  jobs = [Job.at(127, :testing(good, spare))]
+  run_search(Search.with_jobs(Plan { first: 127, last: 127 }, jobs), Settings {
+    folder: "checkpoints",
+    save_every: 1m,
+  })
 }
 
 const went_back = "mersenne: M127 failed a check, and goes back to its last good state\n"
@@ -107,7 +107,7 @@ fn with_frequent_saves(scene: fn()) {
 }
 
 fn halfway() -> List<u8> {
-  var search = Search { plan: short_plan }
+  var search = Search.new(short_plan)
   for _ in 0..2 { search.advance(forty_steps, 1) }
   checkpoint.encode(search)
 }

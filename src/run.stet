@@ -13,7 +13,7 @@ pub data Settings { folder: Path, save_every: Duration, cores: Size = 1, slice: 
 pub type Stop = interrupted | checks_keep_failing(Exponent) | output_lost(io.Error)
 
 pub fn resume_or_start(folder: Path, plan: Plan) -> Search {
-  search = saves.load(folder, plan) else return Search { plan }
+  search = saves.load(folder, plan) else return Search.new(plan)
   Log.line("mersenne: resuming {progress(search)}")
   search
 }
@@ -49,7 +49,7 @@ fn work_until_done(edit search: Search, settings: Settings) {
 // A failure is only reported, since stopping would throw away the work that wasn't saved.
 fn save(edit search: Search, folder: Path) {
   // Saving takes several copies of each residue, for which this makes room.
-  for edit job in search.jobs { job.squarer = none }
+  search.drop_squarers()
   tasks.uncanceled(forever, () => saves.save(folder, search)) catch failure {
     match failure {
       :damaged_in_memory => Log.line("mersenne: couldn't save: the state in memory is damaged")

@@ -1,4 +1,6 @@
 // The work on a range of exponents.
+part proofs/search
+
 import ./finding { Finding }
 import ./job { Job, Work }
 import ./mersenne { Exponent }
@@ -7,14 +9,42 @@ import ./trial { Bits }
 
 pub data Plan { first: Exponent, last: Exponent, factor_bits: Bits? = none } where first <= last
 
+pub fn Plan.size(self) -> Size { @last - @first + 1 }
+
 pub fn Plan.factor_bits_for(self, exponent: Exponent) -> Bits {
   @factor_bits else trial.default_bits(exponent)
 }
 
 // The findings are for the plan's first exponents, and the jobs for the ones that follow.
-pub data Search { plan: Plan, findings: List<Finding> = [], jobs: List<Job> = [] }
+pub type Search {
+  pub readonly plan: Plan,
+  pub readonly findings: List<Finding> = [],
+  pub readonly jobs: List<Job> = [],
+}
+  claim every i, finding in @findings { finding.exponent() == @plan.first + i }
+  claim are_in_order(@jobs, @plan.first + @findings.size)
+  claim @findings.size + @jobs.size <= @plan.size()
 
-pub fn Search.is_done(self) -> Bool { @plan.first + @findings.size > @plan.last }
+spec fn are_in_order(jobs: [Job], first: Int) -> Bool {
+  every i, job in jobs { job.exponent == first + i }
+}
+
+pub fn Search.new(plan: Plan) -> Search { Search { plan } }
+
+pub fn Search.with_jobs(plan: Plan, take jobs: List<Job>) -> Search {
+  proved require are_in_order(jobs, plan.first) and jobs.size <= plan.size()
+  claim result.plan == plan
+
+  var search = Search { plan, jobs }
+  search.collect_findings()
+  search
+}
+
+pub fn Search.is_done(self) -> Bool { @findings.size == @plan.size() }
+
+pub fn Search.drop_squarers(edit self) {
+  for edit job in @jobs { job.drop_squarer() }
+}
 
 // Cores run at different speeds, and a round ends with the slowest. So jobs are dealt in this many
 // waves, each with half the work of the one before, and the faster cores take more of them.
@@ -22,22 +52,33 @@ const waves = 4
 
 // Does one or two slices of work on each core.
 pub fn Search.advance(edit self, slice: Work, cores: Size) {
+  claim @plan == old @plan and (old @findings).is_prefix_of(@findings)
+
   @start_jobs(slice, cores)
-  cores_each = max(cores / max(@jobs.count(job => not job.is_done()), 1), 1)
+  is_ending = @next_exponent() > @plan.last
+  advance_jobs(edit @jobs, slice, cores, is_ending)
+  @collect_findings()
+}
+
+fn advance_jobs(edit jobs: [Job], slice: Work, cores: Size, is_ending: Bool) {
+  proved require every i in 1..jobs.size { jobs[i - 1].exponent < jobs[i].exponent }
+  claim every i, job in jobs { job.exponent == (old jobs)[i].exponent }
+
+  cores_each = max(cores / max(jobs.count(job => not job.is_done()), 1), 1)
 
   // Jobs are favored in order, until the last has begun. Then they're brought to an end together.
-  if @next_exponent() > @plan.last {
-    @jobs.sort_by(job => -job.work_left())
-  } else {
-    @jobs.sort_by(job => job.is_done())
-  }
+  if is_ending { jobs.sort_by(job => -job.work_left()) } else { jobs.sort_by(job => job.is_done()) }
 
-  @jobs.parallel_each((rank, edit job) => {
+  spec ranked = jobs
+  jobs.parallel_each((rank, edit job) => {
+    invariant every i in 0..jobs.size { jobs[i].exponent == ranked[i].exponent }
+
     job.advance(slice >> min(rank / cores, waves - 1), cores_each)
   })
 
-  @jobs.sort_by(job => job.exponent)
-  @collect_findings()
+  spec advanced = jobs
+  jobs.sort_by(job => job.exponent)
+  proof order_is_restored(old jobs, ranked, advanced, jobs)
 }
 
 fn Search.next_exponent(self) -> Int { @plan.first + @findings.size + @jobs.size }
@@ -57,7 +98,9 @@ fn Search.start_jobs(edit self, slice: Work, cores: Size) {
 }
 
 // Moves the finished jobs at the front into the findings.
-pub fn Search.collect_findings(edit self) {
+fn Search.collect_findings(edit self) {
+  claim @plan == old @plan and (old @findings).is_prefix_of(@findings)
+
   var finished = 0
   for job in @jobs {
     :done(finding) = job.stage else break
