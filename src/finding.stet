@@ -21,4 +21,21 @@ pub fn Finding.line(self) -> Text {
   }
 }
 
+pub spec fn lines_of(findings: [Finding]) -> [u8] {
+  findings.flat_map(finding => finding.line().bytes)
+}
+
+pub fn lines(findings: [Finding]) -> Text {
+  claim result == lines_of(findings)
+
+  var text = ""
+  for finding in findings { text.add(finding.line()) }
+  text
+}
+
+pub proof fn lines_split(findings: [Finding], at: Size) {
+  require at <= findings.size
+  claim lines_of(findings) == lines_of(findings[..at]) + lines_of(findings[at..])
+}
+
 fn residue_text(residue: u64) -> Text { residue.hex(16).upper_ascii() }

@@ -25,6 +25,9 @@ Options is cli.Cli {
   save_every as "--save-every TIME"
 }
 
+// Nothing else is printed among the findings, and the command line only prints its help.
+claim never uses Stdout except [run.work_until_done, cli.read, cli.report]
+
 fn main() -> u8 {
   options = cli.read<Options>("mersenne") catch e { return cli.report(e) }
   plan = Plan {
@@ -49,6 +52,10 @@ fn until_signal(work: fn() -> u8) -> u8 {
 }
 
 fn run_plan(plan: Plan, settings: Settings) -> u8 {
+  // It exits with 0 only if the search for this plan was run to its end.
+  claim before run.to_end(search, _) { search.plan == plan and not run.to_end called }
+  claim if result == 0 { run.to_end returned _ }
+
   search = run.resume_or_start(settings.folder, plan) catch e {
     return io.report(2, "mersenne: can't read the checkpoint: {e}")
   }

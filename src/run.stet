@@ -1,6 +1,7 @@
 // Runs a search to its end, prints what it finds, and saves it along the way.
 import io
 import tasks
+import ./finding { lines_of }
 import ./job { Job, Work }
 import ./mersenne { Exponent }
 import ./saves
@@ -13,6 +14,8 @@ pub data Settings { folder: Path, save_every: Duration, cores: Size = 1, slice: 
 pub type Stop = interrupted | checks_keep_failing(Exponent) | output_lost(io.Error)
 
 pub fn resume_or_start(folder: Path, plan: Plan) -> Search {
+  claim if succeeds { result.plan == plan }
+
   search = saves.load(folder, plan) else return Search.new(plan)
   Log.line("mersenne: resuming {progress(search)}")
   search
@@ -20,6 +23,12 @@ pub fn resume_or_start(folder: Path, plan: Plan) -> Search {
 
 // A resumed search's earlier findings are printed again, so the output is always whole.
 pub fn to_end(edit search: Search, settings: Settings) {
+  // A search that's done has a finding for each exponent, in order. Just their lines are printed.
+  claim search.plan == old search.plan
+  claim if succeeds {
+    search.is_done() and io.printed() == lines_of(search.findings)
+  }
+
   work_until_done(edit search, settings) catch stop {
     save(edit search, settings.folder)
     fail stop
@@ -31,9 +40,20 @@ pub fn to_end(edit search: Search, settings: Settings) {
 }
 
 fn work_until_done(edit search: Search, settings: Settings) {
+  claim search.plan == old search.plan
+  claim if succeeds {
+    search.is_done() and io.printed() == lines_of(search.findings)
+  }
+
   var printed = 0, saved_at = Clock.monotonic()
   loop {
+    invariant printed <= search.findings.size
+      and io.printed() == lines_of(search.findings[..printed])
+
     print_findings(search, printed)
+    proof finding.lines_split(search.findings, printed)
+    prove io.printed() == lines_of(search.findings)
+    spec shown = search.findings
     printed = search.findings.size
     if search.is_done() { return }
     if not tasks.yield_now() { fail Stop.interrupted }
@@ -43,6 +63,8 @@ fn work_until_done(edit search: Search, settings: Settings) {
       save(edit search, settings.folder)
       saved_at = Clock.monotonic()
     }
+
+    prove identical(search.findings[..printed], shown)
   }
 }
 
@@ -73,8 +95,7 @@ fn progress(search: Search) -> LogLine {
 
 fn print_findings(search: Search, from: Size) {
   if from == search.findings.size { return }
-  lines = search.findings[from..].map(finding => finding.line()).join("")
-  io.write_stdout(lines) catch e {
+  io.write_stdout(finding.lines(search.findings[from..])) catch e {
     fail if e.reason is :canceled { Stop.interrupted } else { Stop.output_lost(e) }
   }
 }
