@@ -31,6 +31,9 @@
   together, so their lines come at once.
 - Each range and `--factor-bits` has its own checkpoint, so a run with others starts afresh. It's
   saved in two files, which are removed when the range is done.
+- Checkpoints from before verdicts had seals still resume. A composite's residue in one is taken on
+  its CRC, and a prime is tested again. Those earlier versions can't read a sealed verdict, and would
+  start over.
 - If both files are damaged, the run says so and starts over. If neither is good and one can't be
   read, it refuses to start.
 - Each save is reported on standard error. One that fails doesn't stop the run.

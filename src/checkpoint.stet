@@ -4,8 +4,9 @@ import crc
 import ./factor
 import ./finding { Finding }
 import ./job { Job, Stage, testing_from }
-import ./lucas_lehmer { State }
+import ./lucas_lehmer { State, Verdict }
 import ./mersenne { Exponent }
+import ./outcome { Outcome }
 import ./remainder { Remainder }
 import ./search { Plan, Search }
 import ./trial { Span }
@@ -18,6 +19,8 @@ type Entry =
   | testing(steps: Size, residue: List<u64>, remainder: Remainder)
   | composite_exponent
   | factor(u64)
+  | tested(verdict: Verdict, seal: u64)
+  // Only earlier versions wrote these verdicts, which have no seal.
   | composite(residue: u64)
   | prime
 
@@ -43,13 +46,12 @@ fn finding_entry(finding: Finding) -> Entry {
     } else {
       :composite_exponent
     }
-    :tested(_, :composite(residue)) => :composite(residue)
-    :tested(_, :prime) => :prime
+    :tested(outcome) => :tested(outcome.verdict, outcome.seal)
   }
 }
 
-// Returns none if the bytes are damaged, or are for another plan. Factors and unfinished residues
-// are checked again, in case they were damaged in memory before the CRC was taken.
+// Returns none if the bytes are damaged, or are for another plan. Factors, verdicts and unfinished
+// residues are checked again, in case they were damaged in memory before the CRC was taken.
 pub fn decode(encoded: [u8], plan: Plan) -> Search? {
   claim if result is some(search) { search.plan == plan }
 
@@ -70,6 +72,10 @@ pub fn decode(encoded: [u8], plan: Plan) -> Search? {
 
 fn restore(entry: Entry, exponent: Exponent, plan: Plan) -> Stage? {
   claim if result is some(stage) { stage.is_for(exponent) }
+  claim if result is some(:testing(good, spare)) { good.is_intact() and spare == good }
+  claim if result is some(:done(:tested(outcome))) and outcome.verdict is :prime {
+    entry == :tested(:prime, outcome.seal)
+  }
 
   match entry {
     :factoring(next) => {
@@ -82,7 +88,8 @@ fn restore(entry: Entry, exponent: Exponent, plan: Plan) -> Stage? {
     }
     :composite_exponent => :done(:factored(try factor.of_composite_exponent(exponent)))
     :factor(number) => :done(:factored(try factor.confirm(exponent, number)))
-    :composite(residue) => :done(:tested(exponent, :composite(residue)))
-    :prime => :done(:tested(exponent, :prime))
+    :tested(verdict, seal) => :done(:tested(try Outcome.from_parts(exponent, verdict, seal)))
+    :composite(residue) => :done(:tested(Outcome.of_unsealed_composite(exponent, residue)))
+    :prime => testing_from(State.start(exponent))
   }
 }

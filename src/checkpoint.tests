@@ -1,3 +1,4 @@
+import ./exact
 import ./faults
 import ./model
 
@@ -61,6 +62,38 @@ test "a wrong entry is refused, even under the right checksum" {
   expect not is_accepted([:factoring(0)]) and not is_accepted([:factoring(1000)])
   expect not is_accepted([:testing(0, bad.residue, bad.remainder)])
   expect not is_accepted([:testing(10, [4], 4)]) and not is_accepted([:testing(0, [], 0)])
+}
+
+fn outcome_of(exponent: Exponent) -> Outcome {
+  var state = State.start(exponent)
+  state.advance(exponent, exact.square_exactly)
+  Outcome.of_test(state) else panic("the test is complete")
+}
+
+test "a verdict that isn't the sealed one is refused, even under the right checksum" {
+  seal = outcome_of(11).seal
+  expect is_accepted([:tested(:composite(1736), seal)])
+  for other in [seal, outcome_of(13).seal, 0, u64.max_value()] {
+    expect not is_accepted([:tested(:prime, other)])
+  }
+
+  for bit in 0..64 {
+    expect not is_accepted([:tested(:composite(1736 ^ (u64(1) << bit)), seal)])
+    expect not is_accepted([:tested(:composite(1736), seal ^ (u64(1) << bit))])
+  }
+}
+
+// Each of these has every kind of entry that its version wrote. M61 is prime in both.
+const unsealed: [u8] = embed "golden/unsealed.save"
+const sealed: [u8] = embed "golden/sealed.save"
+
+test "checkpoints that were saved earlier still resume, but an unsealed prime is tested again" {
+  (saved, lines_at_once) = each((unsealed, 3), (sealed, 9))
+  var search = decode(saved, plan) else panic("it isn't damaged")
+  expect search.findings.size == lines_at_once
+  expect search.jobs.all(job => job.is_done() or job.exponent is 61 | 67 | 71)
+  while not search.is_done() { search.advance(5000, 2) }
+  expect finding.lines(search.findings) == model.output(58, 73, 12)
 }
 
 test "no entries make the reader panic" (entries: List<Entry>) {

@@ -1,23 +1,23 @@
 // What a run has found out about one exponent.
 import ./factor { Factor }
-import ./lucas_lehmer { Verdict }
-import ./mersenne { Exponent }
+import ./outcome { Outcome }
 
-pub type Finding = factored(Factor) | tested(Exponent, Verdict)
+pub type Finding = factored(Factor) | tested(Outcome)
 
 pub spec fn Finding.exponent(self) -> Int {
   match self {
     :factored(factor) => factor.exponent
-    :tested(exponent, _) => exponent
+    :tested(outcome) => outcome.exponent
   }
 }
 
 pub fn Finding.line(self) -> Text {
   match self {
     :factored(factor) => "M{factor.exponent} composite factor {factor.text()}\n"
-    :tested(exponent, :prime) => "M{exponent} prime residue {residue_text(0)}\n"
-    :tested(exponent, :composite(residue)) =>
-      "M{exponent} composite residue {residue_text(residue)}\n"
+    :tested(outcome) => match outcome.verdict {
+      :prime => "M{outcome.exponent} prime residue {residue_text(0)}\n"
+      :composite(residue) => "M{outcome.exponent} composite residue {residue_text(residue)}\n"
+    }
   }
 }
 

@@ -4,6 +4,7 @@ import ./factor
 import ./finding { Finding }
 import ./lucas_lehmer { FailedCheck, State }
 import ./mersenne { Exponent }
+import ./outcome { Outcome }
 import ./reduce
 import ./squarer { Squarer, is_shared_among_cores }
 import ./trial { Bits, Span }
@@ -100,8 +101,8 @@ fn Job.work_on_stage(edit self, work: Work, cores: Size) {
   claim @exponent == old @exponent
 
   // A verdict only ever comes from a state that has finished its test.
-  claim if old @stage is not :done(_) and @stage is :done(:tested(_, verdict)) {
-    last State.verdict returned given and given == verdict
+  claim if old @stage is not :done(_) and @stage is :done(:tested(outcome)) {
+    last State.verdict returned given and given == outcome.verdict
   }
 
   match edit @stage {
@@ -122,8 +123,7 @@ fn Job.work_on_stage(edit self, work: Work, cores: Size) {
       }
 
       if good.steps_left() == 0 {
-        verdict = good.verdict() else fail FailedCheck {}
-        @stage = :done(:tested(good.exponent, verdict))
+        @stage = :done(:tested(Outcome.of_test(good) else fail FailedCheck {}))
       }
     }
     :done(_) => {}

@@ -3,7 +3,10 @@ import cli
 import cores
 import io
 import sockets
+import ./checkpoint
+import ./lucas_lehmer { State }
 import ./mersenne { Exponent }
+import ./outcome { Outcome }
 import ./run { Settings }
 import ./search { Plan, Search }
 import ./trial { Bits }
@@ -27,6 +30,11 @@ Options is cli.Cli {
 
 // Nothing else is printed among the findings, and the command line only prints its help.
 claim never uses Stdout except [run.work_until_done, cli.read, cli.report]
+
+// Only reading a checkpoint gives a state or a verdict that this run didn't work out.
+claim never uses State.from_parts except [checkpoint.restore]
+claim never uses Outcome.from_parts except [checkpoint.restore]
+claim never uses Outcome.of_unsealed_composite except [checkpoint.restore]
 
 fn main() -> u8 {
   options = cli.read<Options>("mersenne") catch e { return cli.report(e) }
