@@ -1,4 +1,6 @@
 // A search as bytes: its plan, an entry for each exponent that it has begun, and then a CRC-32.
+part proofs/checkpoint
+
 import bytes { Bytes }
 import crc
 import ./factor
@@ -24,14 +26,55 @@ type Entry =
   | composite(residue: u64)
   | prime
 
-pub fn encode(search: Search) -> List<u8> {
-  entries = search.findings.map(finding_entry) + search.jobs.map(job => stage_entry(job.stage))
-  var encoded = bytes.encode(Checkpoint { plan: search.plan, entries })
+// Unless a residue was damaged, every exponent is resumed at just the stage that it was saved at.
+pub proof fn reads_back(search: Search) {
+  require every stage in search.stages() { is_intact(stage) }
+  claim decode(encode(search), search.plan) is some(restored)
+    and restored.plan == search.plan
+    and restored.stages() == search.stages().map(stage => with_new_spare(stage))
+
+  stages_fit(search)
+  prove holds(checkpoint_of(search), search.stages())
+}
+
+spec fn is_intact(stage: Stage) -> Bool {
+  if stage is :testing(good, _) { good.is_intact() } else { true }
+}
+
+spec fn with_new_spare(stage: Stage) -> Stage {
+  if stage is :testing(good, _) { :testing(good, good) } else { stage }
+}
+
+pub fn encode(search: Search) -> List<u8> { pack(checkpoint_of(search)) }
+
+fn pack(saved: Checkpoint) -> List<u8> {
+  claim unpack(result) == saved
+
+  var encoded = bytes.encode(saved)
+  spec body = encoded
   encoded.put_le32(crc.crc32(0, encoded))
+  prove encoded[..encoded.size - 4] == body
   encoded
 }
 
+fn unpack(encoded: [u8]) -> Checkpoint? {
+  checksum = try encoded.le32(encoded.size - 4)
+  body = encoded[..encoded.size - 4]
+  if crc.crc32(0, body) != checksum { return none }
+  bytes.try_decode<Checkpoint>(body)
+}
+
+fn checkpoint_of(search: Search) -> Checkpoint {
+  claim result.plan == search.plan and result.entries.size == search.stages().size
+  claim every i, stage in search.stages() { is_entry_of(result.entries[i], stage) }
+
+  entries = search.findings.map(finding_entry) + search.jobs.map(job => stage_entry(job.stage))
+  Checkpoint { plan: search.plan, entries }
+}
+
 fn stage_entry(stage: Stage) -> Entry {
+  claim is_entry_of(result, stage)
+
   match stage {
     :factoring(ks) => :factoring(ks.next)
     :testing(good, _) => :testing(good.steps, good.residue, good.remainder)
@@ -40,6 +83,8 @@ fn stage_entry(stage: Stage) -> Entry {
 }
 
 fn finding_entry(finding: Finding) -> Entry {
+  claim is_entry_of(result, :done(finding))
+
   match finding {
     :factored(found) => if found.divisor is :number(number) {
       :factor(number)
@@ -55,14 +100,31 @@ fn finding_entry(finding: Finding) -> Entry {
 pub fn decode(encoded: [u8], plan: Plan) -> Search? {
   claim if result is some(search) { search.plan == plan }
 
-  checksum = try encoded.le32(encoded.size - 4)
-  body = encoded[..encoded.size - 4]
-  if crc.crc32(0, body) != checksum { return none }
-  saved = try bytes.try_decode<Checkpoint>(body)
-  if saved.plan != plan or saved.entries.size > plan.size() { return none }
+  saved = try unpack(encoded)
+  if saved.plan == plan { search_of(saved) } else { none }
+}
+
+fn search_of(saved: Checkpoint) -> Search? {
+  claim if result is some(search) { search.plan == saved.plan }
+  claim every stages: List<Stage> {
+    if holds(saved, stages) {
+      result is some(search) and search.stages() == stages.map(stage => with_new_spare(stage))
+    }
+  }
+
+  plan = saved.plan
+  if saved.entries.size > plan.size() { return none }
 
   var jobs = List<Job>()
   for offset, entry in saved.entries {
+    invariant every stages: List<Stage> {
+      if holds(saved, stages) {
+        every i, job in jobs {
+          stages.get(i) is some(stage) and job.stage == with_new_spare(stage)
+        }
+      }
+    }
+
     exponent = plan.first + offset
     jobs.push(Job.at(exponent, try restore(entry, exponent, plan)))
   }
@@ -71,8 +133,12 @@ pub fn decode(encoded: [u8], plan: Plan) -> Search? {
 }
 
 fn restore(entry: Entry, exponent: Exponent, plan: Plan) -> Stage? {
-  claim if result is some(stage) { stage.is_for(exponent) }
-  claim if result is some(:testing(good, spare)) { good.is_intact() and spare == good }
+  claim if result is some(stage) { fits(stage, exponent, plan) }
+  claim every stage: Stage {
+    if is_entry_of(entry, stage) and fits(stage, exponent, plan) { result == with_new_spare(stage) }
+  }
+
+  // A prime verdict is only believed if it has its seal.
   claim if result is some(:done(:tested(outcome))) and outcome.verdict is :prime {
     entry == :tested(:prime, outcome.seal)
   }

@@ -8,6 +8,10 @@ pub type Divisor =
 
 pub type Factor { pub readonly exponent: Exponent, pub readonly divisor: Divisor }
   claim is_proper_factor(value(@divisor), mersenne(@exponent))
+  // A checkpoint relies on this, and doesn't save a composite exponent's factor.
+  claim if @divisor is :mersenne(divisor) {
+    divisor == smallest_divisor(@exponent) and divisor < @exponent
+  }
 
 spec fn is_proper_factor(divisor: Int, number: Int) -> Bool {
   1 < divisor < number and number % divisor == 0

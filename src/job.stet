@@ -37,6 +37,11 @@ pub spec fn Stage.is_for(self, exponent: Int) -> Bool {
   }
 }
 
+// The search for factors, if that's still going on, stops at this value of k.
+pub spec fn Stage.searches_to(self, end: Int) -> Bool {
+  if self is :factoring(ks) { ks.end == end } else { true }
+}
+
 pub type Job {
   pub readonly exponent: Exponent,
   pub readonly stage: Stage,
@@ -47,6 +52,7 @@ pub type Job {
 
 pub fn Job.new(exponent: Exponent, factor_bits: Bits) -> Job {
   claim result.exponent == exponent
+  claim result.stage.searches_to(trial.span(exponent, factor_bits).end)
 
   if factor.of_composite_exponent(exponent) is some(found) {
     return Job { exponent, stage: :done(:factored(found)) }
@@ -84,6 +90,7 @@ pub fn Job.work_in(self, slice: Work) -> Work { Int(min(@work_left(), slice)) }
 // none of it is kept.
 pub fn Job.advance(edit self, work: Work, cores: Size = 1) {
   claim @exponent == old @exponent
+  claim if @stage is :factoring(ks) { old @stage is :factoring(earlier) and ks.end == earlier.end }
 
   @work_on_stage(work, cores) catch FailedCheck {} {
     @failed_checks += 1
@@ -99,6 +106,7 @@ pub fn Job.advance(edit self, work: Work, cores: Size = 1) {
 
 fn Job.work_on_stage(edit self, work: Work, cores: Size) {
   claim @exponent == old @exponent
+  claim if @stage is :factoring(ks) { old @stage is :factoring(earlier) and ks.end == earlier.end }
 
   // A verdict only ever comes from a state that has finished its test.
   claim if old @stage is not :done(_) and @stage is :done(:tested(outcome)) {

@@ -2,7 +2,7 @@
 part proofs/search
 
 import ./finding { Finding }
-import ./job { Job, Work }
+import ./job { Job, Stage, Work }
 import ./mersenne { Exponent }
 import ./squarer
 import ./trial { Bits }
@@ -15,6 +15,10 @@ pub fn Plan.factor_bits_for(self, exponent: Exponent) -> Bits {
   @factor_bits else trial.default_bits(exponent)
 }
 
+pub spec fn Plan.is_followed_by(self, job: Job) -> Bool {
+  job.stage.searches_to(trial.span(job.exponent, @factor_bits_for(job.exponent)).end)
+}
+
 // The findings are for the plan's first exponents, and the jobs for the ones that follow.
 pub type Search {
   pub readonly plan: Plan,
@@ -24,16 +28,23 @@ pub type Search {
   claim every i, finding in @findings { finding.exponent() == @plan.first + i }
   claim are_in_order(@jobs, @plan.first + @findings.size)
   claim @findings.size + @jobs.size <= @plan.size()
+  claim every job in @jobs { @plan.is_followed_by(job) }
 
 spec fn are_in_order(jobs: [Job], first: Int) -> Bool {
   every i, job in jobs { job.exponent == first + i }
+}
+
+// The stage of each exponent that has been begun.
+pub spec fn Search.stages(self) -> [Stage] {
+  @findings.map(finding => Stage.done(finding)) + @jobs.map(job => job.stage)
 }
 
 pub fn Search.new(plan: Plan) -> Search { Search { plan } }
 
 pub fn Search.with_jobs(plan: Plan, take jobs: List<Job>) -> Search {
   proved require are_in_order(jobs, plan.first) and jobs.size <= plan.size()
-  claim result.plan == plan
+  proved require every job in jobs { plan.is_followed_by(job) }
+  claim result.plan == plan and result.stages() == jobs.map(job => job.stage)
 
   var search = Search { plan, jobs }
   search.collect_findings()
@@ -56,13 +67,22 @@ pub fn Search.advance(edit self, slice: Work, cores: Size) {
 
   @start_jobs(slice, cores)
   is_ending = @next_exponent() > @plan.last
-  advance_jobs(edit @jobs, slice, cores, is_ending)
+  advance_jobs(edit @jobs, slice, cores, is_ending, proof_only(@plan))
   @collect_findings()
 }
 
-fn advance_jobs(edit jobs: [Job], slice: Work, cores: Size, is_ending: Bool) {
+fn advance_jobs(
+  edit jobs: [Job],
+  slice: Work,
+  cores: Size,
+  is_ending: Bool,
+  plan: ProofOnly<Plan>,
+) {
   proved require every i in 1..jobs.size { jobs[i - 1].exponent < jobs[i].exponent }
   claim every i, job in jobs { job.exponent == (old jobs)[i].exponent }
+  claim if (old jobs).all(job => plan.is_followed_by(job)) {
+    jobs.all(job => plan.is_followed_by(job))
+  }
 
   cores_each = max(cores / max(jobs.count(job => not job.is_done()), 1), 1)
 
@@ -72,6 +92,9 @@ fn advance_jobs(edit jobs: [Job], slice: Work, cores: Size, is_ending: Bool) {
   spec ranked = jobs
   jobs.parallel_each((rank, edit job) => {
     invariant every i in 0..jobs.size { jobs[i].exponent == ranked[i].exponent }
+    invariant every i in 0..jobs.size {
+      if plan.is_followed_by(ranked[i]) { plan.is_followed_by(jobs[i]) }
+    }
 
     job.advance(slice >> min(rank / cores, waves - 1), cores_each)
   })
@@ -100,6 +123,7 @@ fn Search.start_jobs(edit self, slice: Work, cores: Size) {
 // Moves the finished jobs at the front into the findings.
 fn Search.collect_findings(edit self) {
   claim @plan == old @plan and (old @findings).is_prefix_of(@findings)
+  claim @stages() == (old self).stages()
 
   var finished = 0
   for job in @jobs {
