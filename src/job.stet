@@ -92,6 +92,18 @@ pub fn Job.advance(edit self, work: Work, cores: Size = 1) {
   claim @exponent == old @exponent
   claim if @stage is :factoring(ks) { old @stage is :factoring(earlier) and ks.end == earlier.end }
 
+  // A failed check leaves two copies of the last good state. Going back to the spare, when that
+  // state is damaged, is only tested.
+  claim if old @stage is :testing(good, _) and good.is_intact() and @failed_checks > 0 {
+    @stage == :testing(good, good)
+  }
+
+  claim if old @stage is not :testing(_, _) and @failed_checks > 0 { @stage == old @stage }
+  claim if old @stage is :done(_) { @stage == old @stage }
+  claim if @stage is :testing(good, spare) and @failed_checks == 0 {
+    good.is_intact() and spare == good
+  }
+
   @work_on_stage(work, cores) catch FailedCheck {} {
     @failed_checks += 1
     if edit @stage is :testing(good, spare) {
@@ -107,6 +119,15 @@ pub fn Job.advance(edit self, work: Work, cores: Size = 1) {
 fn Job.work_on_stage(edit self, work: Work, cores: Size) {
   claim @exponent == old @exponent
   claim if @stage is :factoring(ks) { old @stage is :factoring(earlier) and ks.end == earlier.end }
+
+  claim if succeeds and @stage is :testing(good, spare) { good.is_intact() and spare == good }
+  claim if old @stage is :done(_) or (fails and old @stage is :factoring(_)) {
+    @stage == old @stage
+  }
+
+  claim if fails and old @stage is :testing(before, _) {
+    @stage is :testing(good, _) and good == before
+  }
 
   // A verdict only ever comes from a state that has finished its test.
   claim if old @stage is not :done(_) and @stage is :done(:tested(outcome)) {

@@ -37,6 +37,15 @@ test "a state that's damaged in memory is replaced by its spare" {
   expect finish(edit job) == line(exponent, 0)
 }
 
+test "a damaged state that has no steps left doesn't spoil its spare" {
+  var good = State.start(127)
+  good.advance(125, square_exactly)
+  var job = Job { exponent: 127, stage: :testing(faults.damaged(good), good) }
+  job.advance(1000)
+  expect job.failed_checks == 1
+  expect finish(edit job) == "M127 prime residue 0000000000000000\n"
+}
+
 test "a damaged spare is renewed by the next slice, whether that passes or fails" {
   var job = Job { exponent: 5003, stage: testing_from(State.start(5003)) }
   :testing(_, spare) = edit job.stage else panic("the test has only begun")

@@ -111,16 +111,19 @@ pub fn State.advance(edit self, count: Size, square: fn([u64], edit [u64])) {
   claim if fails { identical(self, old self) }
   claim @exponent == old @exponent
   claim if succeeds { @steps == min(old @steps + count, @exponent - 2) }
+  claim if succeeds { @is_intact() }
 
-  // This is proved for the exact square, which is the only one that the program passes.
-  claim if (old self).is_true() { succeeds and @is_true() }
+  // These are proved for the exact square, which is the only one that the program passes.
+  claim if (old self).is_intact() { succeeds }
+  claim if (old self).is_true() { @is_true() }
 
   steps = min(count, @steps_left())
   var residue = copy @residue, expected = @remainder
   var product = List.filled(2 * residue.size, u64(0))
   for taken in 0..steps {
-    invariant if @is_true() {
-      limbs_value(residue) == term(@exponent, @steps + taken)
+    invariant if @is_true() { limbs_value(residue) == term(@exponent, @steps + taken) }
+    invariant if @is_intact() {
+      limbs_value(residue) < mersenne(@exponent)
         and expected == limbs_value(residue) % remainder.modulus
     }
 
@@ -128,12 +131,14 @@ pub fn State.advance(edit self, count: Size, square: fn([u64], edit [u64])) {
     square(residue, edit product)
     quotient = reduce.square_minus_two(product, @exponent, edit residue)
     after = remainder.of_limbs(residue)
-    proof if @is_true() { exact_step_passes(@exponent, before, quotient) }
+    proof if @is_intact() { exact_step_passes(@exponent, before, quotient) }
     if not is_right_step(@exponent, expected, quotient, after) { fail FailedCheck {} }
     expected = after
   }
 
-  self = State { exponent: @exponent, steps: @steps + steps, residue, remainder: expected }
+  next = State { exponent: @exponent, steps: @steps + steps, residue, remainder: expected }
+  if not next.is_intact() { fail FailedCheck {} }
+  self = next
 }
 
 // The same, but by the transform, whose squarer is for this exponent. Its squares aren't trusted,
