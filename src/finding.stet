@@ -1,5 +1,6 @@
 // What a run has found out about one exponent.
 import ./factor { Factor }
+import ./lucas_lehmer { is_true_verdict }
 import ./outcome { Outcome }
 
 pub type Finding = factored(Factor) | tested(Outcome)
@@ -9,6 +10,11 @@ pub spec fn Finding.exponent(self) -> Int {
     :factored(factor) => factor.exponent
     :tested(outcome) => outcome.exponent
   }
+}
+
+// A Factor's own claim says that it's right.
+pub spec fn Finding.is_true(self) -> Bool {
+  if self is :tested(outcome) { is_true_verdict(outcome.exponent, outcome.verdict) } else { true }
 }
 
 pub fn Finding.line(self) -> Text {

@@ -16,7 +16,7 @@ pub type Work = Size
 const candidate_work = 1
 
 // A shorter number is squared sooner term by term.
-const min_exponent_to_transform = 5000
+pub const min_exponent_to_transform = 5000
 
 // Loading a squarer and storing its result cost about as much as a step. So a slice takes this many
 // steps, unless that would make it over `max_stretch` times as long.
@@ -37,6 +37,14 @@ pub spec fn Stage.is_for(self, exponent: Int) -> Bool {
   }
 }
 
+pub spec fn Stage.is_true(self) -> Bool {
+  match self {
+    :factoring(_) => true
+    :testing(good, _) => good.is_true()
+    :done(finding) => finding.is_true()
+  }
+}
+
 // The search for factors, if that's still going on, stops at this value of k.
 pub spec fn Stage.searches_to(self, end: Int) -> Bool {
   if self is :factoring(ks) { ks.end == end } else { true }
@@ -51,7 +59,7 @@ pub type Job {
   claim @stage.is_for(@exponent)
 
 pub fn Job.new(exponent: Exponent, factor_bits: Bits) -> Job {
-  claim result.exponent == exponent
+  claim result.exponent == exponent and result.stage.is_true()
   claim result.stage.searches_to(trial.span(exponent, factor_bits).end)
 
   if factor.of_composite_exponent(exponent) is some(found) {
@@ -92,6 +100,8 @@ pub fn Job.advance(edit self, work: Work, cores: Size = 1) {
   claim @exponent == old @exponent
   claim if @stage is :factoring(ks) { old @stage is :factoring(earlier) and ks.end == earlier.end }
 
+  claim if (old self).squares_exactly() and (old @stage).is_true() { @stage.is_true() }
+
   // A failed check leaves two copies of the last good state. Going back to the spare, when that
   // state is damaged, is only tested.
   claim if old @stage is :testing(good, _) and good.is_intact() and @failed_checks > 0 {
@@ -116,6 +126,11 @@ pub fn Job.advance(edit self, work: Work, cores: Size = 1) {
   @failed_checks = 0
 }
 
+// A rounding error would come back on every try, so the third does without floats.
+fn Job.squares_exactly(self) -> Bool {
+  @failed_checks >= 2 or @exponent < min_exponent_to_transform
+}
+
 fn Job.work_on_stage(edit self, work: Work, cores: Size) {
   claim @exponent == old @exponent
   claim if @stage is :factoring(ks) { old @stage is :factoring(earlier) and ks.end == earlier.end }
@@ -129,16 +144,18 @@ fn Job.work_on_stage(edit self, work: Work, cores: Size) {
     @stage is :testing(good, _) and good == before
   }
 
+  claim if (old self).squares_exactly() and (old @stage).is_true() { @stage.is_true() }
+
   // A verdict only ever comes from a state that has finished its test.
   claim if old @stage is not :done(_) and @stage is :done(:tested(outcome)) {
     last State.verdict returned given and given == outcome.verdict
   }
 
+  is_exact = @squares_exactly()
   match edit @stage {
     :factoring(ks) => @stage = try_factors(@exponent, ks, work * cores)
     :testing(good, spare) => {
-      // A rounding error would come back on every try, so the third does without floats.
-      if @failed_checks >= 2 or @exponent < min_exponent_to_transform {
+      if is_exact {
         good.advance(exact_steps(work, @exponent), square_exactly)
         spare.copy_from(good)
       } else {

@@ -15,6 +15,7 @@ pub type Stop = interrupted | checks_keep_failing(Exponent) | output_lost(io.Err
 
 pub fn resume_or_start(folder: Path, plan: Plan) -> Search {
   claim if succeeds { result.plan == plan }
+  claim if succeeds and plan.last < 5000 and saves.load returned none { result.is_exact() }
 
   search = saves.load(folder, plan) else return Search.new(plan)
   Log.line("mersenne: resuming {progress(search)}")
@@ -23,8 +24,10 @@ pub fn resume_or_start(folder: Path, plan: Plan) -> Search {
 
 // A resumed search's earlier findings are printed again, so the output is always whole.
 pub fn to_end(edit search: Search, settings: Settings) {
-  // A search that's done has a finding for each exponent, in order. Just their lines are printed.
   claim search.plan == old search.plan
+  claim if (old search).is_exact() { search.is_exact() }
+
+  // A search that's done has a finding for each exponent, in order. Just their lines are printed.
   claim if succeeds {
     search.is_done() and io.printed() == lines_of(search.findings)
   }
@@ -41,6 +44,7 @@ pub fn to_end(edit search: Search, settings: Settings) {
 
 fn work_until_done(edit search: Search, settings: Settings) {
   claim search.plan == old search.plan
+  claim if (old search).is_exact() { search.is_exact() }
   claim if succeeds {
     search.is_done() and io.printed() == lines_of(search.findings)
   }

@@ -2,7 +2,7 @@
 part proofs/search
 
 import ./finding { Finding }
-import ./job { Job, Stage, Work }
+import ./job { Job, Stage, Work, min_exponent_to_transform }
 import ./mersenne { Exponent }
 import ./squarer
 import ./trial { Bits }
@@ -39,6 +39,17 @@ pub spec fn Search.stages(self) -> [Stage] {
   @findings.map(finding => Stage.done(finding)) + @jobs.map(job => job.stage)
 }
 
+// The range is short enough to be squared in integers, and all that's been worked out is true.
+pub spec fn Search.is_exact(self) -> Bool {
+  @plan.last < min_exponent_to_transform
+    and (every finding in @findings { finding.is_true() })
+    and every job in @jobs { job.stage.is_true() }
+}
+
+spec fn is_exact(job: Job) -> Bool {
+  job.exponent < min_exponent_to_transform and job.stage.is_true()
+}
+
 pub fn Search.new(plan: Plan) -> Search { Search { plan } }
 
 pub fn Search.with_jobs(plan: Plan, take jobs: List<Job>) -> Search {
@@ -64,6 +75,7 @@ const waves = 4
 // Does one or two slices of work on each core.
 pub fn Search.advance(edit self, slice: Work, cores: Size) {
   claim @plan == old @plan and (old @findings).is_prefix_of(@findings)
+  claim if (old self).is_exact() { @is_exact() }
 
   @start_jobs(slice, cores)
   is_ending = @next_exponent() > @plan.last
@@ -84,6 +96,8 @@ fn advance_jobs(
     jobs.all(job => plan.is_followed_by(job))
   }
 
+  claim if (old jobs).all(job => is_exact(job)) { jobs.all(job => is_exact(job)) }
+
   cores_each = max(cores / max(jobs.count(job => not job.is_done()), 1), 1)
 
   // Jobs are favored in order, until the last has begun. Then they're brought to an end together.
@@ -92,6 +106,10 @@ fn advance_jobs(
   spec ranked = jobs
   jobs.parallel_each((rank, edit job) => {
     invariant every i in 0..jobs.size { jobs[i].exponent == ranked[i].exponent }
+    invariant every i in 0..jobs.size {
+      if is_exact(ranked[i]) { is_exact(jobs[i]) }
+    }
+
     invariant every i in 0..jobs.size {
       if plan.is_followed_by(ranked[i]) { plan.is_followed_by(jobs[i]) }
     }
@@ -108,6 +126,9 @@ fn Search.next_exponent(self) -> Int { @plan.first + @findings.size + @jobs.size
 
 // A long job fills one slice, while short ones are started many at a time.
 fn Search.start_jobs(edit self, slice: Work, cores: Size) {
+  claim @plan == old @plan and @findings == old @findings
+  claim if (old self).is_exact() { @is_exact() }
+
   // An idle core can help with a step of a long number, so those need only one wave.
   is_shared = squarer.is_shared_among_cores(min(@next_exponent(), @plan.last))
   slices = if cores == 1 or is_shared { cores } else { waves * cores }
@@ -124,6 +145,7 @@ fn Search.start_jobs(edit self, slice: Work, cores: Size) {
 fn Search.collect_findings(edit self) {
   claim @plan == old @plan and (old @findings).is_prefix_of(@findings)
   claim @stages() == (old self).stages()
+  claim if (old self).is_exact() { @is_exact() }
 
   var finished = 0
   for job in @jobs {
