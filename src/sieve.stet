@@ -1,8 +1,17 @@
 // Rules out the terms of an arithmetic progression that have a small prime factor.
+part proofs/sieve
+
 import ./mersenne { smallest_divisor }
+import ./modular
 
 // One bit for each term, which is set if the term is ruled out.
 pub type Marks { bytes: List<u8> }
+
+pub spec fn Marks.is_left(self, term: Int) -> Bool { is_clear(@bytes, term) }
+
+spec fn is_clear(bytes: [u8], bit: Int) -> Bool {
+  0 <= bit < 8 * bytes.size and (bytes[bit / 8] >> (bit % 8)) & 1 == 0
+}
 
 // Past this, a prime costs more to sieve by than its few multiples would cost to try.
 const prime_limit = 1 << 16
@@ -24,7 +33,8 @@ fn odd_primes() -> List<Prime> {
 // multiples. That repeats after `prime` bytes.
 const block_size = 256
 const pattern_limit = 512
-const patterns: List<List<u8>> = List.filled_by(pattern_limit, pattern)
+type Patterns = List<List<u8>> where marks_only_multiples(it)
+const patterns: Patterns = List.filled_by(pattern_limit, pattern)
 
 fn pattern(number: Int) -> List<u8> {
   if number < 3 or smallest_divisor(number) != number { return [] }
@@ -34,6 +44,8 @@ fn pattern(number: Int) -> List<u8> {
 }
 
 pub fn Marks.new(terms: Size) -> Marks {
+  claim every term: Size { result.is_left(term) == (term < terms) }
+
   var bytes = List.filled(terms.ceil_div(8).round_up(block_size), u8(0))
   bytes[terms.ceil_div(8)..].fill(0xff)
   if terms % 8 != 0 { bytes[terms / 8] = u8(0xff) <<% (terms % 8) }
@@ -43,12 +55,20 @@ pub fn Marks.new(terms: Size) -> Marks {
 // Rules out the term `first`, and every `prime` terms after it.
 pub fn Marks.rule_out(edit self, first: Size, prime: Prime) {
   require first < prime
+  claim every term: Size {
+    if (old self).is_left(term) and term % prime != first { @is_left(term) }
+  }
 
   if prime < pattern_limit { return add_pattern(first, prime, edit @bytes) }
   edit bytes = @bytes[..]
   var term = first
   while term >> 3 < bytes.size {
+    invariant term % prime == first and keeps_others(old @bytes, bytes, first, prime)
+
+    spec before = bytes
     bytes[term >> 3] |= bit_masks[term & 7]
+    proof one_bit_is_set(before, bytes, term)
+    proof modular.plus_multiple(term, 1, prime)
     term += prime
   }
 }
@@ -57,17 +77,31 @@ const bit_masks: [u8; 8] = [1, 2, 4, 8, 16, 32, 64, 128]
 
 simd fn add_pattern(first: Size, prime: Prime, edit bytes: [u8]) {
   require first < prime < pattern_limit
+  claim keeps_others(old bytes, bytes, first, prime)
 
   // Finds the byte of the pattern that comes `first` bits before a multiple.
   var bit = prime - first
-  while bit % 8 != 0 { bit += prime }
+  while bit % 8 != 0 {
+    invariant bit > 0 and (bit + first) % prime == 0
+
+    proof modular.plus_multiple(bit + first, 1, prime)
+    bit += prime
+  }
+
   var at = bit / 8 % prime
+  proof first_window(first, prime, bit)
   advance = block_size % prime
   multiples = patterns[prime][..]
   for block in 0..bytes.size / block_size {
+    invariant 0 <= at < prime and is_aligned(at, block, first, prime)
+    invariant keeps_others(old bytes, bytes, first, prime)
+
+    spec before = bytes
     edit marks = bytes.chunk(block, block_size)
     window = multiples[at..at + block_size]
     for k in 0..block_size { marks[k] |= window[k] }
+    proof window_is_added(before, bytes, at, block, first, prime)
+    proof next_window(at, block, first, prime)
     at += advance
     at -= if at >= prime { prime } else { 0 }
   }
@@ -89,7 +123,9 @@ pub fn Marks.search(self, search: fn(Size, [u16]) -> u64?) -> u64? {
 }
 
 // For each value of a byte, the places of its clear bits.
-const clear_bits: List<[u16; 8]> = List.filled_by(256, byte => {
+type ClearBits = List<[u16; 8]> where has_each_bytes_bits(it)
+
+const clear_bits: ClearBits = List.filled_by(256, byte => {
   var places = [u16(0); 8], count = 0
   for place in 0..8 {
     places[count] = u16(place)
@@ -103,11 +139,17 @@ const clear_bits: List<[u16; 8]> = List.filled_by(256, byte => {
 // predicted. Returns how many were kept.
 simd fn list_clear_bits(bytes: [u8], edit places: [u16]) -> Size {
   require bytes.size <= bytes_per_batch, places.size >= 8 * bytes.size
+  claim result <= places.size and lists_clear_bits(places[..result], bytes, 8 * bytes.size)
 
   known = clear_bits[..256]
   var count = 0, base = [u16(0); 8]
-  for byte in bytes {
+  for at, byte in bytes {
+    invariant count <= 8 * at and every k in 0..8 { base[k] == 8 * at }
+    invariant lists_clear_bits(places[..count], bytes, 8 * at)
+
+    spec before = places[..count]
     for k in 0..8 { places[count + k] = known[byte][k] | base[k] }
+    proof byte_is_listed(before, places[..count + 8 - byte.count_ones()], bytes, at)
     for k in 0..8 { base[k] = base[k] +% 8 }
     count += 8 - byte.count_ones()
   }

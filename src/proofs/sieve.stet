@@ -1,0 +1,154 @@
+part of sieve
+
+// Each bit that was clear still is, unless it's one of the prime's terms.
+spec fn keeps_others(before: [u8], after: [u8], first: Int, prime: Prime) -> Bool {
+  every term in 0..8 * before.size {
+    if is_clear(before, term) and term % prime != first { is_clear(after, term) }
+  }
+}
+
+proof fn one_bit_is_set(before: [u8], after: [u8], bit: Int) {
+  require 0 <= bit < 8 * before.size
+  require after == before.with_item_at(bit / 8, before[bit / 8] | bit_masks[bit % 8])
+  claim every other in 0..8 * before.size {
+    if is_clear(before, other) and other != bit { is_clear(after, other) }
+  } by {
+    cases bit % 8
+  }
+}
+
+// The tables' types have the build check this and `has_each_bytes_bits`, so proofs can rely on
+// them.
+fn marks_only_multiples(tables: [List<u8>]) -> Bool {
+  every number in 3..tables.size {
+    every bit in 0..8 * tables[number].size {
+      (tables[number][bit / 8] >> (bit % 8)) & 1 == 0 or bit % number == 0
+    }
+  }
+}
+
+proof fn pattern_bit(tables: [List<u8>], prime: Int, bit: Int) {
+  require marks_only_multiples(tables), 3 <= prime < tables.size, 0 <= bit < 8 * tables[prime].size
+  claim is_clear(tables[prime], bit) or bit % prime == 0
+}
+
+// From its byte `at`, the pattern has multiples where this block has the prime's terms.
+spec fn is_aligned(at: Int, block: Int, first: Int, prime: Prime) -> Bool {
+  opaque
+  (8 * block_size * block + 8 * (prime - at)) % prime == first
+}
+
+proof fn first_window(first: Int, prime: Prime, bit: Int) {
+  require 0 <= first < prime, bit > 0, bit % 8 == 0, (bit + first) % prime == 0
+  claim is_aligned(bit / 8 % prime, 0, first, prime)
+
+  division_is_unique(
+    8 * (prime - bit / 8 % prime),
+    prime,
+    8 + 8 * (bit / 8 / prime) - (bit + first) / prime,
+    first,
+  )
+}
+
+proof fn next_window(at: Int, block: Int, first: Int, prime: Prime) {
+  require 0 <= at < prime, block >= 0, is_aligned(at, block, first, prime)
+
+  spec next = at + block_size % prime
+  claim is_aligned(if next >= prime { next - prime } else { next }, block + 1, first, prime)
+
+  times = 8 * (block_size / prime) + if next >= prime { 8 } else { 0 }
+  modular.plus_multiple(8 * block_size * block + 8 * (prime - at), times, prime)
+}
+
+proof fn window_bit(at: Int, block: Int, first: Int, prime: Prime, term: Int) {
+  spec bit = term - 8 * block_size * block + 8 * at
+
+  require 0 <= at < prime < pattern_limit, block >= 0, is_aligned(at, block, first, prime)
+  require term >= 0, 0 <= bit < 8 * patterns[prime].size
+
+  claim is_clear(patterns[prime], bit) or term % prime == first
+
+  pattern_bit(patterns, prime, bit)
+  if bit % prime == 0 {
+    modular.plus_multiple(8 * block_size * block + 8 * (prime - at), bit / prime - 8, prime)
+  }
+}
+
+proof fn window_is_added(before: [u8], after: [u8], at: Int, block: Int, first: Int, prime: Prime) {
+  spec start = block_size * block
+
+  require 0 <= at < prime < pattern_limit, block >= 0, is_aligned(at, block, first, prime)
+  require after.size == before.size, at + block_size <= patterns[prime].size
+  require every i in 0..before.size {
+    after[i]
+      == if start <= i < start + block_size {
+        before[i] | patterns[prime][at + i - start]
+      } else {
+        before[i]
+      }
+  }
+
+  claim keeps_others(before, after, first, prime)
+
+  prove every term in 0..8 * before.size {
+    if is_clear(before, term) and term % prime != first { is_clear(after, term) }
+  } by {
+    if start <= term / 8 < start + block_size { window_bit(at, block, first, prime, term) }
+  }
+}
+
+// The places are those of the clear bits below `end`, in rising order.
+spec fn lists_clear_bits(places: [u16], bytes: [u8], end: Int) -> Bool {
+  opaque
+  (every bit in 0..end {
+    if is_clear(bytes, bit) {
+      any place in places { place == bit }
+    }
+  })
+    and (every place in places { place < end and is_clear(bytes, place) })
+    and every i in 1..places.size { places[i - 1] < places[i] }
+}
+
+fn has_each_bytes_bits(table: [[u16; 8]]) -> Bool {
+  table.size == 256 and every byte in 0..256 { has_bits_of(u8(byte), table[byte]) }
+}
+
+fn has_bits_of(byte: u8, places: [u16; 8]) -> Bool {
+  count = 8 - byte.count_ones()
+  (every bit in 0..8 {
+    (byte >> bit) & 1 == 1 or any k in 0..count { places[k] == bit }
+  })
+    and (every k in 0..count { places[k] < 8 and (byte >> places[k]) & 1 == 0 })
+    and every k in 1..count { places[k - 1] < places[k] }
+}
+
+proof fn byte_is_listed(before: [u16], after: [u16], bytes: [u8], at: Int) {
+  require 0 <= at < bytes.size <= bytes_per_batch, lists_clear_bits(before, bytes, 8 * at)
+
+  spec count = 8 - bytes[at].count_ones()
+  spec known = clear_bits[bytes[at]]
+
+  require after.size == before.size + count, after[..before.size] == before
+  require every k in 0..count { after[before.size + k] == known[k] | u16(8 * at) }
+
+  claim lists_clear_bits(after, bytes, 8 * at + 8)
+
+  prove has_each_bytes_bits(clear_bits)
+  prove has_bits_of(bytes[at], known)
+  prove every k in 0..count { after[before.size + k] == known[k] + 8 * at }
+  prove every bit in 0..8 * at + 8 {
+    if is_clear(bytes, bit) {
+      any place in after { place == bit }
+    }
+  } by {
+    if bit >= 8 * at {
+      prove any k in 0..count { known[k] == bit % 8 }
+    } else {
+      prove any place in before { place == bit }
+    }
+  }
+
+  prove every i in before.size..after.size { after[i] == known[i - before.size] + 8 * at }
+  prove every i in 0..after.size { after[i] < 8 * at + 8 and is_clear(bytes, after[i]) }
+  prove every i in 1..after.size { after[i - 1] < after[i] }
+}
