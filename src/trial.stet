@@ -1,8 +1,11 @@
 // Trial factoring. For an odd prime p, every factor of 2^p - 1 has the form 2kp + 1, and is 1 or 7
 // modulo 8. A sieve drops most values of k, and the rest are tried side by side.
+part proofs/trial
+
 import parallel
 import ./divides { Candidates }
-import ./mersenne { Exponent }
+import ./mersenne { Exponent, mersenne }
+import ./modular
 import ./sieve { Marks }
 
 pub type Bits = Int where 0 <= it <= 64
@@ -59,11 +62,27 @@ fn search_stretch(exponent: Exponent, ks: Span) -> u64? {
 
 fn candidate(exponent: Exponent, k: Int) -> u64 { 2 * u64(k) * u64(exponent) + 1 }
 
+// The candidate for k is prime, and divides the number. The even prime has no candidates.
+pub spec fn gives_prime_factor(exponent: Exponent, k: Int) -> Bool {
+  opaque
+  number = 2 * k * exponent + 1
+  exponent % 2 == 1
+    and k >= 1
+    and mersenne(exponent) % number == 0
+    and every smaller in 2..number { number % smaller != 0 }
+}
+
 // A prime above 2p might be a candidate itself, so it rules out nothing.
 fn is_below_candidates(prime: Int, exponent: Exponent) -> Bool { prime <= 2 * exponent }
 
 // The answer is the same for every k in a class.
 fn can_hold_factor(exponent: Exponent, k: Int) -> Bool {
+  claim every term: Size {
+    if k >= 0 and gives_prime_factor(exponent, k + wheel * term) { result }
+  } by {
+    class_holds_factor(exponent, k, term)
+  }
+
   number = candidate(exponent, k)
   if number % 8 is 3 | 5 { return false }
   for prime in wheel_primes {
@@ -85,9 +104,21 @@ fn search_class(exponent: Exponent, ks: Span, class: Size, strides: [Stride]) ->
 }
 
 // The prime divides the term `first + class * per_class` of each class, modulo the prime.
-data Stride { prime: u16, first: u16, per_class: u16 }
+type Stride { prime: u16, first: u16, per_class: u16 }
+  claim @first < @prime and @per_class < @prime
+
+spec fn Stride.hits(self, class: Int, term: Int) -> Bool {
+  term % @prime == (@first + class * @per_class) % @prime
+}
 
 fn sieve_class(ks: Span, class: Size, strides: [Stride]) -> Marks {
+  claim every term: Size {
+    if ks.next + class + wheel * term < ks.end
+        and not strides.any(stride => stride.hits(class, term)) {
+      result.is_left(term)
+    }
+  }
+
   var marks = Marks.new((ks.end - ks.next - class).ceil_div(wheel))
   for stride in strides {
     marks.rule_out((u32(stride.first) + u32(class) * stride.per_class) % stride.prime, stride.prime)
@@ -97,28 +128,54 @@ fn sieve_class(ks: Span, class: Size, strides: [Stride]) -> Marks {
 }
 
 fn sieve_strides(exponent: Exponent, ks: Span) -> List<Stride> {
+  claim every stride in result { stride.is_for(exponent, ks.next) }
+
   // A prime would save little if it were near the number of terms in a class.
   limit = (ks.end - ks.next) / wheel / 2
-  count =
-    sieve.primes.partition_point(prime => prime <= limit and is_below_candidates(prime, exponent))
-  sieve.primes[..count].filter_map(prime => {
-    if wheel % prime == 0 or prime == exponent { return none }
-    per_unit = prime - inverse(2 * wheel * exponent, prime)
-    Stride {
-      prime: u16(prime),
-      first: u16(Int(candidate(exponent, ks.next) % u64(prime)) * per_unit % prime),
-      per_class: u16(2 * exponent * per_unit % prime),
-    }
-  })
+  count = sieve.primes.partition_point(prime => prime <= limit)
+  sieve.primes[..count].filter_map(prime => stride_of(prime, exponent, ks))
 }
 
-// Returns the inverse modulo a prime, by Euclid's algorithm.
-fn inverse(number: Int, prime: Int) -> Int {
+// Returns none for a prime that can't be sieved by, such as one of the wheel's or the exponent.
+fn stride_of(prime: sieve.Prime, exponent: Exponent, ks: Span) -> Stride? {
+  claim if result is some(stride) { stride.is_for(exponent, ks.next) }
+
+  if not is_below_candidates(prime, exponent) { return none }
+  reciprocal = try inverse(2 * wheel * exponent, prime)
+  per_unit = prime - reciprocal
+  start = Int(candidate(exponent, ks.next) % u64(prime))
+  proof cancels(2 * ks.next * exponent + 1, 2 * wheel * exponent, reciprocal, prime)
+  proof cancels(2 * exponent, 2 * wheel * exponent, reciprocal, prime)
+  Stride {
+    prime: u16(prime),
+    first: u16(start * per_unit % prime),
+    per_class: u16(2 * exponent % prime * per_unit % prime),
+  }
+}
+
+// Returns the inverse modulo a prime, by Euclid's algorithm, or none for a multiple of the prime.
+fn inverse(number: Size, prime: sieve.Prime) -> Int? {
+  claim if result is some(times) { 0 <= times < prime and times * number % prime == 1 }
+
   var a = prime, b = number % prime, a_times = 0, b_times = 1
+  spec var a_primes = 1
+  spec var b_primes = -(number / prime)
   while b > 1 {
+    invariant a == a_times * number + a_primes * prime and b == b_times * number + b_primes * prime
+
+    spec next_primes = a_primes - a / b * b_primes
+    spec a_primes = b_primes
+    spec b_primes = next_primes
     (a_times, b_times) = (b_times, a_times - a / b * b_times)
     (a, b) = (b, a % b)
   }
 
+  if b != 1 { return none }
+  proof division_is_unique(
+    b_times.floor_mod(prime) * number,
+    prime,
+    -b_primes - b_times.floor_div(prime) * number,
+    1,
+  )
   b_times.floor_mod(prime)
 }
