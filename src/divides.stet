@@ -17,8 +17,33 @@ pub data Candidates { first: u64, step: u64, offsets: [u16] }
 
 fn Candidates.at(self, offset: u16) -> u64 { @first + @step * offset }
 
+// Whenever this divisor is among some candidates, it or an earlier one is found. That holds for
+// every divisor if the floats are exact, which is only tested. So it's a condition of the search's
+// claims.
+pub spec fn is_recognized(exponent: Exponent, divisor: Int) -> Bool {
+  opaque
+  every candidates: Candidates {
+    if candidates.has(divisor) and candidates.first_divisor(exponent) returns found {
+      is_at_most(found, divisor)
+    }
+  }
+}
+
+pub spec fn is_at_most(found: u64?, limit: Int) -> Bool {
+  found is some(number) and number <= limit
+}
+
+pub spec fn Candidates.has(self, number: Int) -> Bool {
+  (every i in 1..@offsets.size { @offsets[i - 1] < @offsets[i] })
+    and any offset in @offsets { @first + @step * offset == number }
+}
+
 // Returns the first candidate that divides 2^exponent - 1.
 pub fn Candidates.first_divisor(self, exponent: Exponent) -> u64? {
+  claim if result is some(found) {
+    any offset in @offsets { found == @first + @step * offset }
+  }
+
   narrow = @offsets.partition_point(offset => @at(offset) < narrow_limit)
   for group in @offsets[..narrow].chunks(width) {
     if narrow_powers(exponent, @moduli(group)).find_one() is some(k) { return @at(group[k]) }

@@ -7,7 +7,7 @@ import ./mersenne { Exponent }
 import ./outcome { Outcome }
 import ./reduce
 import ./squarer { Squarer, is_shared_among_cores }
-import ./trial { Bits, Span }
+import ./trial { Bits, Span, is_covered }
 
 // An amount of computing, in units of about a nanosecond. It's estimated and not timed, so that a
 // run is repeatable.
@@ -50,6 +50,17 @@ pub spec fn Stage.searches_to(self, end: Int) -> Bool {
   if self is :factoring(ks) { ks.end == end } else { true }
 }
 
+// Getting here from a search of this span passed over no prime factor.
+pub spec fn Stage.covers(self, exponent: Exponent, ks: Span) -> Bool {
+  match self {
+    :factoring(rest) => every k in ks.next..rest.next { is_covered(exponent, k, none) }
+    :testing(_, _) => every k in ks.next..ks.end { is_covered(exponent, k, none) }
+    :done(finding) => finding is :factored(found)
+      and found.divisor is :number(number)
+      and every k in ks.next..ks.end { is_covered(exponent, k, number) }
+  }
+}
+
 pub type Job {
   pub readonly exponent: Exponent,
   pub readonly stage: Stage,
@@ -60,7 +71,9 @@ pub type Job {
 
 pub fn Job.new(exponent: Exponent, factor_bits: Bits) -> Job {
   claim result.exponent == exponent and result.stage.is_true()
-  claim result.stage.searches_to(trial.span(exponent, factor_bits).end)
+  claim result.stage is :done(:factored(_))
+    or result.stage == :factoring(trial.span(exponent, factor_bits))
+  claim result.stage is :done(_) or every smaller in 2..exponent { exponent % smaller != 0 }
 
   if factor.of_composite_exponent(exponent) is some(found) {
     return Job { exponent, stage: :done(:factored(found)) }
@@ -101,6 +114,8 @@ pub fn Job.advance(edit self, work: Work, cores: Size = 1) {
   claim if @stage is :factoring(ks) { old @stage is :factoring(earlier) and ks.end == earlier.end }
 
   claim if (old self).squares_exactly() and (old @stage).is_true() { @stage.is_true() }
+
+  claim if old @stage is :factoring(ks) { @stage.covers(@exponent, ks) }
 
   // A failed check leaves two copies of the last good state. Going back to the spare, when that
   // state is damaged, is only tested.
@@ -146,6 +161,8 @@ fn Job.work_on_stage(edit self, work: Work, cores: Size) {
 
   claim if (old self).squares_exactly() and (old @stage).is_true() { @stage.is_true() }
 
+  claim if old @stage is :factoring(ks) { @stage.covers(@exponent, ks) }
+
   // A verdict only ever comes from a state that has finished its test.
   claim if old @stage is not :done(_) and @stage is :done(:tested(outcome)) {
     last State.verdict returned given and given == outcome.verdict
@@ -178,6 +195,8 @@ fn Job.work_on_stage(edit self, work: Work, cores: Size) {
 
 // Returns the stage that follows.
 fn try_factors(exponent: Exponent, ks: Span, work: Work) -> Stage {
+  claim if succeeds { result.covers(exponent, ks) }
+
   stop = ks.next + min(max(work / candidate_work, 1), ks.end - ks.next)
   if trial.find_factor(exponent, Span { next: ks.next, end: stop }) is some(candidate) {
     return :done(:factored(factor.confirm(exponent, candidate) else fail FailedCheck {}))

@@ -56,6 +56,10 @@ pub fn Marks.new(terms: Size) -> Marks {
 pub fn Marks.rule_out(edit self, first: Size, prime: Prime) {
   require first < prime
   claim every term: Size {
+    if @is_left(term) { (old self).is_left(term) }
+  }
+
+  claim every term: Size {
     if (old self).is_left(term) and term % prime != first { @is_left(term) }
   }
 
@@ -109,17 +113,32 @@ simd fn add_pattern(first: Size, prime: Prime, edit bytes: [u8]) {
 
 // The terms that are left are listed for this many bytes of marks at a time.
 const bytes_per_batch = 2048
+pub const batch_size = 8 * bytes_per_batch
 
-// Calls `search` on each batch of the terms that are left, until it finds something. It gets the
-// batch's first term, and the offsets from that term.
-pub fn Marks.search(self, search: fn(Size, [u16]) -> u64?) -> u64? {
-  var offsets = List.filled(8 * min(@bytes.size, bytes_per_batch), u16(0))
-  for start in 0..@bytes.size by bytes_per_batch {
-    count = list_clear_bits(@bytes[start..].first_items(bytes_per_batch), edit offsets)
-    if search(8 * start, offsets[..count]) is some(found) { return found }
-  }
+// No term from this one on is left.
+pub fn Marks.end(self) -> Size { 8 * @bytes.size }
 
-  none
+// Lists the terms that are left in the batch that begins at `first`, by their offsets from it.
+// Returns how many there are.
+pub fn Marks.list_batch(self, first: Size, edit offsets: [u16]) -> Size {
+  require first % 8 == 0
+  claim result <= offsets.size and @has_batch(first, offsets[..result])
+
+  bytes = @bytes[first / 8..].first_items(bytes_per_batch)
+  count = list_clear_bits(bytes, edit offsets)
+  prove every bit in 0..batch_size { is_clear(bytes, bit) == @is_left(first + bit) }
+  prove every term in first..first + batch_size { is_clear(bytes, term - first) == @is_left(term) }
+  count
+}
+
+pub spec fn Marks.has_batch(self, first: Int, offsets: [u16]) -> Bool {
+  (every term in first..first + batch_size {
+    if @is_left(term) {
+      any offset in offsets { first + offset == term }
+    }
+  })
+    and (every offset in offsets { offset < batch_size and @is_left(first + offset) })
+    and every i in 1..offsets.size { offsets[i - 1] < offsets[i] }
 }
 
 // For each value of a byte, the places of its clear bits.

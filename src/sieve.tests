@@ -1,9 +1,9 @@
 fn terms_left(marks: Marks) -> List<Int> {
-  var terms = List<Int>()
-  _ = marks.search((first, offsets) => {
-    terms.append(offsets.map(offset => first + offset))
-    none
-  })
+  var terms = List<Int>(), offsets = List.filled(batch_size, u16(0))
+  for first in 0..marks.end() by batch_size {
+    count = marks.list_batch(first, edit offsets)
+    terms.append(offsets[..count].map(offset => first + offset))
+  }
 
   terms
 }

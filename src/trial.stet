@@ -3,10 +3,10 @@
 part proofs/trial
 
 import parallel
-import ./divides { Candidates }
+import ./divides { Candidates, is_at_most, is_recognized }
 import ./mersenne { Exponent, mersenne }
 import ./modular
-import ./sieve { Marks }
+import ./sieve { Marks, batch_size }
 
 pub type Bits = Int where 0 <= it <= 64
 
@@ -29,14 +29,32 @@ pub fn default_bits(exponent: Exponent) -> Bits { (3 * exponent.bit_width() - 10
 // Covers the candidates below 2^bits. It stops near the square root, since a composite number has a
 // factor by then, and a prime one mustn't be offered as its own.
 pub fn span(exponent: Exponent, bits: Bits) -> Span {
+  claim result.next == 1
+  claim every k: Size {
+    if k >= 1 {
+      (k < result.end) == (2 * k * exponent + 1 < 1 << min(bits, (exponent + 1) / 2))
+    }
+  }
+
   largest = (i128(1) << min(bits, (exponent + 1) / 2)) - 1
   Span { next: 1, end: Int((largest - 1) / (2 * exponent)) + 1 }
 }
 
+// If k gives a prime factor, and the floats recognize it, that or a smaller candidate was found.
+pub spec fn is_covered(exponent: Exponent, k: Int, found: u64?) -> Bool {
+  number = 2 * k * exponent + 1
+  not (gives_prime_factor(exponent, k) and is_recognized(exponent, number))
+    or is_at_most(found, number)
+}
+
 // Returns the smallest prime factor in the span, if it has one. The exponent has to be prime.
 pub fn find_factor(exponent: Exponent, ks: Span) -> u64? {
+  claim every k in ks.next..ks.end { is_covered(exponent, k, result) }
+
   var next = ks.next
   while next < ks.end {
+    invariant every k in ks.next..next { is_covered(exponent, k, none) }
+
     // All of a stretch is searched, and most factors come early. So the first ones are short.
     end = next + min((3 * next).clamp(shortest_stretch, longest_stretch), ks.end - next)
     if search_stretch(exponent, Span { next, end }) is some(found) { return found }
@@ -47,17 +65,47 @@ pub fn find_factor(exponent: Exponent, ks: Span) -> u64? {
 }
 
 fn search_stretch(exponent: Exponent, ks: Span) -> u64? {
+  claim result is none or is_at_most(result, 2 * ks.end * exponent)
+  claim every k in ks.next..ks.end { is_covered(exponent, k, result) }
+
   strides = sieve_strides(exponent, ks)
-  classes = List
-    .filled_by(min(wheel, ks.end - ks.next), class => class)
-    .filter(class => can_hold_factor(exponent, ks.next + class))
+  classes = classes_to_search(exponent, ks)
   found = if ks.end - ks.next <= shortest_stretch {
     classes.map(class => search_class(exponent, ks, class, strides))
   } else {
     parallel.map(classes, class => search_class(exponent, ks, class, strides))
   }
 
-  found.filter_map(factor => factor).min()
+  smallest = found.filter_map(factor => factor).min()
+  prove every k in ks.next..ks.end { is_covered(exponent, k, smallest) } by {
+    (class, term) = ((k - ks.next) % wheel, (k - ks.next) / wheel)
+    prove k == ks.next + class + wheel * term
+    prove if gives_prime_factor(exponent, k) { classes.has(class) }
+    if classes.find(class) is some(at) {
+      prove is_covered(exponent, ks.next + class + wheel * term, found[at])
+    }
+  }
+
+  smallest
+}
+
+fn classes_to_search(exponent: Exponent, ks: Span) -> List<Size> {
+  claim every k in ks.next..ks.end {
+    if gives_prime_factor(exponent, k) { result.has((k - ks.next) % wheel) }
+  }
+
+  var classes = List<Size>()
+  for class in 0..min(wheel, ks.end - ks.next) {
+    invariant every k in ks.next..ks.end {
+      if gives_prime_factor(exponent, k) and (k - ks.next) % wheel < class {
+        classes.has((k - ks.next) % wheel)
+      }
+    }
+
+    if can_hold_factor(exponent, ks.next + class) { classes.push(class) }
+  }
+
+  classes
 }
 
 fn candidate(exponent: Exponent, k: Int) -> u64 { 2 * u64(k) * u64(exponent) + 1 }
@@ -77,10 +125,12 @@ fn is_below_candidates(prime: Int, exponent: Exponent) -> Bool { prime <= 2 * ex
 
 // The answer is the same for every k in a class.
 fn can_hold_factor(exponent: Exponent, k: Int) -> Bool {
-  claim every term: Size {
-    if k >= 0 and gives_prime_factor(exponent, k + wheel * term) { result }
+  claim every later: Int {
+    if 0 <= k <= later and (later - k) % wheel == 0 and gives_prime_factor(exponent, later) {
+      result
+    }
   } by {
-    class_holds_factor(exponent, k, term)
+    class_holds_factor(exponent, k, (later - k) / wheel)
   }
 
   number = candidate(exponent, k)
@@ -94,13 +144,61 @@ fn can_hold_factor(exponent: Exponent, k: Int) -> Bool {
 
 // Term t of a class is the candidate for k = ks.next + class + wheel * t.
 fn search_class(exponent: Exponent, ks: Span, class: Size, strides: [Stride]) -> u64? {
-  sieve_class(ks, class, strides).search(
-    (term, offsets) => Candidates {
-      first: candidate(exponent, ks.next + class + wheel * term),
-      step: 2 * wheel * u64(exponent),
-      offsets,
-    }.first_divisor(exponent)
-  )
+  proved require every stride in strides { stride.is_for(exponent, ks.next) }
+  claim result is none or is_at_most(result, 2 * ks.end * exponent)
+  claim every term: Size {
+    if ks.next + class + wheel * term < ks.end {
+      is_covered(exponent, ks.next + class + wheel * term, result)
+    }
+  }
+
+  start = ks.next + class
+  marks = sieve_class(ks, class, strides)
+  prove every term: Size {
+    if start + wheel * term < ks.end and gives_prime_factor(exponent, start + wheel * term) {
+      marks.is_left(term)
+    }
+  } by {
+    strides_miss_factor(strides, exponent, ks.next, class, term)
+  }
+
+  var offsets = List.filled(min(marks.end(), batch_size), u16(0)), first = 0
+  while first < marks.end() {
+    invariant every term in 0..first {
+      if marks.is_left(term) { is_covered(exponent, start + wheel * term, none) }
+    }
+
+    count = marks.list_batch(first, edit offsets)
+    found = search_batch(exponent, start, first, offsets[..count])
+    proof batch_is_covered(marks, exponent, start, first, offsets[..count], found)
+    if found is not none { return found }
+    first += batch_size
+  }
+
+  none
+}
+
+fn search_batch(exponent: Exponent, start: Int, first: Size, offsets: [u16]) -> u64? {
+  proved require every i in 1..offsets.size { offsets[i - 1] < offsets[i] }
+  claim every offset in offsets {
+    is_covered(exponent, start + wheel * (first + offset), result)
+  }
+
+  claim result is none or any offset in offsets {
+    is_at_most(result, 2 * (start + wheel * (first + offset)) * exponent + 1)
+  }
+
+  candidates = Candidates {
+    first: candidate(exponent, start + wheel * first),
+    step: 2 * wheel * u64(exponent),
+    offsets,
+  }
+
+  prove every offset in offsets {
+    candidates.has(2 * (start + wheel * (first + offset)) * exponent + 1)
+  }
+
+  candidates.first_divisor(exponent)
 }
 
 // The prime divides the term `first + class * per_class` of each class, modulo the prime.
@@ -112,6 +210,10 @@ spec fn Stride.hits(self, class: Int, term: Int) -> Bool {
 }
 
 fn sieve_class(ks: Span, class: Size, strides: [Stride]) -> Marks {
+  claim every term: Size {
+    if result.is_left(term) { ks.next + class + wheel * term < ks.end }
+  }
+
   claim every term: Size {
     if ks.next + class + wheel * term < ks.end
         and not strides.any(stride => stride.hits(class, term)) {

@@ -67,10 +67,10 @@ test "the sieve drops only candidates of the wrong form or with a small factor" 
   k = ks.next + class % wheel
   var kept = List<u16>()
   if can_hold_factor(exponent, k) {
-    _ = sieve_class(ks, class % wheel, sieve_strides(exponent, ks)).search((_, offsets) => {
-      kept.extend(offsets)
-      none
-    })
+    marks = sieve_class(ks, class % wheel, sieve_strides(exponent, ks))
+    kept.grow_to(batch_size, 0)
+    count = marks.list_batch(0, edit kept)
+    kept.truncate(count)
   }
 
   divisors = List.filled_by(min(2 * exponent, 100) - 1, i => u64(i + 2))

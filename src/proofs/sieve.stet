@@ -1,15 +1,22 @@
 part of sieve
 
-// Each bit that was clear still is, unless it's one of the prime's terms.
+// Each bit that was clear still is, unless it's one of the prime's terms, and no other is.
 spec fn keeps_others(before: [u8], after: [u8], first: Int, prime: Prime) -> Bool {
-  every term in 0..8 * before.size {
+  clears_none(before, after) and every term in 0..8 * before.size {
     if is_clear(before, term) and term % prime != first { is_clear(after, term) }
+  }
+}
+
+spec fn clears_none(before: [u8], after: [u8]) -> Bool {
+  every bit in 0..8 * after.size {
+    if is_clear(after, bit) { is_clear(before, bit) }
   }
 }
 
 proof fn one_bit_is_set(before: [u8], after: [u8], bit: Int) {
   require 0 <= bit < 8 * before.size
   require after == before.with_item_at(bit / 8, before[bit / 8] | bit_masks[bit % 8])
+  claim clears_none(before, after)
   claim every other in 0..8 * before.size {
     if is_clear(before, other) and other != bit { is_clear(after, other) }
   } by {

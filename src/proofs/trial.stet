@@ -120,3 +120,28 @@ proof fn strides_miss_factor(
     if stride.hits(class, term) { hit_is_multiple(stride, exponent, next, class, term) }
   }
 }
+
+// What's found in a batch is below every candidate in the later ones.
+proof fn batch_is_covered(
+  marks: Marks,
+  exponent: Exponent,
+  start: Int,
+  first: Int,
+  offsets: [u16],
+  found: u64?,
+) {
+  require marks.has_batch(first, offsets)
+  require every offset in offsets {
+    is_covered(exponent, start + wheel * (first + offset), found)
+  }
+
+  require found is none or any offset in offsets {
+    is_at_most(found, 2 * (start + wheel * (first + offset)) * exponent + 1)
+  }
+
+  claim every term in first..marks.end() {
+    if marks.is_left(term) and (term < first + batch_size or found is not none) {
+      is_covered(exponent, start + wheel * term, found)
+    }
+  }
+}
