@@ -1,0 +1,7 @@
+#!/bin/sh
+# Tries the sizes of transform that test/long_numbers.stet leaves out, up to the largest exponent.
+set -eu
+
+cd "$(dirname "$0")/.."
+stet build test/long_numbers.stet -o tmp/long_numbers
+tmp/long_numbers rest
