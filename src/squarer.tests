@@ -1,6 +1,8 @@
+import big { Integer, Nat }
 import random
 import ./exact { square_exactly }
 import ./lucas_lehmer { FailedCheck, State }
+import ./model
 import ./reduce { limb_count }
 
 // Returns the state that has these limbs, cut to a residue.
@@ -98,6 +100,57 @@ test "a residue is stored as it was loaded, and after a step that takes it below
       expect fast == plain
     }
   }
+}
+
+// Adds up `count` digits from the one at `first`, with no help from the squarer's own code.
+fn Squarer.value(self, first: Size, count: Size) -> Integer {
+  if count == 1 {
+    digit = @number[first % @shape.places][first / @shape.places]
+    return Integer.from_int(digit.to_int() else panic("a digit is finite"))
+  }
+
+  half = count / 2
+  @value(first, half).add(@value(first + half, count - half).shl(half * @shape.digit_bits))
+}
+
+fn small_remainder(number: Integer) -> u64? {
+  (try number.div_rem_floor(Integer.from_int((1 << 61) - 1))).remainder.magnitude.to_u64()
+}
+
+test "the remainders that a step reports are those of its digits and of the true quotient" {
+  exponent = each(5003, 11_000, 20_011, 100_391, 400_009)
+  var squarer = Squarer.new(exponent)
+  count = runs * squarer.shape.places
+  modulus = model.mersenne_number(exponent).to_integer()
+  squarer.load(state_of(exponent, random_limbs(exponent)).residue)
+  for _ in 0..2 {
+    before = squarer.value(0, count)
+    step = squarer.step()
+    after = squarer.value(0, count)
+    division = before.mul(before).sub(after).sub_int(2).div_rem_floor(modulus)
+      else panic("the modulus isn't 0")
+    expect division.remainder.is_zero()
+    expect step.quotient == small_remainder(division.quotient)
+      and step.after == small_remainder(after)
+  }
+}
+
+test "a wrong square fails the check of its own step, in either half and with any number of columns" {
+  (exponent, columns) = each((20_011, 1), (400_009, 8), (5_000_011, 64))
+  var squarer = Squarer.new(exponent), state = state_of(exponent, random_limbs(exponent))
+  expect squarer.fft.columns == columns
+  edit scales = if each(false, true) {
+    squarer.folder.high_scales
+  } else {
+    squarer.folder.low_scales
+  }
+
+  scales[1][0][1][3] *= 1.0 + 1e-9
+
+  // The spare would have been written if only the check of the stored residue had failed.
+  var spare = copy state
+  expect state.advance_by(1, edit squarer, edit spare) fails FailedCheck {}
+  expect spare == state
 }
 
 test "a number that's long enough for the most columns passes its checks" {
