@@ -80,3 +80,30 @@ test "the sieve drops only candidates of the wrong form or with a small factor" 
     expect kept.has(u16(term)) != is_out
   }
 }
+
+test "the longest stretch is sieved by every prime, each at its own multiples" {
+  exponent = each(65_521, 136_279_841, 4_294_967_291)
+  end = span(exponent, 64).end
+  ks = Span { next: end - longest_stretch, end }
+  strides = sieve_strides(exponent, ks)
+  expect strides.map(stride => Int(stride.prime))
+    == sieve.primes.filter(prime => prime > 7 and prime != exponent).map(prime => Int(prime))
+
+  class = each(0, wheel - 1)
+  var is_out = List.filled(longest_stretch / wheel, false)
+  for stride in strides {
+    first = (Int(stride.first) + class * stride.per_class) % stride.prime
+    for term in first..is_out.size by Int(stride.prime) {
+      is_out[term] = candidate(exponent, ks.next + class + wheel * term) % stride.prime == 0
+    }
+  }
+
+  marks = sieve_class(ks, class, strides)
+  var offsets = List.filled(batch_size, u16(0))
+  for first in 0..marks.end() by batch_size {
+    count = marks.list_batch(first, edit offsets)
+    expect offsets[..count].list() == List
+      .filled_by(batch_size, offset => u16(offset))
+      .filter(offset => not is_out[first + offset])
+  }
+}
