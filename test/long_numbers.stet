@@ -1,8 +1,8 @@
-// Tries every size of transform on the largest exponent that it's used for, where its error is
-// worst. Unlike `stet test`, this runs optimized code on all cores.
+// Tries each size of transform on the largest exponent that it's used for, where its error is
+// worst. Unlike a test, this runs on all cores.
 //
-// It stops at 14 million, apart from the largest known prime. With the argument `rest`, it goes on
-// from there.
+// It stops at 6 million, apart from the largest known prime. slow/longest_numbers.sh gives it an
+// argument, which has it go on from there.
 import random
 import /src/digits
 import /src/exact { square_exactly }
@@ -19,10 +19,10 @@ const max_exponent = 0xffff_ffff
 
 fn main() {
   if Env.args().is_empty() {
-    check_range(300_000, 14_000_000)
+    check_range(300_000, 6_000_000)
     check_range(136_279_841, 136_279_841)
   } else {
-    check_range(14_000_000, max_exponent)
+    check_range(6_000_000, max_exponent)
   }
 }
 
