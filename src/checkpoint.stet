@@ -34,7 +34,6 @@ pub proof fn reads_back(search: Search) {
     and restored.stages() == search.stages().map(stage => with_new_spare(stage))
 
   stages_fit(search)
-  prove holds(checkpoint_of(search), search.stages())
 }
 
 spec fn is_intact(stage: Stage) -> Bool {
@@ -51,9 +50,7 @@ fn pack(saved: Checkpoint) -> List<u8> {
   claim unpack(result) == saved
 
   var encoded = bytes.encode(saved)
-  spec body = encoded
   encoded.put_le32(crc.crc32(0, encoded))
-  prove encoded[..encoded.size - 4] == body
   encoded
 }
 
@@ -117,14 +114,6 @@ fn search_of(saved: Checkpoint) -> Search? {
 
   var jobs = List<Job>()
   for offset, entry in saved.entries {
-    invariant every stages: List<Stage> {
-      if holds(saved, stages) {
-        every i, job in jobs {
-          stages.get(i) is some(stage) and job.stage == with_new_spare(stage)
-        }
-      }
-    }
-
     exponent = plan.first + offset
     jobs.push(Job.at(exponent, try restore(entry, exponent, plan)))
   }

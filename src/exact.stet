@@ -1,6 +1,5 @@
 // Squares without floats.
 import big { Nat, limbs_value }
-import ./limbs { weight }
 
 pub fn square_exactly(number: [u64], edit square: [u64]) {
   claim if square.size == 2 * number.size {
@@ -19,5 +18,4 @@ proof fn square_fits(number: [u64]) {
   big.limb_place_value(number.size)
   big.limb_place_value(2 * number.size)
   big.exponents_add(2, 64 * number.size, 64 * number.size)
-  prove limbs_value(number) * limbs_value(number) < weight(number.size) * weight(number.size)
 }

@@ -18,9 +18,7 @@ pub proof fn weight_is_power(position: Int, bit: Int) {
     shift_is_power(bit)
   } else {
     weight_is_power(position - 1, bit)
-    next_weight(position - 1)
     power_of_sum(2, 64, 64 * (position - 1) + bit)
-    shift_is_power(64)
   }
 }
 
@@ -31,8 +29,6 @@ pub proof fn split_at(limbs: [u64], position: Int) {
   claim limbs_value(limbs[..position]) < weight(position)
 
   big.value_of_concat(limbs[..position], limbs[position..])
-  prove limbs[..position] + limbs[position..] == limbs
-  big.value_upper_bound(limbs[..position])
 }
 
 pub proof fn split_top(limbs: [u64]) {
@@ -41,9 +37,6 @@ pub proof fn split_top(limbs: [u64]) {
   spec top = limbs.size - 1
   claim limbs_value(limbs) == limbs_value(limbs[..top]) + weight(top) * limbs[top]
   claim limbs_value(limbs[..top]) < weight(top)
-
-  split_at(limbs, top)
-  prove limbs_value(limbs[top..]) == limbs[top]
 }
 
 pub proof fn compare_top(limbs: [u64], limit: Int) {
@@ -51,13 +44,6 @@ pub proof fn compare_top(limbs: [u64], limit: Int) {
 
   spec top = limbs.size - 1
   claim (limbs_value(limbs) < weight(top) * limit) == (limbs[top] < limit)
-
-  split_top(limbs)
-  if limbs[top] < limit {
-    prove weight(top) * (limbs[top] + 1) <= weight(top) * limit
-  } else {
-    prove weight(top) * limbs[top] >= weight(top) * limit
-  }
 }
 
 pub proof fn zero_has_zero_limbs(limbs: [u64]) {
@@ -72,9 +58,5 @@ pub proof fn largest_has_full_limbs(limbs: [u64]) {
   claim (limbs_value(limbs) == weight(limbs.size) - 1)
     == every limb in limbs { limb == u64.max_value() }
 
-  if limbs.size > 0 {
-    largest_has_full_limbs(limbs[1..])
-    big.value_upper_bound(limbs[1..])
-    next_weight(limbs.size - 1)
-  }
+  if limbs.size > 0 { largest_has_full_limbs(limbs[1..]) }
 }

@@ -5,7 +5,6 @@ part proofs/lucas_lehmer
 import big { limbs_value }
 import ./limbs
 import ./mersenne { Exponent, mersenne }
-import ./modular
 import ./reduce { limb_count }
 import ./remainder { Remainder }
 import ./squarer { Squarer }

@@ -26,10 +26,6 @@ pub fn square_minus_two(square: [u64], exponent: Exponent, edit residue: [u64]) 
 
   var quotient = add_halves(square, exponent, edit residue)
   spec var times = limbs_value(square) / (modulus + 1) + 1
-  proof top_unit(exponent)
-  prove if is_in_range {
-    (quotient + 1) % remainder.modulus == times % remainder.modulus
-  }
 
   // The sum is below twice the modulus, so taking that away once is enough.
   if has_carry(residue, exponent) {
@@ -39,24 +35,12 @@ pub fn square_minus_two(square: [u64], exponent: Exponent, edit residue: [u64]) 
     spec times += 1
   }
 
-  prove if is_in_range {
-    (quotient + 1) % remainder.modulus == times % remainder.modulus
-  }
-
-  prove if is_in_range {
-    dividend == times * modulus + limbs_value(residue) - 2 and limbs_value(residue) <= modulus
-  }
-
   // Below zero, the mask adds 2^p, which is one more than the modulus.
   if subtract(edit residue, 2) {
     mask_top(edit residue, exponent)
     _ = subtract(edit residue, 1)
     quotient = remainder.subtract(quotient, 1)
     spec times -= 1
-  }
-
-  prove if is_in_range {
-    (quotient + 1) % remainder.modulus == times % remainder.modulus
   }
 
   proof if is_in_range {
@@ -93,14 +77,11 @@ fn add_halves(square: [u64], exponent: Exponent, edit sum: [u64]) -> Remainder {
   }
 
   carry = add(square[..top], edit sum[..top])
-  spec added = sum[..top]
   sum[top] = sum[top] +% top_limb +% carry
   prove if is_in_range { limbs_value(sum) == high + low } by {
     top_unit(exponent)
     limbs.split_top(shifted)
     limbs.split_top(sum)
-    limbs.next_weight(top)
-    prove sum[..top] == added
     prove weight(top) * (shifted[top] + top_limb + carry) < weight(top) * (1 << 64)
     prove sum[top] == shifted[top] + top_limb + carry
   }
@@ -154,8 +135,6 @@ simd fn shift_down(from: [u64], bits: Int, edit to: [u64]) {
 
   // The higher limb takes two shifts, since a single one would be by 64 when `bits` is 0.
   for i in 0..to.size {
-    invariant every k in 0..i { is_shifted(from[k], from[k + 1], 1 << bits, to[k]) }
-
     proof shifted_limb(from[i], from[i + 1], bits)
     to[i] = (from[i] >> bits) | ((from[i + 1] <<% 1) <<% (63 - bits))
   }

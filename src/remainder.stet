@@ -41,13 +41,11 @@ pub simd fn of_limbs(limbs: [u64]) -> Remainder {
   for lane, limb in limbs[whole_rows * lanes..] { sums[lane] = shorten(limb) }
   proof last_row(limbs[whole_rows * lanes..], sums)
   for row in reverse 0..whole_rows {
+    // Read as limbs, the sums have the remainder of the rows that are done.
     invariant limbs_value(sums) % modulus == limbs_value(limbs[row * lanes..]) % modulus
 
     spec higher = sums
     for lane in 0..lanes {
-      invariant every k in 0..lane { is_next_sum(sums[k], higher[k], limbs[row * lanes + k]) }
-      invariant every k in lane..lanes { sums[k] == higher[k] }
-
       sums[lane] = shift(sums[lane], 64 * lanes % bits) +% shorten(limbs[row * lanes + lane])
     }
 

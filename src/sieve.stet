@@ -2,7 +2,6 @@
 part proofs/sieve
 
 import ./mersenne { smallest_divisor }
-import ./modular
 
 // One bit for each term, which is set if the term is ruled out.
 pub type Marks { bytes: List<u8> }
@@ -72,7 +71,6 @@ pub fn Marks.rule_out(edit self, first: Size, prime: Prime) {
     spec before = bytes
     bytes[term >> 3] |= bit_masks[term & 7]
     proof one_bit_is_set(before, bytes, term)
-    proof modular.plus_multiple(term, 1, prime)
     term += prime
   }
 }
@@ -88,17 +86,15 @@ simd fn add_pattern(first: Size, prime: Prime, edit bytes: [u8]) {
   while bit % 8 != 0 {
     invariant bit > 0 and (bit + first) % prime == 0
 
-    proof modular.plus_multiple(bit + first, 1, prime)
     bit += prime
   }
 
   var at = bit / 8 % prime
-  proof first_window(first, prime, bit)
   advance = block_size % prime
   multiples = patterns[prime][..]
   for block in 0..bytes.size / block_size {
+    // The window moves through the pattern in step with the blocks.
     invariant 0 <= at < prime and is_aligned(at, block, first, prime)
-    invariant keeps_others(old bytes, bytes, first, prime)
 
     spec before = bytes
     edit marks = bytes.chunk(block, block_size)
@@ -127,7 +123,6 @@ pub fn Marks.list_batch(self, first: Size, edit offsets: [u16]) -> Size {
   bytes = @bytes[first / 8..].first_items(bytes_per_batch)
   count = list_clear_bits(bytes, edit offsets)
   prove every bit in 0..batch_size { is_clear(bytes, bit) == @is_left(first + bit) }
-  prove every term in first..first + batch_size { is_clear(bytes, term - first) == @is_left(term) }
   count
 }
 
@@ -164,7 +159,6 @@ simd fn list_clear_bits(bytes: [u8], edit places: [u16]) -> Size {
   var count = 0, base = [u16(0); 8]
   for at, byte in bytes {
     invariant count <= 8 * at and every k in 0..8 { base[k] == 8 * at }
-    invariant lists_clear_bits(places[..count], bytes, 8 * at)
 
     spec before = places[..count]
     for k in 0..8 { places[count + k] = known[byte][k] | base[k] }

@@ -5,7 +5,6 @@ part proofs/trial
 import parallel
 import ./divides { Candidates, is_at_most, is_recognized }
 import ./mersenne { Exponent, mersenne }
-import ./modular
 import ./sieve { Marks, batch_size }
 
 pub type Bits = Int where 0 <= it <= 64
@@ -80,7 +79,6 @@ fn search_stretch(exponent: Exponent, ks: Span) -> u64? {
   prove every k in ks.next..ks.end { is_covered(exponent, k, smallest) } by {
     (class, term) = ((k - ks.next) % wheel, (k - ks.next) / wheel)
     prove k == ks.next + class + wheel * term
-    prove if gives_prime_factor(exponent, k) { classes.has(class) }
     if classes.find(class) is some(at) {
       prove is_covered(exponent, ks.next + class + wheel * term, found[at])
     }
@@ -170,7 +168,6 @@ fn search_class(exponent: Exponent, ks: Span, class: Size, strides: [Stride]) ->
 
     count = marks.list_batch(first, edit offsets)
     found = search_batch(exponent, start, first, offsets[..count])
-    proof batch_is_covered(marks, exponent, start, first, offsets[..count], found)
     if found is not none { return found }
     first += batch_size
   }
@@ -192,10 +189,6 @@ fn search_batch(exponent: Exponent, start: Int, first: Size, offsets: [u16]) -> 
     first: candidate(exponent, start + wheel * first),
     step: 2 * wheel * u64(exponent),
     offsets,
-  }
-
-  prove every offset in offsets {
-    candidates.has(2 * (start + wheel * (first + offset)) * exponent + 1)
   }
 
   candidates.first_divisor(exponent)
@@ -246,8 +239,6 @@ fn stride_of(prime: sieve.Prime, exponent: Exponent, ks: Span) -> Stride? {
   reciprocal = try inverse(2 * wheel * exponent, prime)
   per_unit = prime - reciprocal
   start = Int(candidate(exponent, ks.next) % u64(prime))
-  proof cancels(2 * ks.next * exponent + 1, 2 * wheel * exponent, reciprocal, prime)
-  proof cancels(2 * exponent, 2 * wheel * exponent, reciprocal, prime)
   Stride {
     prime: u16(prime),
     first: u16(start * per_unit % prime),

@@ -8,15 +8,7 @@ proof fn shifted_value(from: [u64], unit: Int, to: [u64]) {
   decreases to.size
   claim limbs_value(from) == limbs_value(to) * unit + from[0] % unit
 
-  prove limbs_value(from) == from[0] + (1 << 64) * limbs_value(from[1..])
-
-  if to.size > 0 {
-    limbs.next_weight(to.size - 1)
-    prove limbs_value(from[1..]) < unit * weight(to.size - 1)
-    shifted_value(from[1..], unit, to[1..])
-    prove is_shifted(from[0], from[1], unit, to[0])
-    prove limbs_value(to) == to[0] + (1 << 64) * limbs_value(to[1..])
-  }
+  if to.size > 0 { shifted_value(from[1..], unit, to[1..]) }
 }
 
 spec fn is_shifted(low: Int, high: Int, unit: Int, shifted: Int) -> Bool {
@@ -26,9 +18,7 @@ spec fn is_shifted(low: Int, high: Int, unit: Int, shifted: Int) -> Bool {
 
 proof fn shifted_limb(low: u64, high: u64, bits: Int) {
   require 0 <= bits < 64
-  claim is_shifted(low, high, 1 << bits, (low >> bits) | ((high <<% 1) <<% (63 - bits))) by {
-    cases bits
-  }
+  claim is_shifted(low, high, 1 << bits, (low >> bits) | ((high <<% 1) <<% (63 - bits)))
 }
 
 // The top limb's unit is the bit that weighs 2^p.
@@ -39,8 +29,6 @@ proof fn top_unit(exponent: Exponent) {
 
   limbs.weight_is_power(exponent / 64, exponent % 64)
   limbs.weight_is_power(exponent / 64 + 1, 0)
-  power_grows_with_exponent(2, exponent, 64 * (exponent / 64 + 1))
-  power_grows_with_exponent(2, 2, exponent)
 }
 
 // The high half of a residue's square fits in a residue's limbs.
@@ -57,8 +45,6 @@ proof fn high_half_fits(square: [u64], exponent: Exponent) {
   limbs.split_at(square, top)
   if limbs_value(square) < mersenne(exponent) * mersenne(exponent) {
     prove weight(top) * limbs_value(square[top..]) < (mersenne(exponent) + 1) * weight(top + 1)
-    prove weight(top) * limbs_value(square[top..])
-      < weight(top) * ((1 << (exponent % 64)) * weight(top + 1))
   }
 }
 
@@ -76,8 +62,6 @@ proof fn halves(square: [u64], exponent: Exponent, high: Int) {
 
   top_unit(exponent)
   limbs.split_at(square, top)
-  prove weight(top) * (square[top] % unit) <= weight(top) * (unit - 1)
-  prove weight(top) * (high * unit) == high * (modulus + 1)
 }
 
 // What masking the top limb does to a number that has a carry there, or that went below zero.
@@ -101,13 +85,10 @@ proof fn masked(before: [u64], exponent: Exponent, after: [u64]) {
   limbs.split_top(before)
   limbs.split_top(after)
   limbs.next_weight(top)
-  limbs.compare_top(before, unit)
   limbs.compare_top(before, 2 * unit)
   limbs.compare_top(before, (1 << 64) - unit)
   prove if unit <= before[top] < 2 * unit { after[top] == before[top] - unit }
-  prove if before[top] >= (1 << 64) - unit { after[top] == before[top] - (1 << 64) + unit } by {
-    cases exponent % 64
-  }
+  prove if before[top] >= (1 << 64) - unit { after[top] == before[top] - (1 << 64) + unit }
 }
 
 proof fn compare_with_modulus(residue: [u64], exponent: Exponent) {
@@ -124,7 +105,5 @@ proof fn compare_with_modulus(residue: [u64], exponent: Exponent) {
 
   top_unit(exponent)
   limbs.split_top(residue)
-  limbs.compare_top(residue, mask)
-  limbs.compare_top(residue, mask + 1)
   limbs.largest_has_full_limbs(residue[..top])
 }

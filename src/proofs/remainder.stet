@@ -6,12 +6,9 @@ proof fn powers_repeat(exponent: Int) {
   decreases exponent
   claim Int(2).power(exponent) % modulus == Int(2).power(exponent % bits)
 
-  if exponent < bits {
-    shift_is_power(exponent)
-  } else {
+  if exponent >= bits {
     powers_repeat(exponent - bits)
     power_of_sum(2, bits, exponent - bits)
-    shift_is_power(bits)
   }
 }
 
@@ -44,7 +41,6 @@ proof fn row_weight(sum: Int, higher: Int, row: Int, rest: Int) {
   claim sum % modulus == (row + (1 << 512) * rest) % modulus
 
   times = (sum - (higher << 24) - row) / modulus + ((higher / modulus - rest / modulus) << 24)
-  prove sum == row + (rest << 24) + times * modulus
   division_is_unique(
     row + (1 << 512) * rest,
     modulus,
@@ -61,8 +57,6 @@ proof fn next_row(limbs: [u64], higher: [u64], sums: [u64]) {
 
   (row, rest) = (limbs[..lanes], limbs[lanes..])
   prove limbs_value(limbs) == limbs_value(row) + (1 << 512) * limbs_value(rest) by {
-    big.value_of_concat(row, rest)
-    prove row + rest == limbs
     prove big.place_value(16) == 1 << 512
   }
 

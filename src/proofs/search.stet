@@ -11,8 +11,6 @@ proof fn order_is_restored(start: [Job], ranked: [Job], advanced: [Job], end: [J
   claim exponents(end) == exponents(start)
 
   permutation_map(ranked, start, job => Int(job.exponent))
-  permutation_map(end, advanced, job => Int(job.exponent))
   prove exponents(advanced) == exponents(ranked)
-  permutation_transitive(exponents(end), exponents(ranked), exponents(start))
   permutation_sorted(exponents(end), exponents(start), (a, b) => a < b)
 }

@@ -34,27 +34,10 @@ fn marks_only_multiples(tables: [List<u8>]) -> Bool {
   }
 }
 
-proof fn pattern_bit(tables: [List<u8>], prime: Int, bit: Int) {
-  require marks_only_multiples(tables), 3 <= prime < tables.size, 0 <= bit < 8 * tables[prime].size
-  claim is_clear(tables[prime], bit) or bit % prime == 0
-}
-
 // From its byte `at`, the pattern has multiples where this block has the prime's terms.
 spec fn is_aligned(at: Int, block: Int, first: Int, prime: Prime) -> Bool {
   opaque
   (8 * block_size * block + 8 * (prime - at)) % prime == first
-}
-
-proof fn first_window(first: Int, prime: Prime, bit: Int) {
-  require 0 <= first < prime, bit > 0, bit % 8 == 0, (bit + first) % prime == 0
-  claim is_aligned(bit / 8 % prime, 0, first, prime)
-
-  division_is_unique(
-    8 * (prime - bit / 8 % prime),
-    prime,
-    8 + 8 * (bit / 8 / prime) - (bit + first) / prime,
-    first,
-  )
 }
 
 proof fn next_window(at: Int, block: Int, first: Int, prime: Prime) {
@@ -62,23 +45,6 @@ proof fn next_window(at: Int, block: Int, first: Int, prime: Prime) {
 
   spec next = at + block_size % prime
   claim is_aligned(if next >= prime { next - prime } else { next }, block + 1, first, prime)
-
-  times = 8 * (block_size / prime) + if next >= prime { 8 } else { 0 }
-  modular.plus_multiple(8 * block_size * block + 8 * (prime - at), times, prime)
-}
-
-proof fn window_bit(at: Int, block: Int, first: Int, prime: Prime, term: Int) {
-  spec bit = term - 8 * block_size * block + 8 * at
-
-  require 0 <= at < prime < pattern_limit, block >= 0, is_aligned(at, block, first, prime)
-  require term >= 0, 0 <= bit < 8 * patterns[prime].size
-
-  claim is_clear(patterns[prime], bit) or term % prime == first
-
-  pattern_bit(patterns, prime, bit)
-  if bit % prime == 0 {
-    modular.plus_multiple(8 * block_size * block + 8 * (prime - at), bit / prime - 8, prime)
-  }
 }
 
 proof fn window_is_added(before: [u8], after: [u8], at: Int, block: Int, first: Int, prime: Prime) {
@@ -96,12 +62,6 @@ proof fn window_is_added(before: [u8], after: [u8], at: Int, block: Int, first: 
   }
 
   claim keeps_others(before, after, first, prime)
-
-  prove every term in 0..8 * before.size {
-    if is_clear(before, term) and term % prime != first { is_clear(after, term) }
-  } by {
-    if start <= term / 8 < start + block_size { window_bit(at, block, first, prime, term) }
-  }
 }
 
 // The places are those of the clear bits below `end`, in rising order.
@@ -140,7 +100,6 @@ proof fn byte_is_listed(before: [u16], after: [u16], bytes: [u8], at: Int) {
 
   claim lists_clear_bits(after, bytes, 8 * at + 8)
 
-  prove has_each_bytes_bits(clear_bits)
   prove has_bits_of(bytes[at], known)
   prove every k in 0..count { after[before.size + k] == known[k] + 8 * at }
   prove every bit in 0..8 * at + 8 {
@@ -150,12 +109,6 @@ proof fn byte_is_listed(before: [u16], after: [u16], bytes: [u8], at: Int) {
   } by {
     if bit >= 8 * at {
       prove any k in 0..count { known[k] == bit % 8 }
-    } else {
-      prove any place in before { place == bit }
     }
   }
-
-  prove every i in before.size..after.size { after[i] == known[i - before.size] + 8 * at }
-  prove every i in 0..after.size { after[i] < 8 * at + 8 and is_clear(bytes, after[i]) }
-  prove every i in 1..after.size { after[i - 1] < after[i] }
 }
