@@ -10,6 +10,7 @@ import ./outcome { Outcome }
 import ./run { Settings }
 import ./search { Plan, Search }
 import ./trial { Bits }
+import ./saves
 
 // Tests whether 2^p - 1 is prime, for each exponent p from FIRST to LAST.
 data Options {
@@ -29,7 +30,7 @@ Options is cli.Cli {
 }
 
 // Nothing else is printed among the findings, and the command line only prints its help.
-claim never uses Stdout except [run.work_until_done, cli.read, cli.report]
+claim never uses Stdout except [run.to_end, cli.read, cli.report]
 
 // Only reading a checkpoint gives a state or a verdict that this run didn't work out.
 claim never uses State.from_parts except [checkpoint.restore]
@@ -63,6 +64,11 @@ fn run_plan(plan: Plan, settings: Settings) -> u8 {
   // It exits with 0 only if the search for this plan was run to its end.
   claim before run.to_end(search, _) { search.plan == plan and not run.to_end called }
   claim if result == 0 { run.to_end returned _ }
+
+  // A fresh run of short numbers starts with nothing false, and `to_end` keeps it so.
+  claim before run.to_end(search, _) {
+    plan.last >= 5000 or not saves.load returned none or search.is_exact()
+  }
 
   search = run.resume_or_start(settings.folder, plan) catch e {
     return io.report(2, "mersenne: can't read the checkpoint: {e}")
