@@ -26,7 +26,8 @@
 - Work is done in slices of about 20 ms. A long number's slice is stretched to 32 steps, but not
   past a second or two unless one step takes longer. Signals and saves wait for the slices in hand.
 - A failed check is reported on standard error, and loses one slice of work. The third try squares
-  without floats, and if it fails too the run stops.
+  without floats, and if it fails too the run stops. Its step takes about a second on M136279841, and
+  several minutes on the largest exponents.
 - On several cores, a range's last tests of exponents below about 300,000 are brought to an end
   together, so their lines come at once.
 - Each range and `--factor-bits` has its own checkpoint, so a run with others starts afresh. It's

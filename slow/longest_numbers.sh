@@ -1,5 +1,6 @@
 #!/bin/sh
 # Tries the sizes of transform that test/long_numbers.stet leaves out, up to the largest exponent.
+# It takes about a quarter of an hour, and 8 GB.
 set -eu
 
 cd "$(dirname "$0")/.."

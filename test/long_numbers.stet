@@ -3,6 +3,7 @@
 //
 // It stops at 6 million, apart from the largest known prime. slow/longest_numbers.sh gives it an
 // argument, which has it go on from there.
+import io
 import random
 import /src/digits
 import /src/exact { square_exactly }
@@ -16,6 +17,9 @@ import /src/shape { Shape, runs }
 import /src/squarer { Squarer }
 
 const max_exponent = 0xffff_ffff
+
+// Exact squares for every size above this would take hours, so those steps only pass their checks.
+const max_exponent_to_compare = 600_000_000
 
 fn main() {
   if Env.args().is_empty() {
@@ -84,7 +88,7 @@ fn check_error(exponent: Exponent) {
   }
 
   ratio = (total / F64(2 * runs * shape.places)).sqrt() / shape.typical_error()
-  Console.print(
+  io.print_error(
     "M{exponent}: {ratio.to_fixed(2)} times the expected error, and at worst {worst.to_fixed(2)}"
   )
   if not 0.85 < ratio < 1.1 { panic("the error isn't what the shape expects") }
@@ -94,9 +98,10 @@ fn check_error(exponent: Exponent) {
 // The second step starts from the digits that the first one left.
 fn check_steps(exponent: Exponent) {
   var exact = state_of(exponent, random_limbs(exponent)), fast = copy exact
-  exact.advance(2, square_exactly)
   var spare = copy fast, squarer = Squarer.new(exponent)
   fast.advance_by(2, edit squarer, edit spare)
+  if exponent > max_exponent_to_compare { return }
+  exact.advance(2, square_exactly)
   if fast != exact { panic("the transform's residue isn't the exact one") }
 }
 
@@ -111,7 +116,7 @@ fn check_third_try(exponent: Exponent) {
   for (failed_checks, steps) in [(1, 0), (2, 0), (0, 1), (0, 2)] {
     job.advance(1)
     :testing(good, _) = job.stage else panic("the test has only begun")
-    Console.print("M{exponent}: {job.failed_checks} failed checks, at step {good.steps}")
+    io.print_error("M{exponent}: {job.failed_checks} failed checks, at step {good.steps}")
     if job.failed_checks != failed_checks or good.steps != steps {
       panic("the third try should be the first to pass")
     }
