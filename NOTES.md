@@ -26,15 +26,15 @@
 - Work is done in slices of about 20 ms. A long number's slice is stretched to 32 steps, but not
   past a second or two unless one step takes longer. Signals and saves wait for the slices in hand.
 - A failed check is reported on standard error, and loses one slice of work. The third try squares
-  without floats, and if it fails too the run stops. Its step takes about a second on M136279841, and
-  several minutes on the largest exponents.
+  without floats, and if it fails too the run stops. Its step takes about a second on M136279841,
+  and several minutes on the largest exponents.
 - On several cores, a range's last tests of exponents below about 300,000 are brought to an end
   together, so their lines come at once.
 - Each range and `--factor-bits` has its own checkpoint, so a run with others starts afresh. It's
   saved in two files, which are removed when the range is done.
 - Checkpoints from before verdicts had seals still resume. A composite's residue in one is taken on
-  its CRC, and a prime is tested again. Those earlier versions can't read a sealed verdict, and would
-  start over.
+  its CRC, and a prime is tested again. Those earlier versions can't read a sealed verdict, and
+  would start over.
 - If both files are damaged, the run says so and starts over. If neither is good and one can't be
   read, it refuses to start.
 - Each save is reported on standard error. One that fails doesn't stop the run.

@@ -53,28 +53,64 @@ The range from 100,000 to 100,400 takes 9 s. The search for factors of M13627984
 billion values of k in a second.
 
 ## What's proved
+The proofs are about calls that return, on a machine that has no faults. Two theorems are taken as
+given: that the Lucas-Lehmer test ends at 0 just for a prime, and that factors have the form 2kp +
+1.
+
+**Factors**
 - Every factor divides its number exactly, and is neither 1 nor the number itself. The factors that
   the fast search finds, or that a checkpoint holds, meet this by passing a proved check each time.
-  That check accepts every true factor. Finding factors and printing them are only tested.
-- A composite exponent always yields a factor.
-- A test gives a verdict only once it has counted p - 2 steps, and the verdict is prime just when the
-  residue is 0. Working on an exponent reaches a verdict in no other way. That the counted steps were
-  really taken is only tested, as is carrying a verdict through a checkpoint and on to the output.
-- A batch of steps that fails its check leaves the test's state just as it was. Keeping a spare copy
-  of that state is only tested.
+  That check accepts every true factor. A composite exponent always yields a factor.
+- The slices, the classes and the sieve drop no prime factor within the search's limit. If the
+  floats recognize it, the search ends on that factor or a smaller one. That they do is only tested.
+
+**The test**
+- A test gives a verdict only after p - 2 steps, and the verdict is prime just when the residue is
+  0. Working on an exponent reaches a verdict in no other way.
+- Steps in integers take a true Lucas-Lehmer value to the next, and never fail a check unless the
+  state was damaged. So a range that ends below 5,000, and is run from its start, gets only true
+  verdicts and residues. A third try takes those steps too.
+- With the FFT, each step that's counted was taken and passed its check, starting from the remainder
+  that the last one ended on. The residue that's kept is below 2^p - 1, and agrees with the last
+  check. That it's the true value is not proved, even of its remainder: see the next section.
+- A slice that fails a check leaves an undamaged state just as it was, with a spare copy. Going back
+  to the spare when the state is damaged is only tested.
+
+**Output**
+- A run that finishes has printed one finding for each exponent, in order, and nothing else on
+  standard output. Each finding is for its own exponent. Reading the command line and the wording of
+  a line are only tested, as is what a run has printed if it stops early.
+
+**Checkpoints**
+- A checkpoint's bytes read back with every exponent at the stage that was saved, unless a residue
+  was damaged. A prime verdict is read from one only with its seal, which no composite and no other
+  exponent's prime has. Keeping those bytes on disk is only tested.
 
 ## What's checked as it runs
 - Each square and its reduction, modulo 2^61 - 1. Random damage passes one time in 2^61. The same
-  check covers turning a residue into the FFT's digits and back.
-- Each checkpoint, both before it's written and when it's read: its CRC-32, its factors and the
-  remainders of its unfinished residues.
+  check covers turning a residue into the FFT's digits and back. The code that carries the FFT's
+  digits also sums them for this check, so the check relies on those sums, which are only tested.
+- Each checkpoint, both before it's written and when it's read: its CRC-32, its factors, the
+  remainders of its unfinished residues and the seals of its verdicts. A seal is made as a test
+  ends, and shows later damage, but not forgery.
+
+Nothing notices a factor that the floats miss, and the number then gets a larger factor or the whole
+test. Nor is damage in memory noticed in a count of steps or candidates, or in a verdict on its way
+to the output.
 
 ## What's only tested
-- The FFT, the reduction, the remainders and the factor search are compared with plain arithmetic.
-  Whole runs are compared with a slow model, with Python and with the known Mersenne primes.
-- Steps that are shared among cores pass their checks.
+- The FFT's steps are compared with exact arithmetic, and so are the two remainders that it reports
+  for its check. For each size of transform from exponent 300,000 to 6 million, and for
+  M136279841's, two steps are compared on all cores and the rounding error is measured.
+- The floats that try candidate factors are compared with plain division, and factors that several
+  cores searched for are compared with Python's.
+- Whole runs are compared with a slow model, with Python and with the known Mersenne primes.
 - A resumed run prints what an uninterrupted one does, after signals, kills, power cuts, disk
-  failures and damaged checkpoints, and beside a second run.
-- A run recovers from a wrong square or a residue that's damaged in memory.
+  failures and damaged checkpoints, and beside a second run. Earlier versions' checkpoints resume.
+- A run recovers from a wrong square or a residue that's damaged in memory. On M136279841, it
+  recovers by its third try from digits that floats can't square.
 
-slow/large_exponents.sh confirms known primes up to M756839, and takes a few minutes.
+Two scripts are too slow for the gate. slow/large_exponents.sh confirms known primes up to M756839,
+and takes a few minutes. slow/longest_numbers.sh takes about 15. It measures the error of every size
+of transform from 6 million up, compares exact steps up to about 600 million, and takes the third
+try on the largest exponent.
