@@ -54,8 +54,8 @@ billion values of k in a second.
 
 ## What's proved
 The proofs are about calls that return, on a machine that has no faults. Two theorems are taken as
-given: that the Lucas-Lehmer test ends at 0 just for a prime, and that factors have the form 2kp +
-1.
+given: that the Lucas-Lehmer test ends at 0 just for a prime, and that factors have the form
+2kp + 1.
 
 **Factors**
 - Every factor divides its number exactly, and is neither 1 nor the number itself. The factors that
@@ -65,8 +65,8 @@ given: that the Lucas-Lehmer test ends at 0 just for a prime, and that factors h
   floats recognize it, the search ends on that factor or a smaller one. That they do is only tested.
 
 **The test**
-- A test gives a verdict only after p - 2 steps, and the verdict is prime just when the residue is
-  0. Working on an exponent reaches a verdict in no other way.
+- A test gives a verdict only after p - 2 steps, and the verdict is prime just when the residue
+  is 0. Working on an exponent reaches a verdict in no other way.
 - Steps in integers take a true Lucas-Lehmer value to the next, and never fail a check unless the
   state was damaged. So a range that ends below 5,000, and is run from its start, gets only true
   verdicts and residues. A third try takes those steps too.
