@@ -60,7 +60,9 @@ fn work_until_done(edit search: Search, settings: Settings) {
     spec shown = search.findings
     printed = search.findings.size
     if search.is_done() { return }
-    if not tasks.yield_now() { fail Stop.interrupted }
+
+    // A signal is only sure to arrive at a real wait. `yield_now` can miss one for two more slices.
+    if tasks.sleep(1us) is not :woke { fail Stop.interrupted }
     search.advance(settings.slice, settings.cores)
     for job in search.jobs { report_failed_check(job) }
     if not search.is_done() and Clock.monotonic() - saved_at >= settings.save_every {
