@@ -1,6 +1,7 @@
 import big { Nat }
 import ./model
 import ./exact { square_exactly }
+import ./job { Job }
 
 fn state_after(exponent: Exponent, steps: Size) -> State {
   var state = State.start(exponent)
@@ -94,4 +95,20 @@ test "a damaged residue fails the transform's check too, and is left as it was" 
   before = copy state
   expect state.advance_by(each(0, 1, 2), edit squarer, edit spare) fails FailedCheck {}
   expect state == before and spare == state_after(1279, 20)
+}
+
+// Returns the line that a job ends on, if it fails no more than one check.
+fn line_from(take good: State, take spare: State) -> Text {
+  var job = Job.at(spare.exponent, :testing(good, spare)), failures = 0
+  loop {
+    if job.stage is :done(finding) { return finding.line() }
+    job.advance(1_000_000)
+    failures += job.failed_checks
+    expect failures <= 1
+  }
+}
+
+test "a prime whose count of steps is damaged isn't called composite" {
+  good = state_after(127, 20)
+  expect line_from(State { ..good, steps: 21 }, good) == "M127 prime residue 0000000000000000\n"
 }
