@@ -90,6 +90,12 @@ pub fn State.is_intact(self) -> Bool {
   reduce.is_reduced(@residue, @exponent) and remainder.of_limbs(@residue) == @remainder
 }
 
+// A test that lost its place would end on a wrong verdict, so damage to its count has to show.
+pub proof fn wrong_count_shows(state: State, steps: Size) {
+  require state.is_intact(), steps != state.steps, steps <= state.exponent - 2
+  claim not State { ..state, steps }.is_intact()
+}
+
 // Returns none until the test is complete, and for a residue that's damaged.
 pub fn State.verdict(self) -> Verdict? {
   claim (result is not none) == (@steps == @exponent - 2 and @is_intact())

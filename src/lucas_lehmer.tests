@@ -1,7 +1,10 @@
 import big { Nat }
+import system { FakeDisk }
 import ./model
 import ./exact { square_exactly }
 import ./job { Job }
+import ./saves
+import ./search { Plan, Search }
 
 fn state_after(exponent: Exponent, steps: Size) -> State {
   var state = State.start(exponent)
@@ -111,4 +114,47 @@ fn line_from(take good: State, take spare: State) -> Text {
 test "a prime whose count of steps is damaged isn't called composite" {
   good = state_after(127, 20)
   expect line_from(State { ..good, steps: 21 }, good) == "M127 prime residue 0000000000000000\n"
+}
+
+// Returns every state that differs from this one in a bit of its count or its remainder, or in one
+// of its residue's lowest 64.
+fn with_one_wrong_bit(state: State) -> List<State> {
+  var damaged = List<State>()
+  for bit in 0..64 {
+    var residue = copy state.residue
+    residue[0] ^= u64(1) << bit
+    damaged.push(State { ..state, residue })
+    if Remainder.of(state.remainder ^ (u64(1) << bit)) is some(wrong) {
+      damaged.push(State { ..state, remainder: wrong })
+    }
+  }
+
+  for bit in 0..56 {
+    steps = state.steps ^ (1 << bit)
+    if steps <= state.exponent - 2 { damaged.push(State { ..state, steps }) }
+  }
+
+  damaged
+}
+
+// M5003 is squared by the transform.
+test "no wrong bit in a state or its spare changes the job's line" {
+  (exponent, steps) = each((127, 0), (127, 20), (127, 125), (5003, 4990), (5003, 5001))
+  good = state_after(exponent, steps)
+  right = line_from(good, good)
+  for damaged in with_one_wrong_bit(good) {
+    expect line_from(damaged, good) == right and line_from(good, damaged) == right
+  }
+}
+
+test "a state with a wrong bit is never saved"
+    with Fs, Disk, FileInfo, FileControl = FakeDisk.new() {
+  good = state_after(127, 20)
+  for damaged in with_one_wrong_bit(good) {
+    jobs = [Job.at(127, :testing(damaged, good))]
+    search = Search.with_jobs(Plan { first: 127, last: 127 }, jobs)
+    expect saves.save("checkpoints", search) fails :damaged_in_memory
+  }
+
+  expect Fs.files.is_empty()
 }
