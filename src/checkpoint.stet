@@ -26,7 +26,7 @@ type Entry =
   | composite(residue: u64)
   | prime
 
-// Unless a residue was damaged, every exponent is resumed at just the stage that it was saved at.
+// Unless a state was damaged, every exponent is resumed at just the stage that it was saved at.
 pub proof fn reads_back(search: Search) {
   require every stage in search.stages() { is_intact(stage) }
   claim decode(encode(search), search.plan) is some(restored)
@@ -36,7 +36,7 @@ pub proof fn reads_back(search: Search) {
   stages_fit(search)
 }
 
-spec fn is_intact(stage: Stage) -> Bool {
+pub spec fn is_intact(stage: Stage) -> Bool {
   if stage is :testing(good, _) { good.is_intact() } else { true }
 }
 

@@ -99,7 +99,7 @@ pub fn Job.work_left(self) -> i128 {
   match @stage {
     :factoring(ks) =>
       i128(ks.end - ks.next) * candidate_work + i128(@exponent) * step_work(@exponent)
-    :testing(good, _) => i128(good.steps_left()) * step_work(@exponent)
+    :testing(good, _) => i128(good.steps_left) * step_work(@exponent)
     :done(_) => 0
   }
 }
@@ -182,10 +182,10 @@ fn Job.work_on_stage(edit self, work: Work, cores: Size) {
         // A failed check drops the squarer, as the fault may be in its tables.
         var squarer = @squarer.take() else Squarer.new(@exponent)
         good.advance_by(steps, edit squarer, edit spare)
-        if is_shared and good.steps_left() > 0 { @squarer = squarer }
+        if is_shared and good.steps_left > 0 { @squarer = squarer }
       }
 
-      if good.steps_left() == 0 {
+      if good.steps_left == 0 {
         @stage = :done(:tested(Outcome.of_test(good) else fail FailedCheck {}))
       }
     }

@@ -28,17 +28,20 @@ pub spec fn term(exponent: Exponent, steps: Int) -> Int {
 // These are the textbook's examples.
 claim term(5, 3) == 0 and term(11, 9) == 1736
 
-// The remainder is kept beside the residue, so that damage to either one shows.
+// The remainder is kept beside the residue, and the steps are counted both up and down, so that
+// damage to any of those shows.
 pub type State {
   pub readonly exponent: Exponent,
   pub readonly steps: Size,
+  pub readonly steps_left: Size,
   pub readonly residue: List<u64>,
   pub readonly remainder: Remainder,
-} where steps <= exponent - 2 and residue.size == limb_count(exponent)
+} where residue.size == limb_count(exponent)
 
 // The state holds the value that the test has after its steps, and that value's remainder.
 pub spec fn State.is_true(self) -> Bool {
-  limbs_value(@residue) == term(@exponent, @steps)
+  @counts_agree()
+    and limbs_value(@residue) == term(@exponent, @steps)
     and @remainder == limbs_value(@residue) % remainder.modulus
 }
 
@@ -62,7 +65,7 @@ pub fn State.start(exponent: Exponent) -> State {
   var residue = List.filled(limb_count(exponent), u64(0))
   residue[0] = seed
   proof big.value_of_zeros(residue[1..])
-  State { exponent, steps: 0, residue, remainder: seed }
+  State { exponent, steps: 0, steps_left: exponent - 2, residue, remainder: seed }
 }
 
 // Returns none if the parts don't fit the exponent. The result may still be damaged.
@@ -74,29 +77,38 @@ pub fn State.from_parts(
 ) -> State? {
   claim (result is not none) == (steps <= exponent - 2 and residue.size == limb_count(exponent))
   claim if result is some(state) {
-    identical(state, State { exponent, steps, residue, remainder })
+    identical(state, State {
+      exponent,
+      steps,
+      steps_left: exponent - 2 - steps,
+      residue,
+      remainder,
+    })
   }
 
   if steps > exponent - 2 or residue.size != limb_count(exponent) { return none }
-  State { exponent, steps, residue, remainder }
+  State { exponent, steps, steps_left: exponent - 2 - steps, residue, remainder }
 }
 
-pub fn State.steps_left(self) -> Size { @exponent - 2 - @steps }
+fn State.counts_agree(self) -> Bool { @steps + @steps_left == @exponent - 2 }
 
 pub fn State.is_intact(self) -> Bool {
   spec value = limbs_value(@residue)
-  claim result == (value < mersenne(@exponent) and value % remainder.modulus == @remainder)
+  claim result
+    == (@counts_agree() and value < mersenne(@exponent) and value % remainder.modulus == @remainder)
 
-  reduce.is_reduced(@residue, @exponent) and remainder.of_limbs(@residue) == @remainder
+  @counts_agree()
+    and reduce.is_reduced(@residue, @exponent)
+    and remainder.of_limbs(@residue) == @remainder
 }
 
 // A test that lost its place would end on a wrong verdict, so damage to its count has to show.
 pub proof fn wrong_count_shows(state: State, steps: Size) {
-  require state.is_intact(), steps != state.steps, steps <= state.exponent - 2
+  require state.is_intact(), steps != state.steps
   claim not State { ..state, steps }.is_intact()
 }
 
-// Returns none until the test is complete, and for a residue that's damaged.
+// Returns none until the test is complete, and for a state that's damaged.
 pub fn State.verdict(self) -> Verdict? {
   claim (result is not none) == (@steps == @exponent - 2 and @is_intact())
   claim if result is some(verdict) {
@@ -106,7 +118,7 @@ pub fn State.verdict(self) -> Verdict? {
   claim if @is_true() and result is some(verdict) { is_true_verdict(@exponent, verdict) }
 
   proof limbs.zero_has_zero_limbs(@residue)
-  if @steps_left() > 0 or not @is_intact() { return none }
+  if @steps_left > 0 or not @is_intact() { return none }
   if @residue.all(limb => limb == 0) { :prime } else { :composite(@residue[0]) }
 }
 
@@ -116,13 +128,13 @@ pub fn State.advance(edit self, count: Size, square: fn([u64], edit [u64])) {
   claim if fails { identical(self, old self) }
   claim @exponent == old @exponent
   claim if succeeds { @steps == min(old @steps + count, @exponent - 2) }
-  claim if succeeds { @is_intact() }
+  claim if succeeds { @is_intact() and (old self).counts_agree() }
 
   // These are proved for the exact square, which is the only one that the program passes.
   claim if (old self).is_intact() { succeeds }
   claim if (old self).is_true() { @is_true() }
 
-  steps = min(count, @steps_left())
+  steps = min(count, @steps_left)
   var residue = copy @residue, expected = @remainder
   var product = List.filled(2 * residue.size, u64(0))
   for taken in 0..steps {
@@ -141,7 +153,15 @@ pub fn State.advance(edit self, count: Size, square: fn([u64], edit [u64])) {
     expected = after
   }
 
-  next = State { exponent: @exponent, steps: @steps + steps, residue, remainder: expected }
+  if not @counts_agree() { fail FailedCheck {} }
+  next = State {
+    exponent: @exponent,
+    steps: @steps + steps,
+    steps_left: @steps_left - steps,
+    residue,
+    remainder: expected,
+  }
+
   if not next.is_intact() { fail FailedCheck {} }
   self = next
 }
@@ -159,6 +179,7 @@ pub fn State.advance_by(edit self, count: Size, edit squarer: Squarer, edit spar
   claim if succeeds { @steps == min(old @steps + count, @exponent - 2) }
   claim if succeeds { @is_intact() and identical(spare, self) }
   claim spare.exponent == @exponent
+  claim if not (old self).counts_agree() { fails and identical(spare, old spare) }
 
   // Each step that's counted was taken, starting from this state's residue, and passed its check.
   claim before Squarer.load(_, residue) { residue == old @residue and not Squarer.step called }
@@ -188,7 +209,7 @@ pub fn State.advance_by(edit self, count: Size, edit squarer: Squarer, edit spar
       )
   }
 
-  steps = min(count, @steps_left())
+  steps = min(count, @steps_left)
 
   // A step would catch a damaged residue. Without one, it has to be kept from the spare.
   if steps == 0 and not @is_intact() { fail FailedCheck {} }
@@ -203,13 +224,16 @@ pub fn State.advance_by(edit self, count: Size, edit squarer: Squarer, edit spar
     expected = step.after
   }
 
+  // If the counts are damaged, the run will need its spare, which storing would overwrite.
+  if not @counts_agree() { fail FailedCheck {} }
+
   // The squarer's number differs from the residue by a small multiple of the modulus.
   quotient = squarer.store(edit spare.residue)
   multiple = remainder.multiply(quotient, remainder.of_mersenne(@exponent))
   after = remainder.of_limbs(spare.residue)
   if remainder.add(multiple, after) != expected { fail FailedCheck {} }
   if not reduce.is_reduced(spare.residue, @exponent) { fail FailedCheck {} }
-  (spare.steps, spare.remainder) = (@steps + steps, after)
+  (spare.steps, spare.steps_left, spare.remainder) = (@steps + steps, @steps_left - steps, after)
   @copy_from(spare)
 }
 
@@ -224,7 +248,7 @@ pub fn State.copy_from(edit self, other: State) {
   claim identical(self, other)
 
   @residue.copy_from(other.residue)
-  (@steps, @remainder) = (other.steps, other.remainder)
+  (@steps, @steps_left, @remainder) = (other.steps, other.steps_left, other.remainder)
 }
 
 // Says that before^2 = quotient * (2^p - 1) + after + 2, of the remainders of those numbers. That

@@ -116,7 +116,7 @@ test "a prime whose count of steps is damaged isn't called composite" {
   expect line_from(State { ..good, steps: 21 }, good) == "M127 prime residue 0000000000000000\n"
 }
 
-// Returns every state that differs from this one in a bit of its count or its remainder, or in one
+// Returns every state that differs from this one in a bit of its counts or its remainder, or in one
 // of its residue's lowest 64.
 fn with_one_wrong_bit(state: State) -> List<State> {
   var damaged = List<State>()
@@ -130,8 +130,8 @@ fn with_one_wrong_bit(state: State) -> List<State> {
   }
 
   for bit in 0..56 {
-    steps = state.steps ^ (1 << bit)
-    if steps <= state.exponent - 2 { damaged.push(State { ..state, steps }) }
+    damaged.push(State { ..state, steps: state.steps ^ (1 << bit) })
+    damaged.push(State { ..state, steps_left: state.steps_left ^ (1 << bit) })
   }
 
   damaged

@@ -14,7 +14,7 @@ pub type Outcome {
 }
   claim @seal == seal_of(@exponent, @verdict)
 
-// Returns none until the test is complete, and for a residue that's damaged.
+// Returns none until the test is complete, and for a state that's damaged.
 pub fn Outcome.of_test(state: State) -> Outcome? {
   claim result?.verdict == state.verdict()
   claim if result is some(outcome) { outcome.exponent == state.exponent }

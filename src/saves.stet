@@ -37,8 +37,20 @@ pub fn save(folder: Path, search: Search) {
   // A good checkpoint is only ever replaced by bytes that can be resumed from.
   claim before io.save(_, written) { last checkpoint.decode(written, _) returned some(_) }
 
+  // They hold this search, which is undamaged. So by `checkpoint.reads_back` it resumes as it was.
+  claim before io.save(_, written) {
+    written == checkpoint.encode(search)
+      and every stage in search.stages() { checkpoint.is_intact(stage) }
+  }
+
   encoded = checkpoint.encode(search)
   if checkpoint.decode(encoded, search.plan) is none { fail SaveError.damaged_in_memory }
+
+  // A checkpoint has only one of a state's two counts, so reading it back can't compare them.
+  if search.jobs.any(job => job.stage is :testing(good, _) and not good.is_intact()) {
+    fail SaveError.damaged_in_memory
+  }
+
   {
     io.make_folders(folder)
     for file in files(folder, search.plan) { io.save(file, encoded) }
