@@ -25,3 +25,6 @@ test composite_factor {
   3721 => "2305843009213693951"
   4489 => "2^67-1"
 }
+
+// Returns what bad memory could make of this factor.
+pub fn with_divisor(found: Factor, divisor: Divisor) -> Factor { Factor { ..found, divisor } }

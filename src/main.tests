@@ -4,7 +4,9 @@ import server/scenarios {
   write_file,
 }
 import ./checkpoint
+import ./factor
 import ./faults
+import ./finding { Finding }
 import ./job { Job }
 import ./lucas_lehmer { State }
 import ./model
@@ -91,6 +93,30 @@ test "a run that can't recover gives no verdict" with scenarios {
     expect run_command("")
       == CommandResult { exit_code: 1, stderr: went_back.repeat(2) + not_saved + gave_up }
   })
+}
+
+// Runs the plan for one exponent, which has only this finding left to print.
+fn run_with_finding(exponent: Exponent, finding: Finding) -> u8 {
+  plan = Plan { first: exponent, last: exponent }
+  run_search(Search.with_jobs(plan, [Job.at(exponent, :done(finding))]), Settings {
+    folder: "checkpoints",
+    save_every: 1m,
+  })
+}
+
+fn expect_refused(exponent: Exponent, damaged: Finding) {
+  scenarios.run(() => run_with_finding(exponent, damaged), autostart: false, () => {
+    result = run_command("")
+    expect result.stdout == "" and result.exit_code == 1
+    expect result.stderr.ends_with(
+      "mersenne: M{exponent}'s finding was damaged, so this machine may be faulty\n"
+    )
+  })
+}
+
+test "a factor that's damaged while it waits isn't printed" with scenarios {
+  found = factor.confirm(11, 23) else panic("23 divides 2047")
+  expect_refused(11, :factored(factor.with_divisor(found, :number(19))))
 }
 
 const save_file = "checkpoints/M100-101-8bits.save"
