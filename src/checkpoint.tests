@@ -1,4 +1,3 @@
-import ./exact
 import ./faults
 import ./model
 
@@ -64,16 +63,10 @@ test "a wrong entry is refused, even under the right checksum" {
   expect not is_accepted([:testing(10, [4], 4)]) and not is_accepted([:testing(0, [], 0)])
 }
 
-fn outcome_of(exponent: Exponent) -> Outcome {
-  var state = State.start(exponent)
-  state.advance(exponent, exact.square_exactly)
-  Outcome.of_test(state) else panic("the test is complete")
-}
-
 test "a verdict that isn't the sealed one is refused, even under the right checksum" {
-  seal = outcome_of(11).seal
+  seal = outcome.of_exponent(11).seal
   expect is_accepted([:tested(:composite(1736), seal)])
-  for other in [seal, outcome_of(13).seal, 0, u64.max_value()] {
+  for other in [seal, outcome.of_exponent(13).seal, 0, u64.max_value()] {
     expect not is_accepted([:tested(:prime, other)])
   }
 

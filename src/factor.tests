@@ -28,3 +28,19 @@ test composite_factor {
 
 // Returns what bad memory could make of this factor.
 pub fn with_divisor(found: Factor, divisor: Divisor) -> Factor { Factor { ..found, divisor } }
+
+pub fn with_wrong_bit(found: Factor, bit: Int) -> List<Factor> {
+  var damaged = List<Factor>()
+  if Exponent.of(found.exponent ^ (1 << (bit % 32))) is some(exponent) {
+    damaged.push(Factor { ..found, exponent })
+  }
+
+  match found.divisor {
+    :number(number) => damaged.push(with_divisor(found, :number(number ^ (u64(1) << bit))))
+    :mersenne(divisor) => if Exponent.of(divisor ^ (1 << (bit % 32))) is some(wrong) {
+      damaged.push(with_divisor(found, :mersenne(wrong)))
+    }
+  }
+
+  damaged
+}

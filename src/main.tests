@@ -10,6 +10,7 @@ import ./finding { Finding }
 import ./job { Job }
 import ./lucas_lehmer { State }
 import ./model
+import ./outcome
 
 fn with_tool(scene: fn()) { scenarios.run(main, autostart: false, scene) }
 
@@ -117,6 +118,20 @@ fn expect_refused(exponent: Exponent, damaged: Finding) {
 test "a factor that's damaged while it waits isn't printed" with scenarios {
   found = factor.confirm(11, 23) else panic("23 divides 2047")
   expect_refused(11, :factored(factor.with_divisor(found, :number(19))))
+}
+
+test "no factor with a wrong bit is printed" with scenarios {
+  found = each(factor.confirm(11, 23), factor.of_composite_exponent(35)) else panic("it's a factor")
+  for damaged in factor.with_wrong_bit(found, each(0..64)) {
+    expect_refused(found.exponent, :factored(damaged))
+  }
+}
+
+test "no verdict with a wrong bit is printed" with scenarios {
+  tested = outcome.of_exponent(each(61, 67))
+  for damaged in outcome.with_wrong_bit(tested, each(0..64)) {
+    expect_refused(tested.exponent, :tested(damaged))
+  }
 }
 
 const save_file = "checkpoints/M100-101-8bits.save"
