@@ -50,6 +50,16 @@ pub fn of_composite_exponent(exponent: Exponent) -> Factor? {
   Factor { exponent, divisor: :mersenne(divisor) }
 }
 
+// Only damage in memory can make this false.
+pub fn Factor.is_intact(self) -> Bool {
+  claim result
+
+  match @divisor {
+    :number(number) => confirm(@exponent, number) is not none
+    :mersenne(divisor) => divisor < @exponent and divisor == smallest_divisor(@exponent)
+  }
+}
+
 pub fn Factor.text(self) -> Text {
   match @divisor {
     :number(number) => "{number}"

@@ -17,6 +17,16 @@ pub spec fn Finding.is_true(self) -> Bool {
   if self is :tested(outcome) { is_true_verdict(outcome.exponent, outcome.verdict) } else { true }
 }
 
+// A finding may wait for weeks to be printed, so this checks it again for damage in memory.
+pub fn Finding.is_intact_for(self, exponent: Int) -> Bool {
+  claim result == (@exponent() == exponent)
+
+  match self {
+    :factored(factor) => factor.exponent == exponent and factor.is_intact()
+    :tested(outcome) => outcome.exponent == exponent and outcome.is_intact()
+  }
+}
+
 pub fn Finding.line(self) -> Text {
   match self {
     :factored(factor) => "M{factor.exponent} composite factor {factor.text()}\n"

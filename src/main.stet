@@ -85,6 +85,8 @@ fn run_search(take search: Search, settings: Settings) -> u8 {
         1,
         "mersenne: M{exponent} keeps failing its checks, so this machine may be faulty",
       )
+      :damaged_finding(exponent) =>
+        io.report(1, "mersenne: M{exponent}'s finding was damaged, so this machine may be faulty")
       :output_lost(e) => io.report(3, "mersenne: output was lost: {e}")
     }
   }

@@ -1,8 +1,8 @@
 // A finished test's verdict, with a seal that ties it to its exponent.
 //
-// A verdict may wait in memory for weeks before a checkpoint's CRC is taken. The seal is made as
-// the test ends, so damage in between shows, as it does in a residue's remainder. It's no defense
-// against someone who forges a checkpoint.
+// A verdict may wait in memory for weeks before it's printed or a checkpoint's CRC is taken. The
+// seal is made as the test ends, so damage in between shows, as it does in a residue's remainder.
+// It's no defense against someone who forges a checkpoint.
 import ./lucas_lehmer { State, Verdict }
 import ./mersenne { Exponent }
 import ./remainder
@@ -34,6 +34,13 @@ pub fn Outcome.from_parts(exponent: Exponent, verdict: Verdict, seal: u64) -> Ou
 // For a checkpoint that was saved before verdicts had seals.
 pub fn Outcome.of_unsealed_composite(exponent: Exponent, residue: u64) -> Outcome {
   sealed(exponent, :composite(residue))
+}
+
+// Only damage in memory can make this false.
+pub fn Outcome.is_intact(self) -> Bool {
+  claim result
+
+  @seal == seal_of(@exponent, @verdict)
 }
 
 fn sealed(exponent: Exponent, verdict: Verdict) -> Outcome {

@@ -11,7 +11,11 @@ const max_failed_checks = 3
 
 pub data Settings { folder: Path, save_every: Duration, cores: Size = 1, slice: Work = 20_000_000 }
 
-pub type Stop = interrupted | checks_keep_failing(Exponent) | output_lost(io.Error)
+pub type Stop =
+  | interrupted
+  | checks_keep_failing(Exponent)
+  | damaged_finding(Exponent)
+  | output_lost(io.Error)
 
 pub fn resume_or_start(folder: Path, plan: Plan) -> Search {
   claim if succeeds { result.plan == plan }
@@ -101,6 +105,11 @@ fn progress(search: Search) -> LogLine {
 
 fn print_findings(search: Search, from: Size) {
   if from == search.findings.size { return }
+  for at in from..search.findings.size {
+    exponent = search.plan.first + at
+    if not search.findings[at].is_intact_for(exponent) { fail Stop.damaged_finding(exponent) }
+  }
+
   io.write_stdout(finding.lines(search.findings[from..])) catch e {
     fail if e.reason is :canceled { Stop.interrupted } else { Stop.output_lost(e) }
   }
