@@ -32,6 +32,10 @@ Options is cli.Cli {
 // Nothing else is printed among the findings, and the command line only prints its help.
 claim never uses Stdout except [run.to_end, cli.read, cli.report]
 
+// Nothing is removed but a finished run's checkpoint.
+claim never uses io.remove except [saves.remove]
+claim never uses saves.remove except [run.to_end]
+
 // Only reading a checkpoint gives a state or a verdict that this run didn't work out.
 claim never uses State.from_parts except [checkpoint.restore]
 claim never uses Outcome.from_parts except [checkpoint.restore]

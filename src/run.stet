@@ -36,6 +36,9 @@ pub fn to_end(edit search: Search, settings: Settings) {
     search.is_done() and io.printed() == lines_of(search.findings)
   }
 
+  // Saved work is only thrown away once all of its lines are out.
+  claim before saves.remove(_, plan) { plan == old search.plan and work_until_done returned _ }
+
   work_until_done(edit search, settings) catch stop {
     save(edit search, settings.folder)
     fail stop
