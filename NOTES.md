@@ -7,6 +7,17 @@
   has no squarings, and starts at the residue 0 in place of 4.
 - **How large may an exponent be?** The spec gives no limit. Exponents are 32-bit numbers, since a
   test of the largest already needs gigabytes of memory and centuries of work.
+- **Should a finished run keep its checkpoint?** It's removed once the last line is written, and
+  that line isn't synced. With `> results`, a power cut just then could lose both, and so the whole
+  run. Keeping it would prevent that, but would leave two files behind for every range.
+- **Should a run stop if it can't save?** It says so each time and goes on, even for weeks, as it
+  does with a full disk or a damaged finding in memory. A signal then loses all since the last good
+  save. Stopping would be noticed sooner, but would end a run that might have finished.
+- **Should a run that's resumed on fewer cores set some exponents aside?** It goes on with all that
+  were in hand, so lowering `STET_CORES` saves no memory until they're done.
+- **Is a missed factor worth checking for?** Damage in memory to the search can skip one. The
+  verdict is still right, but the line has a larger factor or a residue. Catching every miss would
+  mean searching twice.
 
 ## Rules that must always hold
 1. A reported factor divides its number exactly, and is neither 1 nor the number itself.
@@ -28,6 +39,8 @@
 - A failed check is reported on standard error, and loses one slice of work. The third try squares
   without floats, and if it fails too the run stops. Its step takes about a second on M136279841,
   and several minutes on the largest exponents.
+- A finding that was damaged while it waited to be printed stops the run. The next run resumes from
+  the last good checkpoint.
 - On several cores, a range's last tests of exponents below about 300,000 are brought to an end
   together, so their lines come at once.
 - Each range and `--factor-bits` has its own checkpoint, so a run with others starts afresh. It's

@@ -27,8 +27,8 @@ A residue is the low 64 bits of the test's last value, in hexadecimal.
 Ctrl-C, SIGTERM and SIGHUP save the run and stop it. To resume after those or a crash, give the same
 range and `--factor-bits` again. A resumed run prints every line, including the earlier ones.
 
-It exits with 0 when the range is done, 1 if checks keep failing, 2 for a wrong command line or a
-checkpoint that can't be read, and 3 if output was lost.
+It exits with 0 when the range is done, 1 if checks keep failing or a finding was damaged in memory,
+2 for a wrong command line or a checkpoint that can't be read, and 3 if output was lost.
 
 ## Speed
 Squares are computed by a vectorized floating-point FFT, and reduced by a shift and an addition.
@@ -48,6 +48,8 @@ times as long.
 | 1,257,787 | 0.2 ms | 4 minutes | 6 MB |
 | 13,466,917 | 2 ms | about 8 hours | 23 MB |
 | 136,279,841 | 24 ms | about 5 weeks | 180 to 200 MB |
+
+A range needs that memory for each exponent in hand, which for long numbers is one on each core.
 
 The range from 100,000 to 100,400 takes 9 s. The search for factors of M136279841 covers about 2.5
 billion values of k in a second.
@@ -82,21 +84,24 @@ given: that the Lucas-Lehmer test ends at 0 just for a prime, and that factors h
   a line are only tested, as is what a run has printed if it stops early.
 
 **Checkpoints**
-- A checkpoint's bytes read back with every exponent at the stage that was saved, unless a residue
-  was damaged. A prime verdict is read from one only with its seal, which no composite and no other
-  exponent's prime has. Keeping those bytes on disk is only tested.
+- The bytes that are saved read back with every exponent at the stage that it had reached. A prime
+  verdict is read from them only with its seal, which no composite and no other exponent's prime
+  has. Keeping those bytes on disk is only tested.
+- A checkpoint is removed only after its run has printed every line.
 
 ## What's checked as it runs
 - Each square and its reduction, modulo 2^61 - 1. Random damage passes one time in 2^61. The same
   check covers turning a residue into the FFT's digits and back. The code that carries the FFT's
   digits also sums them for this check, so the check relies on those sums, which are only tested.
+- A test's count of steps, after each slice and before each save. It's kept both up and down.
+- Each finding, just before it's printed: its exponent, and its factor or its verdict's seal.
 - Each checkpoint, both before it's written and when it's read: its CRC-32, its factors, the
   remainders of its unfinished residues and the seals of its verdicts. A seal is made as a test
   ends, and shows later damage, but not forgery.
 
-Nothing notices a factor that the floats miss, and the number then gets a larger factor or the whole
-test. Nor is damage in memory noticed in a count of steps or candidates, or in a verdict on its way
-to the output.
+Nothing notices a factor that's missed, by the floats or through damage in memory to the search. The
+number then gets a larger factor or the whole test. Nor is damage noticed in the moment between a
+line's check and its printing.
 
 ## What's only tested
 - The FFT's steps are compared with exact arithmetic, and so are the two remainders that it reports
@@ -107,8 +112,10 @@ to the output.
 - Whole runs are compared with a slow model, with Python and with the known Mersenne primes.
 - A resumed run prints what an uninterrupted one does, after signals, kills, power cuts, disk
   failures and damaged checkpoints, and beside a second run. Earlier versions' checkpoints resume.
-- A run recovers from a wrong square or a residue that's damaged in memory. On M136279841, it
-  recovers by its third try from digits that floats can't square.
+- A signal stops a run at the end of the slice in hand.
+- A run recovers from a wrong square, and from a residue or a count of steps that's damaged in
+  memory. On M136279841, it recovers by its third try from digits that floats can't square.
+- A finding that's damaged in memory isn't printed.
 
 Two scripts are too slow for the gate. slow/large_exponents.sh confirms known primes up to M756839,
 and takes a few minutes. slow/longest_numbers.sh takes about 15. It measures the error of every size
