@@ -1,36 +1,35 @@
 # Notes
 
 ## Open questions
-- **Should composite exponents be listed?** The spec asks for a verdict on each exponent, so they
-  are. Their factor is 2^d - 1, for the exponent's smallest divisor d.
-- **How is 2^2 - 1 tested?** The Lucas-Lehmer test needs an odd exponent, yet 3 is prime. Its test
-  has no squarings, and starts at the residue 0 in place of 4.
-- **How large may an exponent be?** The spec gives no limit. Exponents are 32-bit numbers, since a
-  test of the largest already needs gigabytes of memory and centuries of work.
-- **Should a finished run keep its checkpoint?** It's removed once the last line is written, and
-  that line isn't synced. With `> results`, a power cut just then could lose both, and so the whole
-  run. Keeping it would prevent that, but would leave two files behind for every range.
-- **Should a run stop if it can't save?** It says so each time and goes on, even for weeks, as it
-  does with a full disk or a damaged finding in memory. A signal then loses all since the last good
-  save. Stopping would be noticed sooner, but would end a run that might have finished.
-- **Should a run that's resumed on fewer cores set some exponents aside?** It goes on with all that
-  were in hand, so lowering `STET_CORES` saves no memory until they're done.
-- **Is a missed factor worth checking for?** Damage in memory to the search can skip one. The
-  verdict is still right, but the line has a larger factor or a residue. Catching every miss would
-  mean searching twice.
+- **May a record hold a factor of more than 64 bits?** The program never finds or prints one for a
+  prime exponent, so such a line counts as damaged, even if the factor is true.
+- **Should a stopped run's work outrank a record that it contradicts?** A resumed run has to print
+  what an uninterrupted one would, so it prints the record's line. It also records its own work, and
+  the next run then reports the factor, or that the tests disagree.
+- **Should a run drop an exponent in hand when another run records its answer?** It goes on. To drop
+  it, stop the run and resume it.
 
 ## Rules that must always hold
 1. A reported factor divides its number exactly, and is neither 1 nor the number itself.
-2. A number is called prime only after every squaring of its test is done and has left 0.
-3. Every exponent in the range gets one line, in order, with the right verdict and residue.
-4. A run that was stopped and resumed reports just what an uninterrupted one does.
+2. A number is called prime only after every squaring of its test is done and has left 0, in this
+   run or in a good record.
+3. Every exponent in the range gets one line, in order, with the right verdict and residue. A good
+   record's test or depth is taken as right.
+4. A resumed run prints just what an uninterrupted one would, with the same options and the same
+   results file, whatever options the stopped run had.
 5. Work that fails its check is never kept. The run goes back to its last good state.
 6. A crash or a damaged checkpoint may cost time, but never changes an answer.
+7. Work that's in the results file is never lost or done again. Damage to the file may cost time,
+   but never gives a false line.
+8. Finished work is in the results file, on disk, by the next save and before the checkpoint is
+   removed.
 
 ## Other rules
 - Exponents go from 2 to 4,294,967,295, and a range includes both of its ends.
-- A prime exponent's factor is the smallest that it has. A composite exponent's is written out if it
-  fits in 64 bits, and otherwise as in `2^67-1`.
+- A prime exponent's factor is the smallest that it has, unless a record gives another. A composite
+  exponent's is 2^d - 1, for its smallest divisor d. That's written out if it fits in 64 bits, and
+  otherwise as in `2^67-1`.
+- M2 is reported as prime. Its test has no squarings, and starts at the residue 0 in place of 4.
 - The search for factors stops near the number's square root, and a number with none there still
   gets the whole test. By default it goes to 3b - 10 bits for an exponent of b bits, kept within 16
   to 64.
@@ -43,13 +42,26 @@
   the last good checkpoint.
 - On several cores, a range's last tests of exponents below about 300,000 are brought to an end
   together, so their lines come at once.
-- Each range and `--factor-bits` has its own checkpoint, so a run with others starts afresh. It's
-  saved in two files, which are removed when the range is done.
+- Each range and `--factor-bits` has its own checkpoint, and another for `--factor-only`, so a run
+  with others starts afresh. It's saved in two files, which are removed when the range is done,
+  without syncing the output.
+- A checkpoint holds only its run's own work, and nothing from records. If a search began at a
+  recorded depth, and is resumed without that record, it starts again. Its test is kept.
+- A run that's resumed on fewer cores goes on with all the exponents that were in hand. If it or the
+  stopped run had `--factor-only` or `--results`, those that it has no cores for wait their turn.
 - Checkpoints from before verdicts had seals still resume. A composite's residue in one is taken on
-  its CRC, and a prime is tested again. Those earlier versions can't read a sealed verdict, and
-  would start over.
+  its CRC, and a prime is tested again. Earlier versions can't read today's checkpoints, and would
+  start over.
 - If both files are damaged, the run says so and starts over. If neither is good and one can't be
   read, it refuses to start.
 - Each save is reported on standard error. One that fails doesn't stop the run.
 - A run whose output is lost, even to `| head`, saves before it exits. A second Ctrl-C ends a run
   without waiting for its save.
+- A record has to be spelled just as it's printed, with no leading space, extra zero or small hex
+  digit. Damage and disagreement are reported for the whole file, and not only for the range.
+- The file already shows a search if it has one that's as deep, and a factor or a test if it has the
+  same line. So a test that's run because others disagree is added only if it's a new answer.
+- `--factor-bits 0` searches nothing, so `no factor below 2^0` may be printed, but isn't recorded.
+- Records are written at each save and at the end. A run then also reads what others have added, and
+  uses it for the exponents that it hasn't begun. It waits for as long as another has the file locked.
+- A write that fails takes back the bytes that it added.
