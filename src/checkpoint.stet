@@ -89,6 +89,7 @@ fn finding_entry(finding: Finding) -> Entry {
       :composite_exponent
     }
     :tested(outcome) => :tested(outcome.verdict, outcome.seal)
+    :survived(_) => panic("a plain run has no survivors")
   }
 }
 

@@ -2,13 +2,15 @@
 import ./factor { Factor }
 import ./lucas_lehmer { is_true_verdict }
 import ./outcome { Outcome }
+import ./survivor { Survivor }
 
-pub type Finding = factored(Factor) | tested(Outcome)
+pub type Finding = factored(Factor) | tested(Outcome) | survived(Survivor)
 
 pub spec fn Finding.exponent(self) -> Int {
   match self {
     :factored(factor) => factor.exponent
     :tested(outcome) => outcome.exponent
+    :survived(survivor) => survivor.exponent
   }
 }
 
@@ -24,6 +26,7 @@ pub fn Finding.is_intact_for(self, exponent: Int) -> Bool {
   match self {
     :factored(factor) => factor.exponent == exponent and factor.is_intact()
     :tested(outcome) => outcome.exponent == exponent and outcome.is_intact()
+    :survived(survivor) => survivor.exponent == exponent and survivor.is_intact()
   }
 }
 
@@ -34,6 +37,7 @@ pub fn Finding.line(self) -> Text {
       :prime => "M{outcome.exponent} prime residue {residue_text(0)}\n"
       :composite(residue) => "M{outcome.exponent} composite residue {residue_text(residue)}\n"
     }
+    :survived(survivor) => "M{survivor.exponent} no factor below 2^{survivor.depth}\n"
   }
 }
 

@@ -7,6 +7,7 @@ import ./mersenne { Exponent }
 import ./outcome { Outcome }
 import ./reduce
 import ./squarer { Squarer, is_shared_among_cores }
+import ./survivor { Survivor }
 import ./trial { Bits, Span, is_covered }
 
 // An amount of computing, in units of about a nanosecond. It's estimated and not timed, so that a
@@ -55,9 +56,9 @@ pub spec fn Stage.covers(self, exponent: Exponent, ks: Span) -> Bool {
   match self {
     :factoring(rest) => every k in ks.next..rest.next { is_covered(exponent, k, none) }
     :testing(_, _) => every k in ks.next..ks.end { is_covered(exponent, k, none) }
-    :done(finding) => finding is :factored(found)
-      and found.divisor is :number(number)
+    :done(:factored(found)) => found.divisor is :number(number)
       and every k in ks.next..ks.end { is_covered(exponent, k, number) }
+    :done(_) => every k in ks.next..ks.end { is_covered(exponent, k, none) }
   }
 }
 
@@ -66,6 +67,8 @@ pub type Job {
   pub readonly stage: Stage,
   pub readonly failed_checks: Size = 0,  // since the last slice that passed
   squarer: Squarer? = none,              // kept between slices if it's slow to make
+  // If the search finds no factor, this is reported, and no test is run.
+  pub readonly fallback: Finding? = none,
 }
   claim @stage.is_for(@exponent)
 
@@ -80,6 +83,10 @@ pub fn Job.new(exponent: Exponent, factor_bits: Bits) -> Job {
   }
 
   Job { exponent, stage: :factoring(trial.span(exponent, factor_bits)) }
+}
+
+pub fn Job.to_factor(exponent: Exponent, factor_bits: Bits) -> Job {
+  Job { ..Job.new(exponent, factor_bits), fallback: :survived(Survivor.new(exponent, factor_bits)) }
 }
 
 pub fn Job.at(exponent: Exponent, take stage: Stage) -> Job {
@@ -97,8 +104,10 @@ pub fn Job.drop_squarer(edit self) { @squarer = none }
 // Assumes that no factor will be found.
 pub fn Job.work_left(self) -> i128 {
   match @stage {
-    :factoring(ks) =>
-      i128(ks.end - ks.next) * candidate_work + i128(@exponent) * step_work(@exponent)
+    :factoring(ks) => {
+      steps = if @fallback is none { @exponent } else { 0 }
+      i128(ks.end - ks.next) * candidate_work + i128(steps) * step_work(@exponent)
+    }
     :testing(good, _) => i128(good.steps_left) * step_work(@exponent)
     :done(_) => 0
   }
@@ -170,7 +179,7 @@ fn Job.work_on_stage(edit self, work: Work, cores: Size) {
 
   is_exact = @squares_exactly()
   match edit @stage {
-    :factoring(ks) => @stage = try_factors(@exponent, ks, work * cores)
+    :factoring(ks) => @stage = try_factors(@exponent, ks, work * cores) else @after_search()
     :testing(good, spare) => {
       if is_exact {
         good.advance(exact_steps(work, @exponent), square_exactly)
@@ -193,17 +202,23 @@ fn Job.work_on_stage(edit self, work: Work, cores: Size) {
   }
 }
 
-// Returns the stage that follows.
-fn try_factors(exponent: Exponent, ks: Span, work: Work) -> Stage {
-  claim if succeeds { result.covers(exponent, ks) }
+// Returns the stage that follows, or none if the search has ended without a factor.
+fn try_factors(exponent: Exponent, ks: Span, work: Work) -> Stage? {
+  claim if succeeds and result is some(stage) { stage.covers(exponent, ks) }
+  claim if succeeds and result is none {
+    every k in ks.next..ks.end { is_covered(exponent, k, none) }
+  }
 
   stop = ks.next + min(max(work / candidate_work, 1), ks.end - ks.next)
   if trial.find_factor(exponent, Span { next: ks.next, end: stop }) is some(candidate) {
     return :done(:factored(factor.confirm(exponent, candidate) else fail FailedCheck {}))
   }
 
-  if stop < ks.end { return :factoring(Span { next: stop, end: ks.end }) }
-  testing_from(State.start(exponent))
+  if stop < ks.end { :factoring(Span { next: stop, end: ks.end }) } else { none }
+}
+
+fn Job.after_search(self) -> Stage {
+  if @fallback is some(finding) { :done(finding) } else { testing_from(State.start(@exponent)) }
 }
 
 fn exact_steps(work: Work, exponent: Exponent) -> Size { max(work / exact_step_work(exponent), 1) }

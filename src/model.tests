@@ -44,3 +44,17 @@ pub fn line(exponent: Size, factor_bits: Size) -> Text {
 pub fn output(first: Size, last: Size, factor_bits: Size) -> Text {
   List.filled_by(last - first + 1, i => line(first + i, factor_bits)).join("")
 }
+
+// The same, for a run that tests nothing.
+pub fn factor_only_output(first: Size, last: Size, factor_bits: Size) -> Text {
+  lines = List.filled_by(last - first + 1, i => {
+    tested = line(first + i, factor_bits)
+    if tested.contains("factor") {
+      tested
+    } else {
+      "M{first + i} no factor below 2^{factor_bits}\n"
+    }
+  })
+
+  lines.join("")
+}

@@ -7,7 +7,12 @@ import ./mersenne { Exponent }
 import ./squarer
 import ./trial { Bits }
 
-pub data Plan { first: Exponent, last: Exponent, factor_bits: Bits? = none } where first <= last
+pub data Plan {
+  first: Exponent,
+  last: Exponent,
+  factor_bits: Bits? = none,
+  factor_only: Bool = false,
+} where first <= last
 
 pub fn Plan.size(self) -> Size { @last - @first + 1 }
 
@@ -124,6 +129,9 @@ fn advance_jobs(
 
 fn Search.next_exponent(self) -> Int { @plan.first + @findings.size + @jobs.size }
 
+// Jobs with no test may take almost no work. This keeps a round from taking on all of a wide range.
+const max_jobs_per_core = 1024
+
 // A long job fills one slice, while short ones are started many at a time.
 fn Search.start_jobs(edit self, slice: Work, cores: Size) {
   claim @plan == old @plan and @findings == old @findings
@@ -134,8 +142,9 @@ fn Search.start_jobs(edit self, slice: Work, cores: Size) {
   slices = if cores == 1 or is_shared { cores } else { waves * cores }
   var work = @jobs.sum(job => job.work_in(slice))
   for exponent in @next_exponent()..=@plan.last {
-    if work >= slices * slice { return }
-    job = Job.new(exponent, @plan.factor_bits_for(exponent))
+    if work >= slices * slice or @jobs.size >= max_jobs_per_core * cores { return }
+    bits = @plan.factor_bits_for(exponent)
+    job = if @plan.factor_only { Job.to_factor(exponent, bits) } else { Job.new(exponent, bits) }
     work += job.work_in(slice)
     @jobs.push(job)
   }

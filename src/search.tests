@@ -17,6 +17,30 @@ test "the findings are the model's, for any slice and number of cores" (
   expect search.jobs.is_empty()
 }
 
+test "a search that only factors has the model's findings, and begins no test" (
+  start: u8,
+  more: Small,
+  factor_bits: Small,
+  slice: Small,
+  cores: Small,
+) {
+  plan = Plan { first: 2 + Int(start), last: 2 + Int(start) + more, factor_bits, factor_only: true }
+  var search = Search.new(plan)
+  while not search.is_done() {
+    search.advance(1 + slice, 1 + cores)
+    expect search.jobs.all(job => job.stage is not :testing(_, _))
+  }
+
+  expect search.findings.map(finding => finding.line()).join("")
+    == model.factor_only_output(plan.first, plan.last, factor_bits)
+}
+
+test "a wide range with little to do is taken on a part at a time" {
+  var search = Search.new(Plan { first: 2, last: 0xffff_ffff, factor_bits: 0, factor_only: true })
+  search.advance(20_000_000, 2)
+  expect search.findings.size == 2 * max_jobs_per_core
+}
+
 fn open_exponents(search: Search) -> List<Exponent> {
   search.jobs.filter(job => not job.is_done()).map(job => job.exponent)
 }

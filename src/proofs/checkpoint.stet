@@ -9,6 +9,7 @@ spec fn is_entry_of(entry: Entry, stage: Stage) -> Bool {
       :mersenne(_) => entry is :composite_exponent
     }
     :done(:tested(outcome)) => entry == :tested(outcome.verdict, outcome.seal)
+    :done(:survived(_)) => false
   }
 }
 
