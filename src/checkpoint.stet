@@ -1,4 +1,5 @@
 // A search as bytes: its plan, an entry for each exponent that it has begun, and then a CRC-32.
+// Unless it's a plain search, it has only its own work on each prime exponent in place of those.
 part proofs/checkpoint
 
 import bytes { Bytes }
@@ -9,11 +10,12 @@ import ./job { Job, Stage, testing_from }
 import ./lucas_lehmer { State, Verdict }
 import ./mersenne { Exponent }
 import ./outcome { Outcome }
+import ./own_work { OwnWork, Test }
 import ./remainder { Remainder }
 import ./search { Plan, Search }
 import ./trial { Span }
 
-data Checkpoint { plan: Plan, entries: List<Entry> }
+data Checkpoint { plan: Plan, entries: List<Entry>, work: List<WorkEntry>? = none }
 Checkpoint is Bytes { is_saved = true }
 
 type Entry =
@@ -25,6 +27,9 @@ type Entry =
   // Only earlier versions wrote these verdicts, which have no seal.
   | composite(residue: u64)
   | prime
+
+// The test's entry is `testing` or `tested`.
+data WorkEntry { exponent: Exponent, tried: Span, factor: u64?, test: Entry? }
 
 // Unless a state was damaged, every exponent is resumed at just the stage that it was saved at.
 pub proof fn reads_back(search: Search) {
@@ -44,7 +49,10 @@ spec fn with_new_spare(stage: Stage) -> Stage {
   if stage is :testing(good, _) { :testing(good, good) } else { stage }
 }
 
-pub fn encode(search: Search) -> List<u8> { pack(checkpoint_of(search)) }
+pub fn encode(search: Search) -> List<u8> {
+  if search.set_aside is none { return pack(checkpoint_of(search)) }
+  pack(Checkpoint { plan: search.plan, entries: [], work: search.own_work().map(work_entry) })
+}
 
 fn pack(saved: Checkpoint) -> List<u8> {
   claim unpack(result) == saved
@@ -93,13 +101,49 @@ fn finding_entry(finding: Finding) -> Entry {
   }
 }
 
+fn work_entry(exponent: Exponent, own: OwnWork) -> WorkEntry {
+  WorkEntry {
+    exponent,
+    tried: own.tried,
+    factor: if own.factor?.divisor is some(:number(number)) { number } else { none },
+    test: match own.test {
+      :not_begun => none
+      :unfinished(state) => :testing(state.steps, state.residue, state.remainder)
+      :finished(outcome) => :tested(outcome.verdict, outcome.seal)
+    },
+  }
+}
+
 // Returns none if the bytes are damaged, or are for another plan. Factors, verdicts and unfinished
 // residues are checked again, in case they were damaged in memory before the CRC was taken.
 pub fn decode(encoded: [u8], plan: Plan) -> Search? {
   claim if result is some(search) { search.plan == plan }
 
   saved = try unpack(encoded)
-  if saved.plan == plan { search_of(saved) } else { none }
+  if saved.plan != plan { return none }
+  entries = saved.work else return search_of(saved)
+
+  var work = Map<Exponent, OwnWork>()
+  for entry in entries { work[entry.exponent] = try restore_work(entry, plan) }
+  Search.with_work(plan, work)
+}
+
+fn restore_work(entry: WorkEntry, plan: Plan) -> OwnWork? {
+  exponent = entry.exponent
+  if exponent < plan.first or exponent > plan.last { return none }
+  if entry.tried.end > trial.span(exponent, plan.factor_bits_for(exponent)).end { return none }
+
+  var own = OwnWork { tried: entry.tried }
+  if entry.factor is some(number) { own.factor = try factor.confirm(exponent, number) }
+  if entry.test is some(test) {
+    own.test = match try restore(test, exponent, plan) {
+      :testing(state, _) => :unfinished(state)
+      :done(:tested(outcome)) => :finished(outcome)
+      else => return none
+    }
+  }
+
+  own
 }
 
 fn search_of(saved: Checkpoint) -> Search? {

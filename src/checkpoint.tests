@@ -95,3 +95,57 @@ test "no entries make the reader panic" (entries: List<Entry>) {
     expect search.findings.size + search.jobs.size == entries.size
   }
 }
+
+test "a search that's replayed from its own work after every round ends as the model does" {
+  factor_only = each(false, true)
+  (slice, cores) = each((50, 1), (50, 4), (5000, 2))
+  var search = Search.new(Plan { ..plan, factor_only })
+  while not search.is_done() {
+    search.advance(slice, cores)
+    work = search.own_work()
+    search.replay()
+    search = decode(encode(search), search.plan) else panic("it was just encoded")
+    expect search.set_aside == work
+    search.replay()
+  }
+
+  expect finding.lines(search.findings)
+    == if factor_only { model.factor_only_output(58, 73, 12) } else { model.output(58, 73, 12) }
+}
+
+fn is_work_accepted(entry: WorkEntry) -> Bool {
+  only = Plan { first: 11, last: 11 }
+  decode(pack(Checkpoint { plan: only, entries: [], work: [entry] }), only) is not none
+}
+
+test "wrong work is refused, even under the right checksum" {
+  good = WorkEntry { exponent: 11, tried: Span { next: 1, end: 3 }, factor: 23, test: none }
+  bad = faults.damaged(State.start(11))
+  expect is_work_accepted(good)
+    and is_work_accepted(WorkEntry { ..good, test: :testing(0, [4], 4) })
+  expect not is_work_accepted(
+    each(
+      WorkEntry { ..good, exponent: 13, factor: none },
+      WorkEntry { ..good, tried: Span { next: 1, end: 4 } },
+      WorkEntry { ..good, factor: 47 },
+      WorkEntry { ..good, test: :testing(0, bad.residue, bad.remainder) },
+      WorkEntry { ..good, test: :tested(:prime, outcome.of_exponent(11).seal) },
+      WorkEntry { ..good, test: :factor(23) },
+    )
+  )
+}
+
+test "a factor that no search would find isn't taken for the run's own work" {
+  (exponent, number) = each((58, 3), (67, 193_707_721))
+  only = Plan { first: exponent, last: exponent }
+  saved = pack(Checkpoint { plan: only, entries: [:factor(u64(number))] })
+  search = decode(saved, only) else panic("it divides")
+  expect search.own_work().is_empty()
+}
+
+test "no work that's accepted makes a replay panic" (entries: List<Entry>, work: List<WorkEntry>?) {
+  var search = decode(pack(Checkpoint { plan, entries, work }), plan) else return
+  search.replay()
+  search.advance(5000, 2)
+  expect decode(encode(search), plan) is not none
+}

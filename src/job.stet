@@ -5,6 +5,7 @@ import ./finding { Finding }
 import ./lucas_lehmer { FailedCheck, State }
 import ./mersenne { Exponent }
 import ./outcome { Outcome }
+import ./own_work { OwnWork }
 import ./reduce
 import ./squarer { Squarer, is_shared_among_cores }
 import ./survivor { Survivor }
@@ -69,8 +70,10 @@ pub type Job {
   squarer: Squarer? = none,              // kept between slices if it's slow to make
   // If the search finds no factor, this is reported, and no test is run.
   pub readonly fallback: Finding? = none,
+  earlier: OwnWork = OwnWork {},  // what the job began with
 }
-  claim @stage.is_for(@exponent)
+  claim @stage.is_for(@exponent) and @earlier.is_for(@exponent)
+  claim if @fallback is some(finding) { finding.exponent() == @exponent }
 
 pub fn Job.new(exponent: Exponent, factor_bits: Bits) -> Job {
   claim result.exponent == exponent and result.stage.is_true()
@@ -85,8 +88,57 @@ pub fn Job.new(exponent: Exponent, factor_bits: Bits) -> Job {
   Job { exponent, stage: :factoring(trial.span(exponent, factor_bits)) }
 }
 
-pub fn Job.to_factor(exponent: Exponent, factor_bits: Bits) -> Job {
-  Job { ..Job.new(exponent, factor_bits), fallback: :survived(Survivor.new(exponent, factor_bits)) }
+// Begins a job with the work that's already been done on it, which may be none.
+pub fn Job.resume(
+  exponent: Exponent,
+  factor_bits: Bits,
+  factor_only: Bool,
+  take earlier: OwnWork,
+) -> Job {
+  proved require earlier.is_for(exponent)
+
+  fresh = Job.new(exponent, factor_bits)
+  :factoring(all) = fresh.stage else return fresh
+  fallback: Finding? = if factor_only {
+    :survived(Survivor.new(exponent, factor_bits))
+  } else if earlier.test is :finished(outcome) {
+    :tested(outcome)
+  } else {
+    none
+  }
+
+  ks = Span { next: earlier.tried.end, end: all.end }
+  var job = Job { exponent, stage: :factoring(ks), fallback, earlier }
+  if job.earlier.factor_at_end() is some(found) {
+    job.stage = :done(:factored(found))
+  } else if ks.next == ks.end {
+    job.end_search()
+  }
+
+  job
+}
+
+// Returns all that's been done so far, or none for a composite exponent.
+pub fn Job.own_work(self, factor_bits: Bits) -> OwnWork? {
+  end = trial.span(@exponent, factor_bits).end
+  reached = match @stage {
+    :factoring(ks) => ks.next
+    :done(:factored(found)) => try own_work.position(found)
+    else => end
+  }
+
+  // A checkpoint's factor is only checked to divide, so it may be one that no search would find.
+  if reached < @earlier.tried.next or reached > end { return none }
+  var own = copy @earlier
+  own.tried.end = reached
+  match @stage {
+    :testing(good, _) => own.test = :unfinished(good)
+    :done(:factored(found)) => own.factor = found
+    :done(:tested(outcome)) if @fallback is none => own.test = :finished(outcome)
+    else => {}
+  }
+
+  own
 }
 
 pub fn Job.at(exponent: Exponent, take stage: Stage) -> Job {
@@ -179,7 +231,11 @@ fn Job.work_on_stage(edit self, work: Work, cores: Size) {
 
   is_exact = @squares_exactly()
   match edit @stage {
-    :factoring(ks) => @stage = try_factors(@exponent, ks, work * cores) else @after_search()
+    :factoring(ks) => if try_factors(@exponent, ks, work * cores) is some(stage) {
+      @stage = stage
+    } else {
+      @end_search()
+    }
     :testing(good, spare) => {
       if is_exact {
         good.advance(exact_steps(work, @exponent), square_exactly)
@@ -217,8 +273,16 @@ fn try_factors(exponent: Exponent, ks: Span, work: Work) -> Stage? {
   if stop < ks.end { :factoring(Span { next: stop, end: ks.end }) } else { none }
 }
 
-fn Job.after_search(self) -> Stage {
-  if @fallback is some(finding) { :done(finding) } else { testing_from(State.start(@exponent)) }
+fn Job.end_search(edit self) {
+  if @fallback is some(finding) {
+    @stage = :done(finding)
+    return
+  }
+
+  @stage = testing_from(match replace(edit @earlier.test, :not_begun) {
+    :unfinished(state) => state
+    else => State.start(@exponent)
+  })
 }
 
 fn exact_steps(work: Work, exponent: Exponent) -> Size { max(work / exact_step_work(exponent), 1) }

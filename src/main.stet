@@ -17,6 +17,7 @@ data Options {
   first: Exponent,
   last: Exponent?,            // the same as FIRST if it's left out
   factor_bits: Bits?,         // try factors below 2^N (by default, N grows with the exponent)
+  factor_only: Bool,          // search for factors, and test nothing
   checkpoints: cli.File?,     // the folder for saved progress (default: checkpoints)
   save_every: Duration = 1m,  // how often to save progress
 } where first <= (last else first), "LAST is below FIRST"
@@ -25,6 +26,7 @@ Options is cli.Cli {
   first as "FIRST",
   last as "LAST",
   factor_bits as "--factor-bits N",
+  factor_only as "--factor-only",
   checkpoints as "--checkpoints DIR",
   save_every as "--save-every TIME"
 }
@@ -47,6 +49,7 @@ fn main() -> u8 {
     first: options.first,
     last: options.last else options.first,
     factor_bits: options.factor_bits,
+    factor_only: options.factor_only,
   }
 
   folder: Path = if options.checkpoints is some(named) { named.path() } else { "checkpoints" }

@@ -11,6 +11,7 @@ import ./job { Job }
 import ./lucas_lehmer { State }
 import ./model
 import ./outcome
+import ./survivor { Survivor }
 
 fn with_tool(scene: fn()) { scenarios.run(main, autostart: false, scene) }
 
@@ -98,7 +99,7 @@ test "a run that can't recover gives no verdict" with scenarios {
 
 // Runs the plan for one exponent, which has only this finding left to print.
 fn run_with_finding(exponent: Exponent, finding: Finding) -> u8 {
-  plan = Plan { first: exponent, last: exponent }
+  plan = Plan { first: exponent, last: exponent, factor_only: finding is :survived(_) }
   run_search(Search.with_jobs(plan, [Job.at(exponent, :done(finding))]), Settings {
     folder: "checkpoints",
     save_every: 1m,
@@ -131,6 +132,12 @@ test "no verdict with a wrong bit is printed" with scenarios {
   tested = outcome.of_exponent(each(61, 67))
   for damaged in outcome.with_wrong_bit(tested, each(0..64)) {
     expect_refused(tested.exponent, :tested(damaged))
+  }
+}
+
+test "no survivor with a wrong bit is printed" with scenarios {
+  for damaged in survivor.with_wrong_bit(Survivor.new(67, 16), each(0..32)) {
+    expect_refused(67, :survived(damaged))
   }
 }
 
@@ -232,5 +239,40 @@ test "a signal saves the run, and the next one goes on from there" with scenario
 
     // The first line is printed just before the slice that ends at step 40.
     expect run_command("") == finished(resuming + "mersenne: saved at M101, step 80 of 99\n")
+  })
+}
+
+test "a run that only factors gives each survivor's depth, even past the square root"
+    with scenarios {
+  with_tool(() => {
+    expect run_command("67 --factor-only") == CommandResult { stdout: "M67 no factor below 2^16\n" }
+    expect run_command("2 --factor-only --factor-bits 64").stdout == "M2 no factor below 2^64\n"
+    expect run_command("11 --factor-only --factor-bits 0").stdout == "M11 no factor below 2^0\n"
+    expect run_command("2 40 --factor-only --factor-bits 9").stdout
+      == model.factor_only_output(2, 40, 9)
+  })
+}
+
+test "a run that only factors leaves a testing run's checkpoint alone" with scenarios {
+  with_tool(() => {
+    write_file(save_file, halfway())
+    expect run_command("{short_command} --factor-only")
+      == CommandResult { stdout: model.factor_only_output(100, 101, 8) }
+    expect run_command(short_command) == finished(resuming)
+  })
+}
+
+test "a run that only factors resumes from a checkpoint of its own" with scenarios {
+  var search = Search.new(Plan { first: 59, last: 67, factor_bits: 28, factor_only: true })
+  while search.findings.size < 8 { search.advance(500_000, 1) }
+  :factoring(ks) = search.jobs[0].stage else panic("M67 is still being searched")
+  with_tool(() => {
+    command = "59 67 --factor-bits 28 --factor-only"
+    whole = run_command(command).stdout
+    write_file("checkpoints/M59-67-28bits-factor-only.save", checkpoint.encode(search))
+    expect run_command(command) == CommandResult {
+      stdout: whole,
+      stderr: "mersenne: resuming at M67, candidate {ks.next} of 2003249\n",
+    }
   })
 }

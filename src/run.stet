@@ -21,7 +21,8 @@ pub fn resume_or_start(folder: Path, plan: Plan) -> Search {
   claim if succeeds { result.plan == plan }
   claim if succeeds and plan.last < 5000 and saves.load returned none { result.is_exact() }
 
-  search = saves.load(folder, plan) else return Search.new(plan)
+  var search = saves.load(folder, plan) else return Search.new(plan)
+  if search.set_aside is not none { search.replay() }
   Log.line("mersenne: resuming {progress(search)}")
   search
 }

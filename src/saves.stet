@@ -11,7 +11,8 @@ pub type SaveError = damaged_in_memory | disk(io.Error)
 // The first is written first, so it's never the older one.
 fn files(folder: Path, plan: Plan) -> [Path; 2] {
   depth = if plan.factor_bits is some(bits) { "-{bits}bits" } else { "" }
-  name = "M{plan.first}-{plan.last}{depth}"
+  kind = if plan.factor_only { "-factor-only" } else { "" }
+  name = "M{plan.first}-{plan.last}{depth}{kind}"
   ["{folder}/{name}.save", "{folder}/{name}.copy"]
 }
 
@@ -44,7 +45,10 @@ pub fn save(folder: Path, search: Search) {
   }
 
   encoded = checkpoint.encode(search)
-  if checkpoint.decode(encoded, search.plan) is none { fail SaveError.damaged_in_memory }
+  restored = checkpoint.decode(encoded, search.plan) else fail SaveError.damaged_in_memory
+  if search.set_aside is not none and restored.set_aside != search.own_work() {
+    fail SaveError.damaged_in_memory
+  }
 
   // A checkpoint has only one of a state's two counts, so reading it back can't compare them.
   if search.jobs.any(job => job.stage is :testing(good, _) and not good.is_intact()) {

@@ -4,6 +4,7 @@ part proofs/search
 import ./finding { Finding }
 import ./job { Job, Stage, Work, min_exponent_to_transform }
 import ./mersenne { Exponent }
+import ./own_work { OwnWork }
 import ./squarer
 import ./trial { Bits }
 
@@ -29,11 +30,19 @@ pub type Search {
   pub readonly plan: Plan,
   pub readonly findings: List<Finding> = [],
   pub readonly jobs: List<Job> = [],
+  // The run's own work on the exponents that aren't in hand. It's none for a plain search, whose
+  // findings and jobs are all its own work, and are saved as they stand.
+  pub readonly set_aside: Map<Exponent, OwnWork>? = none,
 }
   claim every i, finding in @findings { finding.exponent() == @plan.first + i }
   claim are_in_order(@jobs, @plan.first + @findings.size)
   claim @findings.size + @jobs.size <= @plan.size()
   claim every job in @jobs { @plan.is_followed_by(job) }
+  claim if @set_aside is some(work) { is_for_its_exponents(work) }
+
+pub spec fn is_for_its_exponents(work: Map<Exponent, OwnWork>) -> Bool {
+  every exponent, own in work { own.is_for(exponent) }
+}
 
 spec fn are_in_order(jobs: [Job], first: Int) -> Bool {
   every i, job in jobs { job.exponent == first + i }
@@ -47,6 +56,7 @@ pub spec fn Search.stages(self) -> [Stage] {
 // The range is short enough to be squared in integers, and all that's been worked out is true.
 pub spec fn Search.is_exact(self) -> Bool {
   @plan.last < min_exponent_to_transform
+    and @set_aside is none
     and (every finding in @findings { finding.is_true() })
     and every job in @jobs { job.stage.is_true() }
 }
@@ -55,19 +65,54 @@ spec fn is_exact(job: Job) -> Bool {
   job.exponent < min_exponent_to_transform and job.stage.is_true()
 }
 
-pub fn Search.new(plan: Plan) -> Search { Search { plan } }
+pub fn Search.new(plan: Plan) -> Search {
+  if plan.factor_only { Search.with_work(plan, Map()) } else { Search { plan } }
+}
+
+pub fn Search.with_work(plan: Plan, take work: Map<Exponent, OwnWork>) -> Search {
+  proved require is_for_its_exponents(work)
+
+  Search { plan, set_aside: work }
+}
 
 pub fn Search.with_jobs(plan: Plan, take jobs: List<Job>) -> Search {
   proved require are_in_order(jobs, plan.first) and jobs.size <= plan.size()
   proved require every job in jobs { plan.is_followed_by(job) }
   claim result.plan == plan and result.stages() == jobs.map(job => job.stage)
 
-  var search = Search { plan, jobs }
+  var search = Search { ..Search.new(plan), jobs }
   search.collect_findings()
   search
 }
 
 pub fn Search.is_done(self) -> Bool { @findings.size == @plan.size() }
+
+pub fn Search.own_work(self) -> Map<Exponent, OwnWork> {
+  var work = copy @set_aside else Map<Exponent, OwnWork>()
+  if @set_aside is none {
+    for at, finding in @findings {
+      keep_work(edit work, Job.at(@plan.first + at, :done(finding)), @plan)
+    }
+  }
+
+  for job in @jobs { keep_work(edit work, job, @plan) }
+  work
+}
+
+fn keep_work(edit work: Map<Exponent, OwnWork>, job: Job, plan: Plan) {
+  if job.own_work(plan.factor_bits_for(job.exponent)) is some(own) { work[job.exponent] = own }
+}
+
+// Starts over with the work that's been done, and goes on to the first exponent that needs more.
+pub fn Search.replay(edit self) {
+  self = Search.with_work(@plan, @own_work())
+  last = (@set_aside?.keys().max()) else @plan.first
+  for exponent in @plan.first..=min(last, @plan.last) {
+    @jobs.push(begin_job(exponent, @plan, edit @set_aside))
+    @collect_findings()
+    if not @jobs.is_empty() { return }
+  }
+}
 
 pub fn Search.drop_squarers(edit self) {
   for edit job in @jobs { job.drop_squarer() }
@@ -143,11 +188,16 @@ fn Search.start_jobs(edit self, slice: Work, cores: Size) {
   var work = @jobs.sum(job => job.work_in(slice))
   for exponent in @next_exponent()..=@plan.last {
     if work >= slices * slice or @jobs.size >= max_jobs_per_core * cores { return }
-    bits = @plan.factor_bits_for(exponent)
-    job = if @plan.factor_only { Job.to_factor(exponent, bits) } else { Job.new(exponent, bits) }
+    job = begin_job(exponent, @plan, edit @set_aside)
     work += job.work_in(slice)
     @jobs.push(job)
   }
+}
+
+fn begin_job(exponent: Exponent, plan: Plan, edit set_aside: Map<Exponent, OwnWork>?) -> Job {
+  bits = plan.factor_bits_for(exponent)
+  edit work = set_aside else return Job.new(exponent, bits)
+  Job.resume(exponent, bits, plan.factor_only, work.swap_remove(exponent) else OwnWork {})
 }
 
 // Moves the finished jobs at the front into the findings.
@@ -160,6 +210,7 @@ fn Search.collect_findings(edit self) {
   for job in @jobs {
     :done(finding) = job.stage else break
     @findings.push(finding)
+    if edit @set_aside is some(work) { keep_work(edit work, job, @plan) }
     finished += 1
   }
 

@@ -1,0 +1,35 @@
+// What a run has itself done on one prime exponent. Its line may differ, since that also depends on
+// the run's options and records. A resumed run can have others, so it works the line out again.
+import ./factor { Factor }
+import ./lucas_lehmer { State }
+import ./outcome { Outcome }
+import ./trial { Span }
+
+pub type Test = not_begun | unfinished(State) | finished(Outcome)
+
+pub data OwnWork {
+  // These values of k gave no factor. If the search ended on one, that's from the next value.
+  tried: Span = Span { next: 1, end: 1 },
+  factor: Factor? = none,
+  test: Test = :not_begun,
+}
+
+pub spec fn OwnWork.is_for(self, exponent: Int) -> Bool {
+  (@factor is none or @factor is some(found) and found.exponent == exponent) and match @test {
+    :not_begun => true
+    :unfinished(state) => state.exponent == exponent
+    :finished(outcome) => outcome.exponent == exponent
+  }
+}
+
+// Returns the factor that the search stopped at, if it did.
+pub fn OwnWork.factor_at_end(self) -> Factor? {
+  found = try @factor
+  if position(found) == @tried.end { found } else { none }
+}
+
+// Returns the factor's value of k, or none for a composite exponent's.
+pub fn position(found: Factor) -> Int? {
+  :number(number) = found.divisor else return none
+  Int((number - 1) / u64(2 * found.exponent))
+}
