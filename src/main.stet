@@ -7,6 +7,7 @@ import ./checkpoint
 import ./lucas_lehmer { State }
 import ./mersenne { Exponent }
 import ./outcome { Outcome }
+import ./record
 import ./run { Settings }
 import ./search { Plan, Search }
 import ./trial { Bits }
@@ -38,10 +39,11 @@ claim never uses Stdout except [run.to_end, cli.read, cli.report]
 claim never uses io.remove except [saves.remove]
 claim never uses saves.remove except [run.to_end]
 
-// Only reading a checkpoint gives a state or a verdict that this run didn't work out.
+// Only reading a checkpoint or a record gives a state or a verdict that this run didn't work out.
 claim never uses State.from_parts except [checkpoint.restore]
 claim never uses Outcome.from_parts except [checkpoint.restore]
 claim never uses Outcome.of_unsealed_composite except [checkpoint.restore]
+claim never uses Outcome.of_record except [record.parse]
 
 fn main() -> u8 {
   options = cli.read<Options>("mersenne") catch e { return cli.report(e) }

@@ -22,6 +22,31 @@ pub fn smallest_divisor(exponent: Exponent) -> Exponent {
   exponent
 }
 
+// Division is too slow for a million large exponents, so this is the Miller-Rabin test. No
+// composite number of 32 bits passes it to all three of these bases (Jaeschke, 1993).
+pub fn is_prime(exponent: Exponent) -> Bool {
+  bases: [u64; 3] = [2, 7, 61]
+  bases.all(base => base == u64(exponent) or is_probable_prime(u64(exponent), base))
+}
+
+fn is_probable_prime(number: u64, base: u64) -> Bool {
+  twos = (number - 1).trailing_zeros()
+  odd = (number - 1) >> twos
+  var power = u64(1)
+  for bit in reverse 0..odd.bit_width() {
+    power = power * power % number
+    if (odd >> bit) & 1 == 1 { power = power * base % number }
+  }
+
+  if power == 1 { return true }
+  for _ in 0..twos {
+    if power == number - 1 { return true }
+    power = power * power % number
+  }
+
+  false
+}
+
 // A divisor above the square root has a partner below it.
 proof fn divisors_pair_up(number: Int, larger: Int, root: Int) {
   require 2 <= root <= larger < number < root * root
@@ -44,4 +69,15 @@ test "no smaller number divides the exponent" {
   for exponent in 2..1000 {
     for smaller in 2..smallest_divisor(exponent) { expect exponent % smaller != 0 }
   }
+}
+
+test "the quick test for primes agrees with division" {
+  first = each(2, 4_294_966_000)
+  for exponent in first..first + if first == 2 { 100_000 } else { 1296 } {
+    expect is_prime(exponent) == (smallest_divisor(exponent) == exponent)
+  }
+}
+
+test "composite numbers that pass to some of the bases aren't taken for primes" {
+  expect not is_prime(each(2047, 79_381, 314_821, 916_327, 3_215_031_751))
 }

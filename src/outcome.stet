@@ -36,6 +36,11 @@ pub fn Outcome.of_unsealed_composite(exponent: Exponent, residue: u64) -> Outcom
   sealed(exponent, :composite(residue))
 }
 
+// For a test that the results file holds.
+pub fn Outcome.of_record(exponent: Exponent, verdict: Verdict) -> Outcome {
+  sealed(exponent, verdict)
+}
+
 // Only damage in memory can make this false.
 pub fn Outcome.is_intact(self) -> Bool {
   claim result

@@ -1,0 +1,43 @@
+// A line of the results file: a finding as it's printed, a space, and that line's CRC-32.
+import codec
+import crc
+import ./factor
+import ./finding { Finding }
+import ./mersenne { Exponent, is_prime }
+import ./outcome { Outcome }
+import ./survivor { Survivor }
+import ./trial { Bits }
+
+// The result has no line ending.
+pub fn of(finding: Finding) -> Text {
+  printed = finding.line()
+  line = printed.trim_end()
+  "{line} {crc.crc32(0, line).hex(8).upper_ascii()}"
+}
+
+// Returns none unless this is a good record.
+pub fn parse(line: [u8]) -> Finding? {
+  claim if result is some(finding) { line == of(finding).bytes }
+
+  // Writing the finding out again checks the CRC, and every word that was skipped here.
+  finding = try guess_finding(try line.utf8())
+  if line == of(finding).bytes { finding } else { none }
+}
+
+fn guess_finding(line: Str) -> Finding? {
+  [name, first, second, third, ..] = line.words().list() else return none
+  exponent = try Exponent.of(try name.trim_prefix("M").parse_digits(10))
+  if not is_prime(exponent) { return none }
+  match (first, second) {
+    ("composite", "factor") => :factored(try factor.confirm(exponent, try third.to_u64()))
+    ("composite", "residue") => :tested(Outcome.of_record(exponent, :composite(try residue(third))))
+    ("prime", "residue") => :tested(Outcome.of_record(exponent, :prime))
+    else => {
+      (_, power) = line.cut('^')
+      (depth, _) = (try power).cut(' ')
+      :survived(Survivor.new(exponent, try Bits.of(try depth.parse_digits(10))))
+    }
+  }
+}
+
+fn residue(digits: Str) -> u64? { (try codec.from_hex(digits)).be64(0) }

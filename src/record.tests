@@ -1,0 +1,85 @@
+// Adds the right CRC to any line.
+pub fn with_crc(line: Str) -> Text { "{line} {crc.crc32(0, line).hex(8).upper_ascii()}" }
+
+test "the ticket's records are read" {
+  for line in [
+    "M29 composite factor 233 38C6E7B3",
+    "M67 no factor below 2^16 9EF599C4",
+    "M136279841 prime residue 0000000000000000 2CB44DD9",
+    "M109 composite residue 288BE38A641F9F62 0BCB4E52",
+  ] {
+    expect parse(line)?.line() == "{line[..line.size - 9]}\n"
+  }
+}
+
+test "each finding of a prime exponent reads back" (residue: u64, depth: Bits) {
+  exponent = each(2, 67, 4_294_967_291)
+  for finding in [
+    Finding.tested(Outcome.of_record(exponent, :prime)),
+    :tested(Outcome.of_record(exponent, :composite(residue))),
+    :tested(Outcome.of_record(exponent, :composite(~residue))),
+    :survived(Survivor.new(exponent, depth)),
+  ] {
+    expect parse(of(finding)) == finding
+  }
+}
+
+test "a factor of 64 bits is read" {
+  expect parse(with_crc("M113 composite factor 9734174361238150513")) is not none
+}
+
+test "a line that's false or misspelled is refused, even under the right CRC" {
+  expect parse(
+    with_crc(
+      each(
+        "",
+        "M12 composite factor 3",
+        "M4489 composite factor 2^67-1",
+        "M15 no factor below 2^0",
+        "M1 prime residue 0000000000000000",
+        "M4294967311 no factor below 2^16",
+        "M11 composite factor 25",
+        "M11 composite factor 0",
+        "M11 composite factor 1",
+        "M11 composite factor 2047",
+        "M11 composite factor 023",
+        "M11 composite factor +23",
+        "M11 composite factor 23 89",
+        "M11 composite factor 18446744073709551639",
+        "M011 composite factor 23",
+        "11 composite factor 23",
+        " M11 composite factor 23",
+        "M11  composite factor 23",
+        "M11 prime residue 00000000000006C8",
+        "M13 prime residue 0",
+        "M11 composite residue 00000000000006c8",
+        "M11 composite residue 6C8",
+        "M11 composite residue 00000000000006C800",
+        "M67 no factor below 2^65",
+        "M67 no factor below 2^-1",
+        "M67 no factor above 2^16",
+        "M67 no factor below 3^16",
+      )
+    )
+  ) is none
+}
+
+test "a record with a wrong bit or a missing end is refused" {
+  var line = with_crc(
+    each(
+      "M11 composite factor 23",
+      "M11 composite residue 00000000000006C8",
+      "M13 prime residue 0000000000000000",
+      "M67 no factor below 2^16",
+    )
+  ).into_bytes()
+
+  for size in 0..line.size { expect parse(line[..size]) is none }
+  for bit in 0..8 * line.size {
+    line[bit / 8] ^= u8(1) << (bit % 8)
+    expect parse(line) is none
+    line[bit / 8] ^= u8(1) << (bit % 8)
+  }
+
+  expect parse(line) is not none
+}
