@@ -105,7 +105,7 @@ fn work_entry(exponent: Exponent, own: OwnWork) -> WorkEntry {
   WorkEntry {
     exponent,
     tried: own.tried,
-    factor: if own.factor?.divisor is some(:number(number)) { number } else { none },
+    factor: own.factor?.number(),
     test: match own.test {
       :not_begun => none
       :unfinished(state) => :testing(state.steps, state.residue, state.remainder)

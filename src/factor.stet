@@ -60,6 +60,11 @@ pub fn Factor.is_intact(self) -> Bool {
   }
 }
 
+// Returns none for a composite exponent's factor, which may be too long.
+pub fn Factor.number(self) -> u64? {
+  if @divisor is :number(number) { number } else { none }
+}
+
 pub fn Factor.text(self) -> Text {
   match @divisor {
     :number(number) => "{number}"

@@ -1,12 +1,13 @@
 // What a run has found out about one exponent.
 import ./factor { Factor }
 import ./lucas_lehmer { is_true_verdict }
+import ./mersenne { Exponent }
 import ./outcome { Outcome }
 import ./survivor { Survivor }
 
 pub type Finding = factored(Factor) | tested(Outcome) | survived(Survivor)
 
-pub spec fn Finding.exponent(self) -> Int {
+pub fn Finding.exponent(self) -> Exponent {
   match self {
     :factored(factor) => factor.exponent
     :tested(outcome) => outcome.exponent

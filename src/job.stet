@@ -6,6 +6,7 @@ import ./lucas_lehmer { FailedCheck, State }
 import ./mersenne { Exponent }
 import ./outcome { Outcome }
 import ./own_work { OwnWork }
+import ./records { Known }
 import ./reduce
 import ./squarer { Squarer, is_shared_among_cores }
 import ./survivor { Survivor }
@@ -70,7 +71,8 @@ pub type Job {
   squarer: Squarer? = none,              // kept between slices if it's slow to make
   // If the search finds no factor, this is reported, and no test is run.
   pub readonly fallback: Finding? = none,
-  earlier: OwnWork = OwnWork {},  // what the job began with
+  earlier: OwnWork = OwnWork {},           // what the job began with
+  pub readonly is_recorded: Bool = false,  // A record gave the whole answer.
 }
   claim @stage.is_for(@exponent) and @earlier.is_for(@exponent)
   claim if @fallback is some(finding) { finding.exponent() == @exponent }
@@ -88,25 +90,34 @@ pub fn Job.new(exponent: Exponent, factor_bits: Bits) -> Job {
   Job { exponent, stage: :factoring(trial.span(exponent, factor_bits)) }
 }
 
-// Begins a job with the work that's already been done on it, which may be none.
+// Begins a job with its records and the run's earlier work on it. That work only saves time: the
+// records outrank it, so the line is the one that a fresh run would print.
 pub fn Job.resume(
   exponent: Exponent,
   factor_bits: Bits,
   factor_only: Bool,
+  known: Known,
   take earlier: OwnWork,
 ) -> Job {
-  proved require earlier.is_for(exponent)
+  proved require known.is_for(exponent) and earlier.is_for(exponent)
 
   fresh = Job.new(exponent, factor_bits)
   :factoring(all) = fresh.stage else return fresh
-  fallback: Finding? = if factor_only {
-    :survived(Survivor.new(exponent, factor_bits))
+  if known.answer() is some(finding) {
+    return Job { exponent, stage: :done(finding), is_recorded: true }
+  }
+
+  fallback: Finding? = if known.tests is :agree(outcome) {
+    :tested(outcome)
+  } else if factor_only {
+    :survived(known.deepest(Survivor.new(exponent, factor_bits)))
   } else if earlier.test is :finished(outcome) {
     :tested(outcome)
   } else {
     none
   }
 
+  earlier.skip_to(min(trial.span(exponent, known.depth()).end, all.end))
   ks = Span { next: earlier.tried.end, end: all.end }
   var job = Job { exponent, stage: :factoring(ks), fallback, earlier }
   if job.earlier.factor_at_end() is some(found) {
@@ -118,8 +129,9 @@ pub fn Job.resume(
   job
 }
 
-// Returns all that's been done so far, or none for a composite exponent.
+// Returns all that's been done so far, or none if the exponent is composite or needed no work.
 pub fn Job.own_work(self, factor_bits: Bits) -> OwnWork? {
+  if @is_recorded { return none }
   end = trial.span(@exponent, factor_bits).end
   reached = match @stage {
     :factoring(ks) => ks.next

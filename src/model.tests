@@ -58,3 +58,32 @@ pub fn factor_only_output(first: Size, last: Size, factor_bits: Size) -> Text {
 
   lines.join("")
 }
+
+// The line for a prime exponent, if a results file has these good records' lines for it.
+pub fn line_given(exponent: Size, factor_bits: Size, factor_only: Bool, records: [Text]) -> Text {
+  factors = records.filter(record => record.contains("composite factor"))
+  if factors.min_by(record => last_number(record, ' ')) is some(smallest) { return "{smallest}\n" }
+
+  tests = Set.of(records.filter(record => record.contains("residue"))).keys()
+  if tests is [only] and only.contains("prime") { return "{only}\n" }
+
+  searches = records.filter(record => record.contains("no factor"))
+  depth = searches.map(record => last_number(record, '^')).max() else 0
+  number = mersenne_number(exponent)
+  for candidate in 1 << depth..1 << min(factor_bits, (exponent + 1) / 2) {
+    if candidate > 1 and modulo(number, Nat.from_u64(u64(candidate))).is_zero() {
+      return "M{exponent} composite factor {candidate}\n"
+    }
+  }
+
+  if tests is [only] { return "{only}\n" }
+  if factor_only {
+    return "M{exponent} no factor below 2^{max(depth, factor_bits)}\n"
+  }
+
+  line(exponent, 0)
+}
+
+fn last_number(record: Str, after: u8) -> Int {
+  record.bytes.cut_last(after).1?.to_int() else panic("it ends in a number")
+}

@@ -22,6 +22,12 @@ pub spec fn OwnWork.is_for(self, exponent: Int) -> Bool {
   }
 }
 
+// Has the search go on from this value of k, or from further on if its own work reaches from there.
+// Work that began beyond k is dropped, since the record that it relied on is gone.
+pub fn OwnWork.skip_to(edit self, k: Int) {
+  if not (@tried.next <= k <= @tried.end) { @tried = Span { next: k, end: k } }
+}
+
 // Returns the factor that the search stopped at, if it did.
 pub fn OwnWork.factor_at_end(self) -> Factor? {
   found = try @factor
@@ -29,7 +35,4 @@ pub fn OwnWork.factor_at_end(self) -> Factor? {
 }
 
 // Returns the factor's value of k, or none for a composite exponent's.
-pub fn position(found: Factor) -> Int? {
-  :number(number) = found.divisor else return none
-  Int((number - 1) / u64(2 * found.exponent))
-}
+pub fn position(found: Factor) -> Int? { Int(((try found.number()) - 1) / u64(2 * found.exponent)) }

@@ -5,6 +5,7 @@ import ./finding { Finding }
 import ./job { Job, Stage, Work, min_exponent_to_transform }
 import ./mersenne { Exponent }
 import ./own_work { OwnWork }
+import ./records { Records }
 import ./squarer
 import ./trial { Bits }
 
@@ -104,11 +105,11 @@ fn keep_work(edit work: Map<Exponent, OwnWork>, job: Job, plan: Plan) {
 }
 
 // Starts over with the work that's been done, and goes on to the first exponent that needs more.
-pub fn Search.replay(edit self) {
+pub fn Search.replay(edit self, records: Records = Records.new()) {
   self = Search.with_work(@plan, @own_work())
   last = (@set_aside?.keys().max()) else @plan.first
   for exponent in @plan.first..=min(last, @plan.last) {
-    @jobs.push(begin_job(exponent, @plan, edit @set_aside))
+    @jobs.push(begin_job(exponent, @plan, records, edit @set_aside))
     @collect_findings()
     if not @jobs.is_empty() { return }
   }
@@ -122,12 +123,12 @@ pub fn Search.drop_squarers(edit self) {
 // waves, each with half the work of the one before, and the faster cores take more of them.
 const waves = 4
 
-// Does one or two slices of work on each core.
-pub fn Search.advance(edit self, slice: Work, cores: Size) {
+// Does one or two slices of work on each core. A plain search doesn't use the records.
+pub fn Search.advance(edit self, slice: Work, cores: Size, records: Records = Records.new()) {
   claim @plan == old @plan and (old @findings).is_prefix_of(@findings)
   claim if (old self).is_exact() { @is_exact() }
 
-  @start_jobs(slice, cores)
+  @start_jobs(slice, cores, records)
   is_ending = @next_exponent() > @plan.last
   advance_jobs(edit @jobs, slice, cores, is_ending, proof_only(@plan))
   @collect_findings()
@@ -178,7 +179,7 @@ fn Search.next_exponent(self) -> Int { @plan.first + @findings.size + @jobs.size
 const max_jobs_per_core = 1024
 
 // A long job fills one slice, while short ones are started many at a time.
-fn Search.start_jobs(edit self, slice: Work, cores: Size) {
+fn Search.start_jobs(edit self, slice: Work, cores: Size, records: Records) {
   claim @plan == old @plan and @findings == old @findings
   claim if (old self).is_exact() { @is_exact() }
 
@@ -188,16 +189,26 @@ fn Search.start_jobs(edit self, slice: Work, cores: Size) {
   var work = @jobs.sum(job => job.work_in(slice))
   for exponent in @next_exponent()..=@plan.last {
     if work >= slices * slice or @jobs.size >= max_jobs_per_core * cores { return }
-    job = begin_job(exponent, @plan, edit @set_aside)
+    job = begin_job(exponent, @plan, records, edit @set_aside)
     work += job.work_in(slice)
     @jobs.push(job)
   }
 }
 
-fn begin_job(exponent: Exponent, plan: Plan, edit set_aside: Map<Exponent, OwnWork>?) -> Job {
+fn begin_job(
+  exponent: Exponent,
+  plan: Plan,
+  records: Records,
+  edit set_aside: Map<Exponent, OwnWork>?,
+) -> Job {
   bits = plan.factor_bits_for(exponent)
   edit work = set_aside else return Job.new(exponent, bits)
-  Job.resume(exponent, bits, plan.factor_only, work.swap_remove(exponent) else OwnWork {})
+  earlier = work.get(exponent) else OwnWork {}
+  job = Job.resume(exponent, bits, plan.factor_only, records.about(exponent), earlier)
+
+  // Work that a record outranks is still kept, since a later run may not have that record.
+  if not job.is_recorded { work.swap_remove(exponent) }
+  job
 }
 
 // Moves the finished jobs at the front into the findings.

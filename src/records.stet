@@ -1,0 +1,68 @@
+// What a set of records says about each exponent.
+import ./factor { Factor }
+import ./finding { Finding }
+import ./mersenne { Exponent }
+import ./outcome { Outcome }
+import ./survivor { Survivor }
+import ./trial { Bits }
+
+pub type Tests = untested | agree(Outcome) | disagree
+
+pub data Known {
+  factor: Factor? = none,    // the smallest
+  search: Survivor? = none,  // the deepest
+  tests: Tests = :untested,
+}
+
+pub spec fn Known.is_for(self, exponent: Int) -> Bool {
+  (if @factor is some(found) { found.exponent == exponent } else { true })
+    and (if @search is some(survivor) { survivor.exponent == exponent } else { true })
+    and if @tests is :agree(outcome) { outcome.exponent == exponent } else { true }
+}
+
+pub fn Known.depth(self) -> Bits { @search?.depth else 0 }
+
+pub fn Known.deepest(self, other: Survivor) -> Survivor {
+  if @search is some(held) and held.depth > other.depth { held } else { other }
+}
+
+// Returns the line of an exponent that needs no more work, at any depth.
+pub fn Known.answer(self) -> Finding? {
+  if @factor is some(found) { return :factored(found) }
+  if @tests is :agree(outcome) and outcome.verdict is :prime { :tested(outcome) } else { none }
+}
+
+pub fn Known.differs_from(self, finding: Finding) -> Bool {
+  finding is :tested(outcome) and @tests is :agree(recorded) and recorded != outcome
+}
+
+fn Known.with_finding(self, finding: Finding) -> Known {
+  match finding {
+    :factored(found) if @factor is some(held) and not is_smaller(found, held) => self
+    :factored(found) => Known { ..self, factor: found }
+    :survived(survivor) => Known { ..self, search: @deepest(survivor) }
+    :tested(outcome) if @tests is :untested => Known { ..self, tests: :agree(outcome) }
+    :tested(_) if @differs_from(finding) => Known { ..self, tests: :disagree }
+    :tested(_) => self
+  }
+}
+
+fn is_smaller(factor: Factor, other: Factor) -> Bool {
+  factor.number() is some(a) and other.number() is some(b) and a < b
+}
+
+pub type Records { known: Map<Exponent, Known> = Map() }
+  claim every exponent, known in @known { known.is_for(exponent) }
+
+pub fn Records.new() -> Records { Records {} }
+
+pub fn Records.about(self, exponent: Exponent) -> Known {
+  claim result.is_for(exponent)
+
+  @known.get(exponent) else Known {}
+}
+
+pub fn Records.add(edit self, finding: Finding) {
+  exponent = finding.exponent()
+  @known[exponent] = @about(exponent).with_finding(finding)
+}
