@@ -8,6 +8,7 @@ import ./lucas_lehmer { State }
 import ./mersenne { Exponent }
 import ./outcome { Outcome }
 import ./record
+import ./results { Results }
 import ./run { Settings }
 import ./search { Plan, Search }
 import ./trial { Bits }
@@ -19,6 +20,7 @@ data Options {
   last: Exponent?,            // the same as FIRST if it's left out
   factor_bits: Bits?,         // try factors below 2^N (by default, N grows with the exponent)
   factor_only: Bool,          // search for factors, and test nothing
+  results: cli.File?,         // a file that keeps finished work, so that it's never done again
   checkpoints: cli.File?,     // the folder for saved progress (default: checkpoints)
   save_every: Duration = 1m,  // how often to save progress
 } where first <= (last else first), "LAST is below FIRST"
@@ -28,6 +30,7 @@ Options is cli.Cli {
   last as "LAST",
   factor_bits as "--factor-bits N",
   factor_only as "--factor-only",
+  results as "--results FILE",
   checkpoints as "--checkpoints DIR",
   save_every as "--save-every TIME"
 }
@@ -58,6 +61,7 @@ fn main() -> u8 {
   until_signal(() => run_plan(plan, Settings {
     folder,
     save_every: options.save_every,
+    results: options.results?.path(),
     cores: cores.count(),
   }))
 }
@@ -71,23 +75,35 @@ fn until_signal(work: fn() -> u8) -> u8 {
 
 fn run_plan(plan: Plan, settings: Settings) -> u8 {
   // It exits with 0 only if the search for this plan was run to its end.
-  claim before run.to_end(search, _) { search.plan == plan and not run.to_end called }
+  claim before run.to_end(search, _, _) { search.plan == plan and not run.to_end called }
   claim if result == 0 { run.to_end returned _ }
 
   // A fresh run of short numbers starts with nothing false, and `to_end` keeps it so.
-  claim before run.to_end(search, _) {
-    plan.last >= 5000 or not saves.load returned none or search.is_exact()
+  claim before run.to_end(search, _, _) {
+    plan.last >= 5000
+      or not saves.load returned none
+      or settings.results is not none
+      or plan.factor_only
+      or search.is_exact()
   }
 
-  search = run.resume_or_start(settings.folder, plan) catch e {
+  results = Results.open(settings.results) catch e {
+    return io.report(2, "mersenne: can't use the results file: {e}")
+  }
+
+  search = run.resume_or_start(settings.folder, plan, results) catch e {
     return io.report(2, "mersenne: can't read the checkpoint: {e}")
   }
 
-  run_search(search, settings)
+  run_search(search, settings, results)
 }
 
-fn run_search(take search: Search, settings: Settings) -> u8 {
-  run.to_end(edit search, settings) catch stop {
+fn run_search(
+  take search: Search,
+  settings: Settings,
+  take results: Results = Results.unkept(),
+) -> u8 {
+  run.to_end(edit search, edit results, settings) catch stop {
     return match stop {
       :interrupted => 130
       :checks_keep_failing(exponent) => io.report(

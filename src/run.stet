@@ -4,12 +4,19 @@ import tasks
 import ./finding { lines_of }
 import ./job { Job, Work }
 import ./mersenne { Exponent }
+import ./results { Results }
 import ./saves
 import ./search { Plan, Search }
 
 const max_failed_checks = 3
 
-pub data Settings { folder: Path, save_every: Duration, cores: Size = 1, slice: Work = 20_000_000 }
+pub data Settings {
+  folder: Path,
+  save_every: Duration,
+  results: Path? = none,
+  cores: Size = 1,
+  slice: Work = 20_000_000,
+}
 
 pub type Stop =
   | interrupted
@@ -17,18 +24,23 @@ pub type Stop =
   | damaged_finding(Exponent)
   | output_lost(io.Error)
 
-pub fn resume_or_start(folder: Path, plan: Plan) -> Search {
+pub fn resume_or_start(folder: Path, plan: Plan, results: Results) -> Search {
   claim if succeeds { result.plan == plan }
-  claim if succeeds and plan.last < 5000 and saves.load returned none { result.is_exact() }
+  claim if succeeds and plan.last < 5000 and saves.load returned none {
+    results.path is not none or plan.factor_only or result.is_exact()
+  }
 
-  var search = saves.load(folder, plan) else return Search.new(plan)
-  if search.set_aside is not none { search.replay() }
+  var search = saves.load(folder, plan) else {
+    return if results.path is none { Search.new(plan) } else { Search.with_work(plan, Map()) }
+  }
+
+  if results.path is not none or search.set_aside is not none { search.replay(results.records) }
   Log.line("mersenne: resuming {progress(search)}")
   search
 }
 
 // A resumed search's earlier findings are printed again, so the output is always whole.
-pub fn to_end(edit search: Search, settings: Settings) {
+pub fn to_end(edit search: Search, edit results: Results, settings: Settings) {
   claim search.plan == old search.plan
   claim if (old search).is_exact() { search.is_exact() }
 
@@ -40,7 +52,7 @@ pub fn to_end(edit search: Search, settings: Settings) {
   // Saved work is only thrown away once all of its lines are out.
   claim before saves.remove(_, plan) { plan == old search.plan and work_until_done returned _ }
 
-  work_until_done(edit search, settings) catch stop {
+  work_until_done(edit search, edit results, settings) catch stop {
     save(edit search, settings.folder)
     fail stop
   }
@@ -50,7 +62,7 @@ pub fn to_end(edit search: Search, settings: Settings) {
   }
 }
 
-fn work_until_done(edit search: Search, settings: Settings) {
+fn work_until_done(edit search: Search, edit results: Results, settings: Settings) {
   claim search.plan == old search.plan
   claim if (old search).is_exact() { search.is_exact() }
   claim if succeeds {
@@ -71,7 +83,7 @@ fn work_until_done(edit search: Search, settings: Settings) {
 
     // A signal is only sure to arrive at a real wait. `yield_now` can miss one for two more slices.
     if tasks.sleep(1us) is not :woke { fail Stop.interrupted }
-    search.advance(settings.slice, settings.cores)
+    search.advance(settings.slice, settings.cores, results.records)
     for job in search.jobs { report_failed_check(job) }
     if not search.is_done() and Clock.monotonic() - saved_at >= settings.save_every {
       save(edit search, settings.folder)

@@ -1,0 +1,120 @@
+// These tests run the real main on a simulated machine.
+import server/scenarios { CommandResult, read_file, run_command, write_file }
+import ./main
+import ./record { with_crc }
+
+fn with_tool(scene: fn()) { scenarios.run(main.main, autostart: false, scene) }
+
+fn run(arguments: Str) -> CommandResult { run_command("{arguments} --results results.txt") }
+
+fn text_of(lines: [Text]) -> Text { lines.map(line => "{line}\n").join("") }
+
+fn records_of(lines: [Text]) -> Text { text_of(lines.map(line => with_crc(line))) }
+
+fn is_damaged(number: Int) -> Text {
+  "mersenne: line {number} of results.txt is damaged, and won't be used\n"
+}
+
+fn disagree(exponent: Int) -> Text {
+  "mersenne: the tests of M{exponent} in results.txt disagree, so none of them is used\n"
+}
+
+test "a recorded prime needs no work" with scenarios {
+  with_tool(() => {
+    recorded = "# five weeks of work\n\nM136279841 prime residue 0000000000000000 2CB44DD9\n"
+    write_file("results.txt", recorded)
+    expect run("136279840 136279842{each("", " --factor-only")}") == CommandResult {
+      stdout: text_of([
+        "M136279840 composite factor 3",
+        "M136279841 prime residue 0000000000000000",
+        "M136279842 composite factor 3",
+      ]),
+    }
+
+    expect read_file("results.txt") == recorded
+  })
+}
+
+test "records serve any depth, and a factor wins over a recorded composite" with scenarios {
+  with_tool(() => {
+    write_file("results.txt", text_of([
+      "M101 no factor below 2^40 0AAE2F49",
+      "M101 no factor below 2^16 9EBA7E39",
+      "M103 composite residue 55099688AA375B3E 86091A09",
+      "M109 no factor below 2^16 27F95839",
+      "M109 composite residue 288BE38A641F9F62 0BCB4E52",
+    ]))
+
+    expect run("101 109 --factor-only --factor-bits 30") == CommandResult {
+      stdout: text_of([
+        "M101 no factor below 2^40",
+        "M102 composite factor 3",
+        "M103 composite residue 55099688AA375B3E",
+        "M104 composite factor 3",
+        "M105 composite factor 7",
+        "M106 composite factor 3",
+        "M107 no factor below 2^30",
+        "M108 composite factor 3",
+        "M109 composite factor 745988807",
+      ]),
+    }
+  })
+}
+
+test "damaged lines are reported by their numbers, and aren't used" with scenarios {
+  with_tool(() => {
+    write_file(
+      "results.txt",
+      """
+        M11 prime residue 0000000000000000 8672D8E7
+        M11 composite factor 25 E4A606B4
+        M13 composite factor 8191 F26B2E01
+        M11 composite factor 2
+        """,
+    )
+
+    expect run("11 13 --factor-bits 0") == CommandResult {
+      stdout: text_of([
+        "M11 composite residue 00000000000006C8",
+        "M12 composite factor 3",
+        "M13 prime residue 0000000000000000",
+      ]),
+      stderr: [1, 2, 3, 4].map(is_damaged).join(""),
+    }
+  })
+}
+
+test "only blank lines, comments and trailing white space are ignored" with scenarios {
+  with_tool(() => {
+    (larger, smaller) =
+      (with_crc("M29 composite factor 2089"), with_crc("M29 composite factor 1103"))
+    write_file("results.txt", concat(["#\n \t\r\n{larger} \t\r\n #\n", [0xff, 0], "\n{smaller}"]))
+    expect run("29") == CommandResult {
+      stdout: "M29 composite factor 1103\n",
+      stderr: is_damaged(4) + is_damaged(5),
+    }
+  })
+}
+
+test "tests that disagree are reported, and none of them is used" with scenarios {
+  with_tool(() => {
+    write_file("results.txt", text_of([
+      "M67 prime residue 0000000000000000 77253014",
+      "M67 composite residue 0123456789ABCDEF 64BE11C7",
+    ]))
+
+    expect run("67 --factor-only").stdout == "M67 no factor below 2^16\n"
+    expect run("4") == CommandResult { stdout: "M4 composite factor 3\n", stderr: disagree(67) }
+    expect run("67")
+      == CommandResult { stdout: "M67 composite residue 677D24EE8AE3B2C2\n", stderr: disagree(67) }
+  })
+}
+
+test "a file that can't be used is named, before any work" with scenarios {
+  with_tool(() => {
+    write_file("kept/note.txt", "a folder\n")
+    file = each("kept", "missing/results.txt")
+    result = run_command("31 --results {file}")
+    expect result.exit_code == 2 and result.stdout == "" and result.stderr.contains(file)
+  })
+}
