@@ -113,6 +113,8 @@ fn run_search(
       :damaged_finding(exponent) =>
         io.report(1, "mersenne: M{exponent}'s finding was damaged, so this machine may be faulty")
       :output_lost(e) => io.report(3, "mersenne: output was lost: {e}")
+      :results_not_kept =>
+        io.report(3, "mersenne: some results aren't recorded. Run it again to record them")
     }
   }
 

@@ -1,9 +1,12 @@
 // What a run has itself done on one prime exponent. Its line may differ, since that also depends on
 // the run's options and records. A resumed run can have others, so it works the line out again.
 import ./factor { Factor }
+import ./finding { Finding }
 import ./lucas_lehmer { State }
+import ./mersenne { Exponent }
 import ./outcome { Outcome }
-import ./trial { Span }
+import ./survivor { Survivor }
+import ./trial { Bits, Span }
 
 pub type Test = not_begun | unfinished(State) | finished(Outcome)
 
@@ -26,6 +29,25 @@ pub spec fn OwnWork.is_for(self, exponent: Int) -> Bool {
 // Work that began beyond k is dropped, since the record that it relied on is gone.
 pub fn OwnWork.skip_to(edit self, k: Int) {
   if not (@tried.next <= k <= @tried.end) { @tried = Span { next: k, end: k } }
+}
+
+// Returns the parts that are finished. A search counts only if it began within the recorded depth.
+pub fn OwnWork.findings(
+  self,
+  exponent: Exponent,
+  factor_bits: Bits,
+  recorded: Bits,
+) -> List<Finding> {
+  var finished = List<Finding>()
+  if @factor is some(found) {
+    finished.push(:factored(found))
+  } else if @tried.next <= trial.span(exponent, recorded).end
+      and @tried.end == trial.span(exponent, factor_bits).end {
+    finished.push(:survived(Survivor.new(exponent, factor_bits)))
+  }
+
+  if @test is :finished(outcome) { finished.push(:tested(outcome)) }
+  finished
 }
 
 // Returns the factor that the search stopped at, if it did.

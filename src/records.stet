@@ -51,7 +51,10 @@ fn is_smaller(factor: Factor, other: Factor) -> Bool {
   factor.number() is some(a) and other.number() is some(b) and a < b
 }
 
-pub type Records { known: Map<Exponent, Known> = Map() }
+pub type Records {
+  known: Map<Exponent, Known> = Map(),
+  verdicts: Set<Finding> = Set(),  // every factor and test, even those that aren't used
+}
   claim every exponent, known in @known { known.is_for(exponent) }
 
 pub fn Records.new() -> Records { Records {} }
@@ -65,4 +68,11 @@ pub fn Records.about(self, exponent: Exponent) -> Known {
 pub fn Records.add(edit self, finding: Finding) {
   exponent = finding.exponent()
   @known[exponent] = @about(exponent).with_finding(finding)
+  if finding is not :survived(_) { @verdicts.add(finding) }
+}
+
+// Says whether a record of this would add nothing.
+pub fn Records.shows(self, finding: Finding) -> Bool {
+  :survived(survivor) = finding else return @verdicts.has(finding)
+  survivor.depth <= @about(survivor.exponent).depth()
 }

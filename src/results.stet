@@ -1,13 +1,21 @@
 // The results file. Runs take turns at it, under its lock.
 import io
+import ./finding { Finding }
 import ./record
 import ./records { Records }
+import ./search { Search }
+
+pub type WriteError = damaged_in_memory | disk(io.Error)
 
 pub type Results {
   pub readonly path: Path?,  // none for a run that keeps no results
   pub readonly records: Records = Records.new(),
-  whole_lines: Size = 0,  // how many have been passed
+  whole_lines: Size = 0,  // how many ended lines have been read or written
   whole_size: Size = 0,   // where they end
+  bookmark: io.Bookmark? = none,
+  // What this run has written. It's kept from the records, so that a resumed run's lines don't
+  // depend on when it first saves.
+  added: Set<Finding> = Set(),
 }
 
 pub fn Results.unkept() -> Results { Results { path: none } }
@@ -17,12 +25,59 @@ pub fn Results.open(path: Path?) -> Results {
   var results = Results { path }
   log = io.open_appender(path else return results)
   results.catch_up(log)
+  results.bookmark = log.into_bookmark()
   results
 }
 
+// Puts the search's finished work safely on disk, and reads what other runs have added.
+pub fn Results.keep(edit self, search: Search) {
+  path = @path else return
+  is_whole = @take_turn(path, search) catch e { fail WriteError.disk(e) }
+  if not is_whole { fail WriteError.damaged_in_memory }
+}
+
+// Returns false if a finding had to be left out, since it was damaged in memory.
+fn Results.take_turn(edit self, path: Path, search: Search) -> Bool {
+  var log = io.open_appender(path, @bookmark.take())
+  @catch_up(log)
+  missing = @missing_from(search)
+  intact = missing.filter(finding => finding.is_intact_for(finding.exponent()))
+  if not intact.is_empty() {
+    // A line that a crash cut short has to be ended first.
+    var text = if log.size > @whole_size { "\n" } else { "" }
+    for finding in intact { text.add("{record.of(finding)}\n") }
+    log.add(text)
+    @whole_lines += text.count("\n")
+    @whole_size = log.size
+  }
+
+  // Even with nothing added, this run may rely on records that a killed one never synced.
+  log.sync()
+  for finding in intact { @report_difference(finding, log.file.name) }
+  @added.extend(intact)
+  @bookmark = log.into_bookmark()
+  intact.size == missing.size
+}
+
+fn Results.missing_from(self, search: Search) -> List<Finding> {
+  var missing = List<Finding>()
+  for exponent, own in search.own_work() {
+    bits = search.plan.factor_bits_for(exponent)
+    for finding in own.findings(exponent, bits, @records.about(exponent).depth()) {
+      if not @records.shows(finding) and not @added.has(finding) { missing.push(finding) }
+    }
+  }
+
+  missing.sort_by(finding => finding.exponent())
+  missing
+}
+
+// A file that was edited or replaced is read from its start, as it is after a turn that failed.
 fn Results.catch_up(edit self, log: io.Appender) {
-  unread =
-    log.file.read_exact(@whole_size, log.size - @whole_size) else fail log.file.error(:changed)
+  if log.change is :same { return }
+  from = if log.change is :other { 0 } else { @whole_size }
+  unread = log.file.read_exact(from, log.size - from) else fail log.file.error(:changed)
+  if log.change is :other { self = Results { path: @path } }
 
   var number = @whole_lines
   for line in unread.split('\n') {
@@ -30,7 +85,9 @@ fn Results.catch_up(edit self, log: io.Appender) {
     @take_in(line.trim_end(), number, log.file.name)
   }
 
-  @pass(unread)
+  // A last line with no ending is read again next time, since more may be added to it.
+  @whole_lines = number - 1
+  if unread.find_last('\n') is some(at) { @whole_size += at + 1 }
 }
 
 fn Results.take_in(edit self, line: [u8], number: Size, file: Str) {
@@ -40,17 +97,13 @@ fn Results.take_in(edit self, line: [u8], number: Size, file: Str) {
     return
   }
 
-  exponent = finding.exponent()
-  if @records.about(exponent).differs_from(finding) {
-    Log.line("mersenne: the tests of M{exponent} in {file} disagree, so none of them is used")
-  }
-
+  @report_difference(finding, file)
   @records.add(finding)
 }
 
-// A last line with no ending isn't passed, since more may be added to it.
-fn Results.pass(edit self, text: [u8]) {
-  last_ending = text.find_last('\n') else return
-  @whole_lines += text.count(byte => byte == '\n')
-  @whole_size += last_ending + 1
+fn Results.report_difference(self, finding: Finding, file: Str) {
+  exponent = finding.exponent()
+  if @records.about(exponent).differs_from(finding) {
+    Log.line("mersenne: the tests of M{exponent} in {file} disagree, so none of them will be used")
+  }
 }

@@ -11,18 +11,22 @@ fn text_of(lines: [Text]) -> Text { lines.map(line => "{line}\n").join("") }
 
 fn records_of(lines: [Text]) -> Text { text_of(lines.map(line => with_crc(line))) }
 
+fn recorded() -> Text {
+  read_file("results.txt") else panic("the run has created it")
+}
+
 fn is_damaged(number: Int) -> Text {
   "mersenne: line {number} of results.txt is damaged, and won't be used\n"
 }
 
 fn disagree(exponent: Int) -> Text {
-  "mersenne: the tests of M{exponent} in results.txt disagree, so none of them is used\n"
+  "mersenne: the tests of M{exponent} in results.txt disagree, so none of them will be used\n"
 }
 
 test "a recorded prime needs no work" with scenarios {
   with_tool(() => {
-    recorded = "# five weeks of work\n\nM136279841 prime residue 0000000000000000 2CB44DD9\n"
-    write_file("results.txt", recorded)
+    before = "# five weeks of work\n\nM136279841 prime residue 0000000000000000 2CB44DD9\n"
+    write_file("results.txt", before)
     expect run("136279840 136279842{each("", " --factor-only")}") == CommandResult {
       stdout: text_of([
         "M136279840 composite factor 3",
@@ -31,7 +35,7 @@ test "a recorded prime needs no work" with scenarios {
       ]),
     }
 
-    expect read_file("results.txt") == recorded
+    expect recorded() == before
   })
 }
 
@@ -81,6 +85,13 @@ test "damaged lines are reported by their numbers, and aren't used" with scenari
       ]),
       stderr: [1, 2, 3, 4].map(is_damaged).join(""),
     }
+
+    // The last line was cut short, which doesn't spoil the next.
+    added: List<Text> = [
+      "M11 composite residue 00000000000006C8",
+      "M13 prime residue 0000000000000000",
+    ]
+    expect recorded().ends_with("\nM11 composite factor 2\n" + records_of(added))
   })
 }
 
@@ -116,5 +127,82 @@ test "a file that can't be used is named, before any work" with scenarios {
     file = each("kept", "missing/results.txt")
     result = run_command("31 --results {file}")
     expect result.exit_code == 2 and result.stdout == "" and result.stderr.contains(file)
+  })
+}
+
+test "a range is factored, deepened and then tested, and each result is recorded once"
+    with scenarios {
+  with_tool(() => {
+    expect run("59 67 --factor-only --factor-bits 20") == CommandResult {
+      stdout: text_of([
+        "M59 composite factor 179951",
+        "M60 composite factor 3",
+        "M61 no factor below 2^20",
+        "M62 composite factor 3",
+        "M63 composite factor 7",
+        "M64 composite factor 3",
+        "M65 composite factor 31",
+        "M66 composite factor 3",
+        "M67 no factor below 2^20",
+      ]),
+    }
+
+    expect run("67 --factor-only --factor-bits 28")
+      == CommandResult { stdout: "M67 composite factor 193707721\n" }
+
+    for _ in 0..2 {
+      expect run("59 67") == CommandResult {
+        stdout: text_of([
+          "M59 composite factor 179951",
+          "M60 composite factor 3",
+          "M61 prime residue 0000000000000000",
+          "M62 composite factor 3",
+          "M63 composite factor 7",
+          "M64 composite factor 3",
+          "M65 composite factor 31",
+          "M66 composite factor 3",
+          "M67 composite factor 193707721",
+        ]),
+      }
+    }
+
+    expect recorded() == records_of([
+      "M59 composite factor 179951",
+      "M61 no factor below 2^20",
+      "M67 no factor below 2^20",
+      "M67 composite factor 193707721",
+      "M61 prime residue 0000000000000000",
+    ])
+  })
+}
+
+test "a search is recorded whatever follows it, unless it had no depth" with scenarios {
+  with_tool(() => {
+    _ = run("4 --factor-only")
+    _ = run("61 --factor-only --factor-bits 0")
+    expect recorded() == ""
+    for arguments in ["67", "67 --factor-bits 17", "67 --factor-bits 9", "7 --factor-bits 1"] {
+      expect run(arguments).exit_code == 0
+    }
+
+    expect recorded() == records_of([
+      "M67 no factor below 2^16",
+      "M67 composite residue 677D24EE8AE3B2C2",
+      "M67 no factor below 2^17",
+      "M7 no factor below 2^1",
+      "M7 prime residue 0000000000000000",
+    ])
+  })
+}
+
+test "a disputed test is run each time, but recorded once" with scenarios {
+  with_tool(() => {
+    wrong: List<Text> = [
+      "M11 composite residue 0000000000000001",
+      "M11 prime residue 0000000000000000",
+    ]
+    write_file("results.txt", records_of(wrong))
+    for _ in 0..2 { expect run("11 --factor-bits 0").stderr == disagree(11) }
+    expect recorded() == records_of(wrong) + records_of(["M11 composite residue 00000000000006C8"])
   })
 }

@@ -23,6 +23,7 @@ pub type Stop =
   | checks_keep_failing(Exponent)
   | damaged_finding(Exponent)
   | output_lost(io.Error)
+  | results_not_kept
 
 pub fn resume_or_start(folder: Path, plan: Plan, results: Results) -> Search {
   claim if succeeds { result.plan == plan }
@@ -53,8 +54,13 @@ pub fn to_end(edit search: Search, edit results: Results, settings: Settings) {
   claim before saves.remove(_, plan) { plan == old search.plan and work_until_done returned _ }
 
   work_until_done(edit search, edit results, settings) catch stop {
-    save(edit search, settings.folder)
+    save(edit search, edit results, settings.folder)
     fail stop
+  }
+
+  if not keep_results(search, edit results) {
+    save_checkpoint(search, settings.folder)
+    fail Stop.results_not_kept
   }
 
   tasks.uncanceled(forever, () => saves.remove(settings.folder, search.plan)) catch e {
@@ -86,7 +92,7 @@ fn work_until_done(edit search: Search, edit results: Results, settings: Setting
     search.advance(settings.slice, settings.cores, results.records)
     for job in search.jobs { report_failed_check(job) }
     if not search.is_done() and Clock.monotonic() - saved_at >= settings.save_every {
-      save(edit search, settings.folder)
+      save(edit search, edit results, settings.folder)
       saved_at = Clock.monotonic()
     }
 
@@ -95,9 +101,28 @@ fn work_until_done(edit search: Search, edit results: Results, settings: Setting
 }
 
 // A failure is only reported, since stopping would throw away the work that wasn't saved.
-fn save(edit search: Search, folder: Path) {
+fn save(edit search: Search, edit results: Results, folder: Path) {
   // Saving takes several copies of each residue, for which this makes room.
   search.drop_squarers()
+  _ = keep_results(search, edit results)
+  save_checkpoint(search, folder)
+}
+
+// Returns false if that failed. The work is still in the search, so the next call tries it again.
+fn keep_results(search: Search, edit results: Results) -> Bool {
+  tasks.uncanceled(forever, () => results.keep(search)) catch failure {
+    match failure {
+      :damaged_in_memory => Log.line("mersenne: couldn't record: a finding in memory is damaged")
+      :disk(e) => Log.line("mersenne: couldn't record: {e}")
+    }
+
+    return false
+  }
+
+  true
+}
+
+fn save_checkpoint(search: Search, folder: Path) {
   tasks.uncanceled(forever, () => saves.save(folder, search)) catch failure {
     match failure {
       :damaged_in_memory => Log.line("mersenne: couldn't save: the state in memory is damaged")
