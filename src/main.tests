@@ -1,7 +1,7 @@
 // These tests run the real main on a simulated machine.
 import server/scenarios {
-  CommandResult, check_concurrent, read_file_bytes, run_command, set_disk_fault, start_command,
-  write_file,
+  CommandResult, check_concurrent, power_loss, read_file, read_file_bytes, remove_file, run_command,
+  set_disk_fault, start_command, write_file,
 }
 import ./checkpoint
 import ./factor
@@ -11,6 +11,7 @@ import ./job { Job }
 import ./lucas_lehmer { State }
 import ./model
 import ./outcome
+import ./results { recorded, records_of }
 import ./survivor { Survivor }
 
 fn with_tool(scene: fn()) { scenarios.run(main, autostart: false, scene) }
@@ -275,4 +276,174 @@ test "a run that only factors resumes from a checkpoint of its own" with scenari
       stderr: "mersenne: resuming at M67, candidate {ks.next} of 2003249\n",
     }
   })
+}
+
+const keeping = "--results results.txt"
+const searched = "M101 no factor below 2^8"
+const composite = "M101 composite residue D0DD748DD7817436"
+
+// As with_frequent_saves, but the run keeps results. With arguments, it's the real main.
+fn with_results(plan: Plan, scene: fn()) {
+  settings = Settings {
+    folder: "checkpoints",
+    save_every: 0s,
+    results: "results.txt",
+    slice: forty_steps,
+  }
+
+  scenarios.run(
+    () => if Env.args().is_empty() { until_signal(() => run_plan(plan, settings)) } else { main() },
+    autostart: false,
+    scene,
+  )
+}
+
+// Starts a run on a slow disk, and waits for this much to be said on standard error.
+fn start_until(said: Str) -> scenarios.HostProcess {
+  set_disk_fault(:slow(1s))
+  process = start_command("")
+  expect scenarios.becomes_true(1h, () => process.stderr().contains(said))
+  process
+}
+
+test "a stopped run that's given --results keeps its work, and records it" with scenarios {
+  with_tool(() => {
+    write_file(save_file, halfway())
+    expect run_command("{short_command} {keeping}") == finished(resuming)
+    expect recorded() == records_of([searched, composite])
+  })
+}
+
+test "a record outranks a stopped run's finding, which is recorded too" with scenarios {
+  var search = Search.new(Plan { first: 11, last: 13, factor_bits: 5 })
+  while not search.is_done() { search.advance(5000, 1) }
+  given = records_of(["M11 composite factor 89", "M13 composite residue 0000000000000001"])
+  with_tool(() => {
+    command = "11 13 --factor-bits 5 {keeping}"
+    write_file("results.txt", given)
+    whole = run_command(command).stdout
+    expect whole.contains("factor 89") and whole.contains("0001")
+
+    write_file("results.txt", given)
+    write_file("checkpoints/M11-13-5bits.save", checkpoint.encode(search))
+    resumed = run_command(command)
+    expect resumed.stdout == whole and resumed.stderr.contains("M13 in results.txt disagree")
+    expect recorded()
+      == given + records_of([
+        "M11 composite factor 23",
+        "M13 no factor below 2^5",
+        "M13 prime residue 0000000000000000",
+      ])
+  })
+}
+
+test "no record reaches a run that's resumed without it" with scenarios {
+  with_results(Plan { first: 83, last: 101, factor_bits: 8 }, () => {
+    write_file("results.txt", records_of([
+      "M83 no factor below 2^8",  // This is false, since 167 is a factor.
+      "M89 composite residue 0000000000000001",
+      "M97 composite factor 11447",
+    ]))
+
+    process = start_until("at M101")
+    process.signal(:term)
+    expect process.wait_for_exit(1h) == 143
+    set_disk_fault(:ok)
+
+    write_file("results.txt", "")
+    resumed = run_command("83 101 --factor-bits 8{each("", " {keeping}")}")
+    expect resumed.stdout == model.output(83, 101, 8) and resumed.stderr.contains("resuming")
+  })
+}
+
+test "work is on disk by the next save, even if its line is waiting" with scenarios {
+  settings = Settings {
+    folder: "checkpoints",
+    save_every: 0s,
+    results: "results.txt",
+    cores: 4,
+    slice: 2000,
+  }
+
+  plan = Plan { first: 127, last: 131, factor_bits: 9 }
+  scenarios.run(() => run_plan(plan, settings), autostart: false, () => {
+    process = start_until("saved")
+    expect process.stdout() == ""
+    power_loss()
+    expect recorded() == records_of(["M127 no factor below 2^9", "M131 composite factor 263"])
+  })
+}
+
+test "a write that fails is tried again at the next save" with scenarios {
+  with_results(short_plan, () => {
+    process = start_until("step 0 ")
+    remove_file("results.txt")
+    write_file("results.txt/in the way", "")
+    expect scenarios.becomes_true(1h, () => process.stderr().contains("couldn't record"))
+    scenarios.main_host().run_function(() => io.remove_tree("results.txt") catch _ {})
+    expect scenarios.becomes_true(1h, () => read_file("results.txt") == records_of([searched]))
+    expect process.wait_for_exit(1h) == 0
+    expect recorded() == records_of([searched, composite])
+  })
+}
+
+test "a run that can't record its work keeps its checkpoint, and exits with 3" with scenarios {
+  with_results(short_plan, () => {
+    process = start_until("step 0 ")
+    remove_file("results.txt")
+    write_file("results.txt/in the way", "")
+    expect process.wait_for_exit(1h) == 3 and process.stdout() == model.output(100, 101, 8)
+
+    expect run_command("{short_command} --results other.txt")
+      == finished("mersenne: resuming after M101\n")
+    expect read_file("other.txt") == records_of([searched, composite])
+    expect read_file_bytes(save_file) is none
+  })
+}
+
+test "what another run records is used for the exponents that haven't begun" with scenarios {
+  with_results(Plan { ..short_plan, last: 103 }, () => {
+    process = start_until("step 0 ")
+    expect run_command("103 --factor-bits 32 {keeping}").exit_code == 0
+    expect process.wait_for_exit(1h) == 0
+    expect process.stdout().ends_with("M103 composite factor 2550183799\n")
+    expect recorded() == records_of([searched, "M103 composite factor 2550183799", composite])
+  })
+}
+
+test "no kill, power cut or disk failure loses a record, or has one written twice" with scenarios {
+  with_results(short_plan, () => {
+    first = simulate(() => run_command(""))
+    expect model.output(100, 101, 8).starts_with(first.stdout)
+
+    // A run that ended well needs no other to make its work safe.
+    if first.exit_code != 0 {
+      second = run_command("")
+      expect second.exit_code == 0 and second.stdout == model.output(100, 101, 8)
+    }
+
+    power_loss()
+    lines = (read_file_bytes("results.txt") else []).split('\n').list()
+    expect lines.filter_map(line => record.parse(line)?.line()) == ["{searched}\n", "{composite}\n"]
+  })
+}
+
+test "a finding that's damaged in memory isn't recorded" with scenarios {
+  [damaged, ..] =
+    outcome.with_wrong_bit(outcome.of_exponent(67), 3).reversed() else panic("it has some")
+  job = Job.at(67, :done(:tested(damaged)))
+  scenarios.run(
+    () => {
+      var search = Search.with_jobs(Plan { first: 67, last: 67 }, [job])
+      search.replay()
+      kept = Results.open("results.txt") catch _ { return 2 }
+      run_search(search, Settings { folder: "checkpoints", save_every: 1m }, kept)
+    },
+    autostart: false,
+    () => {
+      result = run_command("")
+      expect result.exit_code == 1 and result.stderr.contains("couldn't record")
+      expect recorded() == records_of(["M67 no factor below 2^16"])
+    },
+  )
 }

@@ -1,5 +1,5 @@
 // These tests run the real main on a simulated machine.
-import server/scenarios { CommandResult, read_file, run_command, write_file }
+import server/scenarios { CommandResult, check_concurrent, read_file, run_command, write_file }
 import ./main
 import ./record { with_crc }
 
@@ -9,9 +9,9 @@ fn run(arguments: Str) -> CommandResult { run_command("{arguments} --results res
 
 fn text_of(lines: [Text]) -> Text { lines.map(line => "{line}\n").join("") }
 
-fn records_of(lines: [Text]) -> Text { text_of(lines.map(line => with_crc(line))) }
+pub fn records_of(lines: [Text]) -> Text { text_of(lines.map(line => with_crc(line))) }
 
-fn recorded() -> Text {
+pub fn recorded() -> Text {
   read_file("results.txt") else panic("the run has created it")
 }
 
@@ -204,5 +204,12 @@ test "a disputed test is run each time, but recorded once" with scenarios {
     write_file("results.txt", records_of(wrong))
     for _ in 0..2 { expect run("11 --factor-bits 0").stderr == disagree(11) }
     expect recorded() == records_of(wrong) + records_of(["M11 composite residue 00000000000006C8"])
+  })
+}
+
+test "two runs that share a file lose no record, and add none twice" with scenarios {
+  with_tool(() => {
+    write_file("results.txt", each("", "M11 composite factor 2"))
+    check_concurrent("11 13 --results results.txt", "13 17 --results results.txt")
   })
 }
