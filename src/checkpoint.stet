@@ -31,8 +31,10 @@ type Entry =
 // The test's entry is `testing` or `tested`.
 data WorkEntry { exponent: Exponent, tried: Span, factor: u64?, test: Entry? }
 
-// Unless a state was damaged, every exponent is resumed at just the stage that it was saved at.
+// Unless a state was damaged, every exponent of a plain search is resumed at just the stage that it
+// was saved at. Any other search's own work is read back and compared by each save.
 pub proof fn reads_back(search: Search) {
+  require search.set_aside is none
   require every stage in search.stages() { is_intact(stage) }
   claim decode(encode(search), search.plan) is some(restored)
     and restored.plan == search.plan
@@ -129,6 +131,8 @@ pub fn decode(encoded: [u8], plan: Plan) -> Search? {
 }
 
 fn restore_work(entry: WorkEntry, plan: Plan) -> OwnWork? {
+  claim if result is some(own) { own.is_for(entry.exponent) }
+
   exponent = entry.exponent
   if exponent < plan.first or exponent > plan.last { return none }
   if entry.tried.end > trial.span(exponent, plan.factor_bits_for(exponent)).end { return none }
@@ -155,7 +159,7 @@ fn search_of(saved: Checkpoint) -> Search? {
   }
 
   plan = saved.plan
-  if saved.entries.size > plan.size() { return none }
+  if plan.factor_only or saved.entries.size > plan.size() { return none }
 
   var jobs = List<Job>()
   for offset, entry in saved.entries {

@@ -75,10 +75,27 @@ pub type Job {
   pub readonly is_recorded: Bool = false,  // A record gave the whole answer.
 }
   claim @stage.is_for(@exponent) and @earlier.is_for(@exponent)
-  claim if @fallback is some(finding) { finding.exponent() == @exponent }
+  claim if @fallback is some(finding) {
+    finding.exponent() == @exponent and finding is not :factored(_)
+  }
+
+// All that the job has, or may go on from, is true.
+pub spec fn Job.is_true(self) -> Bool {
+  @stage.is_true()
+    and (if @fallback is some(finding) { finding.is_true() } else { true })
+    and if @earlier.test is :unfinished(state) { state.is_true() } else { true }
+}
+
+pub spec fn Job.never_tests(self) -> Bool {
+  @stage is :done(_) or (@stage is :factoring(_) and @fallback is not none)
+}
+
+pub spec fn Job.ends_in_verdict(self) -> Bool {
+  @stage is not :done(:survived(_)) and @fallback is not some(:survived(_))
+}
 
 pub fn Job.new(exponent: Exponent, factor_bits: Bits) -> Job {
-  claim result.exponent == exponent and result.stage.is_true()
+  claim result.exponent == exponent and result.is_true()
   claim result.stage is :done(:factored(_))
     or result.stage == :factoring(trial.span(exponent, factor_bits))
   claim result.stage is :done(_) or every smaller in 2..exponent { exponent % smaller != 0 }
@@ -100,6 +117,9 @@ pub fn Job.resume(
   take earlier: OwnWork,
 ) -> Job {
   proved require known.is_for(exponent) and earlier.is_for(exponent)
+  claim result.exponent == exponent
+    and result.stage.searches_to(trial.span(exponent, factor_bits).end)
+  claim if factor_only { result.never_tests() } else { result.ends_in_verdict() }
 
   fresh = Job.new(exponent, factor_bits)
   :factoring(all) = fresh.stage else return fresh
@@ -131,6 +151,8 @@ pub fn Job.resume(
 
 // Returns all that's been done so far, or none if the exponent is composite or needed no work.
 pub fn Job.own_work(self, factor_bits: Bits) -> OwnWork? {
+  claim if result is some(own) { own.is_for(@exponent) }
+
   if @is_recorded { return none }
   end = trial.span(@exponent, factor_bits).end
   reached = match @stage {
@@ -186,7 +208,9 @@ pub fn Job.advance(edit self, work: Work, cores: Size = 1) {
   claim @exponent == old @exponent
   claim if @stage is :factoring(ks) { old @stage is :factoring(earlier) and ks.end == earlier.end }
 
-  claim if (old self).squares_exactly() and (old @stage).is_true() { @stage.is_true() }
+  claim if (old self).squares_exactly() and (old self).is_true() { @is_true() }
+  claim if (old self).never_tests() { @never_tests() }
+  claim if (old self).ends_in_verdict() { @ends_in_verdict() }
 
   claim if old @stage is :factoring(ks) { @stage.covers(@exponent, ks) }
 
@@ -232,13 +256,18 @@ fn Job.work_on_stage(edit self, work: Work, cores: Size) {
     @stage is :testing(good, _) and good == before
   }
 
-  claim if (old self).squares_exactly() and (old @stage).is_true() { @stage.is_true() }
+  claim if (old self).squares_exactly() and (old self).is_true() { @is_true() }
+  claim if (old self).never_tests() { @never_tests() }
+  claim if (old self).ends_in_verdict() { @ends_in_verdict() }
 
   claim if old @stage is :factoring(ks) { @stage.covers(@exponent, ks) }
 
-  // A verdict only ever comes from a state that has finished its test.
+  // A verdict only ever comes from a state that has finished its test, unless the job began with
+  // it.
+  claim @fallback == old @fallback
   claim if old @stage is not :done(_) and @stage is :done(:tested(outcome)) {
-    last State.verdict returned given and given == outcome.verdict
+    @fallback == :tested(outcome)
+      or (last State.verdict returned given and given == outcome.verdict)
   }
 
   is_exact = @squares_exactly()
@@ -246,6 +275,8 @@ fn Job.work_on_stage(edit self, work: Work, cores: Size) {
     :factoring(ks) => if try_factors(@exponent, ks, work * cores) is some(stage) {
       @stage = stage
     } else {
+      // An unfinished test has no spare while it waits for the search.
+      if @earlier.test is :unfinished(state) and not state.is_intact() { fail FailedCheck {} }
       @end_search()
     }
     :testing(good, spare) => {

@@ -81,6 +81,13 @@ test "a test ends rightly after slices with floats and without" {
   expect finish(edit job) == "M9689 prime residue 0000000000000000\n"
 }
 
+test "a test that's damaged while it waits for the search isn't gone on with" {
+  earlier = OwnWork { test: :unfinished(faults.damaged(State.start(101))) }
+  var job = Job.resume(101, 16, false, Known {}, earlier)
+  job.advance(1000)
+  expect job.failed_checks == 1 and job.stage is :factoring(_)
+}
+
 test transform_steps {
   20_000_000, 100_391       => 952
   80_000_000, 13_466_917    => 32

@@ -19,6 +19,8 @@ fn files(folder: Path, plan: Plan) -> [Path; 2] {
 // Returns none if there's no good checkpoint. But it fails if there's none and a file can't be
 // read, since starting over would replace work that may still be good.
 pub fn load(folder: Path, plan: Plan) -> Search? {
+  claim if succeeds and result is some(search) { search.plan == plan }
+
   var read_error: io.Error? = none
   for file in files(folder, plan) {
     encoded = io.read(file) catch e {

@@ -24,6 +24,7 @@ pub fn Plan.factor_bits_for(self, exponent: Exponent) -> Bits {
 
 pub spec fn Plan.is_followed_by(self, job: Job) -> Bool {
   job.stage.searches_to(trial.span(job.exponent, @factor_bits_for(job.exponent)).end)
+    and if @factor_only { job.never_tests() } else { job.ends_in_verdict() }
 }
 
 // The findings are for the plan's first exponents, and the jobs for the ones that follow.
@@ -39,7 +40,8 @@ pub type Search {
   claim are_in_order(@jobs, @plan.first + @findings.size)
   claim @findings.size + @jobs.size <= @plan.size()
   claim every job in @jobs { @plan.is_followed_by(job) }
-  claim if @set_aside is some(work) { is_for_its_exponents(work) }
+  claim every finding in @findings { @plan.factor_only or finding is not :survived(_) }
+  claim if @set_aside is some(work) { is_for_its_exponents(work) } else { not @plan.factor_only }
 
 pub spec fn is_for_its_exponents(work: Map<Exponent, OwnWork>) -> Bool {
   every exponent, own in work { own.is_for(exponent) }
@@ -59,12 +61,10 @@ pub spec fn Search.is_exact(self) -> Bool {
   @plan.last < min_exponent_to_transform
     and @set_aside is none
     and (every finding in @findings { finding.is_true() })
-    and every job in @jobs { job.stage.is_true() }
+    and every job in @jobs { job.is_true() }
 }
 
-spec fn is_exact(job: Job) -> Bool {
-  job.exponent < min_exponent_to_transform and job.stage.is_true()
-}
+spec fn is_exact(job: Job) -> Bool { job.exponent < min_exponent_to_transform and job.is_true() }
 
 pub fn Search.new(plan: Plan) -> Search {
   if plan.factor_only { Search.with_work(plan, Map()) } else { Search { plan } }
@@ -89,6 +89,8 @@ pub fn Search.with_jobs(plan: Plan, take jobs: List<Job>) -> Search {
 pub fn Search.is_done(self) -> Bool { @findings.size == @plan.size() }
 
 pub fn Search.own_work(self) -> Map<Exponent, OwnWork> {
+  claim is_for_its_exponents(result)
+
   var work = copy @set_aside else Map<Exponent, OwnWork>()
   if @set_aside is none {
     for at, finding in @findings {
@@ -101,11 +103,15 @@ pub fn Search.own_work(self) -> Map<Exponent, OwnWork> {
 }
 
 fn keep_work(edit work: Map<Exponent, OwnWork>, job: Job, plan: Plan) {
+  claim if is_for_its_exponents(old work) { is_for_its_exponents(work) }
+
   if job.own_work(plan.factor_bits_for(job.exponent)) is some(own) { work[job.exponent] = own }
 }
 
 // Starts over with the work that's been done, and goes on to the first exponent that needs more.
 pub fn Search.replay(edit self, records: Records = Records.new()) {
+  claim @plan == old @plan and @set_aside is not none
+
   self = Search.with_work(@plan, @own_work())
   last = (@set_aside?.keys().max()) else @plan.first
   for exponent in @plan.first..=min(last, @plan.last) {
@@ -201,6 +207,17 @@ fn begin_job(
   records: Records,
   edit set_aside: Map<Exponent, OwnWork>?,
 ) -> Job {
+  proved require if set_aside is some(work) {
+    is_for_its_exponents(work)
+  } else {
+    not plan.factor_only
+  }
+
+  claim if set_aside is some(work) { is_for_its_exponents(work) }
+  claim (set_aside is none) == (old set_aside is none)
+  claim result.exponent == exponent and plan.is_followed_by(result)
+  claim if set_aside is none { result.is_true() }
+
   bits = plan.factor_bits_for(exponent)
   edit work = set_aside else return Job.new(exponent, bits)
   earlier = work.get(exponent) else OwnWork {}

@@ -16,12 +16,14 @@ spec fn is_entry_of(entry: Entry, stage: Stage) -> Bool {
 spec fn fits(stage: Stage, exponent: Exponent, plan: Plan) -> Bool {
   stage.is_for(exponent)
     and is_intact(stage)
+    and stage is not :done(:survived(_))
     and stage.searches_to(trial.span(exponent, plan.factor_bits_for(exponent)).end)
 }
 
 // The checkpoint has an entry for each of these stages, and a search could be at those.
 spec fn holds(saved: Checkpoint, stages: [Stage]) -> Bool {
-  saved.entries.size == stages.size
+  not saved.plan.factor_only
+    and saved.entries.size == stages.size
     and stages.size <= saved.plan.size()
     and every i, stage in stages {
       is_entry_of(saved.entries[i], stage) and fits(stage, saved.plan.first + i, saved.plan)
@@ -29,6 +31,7 @@ spec fn holds(saved: Checkpoint, stages: [Stage]) -> Bool {
 }
 
 proof fn stages_fit(search: Search) {
+  require not search.plan.factor_only
   require every stage in search.stages() { is_intact(stage) }
   claim search.stages().size <= search.plan.size()
     and every i, stage in search.stages() { fits(stage, search.plan.first + i, search.plan) }
