@@ -40,6 +40,10 @@ pub fn confirm(exponent: Exponent, candidate: u64) -> Factor? {
 // If d divides the exponent, 2^d - 1 divides its number. Returns none for a prime exponent.
 pub fn of_composite_exponent(exponent: Exponent) -> Factor? {
   claim if result is some(factor) { factor.exponent == exponent }
+  claim if result is not none {
+    any smaller in 2..exponent { exponent % smaller == 0 }
+  }
+
   claim if result is none {
     every smaller in 2..exponent { exponent % smaller != 0 }
   }

@@ -94,6 +94,10 @@ pub spec fn Job.ends_in_verdict(self) -> Bool {
   @stage is not :done(:survived(_)) and @fallback is not some(:survived(_))
 }
 
+spec fn Job.next_candidate(self, end: Int) -> Int {
+  if @stage is :factoring(ks) { ks.next } else { end }
+}
+
 pub fn Job.new(exponent: Exponent, factor_bits: Bits) -> Job {
   claim result.exponent == exponent and result.is_true()
   claim result.stage is :done(:factored(_))
@@ -120,6 +124,35 @@ pub fn Job.resume(
   claim result.exponent == exponent
     and result.stage.searches_to(trial.span(exponent, factor_bits).end)
   claim if factor_only { result.never_tests() } else { result.ends_in_verdict() }
+
+  // A recorded factor or prime ends a prime exponent's job, and a recorded test isn't repeated.
+  spec is_prime = every smaller in 2..exponent { exponent % smaller != 0 }
+  claim if is_prime and known.factor is some(found) { result.stage == :done(:factored(found)) }
+  claim if is_prime and known.factor is none and known.tests is :agree(outcome) {
+    if outcome.verdict is :prime {
+      result.stage == :done(:tested(outcome))
+    } else {
+      result.fallback == :tested(outcome) and result.never_tests()
+    }
+  }
+
+  // A verdict is the one that the records agree on, or else is the run's own.
+  claim every outcome: Outcome {
+    if result.fallback == :tested(outcome) or result.stage == :done(:tested(outcome)) {
+      known.tests == :agree(outcome)
+        or (known.tests is not :agree(_) and (old earlier).test == :finished(outcome))
+    }
+  }
+
+  // The search skips the candidates below the recorded depth, and no others that the run hasn't
+  // tried.
+  spec recorded_end = trial.span(exponent, known.depth()).end
+  spec end = trial.span(exponent, factor_bits).end
+  spec tried = (old earlier).tried
+  claim if result.stage is :factoring(ks) { ks.next >= min(recorded_end, end) }
+  claim if not result.is_recorded and result.stage is not :done(:factored(_)) {
+    every k in 1..result.next_candidate(end) { k < recorded_end or tried.next <= k < tried.end }
+  }
 
   fresh = Job.new(exponent, factor_bits)
   :factoring(all) = fresh.stage else return fresh
@@ -152,6 +185,12 @@ pub fn Job.resume(
 // Returns all that's been done so far, or none if the exponent is composite or needed no work.
 pub fn Job.own_work(self, factor_bits: Bits) -> OwnWork? {
   claim if result is some(own) { own.is_for(@exponent) }
+
+  // A verdict that the job was given is never taken for its own, and so never saved or recorded.
+  claim if result is some(own) and own.test is :finished(outcome) {
+    @earlier.test == :finished(outcome)
+      or (@stage == :done(:tested(outcome)) and @fallback is none and not @is_recorded)
+  }
 
   if @is_recorded { return none }
   end = trial.span(@exponent, factor_bits).end

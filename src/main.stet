@@ -42,6 +42,18 @@ claim never uses Stdout except [run.to_end, cli.read, cli.report]
 claim never uses io.remove except [saves.remove]
 claim never uses saves.remove except [run.to_end]
 
+// The results file is only ever added to.
+claim never uses files except [
+  saves.load,
+  saves.save,
+  saves.remove,
+  io.open_appender,
+  io.File.read_exact,
+  io.Appender.add,
+  io.Appender.sync,
+  io.Appender.into_bookmark,
+]
+
 // Only reading a checkpoint or a record gives a state or a verdict that this run didn't work out.
 claim never uses State.from_parts except [checkpoint.restore]
 claim never uses Outcome.from_parts except [checkpoint.restore]

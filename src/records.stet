@@ -37,6 +37,27 @@ pub fn Known.differs_from(self, finding: Finding) -> Bool {
 }
 
 fn Known.with_finding(self, finding: Finding) -> Known {
+  // The smallest factor and the deepest search win.
+  claim if finding is :factored(found) {
+    result.factor is some(kept)
+      and (kept == found or kept == @factor)
+      and not is_smaller(found, kept)
+      and not (@factor is some(held) and is_smaller(held, kept))
+  } else {
+    result.factor == @factor
+  }
+
+  claim result.depth()
+    == if finding is :survived(survivor) { max(@depth(), survivor.depth) } else { @depth() }
+
+  // A test is used only while every one that's been read is the same.
+  claim if result.tests is :agree(agreed) {
+    (@tests is :untested or @tests == :agree(agreed))
+      and if finding is :tested(outcome) { outcome == agreed } else { @tests == :agree(agreed) }
+  }
+
+  claim if result.tests is :untested { @tests is :untested and finding is not :tested(_) }
+
   match finding {
     :factored(found) if @factor is some(held) and not is_smaller(found, held) => self
     :factored(found) => Known { ..self, factor: found }
@@ -45,6 +66,17 @@ fn Known.with_finding(self, finding: Finding) -> Known {
     :tested(_) if @differs_from(finding) => Known { ..self, tests: :disagree }
     :tested(_) => self
   }
+}
+
+// Records hold no composite exponent's factor.
+pub proof fn order_does_not_matter(known: Known, a: Finding, b: Finding) {
+  require known.is_for(a.exponent()) and b.exponent() == a.exponent()
+  require every finding in [a, b] {
+    finding is not :factored(found) or found.number() is not none
+  }
+
+  require known.factor is not some(held) or held.number() is not none
+  claim known.with_finding(a).with_finding(b) == known.with_finding(b).with_finding(a)
 }
 
 fn is_smaller(factor: Factor, other: Factor) -> Bool {

@@ -31,6 +31,10 @@ pub fn Results.open(path: Path?) -> Results {
 
 // Puts the search's finished work safely on disk, and reads what other runs have added.
 pub fn Results.keep(edit self, search: Search) {
+  claim if succeeds and old @path is not none { io.Appender.sync returned _ }
+  claim before io.Appender.add(_, _) { not io.Appender.sync called }
+  claim if succeeds { io.Appender.add never failed }
+
   path = @path else return
   is_whole = @take_turn(path, search) catch e { fail WriteError.disk(e) }
   if not is_whole { fail WriteError.damaged_in_memory }

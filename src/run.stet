@@ -53,6 +53,9 @@ pub fn to_end(edit search: Search, edit results: Results, settings: Settings) {
   // Saved work is only thrown away once all of its lines are out.
   claim before saves.remove(_, plan) { plan == old search.plan and work_until_done returned _ }
 
+  // Nor is it thrown away until the results file has what the search has finished.
+  claim before saves.remove(_, _) { last Results.keep(_, kept) returned _ and kept.is_done() }
+
   work_until_done(edit search, edit results, settings) catch stop {
     save(edit search, edit results, settings.folder)
     fail stop

@@ -46,6 +46,14 @@ pub fn save(folder: Path, search: Search) {
       and every stage in search.stages() { checkpoint.is_intact(stage) }
   }
 
+  // Any but a plain search is saved only if its own work reads back as it is.
+  claim before io.save(_, _) {
+    search.set_aside is none
+      or (last checkpoint.decode returned some(restored)
+        and last Search.own_work returned work
+        and restored.set_aside == work)
+  }
+
   encoded = checkpoint.encode(search)
   restored = checkpoint.decode(encoded, search.plan) else fail SaveError.damaged_in_memory
   if search.set_aside is not none and restored.set_aside != search.own_work() {
