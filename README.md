@@ -21,14 +21,48 @@ A residue is the low 64 bits of the test's last value, in hexadecimal.
 | Option | Meaning |
 |-|-|
 | `--factor-bits N` | Try factors below 2^N, where N is 0 to 64. By default N grows with the exponent |
+| `--factor-only` | Search for factors, and test nothing. A survivor's line is `M67 no factor below 2^16` |
+| `--results FILE` | Keep finished work in this file, and use what's already there |
 | `--checkpoints DIR` | The folder for saved progress, which is `checkpoints` by default |
 | `--save-every TIME` | How often to save, such as `30s`. The default is `1m` |
 
 Ctrl-C, SIGTERM and SIGHUP save the run and stop it. To resume after those or a crash, give the same
-range and `--factor-bits` again. A resumed run prints every line, including the earlier ones.
+range, `--factor-bits` and `--factor-only` again. You may add or drop `--results`. A resumed run
+prints every line, including the earlier ones.
 
 It exits with 0 when the range is done, 1 if checks keep failing or a finding was damaged in memory,
-2 for a wrong command line or a checkpoint that can't be read, and 3 if output was lost.
+2 for a wrong command line, a checkpoint that can't be read or a results file that can't be used,
+and 3 if output was lost or work couldn't be recorded.
+
+## Keeping results
+With a results file, you can factor a range, deepen that, and then test the survivors.
+
+    $ ./mersenne 59 67 --factor-only --factor-bits 20 --results results.txt
+    $ ./mersenne 59 67 --factor-only --factor-bits 28 --results results.txt
+    $ ./mersenne 59 67 --results results.txt
+
+The file is created if it's missing. A record is a line as it's printed, and then that line's CRC-32:
+
+    M29 composite factor 233 38C6E7B3
+    M67 no factor below 2^16 9EF599C4
+
+Each factor, finished test and search without a factor is recorded, for prime exponents only. A run
+only appends, and adds nothing that the file already shows. Runs may share a file at once.
+
+Records serve any range and depth, in any order:
+- A recorded factor is reported with no more work, at any depth. Of several, the smallest wins.
+- A search starts at the deepest recorded depth, and a survivor's line gives that if it's deeper.
+- A recorded test isn't repeated, and is printed even with `--factor-only`. A prime needs no search.
+  A composite is first searched to the depth asked for, and a factor wins.
+- Tests that disagree are reported, and none of them is used until you delete the wrong ones.
+
+Blank lines, lines that begin with `#` and trailing white space are ignored. Any other line that
+isn't a good record is reported as damaged, and isn't used. A factor is checked to divide its
+number. A test or a depth is taken on its CRC, which shows damage but not forgery.
+
+Work is on disk by the next save, even if its line is still waiting. A write that fails is reported,
+and tried again at the next save. If it still fails at the end, the run keeps its checkpoint, so
+running it again records the work.
 
 ## Speed
 Squares are computed by a vectorized floating-point FFT, and reduced by a shift and an addition.
@@ -54,6 +88,9 @@ A range needs that memory for each exponent in hand, which for long numbers is o
 The range from 100,000 to 100,400 takes 9 s. The search for factors of M136279841 covers about 2.5
 billion values of k in a second.
 
+A million records are read in 1 to 2 s, and take 150 to 240 MB. A run also keeps about 60 bytes for
+each exponent that it has passed, so split a shallow search of hundreds of millions into ranges.
+
 ## What's proved
 The proofs are about calls that return, on a machine that has no faults. Two theorems are taken as
 given: that the Lucas-Lehmer test ends at 0 just for a prime, and that factors have the form
@@ -68,10 +105,13 @@ given: that the Lucas-Lehmer test ends at 0 just for a prime, and that factors h
 
 **The test**
 - A test gives a verdict only after p - 2 steps, and the verdict is prime just when the residue
-  is 0. Working on an exponent reaches a verdict in no other way.
+  is 0. Working on an exponent reaches a verdict in no other way, unless it began with one from a
+  record or a stopped run.
 - Steps in integers take a true Lucas-Lehmer value to the next, and never fail a check unless the
-  state was damaged. So a range that ends below 5,000, and is run from its start, gets only true
-  verdicts and residues. A third try takes those steps too.
+  state was damaged. So a range that ends below 5,000, and is run from its start with neither
+  `--results` nor `--factor-only`, gets only true verdicts and residues. A third try takes those
+  steps too.
+- A run with `--factor-only` never begins a test, and no other run ends on a survivor's line.
 - With the FFT, each step that's counted was taken and passed its check, starting from the remainder
   that the last one ended on. The residue that's kept is below 2^p - 1, and agrees with the last
   check. That it's the true value is not proved, even of its remainder: see the next section.
@@ -84,24 +124,41 @@ given: that the Lucas-Lehmer test ends at 0 just for a prime, and that factors h
   a line are only tested, as is what a run has printed if it stops early.
 
 **Checkpoints**
-- The bytes that are saved read back with every exponent at the stage that it had reached. A prime
-  verdict is read from them only with its seal, which no composite and no other exponent's prime
-  has. Keeping those bytes on disk is only tested.
-- A checkpoint is removed only after its run has printed every line.
+- For a run that has had neither `--results` nor `--factor-only`, the bytes that are saved read back
+  with every exponent at the stage that it had reached. Keeping those bytes on disk is only tested.
+- A prime verdict is read from a checkpoint only with its seal, which no composite and no other
+  exponent's prime has.
+- A checkpoint is removed only after its run has printed every line, and has then written to any
+  results file and synced it, with no failure. That what it writes is all the missing work is only
+  tested.
+
+**Records**
+- A line is taken for a record only if it's just what would be written for that finding, CRC and
+  all. That its exponent is prime is only tested.
+- As each record is taken in, the smallest factor and the deepest search are kept, and a test only
+  while all are the same. Swapping two records changes nothing. Splitting the file into lines is
+  only tested.
+- An exponent that's begun with a recorded factor or prime gets that line with no work, and one with
+  a recorded composite isn't tested. Any verdict that it begins with is the one that its records
+  agree on, or else the stopped run's own. Its search skips the candidates below the recorded depth,
+  and no others but those that the stopped run noted as tried.
+- The program changes the results file only by the library's call that appends.
 
 ## What's checked as it runs
 - Each square and its reduction, modulo 2^61 - 1. Random damage passes one time in 2^61. The same
   check covers turning a residue into the FFT's digits and back. The code that carries the FFT's
   digits also sums them for this check, so the check relies on those sums, which are only tested.
 - A test's count of steps, after each slice and before each save. It's kept both up and down.
-- Each finding, just before it's printed: its exponent, and its factor or its verdict's seal.
+- Each finding, just before it's printed or recorded: its exponent, and its factor or its seal.
 - Each checkpoint, both before it's written and when it's read: its CRC-32, its factors, the
   remainders of its unfinished residues and the seals of its verdicts. A seal is made as a test
   ends, and shows later damage, but not forgery.
+- With `--results` or `--factor-only`, each save reads its bytes back and compares them with the
+  run's own work.
 
 Nothing notices a factor that's missed, by the floats or through damage in memory to the search. The
-number then gets a larger factor or the whole test. Nor is damage noticed in the moment between a
-line's check and its printing.
+number then gets a larger factor, the whole test or a wrong `no factor` line, which is recorded too.
+Nor is damage noticed in the moment between a line's check and its printing.
 
 ## What's only tested
 - The FFT's steps are compared with exact arithmetic, and so are the two remainders that it reports
@@ -112,10 +169,14 @@ line's check and its printing.
 - Whole runs are compared with a slow model, with Python and with the known Mersenne primes.
 - A resumed run prints what an uninterrupted one does, after signals, kills, power cuts, disk
   failures and damaged checkpoints, and beside a second run. Earlier versions' checkpoints resume.
+- With records, lines are compared with a slow model, also after stopped runs that had other records
+  or none. No record's verdict or depth reaches a run that's resumed without it.
+- Each result is recorded once, and by the next save, through kills, power cuts, failed writes,
+  lines that were cut short and runs that share the file.
 - A signal stops a run at the end of the slice in hand.
 - A run recovers from a wrong square, and from a residue or a count of steps that's damaged in
   memory. On M136279841, it recovers by its third try from digits that floats can't square.
-- A finding that's damaged in memory isn't printed.
+- A finding that's damaged in memory isn't printed or recorded.
 
 Two scripts are too slow for the gate. slow/large_exponents.sh confirms known primes up to M756839,
 and takes a few minutes. slow/longest_numbers.sh takes about 15. It measures the error of every size
