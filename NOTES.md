@@ -63,7 +63,7 @@
   same line. So a test that's run because others disagree is added only if it's a new answer.
 - `--factor-bits 0` searches nothing, so `no factor below 2^0` may be printed, but isn't recorded.
 - Records are written at each save and at the end. A run then also reads what others have added, and
-  uses it for the exponents that it hasn't begun. It waits for as long as another has the file locked.
+  uses it for the exponents that it hasn't begun. It waits as long as another has the file locked.
 - A write that fails takes back the bytes that it added. After that, or if the file is edited during
   a run, it's read from its start, so damage is reported again. Any of the run's own work that's no
   longer there is added again.

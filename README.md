@@ -21,7 +21,7 @@ A residue is the low 64 bits of the test's last value, in hexadecimal.
 | Option | Meaning |
 |-|-|
 | `--factor-bits N` | Try factors below 2^N, where N is 0 to 64. By default N grows with the exponent |
-| `--factor-only` | Search for factors, and test nothing. A survivor's line is `M67 no factor below 2^16` |
+| `--factor-only` | Test nothing, and print survivors as in `M67 no factor below 2^16` |
 | `--results FILE` | Keep finished work in this file, and use what's already there |
 | `--checkpoints DIR` | The folder for saved progress, which is `checkpoints` by default |
 | `--save-every TIME` | How often to save, such as `30s`. The default is `1m` |
@@ -41,7 +41,7 @@ With a results file, you can factor a range, deepen that, and then test the surv
     $ ./mersenne 59 67 --factor-only --factor-bits 28 --results results.txt
     $ ./mersenne 59 67 --results results.txt
 
-The file is created if it's missing. A record is a line as it's printed, and then that line's CRC-32:
+The file is created if it's missing. A record is a line as it's printed, and then its CRC-32:
 
     M29 composite factor 233 38C6E7B3
     M67 no factor below 2^16 9EF599C4
@@ -136,13 +136,13 @@ given: that the Lucas-Lehmer test ends at 0 just for a prime, and that factors h
 - A line is taken for a record only if it's just what would be written for that finding, CRC and
   all. That its exponent is prime is only tested.
 - As each record is taken in, the smallest factor and the deepest search are kept, and a test only
-  while all are the same. Swapping two records changes nothing. Splitting the file into lines is
-  only tested.
+  while all are the same. Swapping two records changes nothing. Splitting the file into lines, and
+  looking up an exponent's records, are only tested.
 - An exponent that's begun with a recorded factor or prime gets that line with no work, and one with
   a recorded composite isn't tested. Any verdict that it begins with is the one that its records
   agree on, or else the stopped run's own. Its search skips the candidates below the recorded depth,
   and no others but those that the stopped run noted as tried.
-- The program changes the results file only by the library's call that appends.
+- Apart from its checkpoints, the program writes to a file only by the library's call that appends.
 
 ## What's checked as it runs
 - Each square and its reduction, modulo 2^61 - 1. Random damage passes one time in 2^61. The same

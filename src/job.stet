@@ -306,7 +306,9 @@ fn Job.work_on_stage(edit self, work: Work, cores: Size) {
   claim @fallback == old @fallback
   claim if old @stage is not :done(_) and @stage is :done(:tested(outcome)) {
     @fallback == :tested(outcome)
-      or (last State.verdict returned given and given == outcome.verdict)
+      or (not (old self).never_tests()
+        and last State.verdict returned given
+        and given == outcome.verdict)
   }
 
   is_exact = @squares_exactly()

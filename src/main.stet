@@ -88,6 +88,7 @@ fn until_signal(work: fn() -> u8) -> u8 {
 fn run_plan(plan: Plan, settings: Settings) -> u8 {
   // It exits with 0 only if the search for this plan was run to its end.
   claim before run.to_end(search, _, _) { search.plan == plan and not run.to_end called }
+  claim before run.to_end(_, results, _) { (results.path is none) == (settings.results is none) }
   claim if result == 0 { run.to_end returned _ }
 
   // A fresh run of short numbers starts with nothing false, and `to_end` keeps it so.

@@ -22,6 +22,8 @@ pub fn Results.unkept() -> Results { Results { path: none } }
 
 // Creates the file if it's missing, and fails unless it can be both read and written.
 pub fn Results.open(path: Path?) -> Results {
+  claim if succeeds { (result.path is none) == (path is none) }
+
   var results = Results { path }
   log = io.open_appender(path else return results)
   results.catch_up(log)
@@ -31,6 +33,7 @@ pub fn Results.open(path: Path?) -> Results {
 
 // Puts the search's finished work safely on disk, and reads what other runs have added.
 pub fn Results.keep(edit self, search: Search) {
+  claim (@path is none) == (old @path is none)
   claim if succeeds and old @path is not none { io.Appender.sync returned _ }
   claim before io.Appender.add(_, _) { not io.Appender.sync called }
   claim if succeeds { io.Appender.add never failed }

@@ -54,7 +54,11 @@ pub fn to_end(edit search: Search, edit results: Results, settings: Settings) {
   claim before saves.remove(_, plan) { plan == old search.plan and work_until_done returned _ }
 
   // Nor is it thrown away until the results file has what the search has finished.
-  claim before saves.remove(_, _) { last Results.keep(_, kept) returned _ and kept.is_done() }
+  claim before saves.remove(_, _) {
+    last Results.keep(file, kept) returned _
+      and kept.is_done()
+      and (file.path is none) == (old results.path is none)
+  }
 
   work_until_done(edit search, edit results, settings) catch stop {
     save(edit search, edit results, settings.folder)
@@ -73,6 +77,7 @@ pub fn to_end(edit search: Search, edit results: Results, settings: Settings) {
 
 fn work_until_done(edit search: Search, edit results: Results, settings: Settings) {
   claim search.plan == old search.plan
+  claim (results.path is none) == (old results.path is none)
   claim if (old search).is_exact() { search.is_exact() }
   claim if succeeds {
     search.is_done() and io.printed() == lines_of(search.findings)
@@ -82,6 +87,8 @@ fn work_until_done(edit search: Search, edit results: Results, settings: Setting
   loop {
     invariant printed <= search.findings.size
       and io.printed() == lines_of(search.findings[..printed])
+    invariant search.plan == old search.plan
+    invariant (results.path is none) == (old results.path is none)
 
     print_findings(search, printed)
     proof finding.lines_split(search.findings, printed)
@@ -105,6 +112,8 @@ fn work_until_done(edit search: Search, edit results: Results, settings: Setting
 
 // A failure is only reported, since stopping would throw away the work that wasn't saved.
 fn save(edit search: Search, edit results: Results, folder: Path) {
+  claim (results.path is none) == (old results.path is none)
+
   // Saving takes several copies of each residue, for which this makes room.
   search.drop_squarers()
   _ = keep_results(search, edit results)
