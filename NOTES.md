@@ -1,6 +1,10 @@
 # Notes
 
 ## Open questions
+- **May a run replace the results file with a copy, to be sure that it's on disk?** Records whose
+  sync failed are cut off and written again. But if the run ends before it can cut them, or another
+  adds to the file first, they look like any others, and a later power cut can lose them and the
+  next few. Only copying the file would prevent that, and a run only appends.
 - **May a record hold a factor of more than 64 bits?** The program never finds or prints one for a
   prime exponent, so such a line counts as damaged, even if the factor is true.
 - **Should a stopped run's work outrank a record that it contradicts?** A resumed run has to print

@@ -62,7 +62,7 @@ number. A test or a depth is taken on its CRC, which shows damage but not forger
 
 Work is on disk by the next save, even if its line is still waiting. A write that fails is reported,
 and tried again at the next save. If it still fails at the end, the run keeps its checkpoint, so
-running it again records the work.
+running it again records the work. One loss can't be seen: see the first question in NOTES.md.
 
 ## Speed
 Squares are computed by a vectorized floating-point FFT, and reduced by a shift and an addition.
@@ -142,7 +142,8 @@ given: that the Lucas-Lehmer test ends at 0 just for a prime, and that factors h
   a recorded composite isn't tested. Any verdict that it begins with is the one that its records
   agree on, or else the stopped run's own. Its search skips the candidates below the recorded depth,
   and no others but those that the stopped run noted as tried.
-- Apart from its checkpoints, the program writes to a file only by the library's call that appends.
+- Apart from its checkpoints, the program writes to a file only by the library's call that appends,
+  and by taking back a write whose sync failed. That it takes back no more is only tested.
 
 ## What's checked as it runs
 - Each square and its reduction, modulo 2^61 - 1. Random damage passes one time in 2^61. The same

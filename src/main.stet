@@ -42,7 +42,7 @@ claim never uses Stdout except [run.to_end, cli.read, cli.report]
 claim never uses io.remove except [saves.remove]
 claim never uses saves.remove except [run.to_end]
 
-// The results file is only ever added to.
+// The results file is only ever added to, except to take back a write that failed.
 claim never uses files except [
   saves.load,
   saves.save,
@@ -51,6 +51,7 @@ claim never uses files except [
   io.File.read_exact,
   io.Appender.add,
   io.Appender.sync,
+  results.Results.take_back_unsynced,
   io.Appender.into_bookmark,
 ]
 

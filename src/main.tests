@@ -411,20 +411,57 @@ test "what another run records is used for the exponents that haven't begun" wit
   })
 }
 
-test "no kill, power cut or disk failure loses a record, or has one written twice" with scenarios {
+// Finishes a run that didn't end well. One that did needs no other to make its work safe.
+fn finish_after(first: CommandResult) {
+  expect model.output(100, 101, 8).starts_with(first.stdout)
+  if first.exit_code == 0 { return }
+  second = run_command("")
+  expect second.exit_code == 0 and second.stdout == model.output(100, 101, 8)
+}
+
+fn expect_each_record_once() {
+  lines = (read_file_bytes("results.txt") else []).split('\n').list()
+  expect lines.filter_map(line => record.parse(line)?.line()) == ["{searched}\n", "{composite}\n"]
+}
+
+// The next three tests don't try a power cut after a failed sync whose run ended before it could
+// cut the bytes off. The next run can't tell those from good records (see NOTES.md).
+test "no kill or power cut loses a record, or has one written twice" with scenarios {
   with_results(short_plan, () => {
-    first = simulate(() => run_command(""))
-    expect model.output(100, 101, 8).starts_with(first.stdout)
-
-    // A run that ended well needs no other to make its work safe.
-    if first.exit_code != 0 {
-      second = run_command("")
-      expect second.exit_code == 0 and second.stdout == model.output(100, 101, 8)
-    }
-
+    finish_after(simulate(except: [:error], () => run_command("")))
     power_loss()
-    lines = (read_file_bytes("results.txt") else []).split('\n').list()
-    expect lines.filter_map(line => record.parse(line)?.line()) == ["{searched}\n", "{composite}\n"]
+    expect_each_record_once()
+  })
+}
+
+test "no kill or disk failure loses a record, or has one written twice" with scenarios {
+  with_results(short_plan, () => {
+    finish_after(simulate(except: [:power_loss], () => run_command("")))
+    expect_each_record_once()
+  })
+}
+
+test "no failed sync loses a record to a later power cut" with scenarios {
+  with_results(short_plan, () => {
+    syncs = 22  // in a whole run
+    fault = "error(Disk.sync_yielding, {each(1..=syncs)}, failed(other))"
+    finish_after(simulate(replay: fault, () => run_command("")))
+    power_loss()
+    expect_each_record_once()
+  })
+}
+
+test "records whose sync failed are written again, even if they couldn't be cut off"
+    with scenarios {
+  with_results(short_plan, () => {
+    first = simulate(
+      replay: "error(Disk.sync_yielding, 1, failed(other)), error(Disk.truncate_and_reopen, 1, failed(other))",
+      () => run_command(""),
+    )
+
+    expect first.exit_code == 0 and first.stderr.contains("couldn't record")
+    power_loss()
+    expect recorded() == records_of([searched, composite])
   })
 }
 

@@ -7,6 +7,8 @@ import ./search { Search }
 
 pub type WriteError = damaged_in_memory | disk(io.Error)
 
+data Write { at: Size, text: Text }
+
 pub type Results {
   pub readonly path: Path?,  // none for a run that keeps no results
   pub readonly records: Records = Records.new(),
@@ -16,6 +18,7 @@ pub type Results {
   // What this run has written. It's kept from the records, so that a resumed run's lines don't
   // depend on when it first saves.
   added: Set<Finding> = Set(),
+  unsynced: Write? = none,  // the last write, if its sync failed
 }
 
 pub fn Results.unkept() -> Results { Results { path: none } }
@@ -46,6 +49,7 @@ pub fn Results.keep(edit self, search: Search) {
 // Returns false if a finding had to be left out, since it was damaged in memory.
 fn Results.take_turn(edit self, path: Path, search: Search) -> Bool {
   var log = io.open_appender(path, @bookmark.take())
+  @take_back_unsynced(edit log)
   @catch_up(log)
   missing = @missing_from(search)
   intact = missing.filter(finding => finding.is_intact_for(finding.exponent()))
@@ -53,17 +57,31 @@ fn Results.take_turn(edit self, path: Path, search: Search) -> Bool {
     // A line that a crash cut short has to be ended first.
     var text = if log.size > @whole_size { "\n" } else { "" }
     for finding in intact { text.add("{record.of(finding)}\n") }
+    at = log.size
     log.add(text)
+    @unsynced = Write { at, text }
     @whole_lines += text.count("\n")
     @whole_size = log.size
   }
 
   // Even with nothing added, this run may rely on records that a killed one never synced.
   log.sync()
+  @unsynced = none
   for finding in intact { @report_difference(finding, log.file.name) }
   @added.extend(intact)
   @bookmark = log.into_bookmark()
   intact.size == missing.size
+}
+
+// A failed sync cuts its write off again, unless that fails too. Those bytes would then read back
+// as good records, though no later sync would save them.
+fn Results.take_back_unsynced(edit self, edit log: io.Appender) {
+  write = @unsynced else return
+  is_at_end = log.size == write.at + write.text.size
+    and log.file.read_exact(write.at, write.text.size) is some(end)
+    and end == write.text.bytes
+  if is_at_end { log.cut_to(write.at) }
+  @unsynced = none
 }
 
 fn Results.missing_from(self, search: Search) -> List<Finding> {
