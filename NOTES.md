@@ -1,17 +1,7 @@
 # Notes
 
 ## Open questions
-- **May a run replace the results file with a copy, to be sure that it's on disk?** Records whose
-  sync failed are cut off and written again. But if the run ends before it can cut them, or another
-  adds to the file first, they look like any others, and a later power cut can lose them and the
-  next few. Only copying the file would prevent that, and a run only appends.
-- **May a record hold a factor of more than 64 bits?** The program never finds or prints one for a
-  prime exponent, so such a line counts as damaged, even if the factor is true.
-- **Should a stopped run's work outrank a record that it contradicts?** A resumed run has to print
-  what an uninterrupted one would, so it prints the record's line. It also records its own work, and
-  the next run then reports the factor, or that the tests disagree.
-- **Should a run drop an exponent in hand when another run records its answer?** It goes on. To drop
-  it, stop the run and resume it.
+None.
 
 ## Rules that must always hold
 1. A reported factor divides its number exactly, and is neither 1 nor the number itself.
@@ -23,10 +13,10 @@
    results file, whatever options the stopped run had.
 5. Work that fails its check is never kept. The run goes back to its last good state.
 6. A crash or a damaged checkpoint may cost time, but never changes an answer.
-7. Work that's in the results file is never lost or done again. Damage to the file may cost time,
-   but never gives a false line.
+7. Work that's in the results file is never lost or done again, and that includes a pasted factor.
+   Damage to the file may cost time, but never gives a false line.
 8. Finished work is in the results file, on disk, by the next save and before the checkpoint is
-   removed.
+   removed. README.md describes the one exception, which follows a failed sync.
 
 ## Other rules
 - Exponents go from 2 to 4,294,967,295, and a range includes both of its ends.
@@ -63,11 +53,18 @@
   without waiting for its save.
 - A record has to be spelled just as it's printed, with no leading space, extra zero or small hex
   digit. Damage and disagreement are reported for the whole file, and not only for the range.
+- A recorded factor needn't be prime, or the smallest. Its line may have no CRC, so one that a crash
+  cut short just after the factor is good too, and isn't written again.
+- If a stopped run's work contradicts a record, the resumed run prints the record's line, and
+  records its own work too. The next run then reports the factor, or that the tests disagree.
 - The file already shows a search if it has one that's as deep, and a factor or a test if it has the
-  same line. So a test that's run because others disagree is added only if it's a new answer.
+  same line, a factor's with or without its CRC. So a test that's run because others disagree is
+  added only if it's a new answer.
 - `--factor-bits 0` searches nothing, so `no factor below 2^0` may be printed, but isn't recorded.
 - Records are written at each save and at the end. A run then also reads what others have added, and
   uses it for the exponents that it hasn't begun. It waits as long as another has the file locked.
+- A run goes on with an exponent in hand, even if its answer is pasted or recorded meanwhile. To
+  drop it, stop the run and resume it.
 - A write that fails takes back the bytes that it added. After that, or if the file is edited during
   a run, it's read from its start, so damage is reported again. Any of the run's own work that's no
   longer there is added again.

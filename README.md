@@ -62,7 +62,13 @@ number. A test or a depth is taken on its CRC, which shows damage but not forger
 
 Work is on disk by the next save, even if its line is still waiting. A write that fails is reported,
 and tried again at the next save. If it still fails at the end, the run keeps its checkpoint, so
-running it again records the work. One loss can't be seen: see the first question in NOTES.md.
+running it again records the work.
+
+One loss can't be seen. If the disk fails to sync some records, the run cuts them off and writes
+them again. But if it ends before it can cut them off, or another run adds to the file first, they
+stay and look like any others, though they may never reach the disk. A later power cut can then lose
+them, and the next few records too. That work has to be done again, but no line is false. Only
+replacing the file with a copy would prevent this, and a run only appends.
 
 ## Speed
 Squares are computed by a vectorized floating-point FFT, and reduced by a shift and an addition.

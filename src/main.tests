@@ -425,7 +425,7 @@ fn expect_each_record_once() {
 }
 
 // The next three tests don't try a power cut after a failed sync whose run ended before it could
-// cut the bytes off. The next run can't tell those from good records (see NOTES.md).
+// cut the bytes off. The next run can't tell those from good records (see README.md).
 test "no kill or power cut loses a record, or has one written twice" with scenarios {
   with_results(short_plan, () => {
     finish_after(simulate(except: [:error], () => run_command("")))
