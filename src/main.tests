@@ -337,6 +337,22 @@ test "a record outranks a stopped run's finding, which is recorded too" with sce
   })
 }
 
+test "a factor that's pasted in after a run found it gets no copy with a CRC" with scenarios {
+  var search = Search.new(Plan { first: 11, last: 11 })
+  while not search.is_done() { search.advance(5000, 1) }
+  with_tool(() => {
+    pasted = "M11 composite factor 23{each("", "\n")}"
+    write_file("results.txt", pasted)
+    write_file("checkpoints/M11-11.save", checkpoint.encode(search))
+    expect run_command("11 {keeping}") == CommandResult {
+      stdout: "M11 composite factor 23\n",
+      stderr: "mersenne: resuming after M11\n",
+    }
+
+    expect recorded() == pasted
+  })
+}
+
 test "no record reaches a run that's resumed without it" with scenarios {
   with_results(Plan { first: 83, last: 101, factor_bits: 8 }, () => {
     write_file("results.txt", records_of([

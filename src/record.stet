@@ -1,4 +1,5 @@
 // A line of the results file: a finding as it's printed, a space, and that line's CRC-32.
+// A factor is checked to divide, so a line that's pasted in for one needs no CRC.
 import codec
 import crc
 import ./factor
@@ -17,11 +18,15 @@ pub fn of(finding: Finding) -> Text {
 
 // Returns none unless this is a good record.
 pub fn parse(line: [u8]) -> Finding? {
-  claim if result is some(finding) { line == of(finding).bytes }
+  claim if result is some(finding) {
+    line == of(finding).bytes
+      or (finding is :factored(_) and line == finding.line().trim_end().bytes)
+  }
 
   // Writing the finding out again checks the CRC, and every word that was skipped here.
   finding = try guess_finding(try line.utf8())
-  if line == of(finding).bytes { finding } else { none }
+  if line == of(finding).bytes { return finding }
+  if finding is :factored(_) and line == finding.line().trim_end().bytes { finding } else { none }
 }
 
 fn guess_finding(line: Str) -> Finding? {

@@ -28,43 +28,60 @@ test "a factor of 64 bits is read" {
   expect parse(with_crc("M113 composite factor 9734174361238150513")) is not none
 }
 
-test "a line that's false or misspelled is refused, even under the right CRC" {
+test "only a factor's line may leave out its CRC" {
+  expect parse("M67 composite factor 193707721")?.line() == "M67 composite factor 193707721\n"
+  expect parse("M29 composite factor 233") == parse("M29 composite factor 233 38C6E7B3")
   expect parse(
-    with_crc(
-      each(
-        "",
-        "M12 composite factor 3",
-        "M4489 composite factor 2^67-1",
-        "M15 no factor below 2^0",
-        "M1 prime residue 0000000000000000",
-        "M4294967311 no factor below 2^16",
-        "M11 composite factor 25",
-        "M11 composite factor 0",
-        "M11 composite factor 1",
-        "M11 composite factor 2047",
-        "M11 composite factor 023",
-        "M11 composite factor +23",
-        "M11 composite factor 23 89",
-        "M11 composite factor 18446744073709551639",
-        "M011 composite factor 23",
-        "11 composite factor 23",
-        " M11 composite factor 23",
-        "M11  composite factor 23",
-        "M11 prime residue 00000000000006C8",
-        "M13 prime residue 0",
-        "M11 composite residue 00000000000006c8",
-        "M11 composite residue 6C8",
-        "M11 composite residue 00000000000006C800",
-        "M67 no factor below 2^65",
-        "M67 no factor below 2^-1",
-        "M67 no factor above 2^16",
-        "M67 no factor below 3^16",
-      )
+    each(
+      "M29 composite factor 233 00000000",
+      "M29 composite factor 233 38c6e7b3",
+      "M29 composite factor 233  38C6E7B3",
+      "M29 composite factor 233 # found in 1732",
+      "M67 no factor below 2^16",
+      "M13 prime residue 0000000000000000",
+      "M11 composite residue 00000000000006C8",
     )
   ) is none
 }
 
-test "a record with a wrong bit or a missing end is refused" {
+test "a line that's false or misspelled is refused, with the right CRC or none" {
+  line = each(
+    "",
+    "M12 composite factor 3",
+    "M4489 composite factor 2^67-1",
+    "M15 no factor below 2^0",
+    "M1 prime residue 0000000000000000",
+    "M4294967311 no factor below 2^16",
+    "M11 composite factor 25",
+    "M11 composite factor 0",
+    "M11 composite factor 1",
+    "M11 composite factor 2047",
+    "M11 composite factor 023",
+    "M11 composite factor +23",
+    "M11 composite factor 23 89",
+    "M11 composite factor 18446744073709551639",
+    "M011 composite factor 23",
+    "11 composite factor 23",
+    " M11 composite factor 23",
+    "M11  composite factor 23",
+    "M11 composite factor\t23",
+    "M11 Composite factor 23",
+    "M29 composite factor 1,103",
+    "M11 prime residue 00000000000006C8",
+    "M13 prime residue 0",
+    "M11 composite residue 00000000000006c8",
+    "M11 composite residue 6C8",
+    "M11 composite residue 00000000000006C800",
+    "M67 no factor below 2^65",
+    "M67 no factor below 2^-1",
+    "M67 no factor above 2^16",
+    "M67 no factor below 3^16",
+  )
+
+  expect parse(with_crc(line)) is none and parse(line) is none
+}
+
+test "a record with a wrong bit or a missing end is refused, unless a factor lost just its CRC" {
   var line = with_crc(
     each(
       "M11 composite factor 23",
@@ -74,7 +91,11 @@ test "a record with a wrong bit or a missing end is refused" {
     )
   ).into_bytes()
 
-  for size in 0..line.size { expect parse(line[..size]) is none }
+  for size in 0..line.size {
+    is_whole_factor = line[..size] == "M11 composite factor 23".bytes
+    expect parse(line[..size]) == if is_whole_factor { parse(line) } else { none }
+  }
+
   for bit in 0..8 * line.size {
     line[bit / 8] ^= u8(1) << (bit % 8)
     expect parse(line) is none

@@ -95,6 +95,37 @@ test "damaged lines are reported by their numbers, and aren't used" with scenari
   })
 }
 
+test "a pasted factor serves any depth, and is left as it was written" with scenarios {
+  with_tool(() => {
+    write_file("results.txt", "M67 composite factor 193707721")
+    for arguments in ["67 71", "67 71 --factor-only --factor-bits 0", "67 71 --factor-bits 16"] {
+      expect run(arguments) == CommandResult {
+        stdout: text_of([
+          "M67 composite factor 193707721",
+          "M68 composite factor 3",
+          "M69 composite factor 7",
+          "M70 composite factor 3",
+          "M71 composite residue BB737B29D59E0C94",
+        ]),
+      }
+    }
+
+    expect recorded()
+      == "M67 composite factor 193707721\n"
+        + records_of(["M71 no factor below 2^16", "M71 composite residue BB737B29D59E0C94"])
+  })
+}
+
+test "a test or a depth that has no CRC is damaged" with scenarios {
+  with_tool(() => {
+    write_file("results.txt", "M67 prime residue 0000000000000000\nM67 no factor below 2^40\n")
+    expect run("67 --factor-only") == CommandResult {
+      stdout: "M67 no factor below 2^16\n",
+      stderr: is_damaged(1) + is_damaged(2),
+    }
+  })
+}
+
 test "only blank lines, comments and trailing white space are ignored" with scenarios {
   with_tool(() => {
     (larger, smaller) =
@@ -209,7 +240,7 @@ test "a disputed test is run each time, but recorded once" with scenarios {
 
 test "two runs that share a file lose no record, and add none twice" with scenarios {
   with_tool(() => {
-    write_file("results.txt", each("", "M11 composite factor 2"))
+    write_file("results.txt", each("", "M11 composite factor 2", "M11 composite factor 89"))
     check_concurrent("11 13 --results results.txt", "13 17 --results results.txt")
   })
 }
