@@ -4,6 +4,7 @@ part proofs/checkpoint
 
 import bytes { Bytes }
 import crc
+import u128 { U128 }
 import ./factor
 import ./finding { Finding }
 import ./job { Job, Stage, testing_from }
@@ -93,8 +94,9 @@ fn finding_entry(finding: Finding) -> Entry {
   claim is_entry_of(result, :done(finding))
 
   match finding {
+    // A plain run has no records, so its factors fit in 64 bits.
     :factored(found) => if found.divisor is :number(number) {
-      :factor(number)
+      :factor(number.low)
     } else {
       :composite_exponent
     }
@@ -107,7 +109,7 @@ fn work_entry(exponent: Exponent, own: OwnWork) -> WorkEntry {
   WorkEntry {
     exponent,
     tried: own.tried,
-    factor: own.factor?.number(),
+    factor: own.factor?.short_number(),
     test: match own.test {
       :not_begun => none
       :unfinished(state) => :testing(state.steps, state.residue, state.remainder)
@@ -138,7 +140,7 @@ fn restore_work(entry: WorkEntry, plan: Plan) -> OwnWork? {
   if entry.tried.end > trial.span(exponent, plan.factor_bits_for(exponent)).end { return none }
 
   var own = OwnWork { tried: entry.tried }
-  if entry.factor is some(number) { own.factor = try factor.confirm(exponent, number) }
+  if entry.factor is some(low) { own.factor = try factor.confirm(exponent, U128 { low }) }
   if entry.test is some(test) {
     own.test = match try restore(test, exponent, plan) {
       :testing(state, _) => :unfinished(state)
@@ -191,7 +193,7 @@ fn restore(entry: Entry, exponent: Exponent, plan: Plan) -> Stage? {
       if state.is_intact() { testing_from(state) } else { none }
     }
     :composite_exponent => :done(:factored(try factor.of_composite_exponent(exponent)))
-    :factor(number) => :done(:factored(try factor.confirm(exponent, number)))
+    :factor(low) => :done(:factored(try factor.confirm(exponent, U128 { low })))
     :tested(verdict, seal) => :done(:tested(try Outcome.from_parts(exponent, verdict, seal)))
     :composite(residue) => :done(:tested(Outcome.of_unsealed_composite(exponent, residue)))
     :prime => testing_from(State.start(exponent))

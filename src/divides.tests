@@ -1,4 +1,5 @@
 import random
+import u128 { U128 }
 import ./factor
 
 fn plain_power(exponent: Exponent, modulus: u64) -> u64 {
@@ -66,7 +67,7 @@ test "a factor that needs all 64 bits is found" {
 test "agrees with the proved check" (exponent: Exponent, number: u64) {
   odd = number | 3
   multiple = max(exponent, 65)
-  expect divides(multiple, odd) == (factor.confirm(multiple, odd) is not none)
+  expect divides(multiple, odd) == (factor.confirm(multiple, U128 { low: odd }) is not none)
 }
 
 test "the first divisor is found at any place, on either side of the narrow limit" {

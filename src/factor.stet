@@ -1,9 +1,11 @@
 // Factors that are known to be right. Only this module can make a Factor, so the code that searches
 // for one doesn't have to be trusted.
+import big { Nat }
+import u128 { U128 }
 import ./mersenne { Exponent, mersenne, smallest_divisor }
 
 pub type Divisor =
-  | number(u64)
+  | number(U128)        // Only a record gives one of more than 64 bits.
   | mersenne(Exponent)  // 2^d - 1, which may be too long to write out
 
 pub type Factor { pub readonly exponent: Exponent, pub readonly divisor: Divisor }
@@ -19,21 +21,20 @@ spec fn is_proper_factor(divisor: Int, number: Int) -> Bool {
 
 spec fn value(divisor: Divisor) -> Int {
   match divisor {
-    :number(number) => number
+    :number(number) => number.value()
     :mersenne(exponent) => mersenne(exponent)
   }
 }
 
 // Returns none unless the candidate divides 2^exponent - 1, and is neither 1 nor that number.
-pub fn confirm(exponent: Exponent, candidate: u64) -> Factor? {
-  claim (result is not none) == is_proper_factor(candidate, mersenne(exponent))
+pub fn confirm(exponent: Exponent, candidate: U128) -> Factor? {
+  claim (result is not none) == is_proper_factor(candidate.value(), mersenne(exponent))
   claim if result is some(factor) {
     factor.exponent == exponent and factor.divisor == :number(candidate)
   }
 
-  if candidate < 2 or not is_below_mersenne(candidate, exponent) { return none }
-  remainder = power_of_two(exponent, candidate)
-  if remainder != 1 { return none }
+  if candidate < U128 { low: 2 } or not is_below_mersenne(candidate, exponent) { return none }
+  if not divides_mersenne(candidate, exponent) { return none }
   Factor { exponent, divisor: :number(candidate) }
 }
 
@@ -65,23 +66,39 @@ pub fn Factor.is_intact(self) -> Bool {
 }
 
 // Returns none for a composite exponent's factor, which may be too long.
-pub fn Factor.number(self) -> u64? {
+pub fn Factor.number(self) -> U128? {
   if @divisor is :number(number) { number } else { none }
+}
+
+// Returns none for a factor of more than 64 bits too. No search finds one.
+pub fn Factor.short_number(self) -> u64? {
+  if @divisor is :number(number) and number.high == 0 { number.low } else { none }
 }
 
 pub fn Factor.text(self) -> Text {
   match @divisor {
+    :number(number) if number.high == 0 => "{number.low}"  // the same, but quicker
     :number(number) => "{number}"
     :mersenne(exponent) if exponent < 64 => "{(u64(1) << exponent) - 1}"
     :mersenne(exponent) => "2^{exponent}-1"
   }
 }
 
-fn is_below_mersenne(number: u64, exponent: Exponent) -> Bool {
-  claim result == (number < mersenne(exponent))
+fn is_below_mersenne(number: U128, exponent: Exponent) -> Bool {
+  claim result == (number.value() < mersenne(exponent))
 
   proof shift_is_power(exponent)
-  exponent > 64 or number < (i128(1) << exponent) - 1
+  exponent > 128 or number < u128.max_value.shr(128 - exponent)
+}
+
+fn divides_mersenne(number: U128, exponent: Exponent) -> Bool {
+  proved require number.value() >= 2
+  claim result == (mersenne(exponent) % number.value() == 0)
+
+  if number.high == 0 { return power_of_two(exponent, number.low) == 1 }
+  modulus = Nat.from_limbs([number.low, number.high])
+  power = big.pow_mod(Nat.from_u64(2), Nat.from_u64(u64(exponent)), modulus)
+  power?.to_u64() == 1
 }
 
 // Returns 2^exponent modulo the modulus, by plain division.

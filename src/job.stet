@@ -1,4 +1,5 @@
 // The work on one exponent, done a slice at a time.
+import u128 { U128 }
 import ./exact { square_exactly }
 import ./factor
 import ./finding { Finding }
@@ -58,7 +59,7 @@ pub spec fn Stage.covers(self, exponent: Exponent, ks: Span) -> Bool {
   match self {
     :factoring(rest) => every k in ks.next..rest.next { is_covered(exponent, k, none) }
     :testing(_, _) => every k in ks.next..ks.end { is_covered(exponent, k, none) }
-    :done(:factored(found)) => found.divisor is :number(number)
+    :done(:factored(found)) => found.short_number() is some(number)
       and every k in ks.next..ks.end { is_covered(exponent, k, number) }
     :done(_) => every k in ks.next..ks.end { is_covered(exponent, k, none) }
   }
@@ -351,7 +352,8 @@ fn try_factors(exponent: Exponent, ks: Span, work: Work) -> Stage? {
 
   stop = ks.next + min(max(work / candidate_work, 1), ks.end - ks.next)
   if trial.find_factor(exponent, Span { next: ks.next, end: stop }) is some(candidate) {
-    return :done(:factored(factor.confirm(exponent, candidate) else fail FailedCheck {}))
+    found = factor.confirm(exponent, U128 { low: candidate }) else fail FailedCheck {}
+    return :done(:factored(found))
   }
 
   if stop < ks.end { :factoring(Span { next: stop, end: ks.end }) } else { none }

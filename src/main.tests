@@ -3,6 +3,7 @@ import server/scenarios {
   CommandResult, check_concurrent, power_loss, read_file, read_file_bytes, remove_file, run_command,
   set_disk_fault, start_command, write_file,
 }
+import u128 { U128 }
 import ./checkpoint
 import ./factor
 import ./faults
@@ -99,16 +100,16 @@ test "a run that can't recover gives no verdict" with scenarios {
 }
 
 // Runs the plan for one exponent, which has only this finding left to print.
-fn run_with_finding(exponent: Exponent, finding: Finding) -> u8 {
-  plan = Plan { first: exponent, last: exponent, factor_only: finding is :survived(_) }
+fn run_with_finding(exponent: Exponent, finding: Finding, factor_only: Bool) -> u8 {
+  plan = Plan { first: exponent, last: exponent, factor_only }
   run_search(Search.with_jobs(plan, [Job.at(exponent, :done(finding))]), Settings {
     folder: "checkpoints",
     save_every: 1m,
   })
 }
 
-fn expect_refused(exponent: Exponent, damaged: Finding) {
-  scenarios.run(() => run_with_finding(exponent, damaged), autostart: false, () => {
+fn expect_refused(exponent: Exponent, damaged: Finding, factor_only: Bool = false) {
+  scenarios.run(() => run_with_finding(exponent, damaged, factor_only), autostart: false, () => {
     result = run_command("")
     expect result.stdout == "" and result.exit_code == 1
     expect result.stderr.ends_with(
@@ -118,14 +119,22 @@ fn expect_refused(exponent: Exponent, damaged: Finding) {
 }
 
 test "a factor that's damaged while it waits isn't printed" with scenarios {
-  found = factor.confirm(11, 23) else panic("23 divides 2047")
-  expect_refused(11, :factored(factor.with_divisor(found, :number(19))))
+  found = factor.confirm(11, U128 { low: 23 }) else panic("23 divides 2047")
+  expect_refused(11, :factored(factor.with_divisor(found, :number(U128 { low: 19 }))))
 }
 
 test "no factor with a wrong bit is printed" with scenarios {
-  found = each(factor.confirm(11, 23), factor.of_composite_exponent(35)) else panic("it's a factor")
-  for damaged in factor.with_wrong_bit(found, each(0..64)) {
+  found = each(factor.confirm(11, U128 { low: 23 }), factor.of_composite_exponent(35))
+    else panic("it's a factor")
+  for damaged in factor.with_wrong_bit(found, each(0..128)) {
     expect_refused(found.exponent, :factored(damaged))
+  }
+}
+
+test "no long factor with a wrong bit is printed" with scenarios {
+  found = factor.confirm(137, factor.decimal("32032215596496435569")) else panic("it's a factor")
+  for damaged in factor.with_wrong_bit(found, each(0..128)) {
+    expect_refused(137, :factored(damaged), factor_only: true)
   }
 }
 
@@ -138,7 +147,7 @@ test "no verdict with a wrong bit is printed" with scenarios {
 
 test "no survivor with a wrong bit is printed" with scenarios {
   for damaged in survivor.with_wrong_bit(Survivor.new(67, 16), each(0..32)) {
-    expect_refused(67, :survived(damaged))
+    expect_refused(67, :survived(damaged), factor_only: true)
   }
 }
 

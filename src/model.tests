@@ -1,4 +1,5 @@
-// A slow and plain version of the mathematics, which shares no code with the program.
+// A slow and plain version of the mathematics, which shares no code with the program but the
+// library's big numbers.
 import big { Nat }
 
 pub fn mersenne_number(exponent: Size) -> Nat {
@@ -62,7 +63,9 @@ pub fn factor_only_output(first: Size, last: Size, factor_bits: Size) -> Text {
 // The line for a prime exponent, if a results file has these good records' lines for it.
 pub fn line_given(exponent: Size, factor_bits: Size, factor_only: Bool, records: [Text]) -> Text {
   factors = records.filter(record => record.contains("composite factor"))
-  if factors.min_by(record => last_number(record, ' ')) is some(smallest) { return "{smallest}\n" }
+
+  // The lines differ only in their factors, and one with fewer digits is smaller.
+  if factors.min_by(record => (record.size, record[..])) is some(smallest) { return "{smallest}\n" }
 
   tests = Set.of(records.filter(record => record.contains("residue"))).keys()
   if tests is [only] and only.contains("prime") { return "{only}\n" }

@@ -56,5 +56,7 @@ pub fn OwnWork.factor_at_end(self) -> Factor? {
   if position(found) == @tried.end { found } else { none }
 }
 
-// Returns the factor's value of k, or none for a composite exponent's.
-pub fn position(found: Factor) -> Int? { Int(((try found.number()) - 1) / u64(2 * found.exponent)) }
+// Returns the factor's value of k, or none if it's a composite exponent's or has more than 64 bits.
+pub fn position(found: Factor) -> Int? {
+  Int(((try found.short_number()) - 1) / u64(2 * found.exponent))
+}

@@ -28,6 +28,16 @@ test "a factor of 64 bits is read" {
   expect parse(with_crc("M113 composite factor 9734174361238150513")) is not none
 }
 
+test "a factor below 2^128 reads back in full, with its CRC or without" {
+  line = each(
+    "M137 composite factor 32032215596496435569",
+    "M157 composite factor 214388671221792782576324712513502190671",
+    "M4293418523 composite factor 319062121300774581789324783965665833217",
+  )
+
+  expect parse(line)?.line() == "{line}\n" and parse(with_crc(line)) == parse(line)
+}
+
 test "only a factor's line may leave out its CRC" {
   expect parse("M67 composite factor 193707721")?.line() == "M67 composite factor 193707721\n"
   expect parse("M29 composite factor 233") == parse("M29 composite factor 233 38C6E7B3")
@@ -60,6 +70,11 @@ test "a line that's false or misspelled is refused, with the right CRC or none" 
     "M11 composite factor +23",
     "M11 composite factor 23 89",
     "M11 composite factor 18446744073709551639",
+    "M11 composite factor 340282366920938463463374607431768211479",        // 2^128 + 23
+    "M167 composite factor 79638304766856507377778616296087448490695649",  // true, but too large
+    "M127 composite factor 170141183460469231731687303715884105727",
+    "M137 composite factor 032032215596496435569",
+    "M256 composite factor 340282366920938463463374607431768211455",
     "M011 composite factor 23",
     "11 composite factor 23",
     " M11 composite factor 23",

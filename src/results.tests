@@ -116,6 +116,89 @@ test "a pasted factor serves any depth, and is left as it was written" with scen
   })
 }
 
+test "a pasted factor may have more than 64 bits" with scenarios {
+  with_tool(() => {
+    pasted = "# from a published list\nM2944999 composite factor 314584703073057080643101377\n"
+    write_file("results.txt", pasted)
+    expect run("2944998 2945000{each("", " --factor-only", " --factor-bits 64")}")
+      == CommandResult {
+        stdout: text_of([
+          "M2944998 composite factor 3",
+          "M2944999 composite factor 314584703073057080643101377",
+          "M2945000 composite factor 3",
+        ]),
+      }
+
+    expect recorded() == pasted
+  })
+}
+
+test "the smallest factor in value wins, whatever its length, its low bits or its CRC"
+    with scenarios {
+  lines: List<Text> = [
+    "M149 composite factor 8235109336690846723986161 238EF4AE",
+    "M149 composite factor 86656268566282183151 \r",
+    "M137 composite residue C20B8DA07AEDFF68 06EA7297",
+    "M137 composite factor 32032215596496435569 48E6567E",
+    "M137 composite factor 5439042183600204290159",
+    "M139 composite factor 123876132205208335762278423601",
+    "M139 composite factor 5625767248687 1469ACF6",
+  ]
+
+  with_tool(() => {
+    write_file("results.txt", text_of(if each(false, true) { lines.reversed() } else { lines }))
+    expect run("149") == CommandResult { stdout: "M149 composite factor 86656268566282183151\n" }
+    expect run("137 139 --factor-only") == CommandResult {
+      stdout: text_of([
+        "M137 composite factor 32032215596496435569",
+        "M138 composite factor 3",
+        "M139 composite factor 5625767248687",
+      ]),
+    }
+  })
+}
+
+test "a factor of 128 bits is used, and a larger one is damaged" with scenarios {
+  with_tool(() => {
+    write_file("results.txt", text_of([
+      "M157 composite factor 214388671221792782576324712513502190671",
+      "M167 composite factor 79638304766856507377778616296087448490695649",
+    ]))
+
+    expect run("157 167 --factor-only") == CommandResult {
+      stdout: text_of([
+        "M157 composite factor 214388671221792782576324712513502190671",
+        "M158 composite factor 3",
+        "M159 composite factor 7",
+        "M160 composite factor 3",
+        "M161 composite factor 127",
+        "M162 composite factor 3",
+        "M163 no factor below 2^16",
+        "M164 composite factor 3",
+        "M165 composite factor 7",
+        "M166 composite factor 3",
+        "M167 no factor below 2^16",
+      ]),
+      stderr: is_damaged(2),
+    }
+  })
+}
+
+test "a mistyped factor is reported by its line's number, and isn't used" with scenarios {
+  with_tool(() => {
+    write_file("results.txt", text_of([
+      "M137 composite factor 32032215596496435596",
+      "M137 composite factor 340282366920938463495406823028264647025",  // 2^128 too large
+      "M137 composite factor 32032215596496435569 00000000",
+    ]))
+
+    expect run("137") == CommandResult {
+      stdout: "M137 composite residue C20B8DA07AEDFF68\n",
+      stderr: [1, 2, 3].map(is_damaged).join(""),
+    }
+  })
+}
+
 test "a test or a depth that has no CRC is damaged" with scenarios {
   with_tool(() => {
     write_file("results.txt", "M67 prime residue 0000000000000000\nM67 no factor below 2^40\n")

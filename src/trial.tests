@@ -1,3 +1,4 @@
+import u128 { U128 }
 import ./factor
 import ./mersenne { smallest_divisor }
 
@@ -23,7 +24,9 @@ test "agrees with trying every odd number" {
     if smallest_divisor(exponent) != exponent { continue }
     var expected: u64? = none
     for odd in reverse 1..2048 {
-      if factor.confirm(exponent, u64(2 * odd + 1)) is not none { expected = u64(2 * odd + 1) }
+      if factor.confirm(exponent, U128 { low: u64(2 * odd + 1) }) is not none {
+        expected = u64(2 * odd + 1)
+      }
     }
 
     expect smallest_factor(exponent, 12) == expected

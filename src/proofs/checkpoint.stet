@@ -5,7 +5,7 @@ spec fn is_entry_of(entry: Entry, stage: Stage) -> Bool {
     :factoring(ks) => entry == :factoring(ks.next)
     :testing(good, _) => entry == :testing(good.steps, good.residue, good.remainder)
     :done(:factored(found)) => match found.divisor {
-      :number(number) => entry == :factor(number)
+      :number(number) => number.high == 0 and entry == :factor(number.low)
       :mersenne(_) => entry is :composite_exponent
     }
     :done(:tested(outcome)) => entry == :tested(outcome.verdict, outcome.seal)
