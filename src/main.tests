@@ -362,6 +362,17 @@ test "a factor that's pasted in after a run found it gets no copy with a CRC" wi
   })
 }
 
+test "a factor that's pasted in during a run is used, and is left as it was written"
+    with scenarios {
+  with_results(Plan { ..short_plan, last: 103 }, () => {
+    process = start_until("step 0 ")
+    pasted = "M103 composite factor 3976656429941438590393"
+    write_file("results.txt", recorded() + pasted)
+    expect process.wait_for_exit(1h) == 0 and process.stdout().ends_with("\n{pasted}\n")
+    expect recorded() == "{records_of([searched])}{pasted}\n{records_of([composite])}"
+  })
+}
+
 test "no record reaches a run that's resumed without it" with scenarios {
   with_results(Plan { first: 83, last: 101, factor_bits: 8 }, () => {
     write_file("results.txt", records_of([

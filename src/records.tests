@@ -96,6 +96,30 @@ test "whatever two runs have recorded, the second prints the model's lines" {
   expect finish(search, of(has)) == expected(plan, has)
 }
 
+test "pasted factors end a search that was stopped after any round, and aren't saved with it" {
+  pasted: List<Text> = [
+    "M137 composite factor 32032215596496435569",
+    "M139 composite factor 123876132205208335762278423601",
+  ]
+
+  answer = "{pasted[0]}\nM138 composite factor 3\n{pasted[1]}\n"
+  plan = Plan { first: 137, last: 139, factor_bits: 20, factor_only: each(false, true) }
+  var stopped = if each(false, true) { Search.new(plan) } else { Search.with_work(plan, Map()) }
+  unaided = finish(stopped, Records.new())
+  cores = each(1, 4)
+  while not stopped.is_done() {
+    stopped.advance(2000, cores)
+    var resumed = checkpoint.decode(checkpoint.encode(stopped), plan) else panic("it's undamaged")
+    resumed.replay(of(pasted))
+    resumed.advance(1, 1, of(pasted))
+    expect finding.lines(resumed.findings) == answer and resumed.own_work() == stopped.own_work()
+
+    var without = checkpoint.decode(checkpoint.encode(resumed), plan) else panic("it's undamaged")
+    without.replay()
+    expect finish(without, Records.new()) == unaided
+  }
+}
+
 fn stage_of_first(search: Search) -> Stage { search.jobs[0].stage }
 
 test "a test that's under way is kept while its search is done again" {

@@ -1,5 +1,5 @@
 #!/usr/bin/env python3
-"""Tries the built program on a large results file, a shared one, and one that can't grow."""
+"""Tries the built program on large results files, pasted factors, a shared file and a full one."""
 import os
 import pathlib
 import resource
@@ -40,6 +40,44 @@ def a_million_records_take_seconds():
     assert time.monotonic() - began < 30
 
 
+def a_hundred_thousand_pasted_factors_take_seconds():
+    # True factors of 128 bits are hard to come by, but each line is checked afresh.
+    factors = {
+        4293418523: 319062121300774581789324783965665833217,
+        4294668431: 174537057917899315954530774886905323593,
+    }
+    assert all(pow(2, p, factor) == 1 and factor >> 127 == 1 for p, factor in factors.items())
+    lines = [f"M{p} composite factor {factor}\n" for p, factor in factors.items()]
+    mistyped = [f"M4293418523 composite factor {2**128 - less}\n" for less in range(1000)]
+    pasted = "".join(mistyped + lines * 50_000)
+    path = pathlib.Path("pasted.txt")
+    path.write_text(pasted)
+    began = time.monotonic()
+    done = run("4293418523 --results pasted.txt", check=True, timeout=60)
+    assert time.monotonic() - began < 10
+    assert done.stdout == lines[0] and path.read_text() == pasted
+    assert done.stderr.splitlines() == [
+        f"mersenne: line {number} of pasted.txt is damaged, and won't be used"
+        for number in range(1, 1001)
+    ]
+
+
+def a_pasted_factor_ends_a_stopped_test():
+    arguments = "2944999 --factor-bits 0"
+    with subprocess.Popen(command(f"{arguments} --save-every 0s"), stderr=subprocess.PIPE) as first:
+        try:
+            assert b"saved at M2944999, step" in first.stderr.readline()
+        finally:
+            first.kill()
+
+    line = "M2944999 composite factor 314584703073057080643101377\n"
+    path = pathlib.Path("published.txt")
+    path.write_text(line)
+    resumed = run(f"{arguments} --results published.txt", check=True, timeout=60)
+    assert (resumed.stdout, resumed.stderr) == (line, "mersenne: resuming after M2944999\n")
+    assert path.read_text() == line
+
+
 def runs_share_a_file():
     ranges = [(2, 60_000), (30_000, 90_000), (2, 90_000)]
     options = "--factor-only --factor-bits 24 --save-every 0s --results shared.txt"
@@ -76,5 +114,7 @@ def a_failed_write_is_made_good():
 
 
 a_million_records_take_seconds()
+a_hundred_thousand_pasted_factors_take_seconds()
+a_pasted_factor_ends_a_stopped_test()
 runs_share_a_file()
 a_failed_write_is_made_good()
