@@ -40,7 +40,7 @@ pub fn confirm(exponent: Exponent, candidate: U128) -> Factor? {
 
 // If d divides the exponent, 2^d - 1 divides its number. Returns none for a prime exponent.
 pub fn of_composite_exponent(exponent: Exponent) -> Factor? {
-  claim if result is some(factor) { factor.exponent == exponent }
+  claim if result is some(factor) { factor.exponent == exponent and not factor.is_long() }
   claim if result is not none {
     any smaller in 2..exponent { exponent % smaller == 0 }
   }
@@ -75,6 +75,8 @@ pub fn Factor.short_number(self) -> u64? {
   if @divisor is :number(number) and number.high == 0 { number.low } else { none }
 }
 
+pub spec fn Factor.is_long(self) -> Bool { @divisor is :number(number) and number.high != 0 }
+
 pub fn Factor.text(self) -> Text {
   match @divisor {
     :number(number) if number.high == 0 => "{number.low}"  // the same, but quicker
@@ -88,17 +90,30 @@ fn is_below_mersenne(number: U128, exponent: Exponent) -> Bool {
   claim result == (number.value() < mersenne(exponent))
 
   proof shift_is_power(exponent)
-  exponent > 128 or number < u128.max_value.shr(128 - exponent)
+  proof power_grows_with_exponent(2, 128, exponent)
+  proof shift_is_power(128)
+  if exponent > 128 { return true }
+
+  ones = u128.max_value.shr(128 - exponent)
+  prove ones.value() == (1 << exponent) - 1 by {
+    pow2_is_shift(128 - exponent)
+    shift_of_sum(exponent, 128 - exponent)
+  }
+
+  number < ones
 }
 
 fn divides_mersenne(number: U128, exponent: Exponent) -> Bool {
   proved require number.value() >= 2
   claim result == (mersenne(exponent) % number.value() == 0)
 
+  proof one_less_is_multiple(Int(2).power(exponent), number.value())
   if number.high == 0 { return power_of_two(exponent, number.low) == 1 }
   modulus = Nat.from_limbs([number.low, number.high])
+  prove modulus.value() == number.value()
+  proof powers_agree(exponent)
   power = big.pow_mod(Nat.from_u64(2), Nat.from_u64(u64(exponent)), modulus)
-  power?.to_u64() == 1
+  (power else panic("the modulus isn't 0")).to_u64() == 1
 }
 
 // Returns 2^exponent modulo the modulus, by plain division.
@@ -128,6 +143,13 @@ fn multiply(a: u64, b: u64, modulus: u64) -> u64 {
 proof fn one_less_is_multiple(number: Int, modulus: Int) {
   require number >= 1, modulus >= 2
   claim ((number - 1) % modulus == 0) == (number % modulus == 1)
+}
+
+proof fn powers_agree(n: Int) {
+  decreases n
+  claim big.power(2, n) == Int(2).power(n)
+
+  if n > 0 { powers_agree(n - 1) }
 }
 
 proof fn power_of_one(n: Int) {

@@ -49,6 +49,11 @@ pub spec fn Stage.is_true(self) -> Bool {
   }
 }
 
+// Only a record gives a factor of more than 64 bits.
+pub spec fn Stage.has_long_factor(self) -> Bool {
+  self is :done(:factored(found)) and found.is_long()
+}
+
 // The search for factors, if that's still going on, stops at this value of k.
 pub spec fn Stage.searches_to(self, end: Int) -> Bool {
   if self is :factoring(ks) { ks.end == end } else { true }
@@ -100,7 +105,7 @@ spec fn Job.next_candidate(self, end: Int) -> Int {
 }
 
 pub fn Job.new(exponent: Exponent, factor_bits: Bits) -> Job {
-  claim result.exponent == exponent and result.is_true()
+  claim result.exponent == exponent and result.is_true() and not result.stage.has_long_factor()
   claim result.stage is :done(:factored(_))
     or result.stage == :factoring(trial.span(exponent, factor_bits))
   claim result.stage is :done(_) or every smaller in 2..exponent { exponent % smaller != 0 }
@@ -253,6 +258,7 @@ pub fn Job.advance(edit self, work: Work, cores: Size = 1) {
   claim if (old self).ends_in_verdict() { @ends_in_verdict() }
 
   claim if old @stage is :factoring(ks) { @stage.covers(@exponent, ks) }
+  claim @stage.has_long_factor() == (old @stage).has_long_factor()
 
   // A failed check leaves two copies of the last good state. Going back to the spare, when that
   // state is damaged, is only tested.
@@ -301,6 +307,7 @@ fn Job.work_on_stage(edit self, work: Work, cores: Size) {
   claim if (old self).ends_in_verdict() { @ends_in_verdict() }
 
   claim if old @stage is :factoring(ks) { @stage.covers(@exponent, ks) }
+  claim @stage.has_long_factor() == (old @stage).has_long_factor()
 
   // A verdict only ever comes from a state that has finished its test, unless the job began with
   // it.

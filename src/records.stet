@@ -80,6 +80,10 @@ pub proof fn order_does_not_matter(known: Known, a: Finding, b: Finding) {
 }
 
 fn is_smaller(factor: Factor, other: Factor) -> Bool {
+  claim if factor.divisor is :number(a) and other.divisor is :number(b) {
+    result == (a.value() < b.value())
+  }
+
   factor.number() is some(a) and other.number() is some(b) and a < b
 }
 

@@ -42,6 +42,11 @@ pub type Search {
   claim every job in @jobs { @plan.is_followed_by(job) }
   claim every finding in @findings { @plan.factor_only or finding is not :survived(_) }
   claim if @set_aside is some(work) { is_for_its_exponents(work) } else { not @plan.factor_only }
+  // A checkpoint relies on this, and saves a plain search's factors in 64 bits.
+  claim if @set_aside is none {
+    (every finding in @findings { not Stage.done(finding).has_long_factor() })
+      and every job in @jobs { not job.stage.has_long_factor() }
+  }
 
 pub spec fn is_for_its_exponents(work: Map<Exponent, OwnWork>) -> Bool {
   every exponent, own in work { own.is_for(exponent) }
@@ -79,6 +84,7 @@ pub fn Search.with_work(plan: Plan, take work: Map<Exponent, OwnWork>) -> Search
 pub fn Search.with_jobs(plan: Plan, take jobs: List<Job>) -> Search {
   proved require are_in_order(jobs, plan.first) and jobs.size <= plan.size()
   proved require every job in jobs { plan.is_followed_by(job) }
+  proved require plan.factor_only or every job in jobs { not job.stage.has_long_factor() }
   claim result.plan == plan and result.stages() == jobs.map(job => job.stage)
 
   var search = Search { ..Search.new(plan), jobs }
@@ -154,6 +160,9 @@ fn advance_jobs(
   }
 
   claim if (old jobs).all(job => is_exact(job)) { jobs.all(job => is_exact(job)) }
+  claim if (old jobs).all(job => not job.stage.has_long_factor()) {
+    jobs.all(job => not job.stage.has_long_factor())
+  }
 
   cores_each = max(cores / max(jobs.count(job => not job.is_done()), 1), 1)
 
@@ -169,6 +178,10 @@ fn advance_jobs(
 
     invariant every i in 0..jobs.size {
       if plan.is_followed_by(ranked[i]) { plan.is_followed_by(jobs[i]) }
+    }
+
+    invariant every i in 0..jobs.size {
+      jobs[i].stage.has_long_factor() == ranked[i].stage.has_long_factor()
     }
 
     job.advance(slice >> min(rank / cores, waves - 1), cores_each)
@@ -216,7 +229,7 @@ fn begin_job(
   claim if set_aside is some(work) { is_for_its_exponents(work) }
   claim (set_aside is none) == (old set_aside is none)
   claim result.exponent == exponent and plan.is_followed_by(result)
-  claim if set_aside is none { result.is_true() }
+  claim if set_aside is none { result.is_true() and not result.stage.has_long_factor() }
 
   bits = plan.factor_bits_for(exponent)
   edit work = set_aside else return Job.new(exponent, bits)

@@ -5,7 +5,7 @@ spec fn is_entry_of(entry: Entry, stage: Stage) -> Bool {
     :factoring(ks) => entry == :factoring(ks.next)
     :testing(good, _) => entry == :testing(good.steps, good.residue, good.remainder)
     :done(:factored(found)) => match found.divisor {
-      :number(number) => number.high == 0 and entry == :factor(number.low)
+      :number(number) => entry == :factor(number.low)
       :mersenne(_) => entry is :composite_exponent
     }
     :done(:tested(outcome)) => entry == :tested(outcome.verdict, outcome.seal)
@@ -17,6 +17,7 @@ spec fn fits(stage: Stage, exponent: Exponent, plan: Plan) -> Bool {
   stage.is_for(exponent)
     and is_intact(stage)
     and stage is not :done(:survived(_))
+    and not stage.has_long_factor()
     and stage.searches_to(trial.span(exponent, plan.factor_bits_for(exponent)).end)
 }
 
@@ -31,7 +32,7 @@ spec fn holds(saved: Checkpoint, stages: [Stage]) -> Bool {
 }
 
 proof fn stages_fit(search: Search) {
-  require not search.plan.factor_only
+  require search.set_aside is none
   require every stage in search.stages() { is_intact(stage) }
   claim search.stages().size <= search.plan.size()
     and every i, stage in search.stages() { fits(stage, search.plan.first + i, search.plan) }
