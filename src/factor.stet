@@ -91,7 +91,6 @@ fn is_below_mersenne(number: U128, exponent: Exponent) -> Bool {
 
   proof shift_is_power(exponent)
   proof power_grows_with_exponent(2, 128, exponent)
-  proof shift_is_power(128)
   if exponent > 128 { return true }
 
   ones = u128.max_value.shr(128 - exponent)
@@ -110,7 +109,6 @@ fn divides_mersenne(number: U128, exponent: Exponent) -> Bool {
   proof one_less_is_multiple(Int(2).power(exponent), number.value())
   if number.high == 0 { return power_of_two(exponent, number.low) == 1 }
   modulus = Nat.from_limbs([number.low, number.high])
-  prove modulus.value() == number.value()
   proof powers_agree(exponent)
   power = big.pow_mod(Nat.from_u64(2), Nat.from_u64(u64(exponent)), modulus)
   (power else panic("the modulus isn't 0")).to_u64() == 1

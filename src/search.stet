@@ -171,17 +171,8 @@ fn advance_jobs(
 
   spec ranked = jobs
   jobs.parallel_each((rank, edit job) => {
-    invariant every i in 0..jobs.size { jobs[i].exponent == ranked[i].exponent }
-    invariant every i in 0..jobs.size {
-      if is_exact(ranked[i]) { is_exact(jobs[i]) }
-    }
-
     invariant every i in 0..jobs.size {
       if plan.is_followed_by(ranked[i]) { plan.is_followed_by(jobs[i]) }
-    }
-
-    invariant every i in 0..jobs.size {
-      jobs[i].stage.has_long_factor() == ranked[i].stage.has_long_factor()
     }
 
     job.advance(slice >> min(rank / cores, waves - 1), cores_each)
