@@ -60,6 +60,16 @@ Blank lines, lines that begin with `#` and trailing white space are ignored. Any
 isn't a good record is reported as damaged, and isn't used. A factor is checked to divide its
 number. A test or a depth is taken on its CRC, which shows damage but not forgery.
 
+You can paste in factors that others have found. A factor's line may leave out its CRC, with the
+space before it, and is otherwise spelled just as it's printed:
+
+    M2944999 composite factor 314584703073057080643101377
+
+It then counts as a record in every way, and a run leaves it as you wrote it. A factor, with or
+without a CRC, may be any size below 2^128. One that's larger, doesn't divide or has a wrong CRC is
+reported as damaged. Tests and depths need their CRC. If a run has already begun that exponent, stop
+it and resume it to use the factor.
+
 Work is on disk by the next save, even if its line is still waiting. A write that fails is reported,
 and tried again at the next save. If it still fails at the end, the run keeps its checkpoint, so
 running it again records the work.
@@ -94,8 +104,9 @@ A range needs that memory for each exponent in hand, which for long numbers is o
 The range from 100,000 to 100,400 takes 9 s. The search for factors of M136279841 covers about 2.5
 billion values of k in a second.
 
-A million records are read in 1 to 2 s, and take 150 to 240 MB. A run also keeps about 60 bytes for
-each exponent that it has passed, so split a shallow search of hundreds of millions into ranges.
+A million records are read in 1 to 2 s, and take 150 to 250 MB. A hundred thousand pasted factors of
+128 bits are read in about 0.2 s. A run also keeps about 60 bytes for each exponent that it has
+passed, so split a shallow search of hundreds of millions into ranges.
 
 ## What's proved
 The proofs are about calls that return, on a machine that has no faults. Two theorems are taken as
@@ -104,8 +115,9 @@ given: that the Lucas-Lehmer test ends at 0 just for a prime, and that factors h
 
 **Factors**
 - Every factor divides its number exactly, and is neither 1 nor the number itself. The factors that
-  the fast search finds, or that a checkpoint holds, meet this by passing a proved check each time.
-  That check accepts every true factor. A composite exponent always yields a factor.
+  the fast search finds, or that a checkpoint or a record holds, meet this by passing a proved check
+  each time. That check accepts every true factor below 2^128. A composite exponent always yields a
+  factor.
 - The slices, the classes and the sieve drop no prime factor within the search's limit. If the
   floats recognize it, the search ends on that factor or a smaller one. That they do is only tested.
 
@@ -140,10 +152,11 @@ given: that the Lucas-Lehmer test ends at 0 just for a prime, and that factors h
 
 **Records**
 - A line is taken for a record only if it's just what would be written for that finding, CRC and
-  all. That its exponent is prime is only tested.
-- As each record is taken in, the smallest factor and the deepest search are kept, and a test only
-  while all are the same. Swapping two records changes nothing. Splitting the file into lines, and
-  looking up an exponent's records, are only tested.
+  all, or is a factor's line just as it's printed. That its exponent is prime, and that every good
+  line is taken, are only tested.
+- As each record is taken in, the factor that's smallest in value and the deepest search are kept,
+  and a test only while all are the same. Swapping two records changes nothing. Splitting the file
+  into lines, and looking up an exponent's records, are only tested.
 - An exponent that's begun with a recorded factor or prime gets that line with no work, and one with
   a recorded composite isn't tested. Any verdict that it begins with is the one that its records
   agree on, or else the stopped run's own. Its search skips the candidates below the recorded depth,
@@ -180,6 +193,8 @@ Nor is damage noticed in the moment between a line's check and its printing.
   or none. No record's verdict or depth reaches a run that's resumed without it.
 - Each result is recorded once, and by the next save, through kills, power cuts, failed writes,
   lines that were cut short and runs that share the file.
+- Pasted factors end a resumed run's work on their exponents, wherever it stopped. Their lines are
+  left as they were, and get no copy with a CRC.
 - A signal stops a run at the end of the slice in hand.
 - A run recovers from a wrong square, and from a residue or a count of steps that's damaged in
   memory. On M136279841, it recovers by its third try from digits that floats can't square.
