@@ -111,58 +111,64 @@ passed, so split a shallow search of hundreds of millions into ranges.
 ## What's proved
 The proofs are about calls that return, on a machine that has no faults. Two theorems are taken as
 given: that the Lucas-Lehmer test ends at 0 just for a prime, and that factors have the form
-2kp + 1.
+2kp + 1. Reading the command line, and writing a finding out in words and digits, are only tested.
 
 **Factors**
-- Every factor divides its number exactly, and is neither 1 nor the number itself. The factors that
-  the fast search finds, or that a checkpoint or a record holds, meet this by passing a proved check
-  each time. That check accepts every true factor below 2^128. A composite exponent always yields a
-  factor.
-- The slices, the classes and the sieve drop no prime factor within the search's limit. If the
-  floats recognize it, the search ends on that factor or a smaller one. That they do is only tested.
+- Every factor divides its number exactly, and is neither 1 nor the number itself. A factor from the
+  search, a checkpoint or a record has to pass a proved check each time. That check accepts every
+  true factor below 2^128.
+- A composite exponent has a factor that needs no search. That a run always gives it is only tested.
+- The search tries every prime factor within its limit, until it finds one. Two things are only
+  tested: that its floating-point arithmetic then recognizes the factor, and that a
+  `no factor below` line gives the depth that was searched.
 
 **The test**
-- A test gives a verdict only after p - 2 steps, and the verdict is prime just when the residue
-  is 0. Working on an exponent reaches a verdict in no other way, unless it began with one from a
-  record or a stopped run.
-- Steps in integers take a true Lucas-Lehmer value to the next, and never fail a check unless the
-  state was damaged. So a range that ends below 5,000, and is run from its start with neither
-  `--results` nor `--factor-only`, gets only true verdicts and residues. A third try takes those
-  steps too.
-- A run with `--factor-only` never begins a test, and no other run ends on a survivor's line.
-- With the FFT, each step that's counted was taken and passed its check, starting from the remainder
-  that the last one ended on. The residue that's kept is below 2^p - 1, and agrees with the last
-  check. That it's the true value is not proved, even of its remainder: see the next section.
-- A slice that fails a check leaves an undamaged state just as it was, with a spare copy. Going back
-  to the spare when the state is damaged is only tested.
+- A test gives a verdict only after p - 2 steps, and the verdict is prime just when its last value
+  is 0. The only other sources of a verdict are a record and a stopped run.
+- Steps in integers give the true Lucas-Lehmer values, and fail a check only after damage. So a
+  range that ends below 5,000, and is run from its start with neither `--results` nor
+  `--factor-only`, gets only true verdicts and residues.
+- From 5,000 up, steps use the FFT, and verdicts and residues are checked but not proved true.
+  It's proved that every step was taken and passed its check, that each check starts where the one
+  before ended, and that the value which is kept agrees with the last check. The next section says
+  what those checks rely on.
+- A failed check leaves the test's last good state as it was, with a spare copy. Going back to the
+  spare if that state is damaged, and taking the third try in integers, are only tested.
+- A run with `--factor-only` never begins a test, and no other run prints a `no factor below` line.
 
 **Output**
 - A run that finishes has printed one finding for each exponent, in order, and nothing else on
-  standard output. Each finding is for its own exponent. Reading the command line and the wording of
-  a line are only tested, as is what a run has printed if it stops early.
+  standard output. What a run has printed if it stops early is only tested.
 
 **Checkpoints**
-- For a run that has had neither `--results` nor `--factor-only`, the bytes that are saved read back
-  with every exponent at the stage that it had reached. Keeping those bytes on disk is only tested.
-- A prime verdict is read from a checkpoint only with its seal, which no composite and no other
-  exponent's prime has.
-- A checkpoint is removed only after its run has printed every line, and has then written to any
-  results file and synced it, with no failure. That what it writes is all the missing work is only
-  tested.
+- For a run that has had neither `--results` nor `--factor-only`, a checkpoint's bytes read back
+  with every exponent at the stage that it had reached. Saving on time, keeping those bytes on disk
+  and resuming from them are only tested.
+- A prime verdict is read from a checkpoint only with its seal, a check value that no composite and
+  no other exponent's prime has.
+- A run removes its checkpoint only after it has printed every line, and has then written to any
+  results file and synced it, with no failure. That it writes all the missing work is only tested.
+  The printed lines aren't synced. A line may come from a record, and an unfinished test of that
+  exponent is then removed with the checkpoint.
 
 **Records**
-- A line is taken for a record only if it's just what would be written for that finding, CRC and
-  all, or is a factor's line just as it's printed. That its exponent is prime, and that every good
-  line is taken, are only tested.
-- As each record is taken in, the factor that's smallest in value and the deepest search are kept,
-  and a test only while all are the same. Swapping two records changes nothing. Splitting the file
-  into lines, and looking up an exponent's records, are only tested.
-- An exponent that's begun with a recorded factor or prime gets that line with no work, and one with
-  a recorded composite isn't tested. Any verdict that it begins with is the one that its records
-  agree on, or else the stopped run's own. Its search skips the candidates below the recorded depth,
-  and no others but those that the stopped run noted as tried.
-- Apart from its checkpoints, the program writes to a file only by the library's call that appends,
-  and by taking back a write whose sync failed. That it takes back no more is only tested.
+
+These rules are proved for one line or one exponent. Splitting the file into lines, and storing and
+looking up each exponent's records, are only tested. Nothing proves a recorded test or depth true.
+
+- A line is taken for a record only if it's just what the program would write, CRC and all, or is a
+  factor's line just as it's printed. That its exponent is prime, and that every good line is taken,
+  are only tested.
+- Of an exponent's records, the smallest factor and the deepest search are kept, and tests that
+  disagree are never used. Swapping two records changes nothing. That tests which agree are kept is
+  only tested.
+- An exponent that's begun with a recorded factor, or else a recorded prime, gets that line with no
+  search or test. One with a recorded composite isn't tested again.
+- A verdict that isn't worked out is the one that the records agree on, or else the stopped run's.
+- A search skips the candidates below the recorded depth, and no others but those that the stopped
+  run noted as tried.
+- The results file is only added to, except to take back a write that failed. That no more is taken
+  back is only tested.
 
 ## What's checked as it runs
 - Each square and its reduction, modulo 2^61 - 1. Random damage passes one time in 2^61. The same
