@@ -65,3 +65,52 @@ Each of these was seen, and could hurt a user. All follow from README.md or NOTE
   of the run's records was lost.
 - Also: odd command lines, pasted lines that are nearly right, checkpoints that were cut short or
   missing, full and closed output, and `nohup`.
+
+## 2027-01-07, at 5060753
+This review looked where the one above didn't. The code is the same, so that one's bug and questions
+still stand. One small bug was found. No run that finished gave a false line.
+
+### Bug: a signal can cut the last line short, so that it shows a false factor
+    timeout 2 mersenne 111000 211000 --factor-only --factor-bits 32 | (sleep 6; tail -n 1)
+
+That's on four cores. The reader is slow, but it keeps the pipe open and reads all that it's given.
+
+- **Right:** the output ends with a whole line, such as `M115579 composite factor 2199023255551`.
+  SPEC.md and rule 1 say that every reported factor divides its number. If a line can't be finished,
+  the run should at least say that output was lost, as it does when a file fills up.
+- **Seen:** the output ends with `M115579 composite factor 21990`, which doesn't divide. Only the
+  missing line ending shows the cut. Standard error has just `saved after M119191`, and the run ends
+  by the signal, like any other that's stopped.
+
+Of 300 such ranges, four ended on a false factor, and one on `no factor below 2^3` in place of 2^32.
+Most of the rest end on a fragment that's plainly cut. Lines were also cut by Ctrl-C with `| less`,
+with a script that reads 500 lines a second, and in a run that tests (`2 30000`). The checkpoint is
+good, and the resumed run prints every line in full.
+
+### For the owner to decide
+1. **A search crawls while long tests run beside it.** `136281679 --factor-only` takes 24 s. Now
+   record the next exponents' searches, by `136281680 136281800 --factor-only --results r.txt`, and
+   run `136281679 136281800 --results r.txt`. After a minute that same search has done 1.2%, so it
+   would take about 80 minutes, and every line waits for it. No work is wasted, since the cores are
+   on the later tests. Should a search that holds up the output go first?
+
+### What else was tried
+- About 3,400 runs of the built program had bits flipped in their memory. With one flip, 456 of
+  1,795 failed a check and recovered, 13 crashed, and none printed a wrong line. With up to 16, one
+  gave M4336 its true residue in place of the factor 3. Each that stopped was right when run again.
+- Whole tests match GMP's, and fail no check, on the largest prime exponent of each size of digit
+  and transform from 22,000 to 205,000. So do those of a build without AVX-512.
+- From 2^62 to 2^64, the search matches a plain one in C on 90 exponents just below 2^32. Six have a
+  factor there.
+- Both scripts in slow/ pass. The worst rounding error was 0.31, and a wrong digit needs 0.5.
+- On a real terminal, a run saves on Ctrl-C and when the terminal is closed, also after Ctrl-S and
+  through `| tee`.
+- Four tests of exponents near a billion save and resume together, in 5.5 GB. Memory is as README.md
+  says on M136279841, with and without `--results`, and on a range of ten million exponents.
+- 24 runs of overlapping ranges shared a results file, saving every millisecond, and recorded each
+  result once. A mistyped factor was mended in place during a run, with another appended, and both
+  were used.
+- Also: checkpoint folders that are links, files or oddly named, closed standard error, an output
+  file that fills up, a line of 20 MB, and a byte order mark, which makes line 1 count as damaged.
+
+Not tried: a real power cut, a processor without AVX2, and a checkpoint of more than 500 MB.
