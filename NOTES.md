@@ -17,6 +17,8 @@ None.
    Damage to the file may cost time, but never gives a false line.
 8. Finished work is in the results file, on disk, by the next save and before the checkpoint is
    removed. README.md describes the one exception, which follows a failed sync.
+9. However a signal stops a run, it leaves no false line without a warning. README.md describes the
+   one exception, for a signal that isn't caught.
 
 ## Other rules
 - Exponents go from 2 to 4,294,967,295, and a range includes both of its ends.
@@ -50,7 +52,7 @@ None.
   read, it refuses to start.
 - Each save is reported on standard error. One that fails doesn't stop the run.
 - A run whose output is lost, even to `| head`, saves before it exits. A second Ctrl-C ends a run
-  without waiting for its save.
+  without waiting for its save, unless the first cut a line short.
 - A record has to be spelled just as it's printed, with no leading space, extra zero or small hex
   digit. Damage and disagreement are reported for the whole file, and not only for the range.
 - A recorded factor needn't be prime, or the smallest. Its line may have no CRC, so one that a crash

@@ -30,6 +30,10 @@ Ctrl-C, SIGTERM and SIGHUP save the run and stop it. To resume after those or a 
 range, `--factor-bits` and `--factor-only` again. You may add or drop `--results`. A resumed run
 prints every line, including the earlier ones.
 
+A stopped run leaves only whole lines in a pipe, however slow its reader. A terminal or a socket may
+take part of a line. It then gets half a second to take the rest, or else standard error says that
+output was lost. Only a signal that the run doesn't catch, such as SIGKILL, gives no warning there.
+
 It exits with 0 when the range is done, 1 if checks keep failing or a finding was damaged in memory,
 2 for a wrong command line, a checkpoint that can't be read or a results file that can't be used,
 and 3 if output was lost or work couldn't be recorded.
@@ -201,7 +205,8 @@ Nor is damage noticed in the moment between a line's check and its printing.
   lines that were cut short and runs that share the file.
 - Pasted factors end a resumed run's work on their exponents, wherever it stopped. Their lines are
   left as they were, and get no copy with a CRC.
-- A signal stops a run at the end of the slice in hand.
+- A signal stops a run at the end of the slice in hand. It leaves a slow reader whole lines, or else
+  a warning.
 - A run recovers from a wrong square, and from a residue or a count of steps that's damaged in
   memory. On M136279841, it recovers by its third try from digits that floats can't square.
 - A finding that's damaged in memory isn't printed or recorded.

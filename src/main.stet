@@ -119,7 +119,7 @@ fn run_search(
 ) -> u8 {
   run.to_end(edit search, edit results, settings) catch stop {
     return match stop {
-      :interrupted => 130
+      :interrupted | :interrupted_in_line(_) => 130
       :checks_keep_failing(exponent) => io.report(
         1,
         "mersenne: M{exponent} keeps failing its checks, so this machine may be faulty",

@@ -1,9 +1,11 @@
 // Runs a search to its end, prints what it finds, and saves it along the way.
 import io
+import sockets
 import tasks
 import ./finding { lines_of }
 import ./job { Job, Work }
 import ./mersenne { Exponent }
+import ./output
 import ./results { Results }
 import ./saves
 import ./search { Plan, Search }
@@ -20,6 +22,7 @@ pub data Settings {
 
 pub type Stop =
   | interrupted
+  | interrupted_in_line(rest: Text)
   | checks_keep_failing(Exponent)
   | damaged_finding(Exponent)
   | output_lost(io.Error)
@@ -61,7 +64,20 @@ pub fn to_end(edit search: Search, edit results: Results, settings: Settings) {
   }
 
   work_until_done(edit search, edit results, settings) catch stop {
-    save(edit search, edit results, settings.folder)
+    if stop is :interrupted_in_line(rest) {
+      // A second Ctrl-C mustn't end the run before the line is whole or the warning is out. That
+      // follows the save, since standard error may be held up by the same reader.
+      sockets.ignore_signals([:int], () => {
+        is_whole = output.finish_line(rest)
+        save(edit search, edit results, settings.folder)
+        if not is_whole {
+          Log.line("mersenne: output was lost: its last line is cut short")
+        }
+      })
+    } else {
+      save(edit search, edit results, settings.folder)
+    }
+
     fail stop
   }
 
@@ -157,14 +173,30 @@ fn progress(search: Search) -> LogLine {
 }
 
 fn print_findings(search: Search, from: Size) {
-  if from == search.findings.size { return }
-  for at in from..search.findings.size {
-    exponent = search.plan.first + at
-    if not search.findings[at].is_intact_for(exponent) { fail Stop.damaged_finding(exponent) }
-  }
+  require from <= search.findings.size
+  claim if succeeds { io.printed() == lines_of(search.findings[from..]) }
 
-  io.write_stdout(finding.lines(search.findings[from..])) catch e {
-    fail if e.reason is :canceled { Stop.interrupted } else { Stop.output_lost(e) }
+  var next = from
+  while next < search.findings.size {
+    invariant from <= next <= search.findings.size
+      and io.printed() == lines_of(search.findings[from..next])
+
+    end = min(next + output.lines_per_write, search.findings.size)
+    for at in next..end {
+      exponent = search.plan.first + at
+      if not search.findings[at].is_intact_for(exponent) { fail Stop.damaged_finding(exponent) }
+    }
+
+    output.write(finding.lines(search.findings[next..end])) catch failure {
+      fail match failure {
+        :interrupted => Stop.interrupted
+        :line_cut(rest) => Stop.interrupted_in_line(rest)
+        :lost(e) => Stop.output_lost(e)
+      }
+    }
+
+    proof finding.lines_split(search.findings[from..end], next - from)
+    next = end
   }
 }
 
