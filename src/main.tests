@@ -12,7 +12,7 @@ import ./job { Job }
 import ./lucas_lehmer { State }
 import ./model
 import ./outcome
-import ./results { recorded, records_of }
+import ./results { is_refuted, recorded, records_of }
 import ./survivor { Survivor }
 
 fn with_tool(scene: fn()) { scenarios.run(main, autostart: false, scene) }
@@ -343,6 +343,20 @@ test "a record outranks a stopped run's finding, which is recorded too" with sce
         "M13 no factor below 2^5",
         "M13 prime residue 0000000000000000",
       ])
+  })
+}
+
+test "a stopped run's factor outranks a recorded prime, and is recorded too" with scenarios {
+  var search = Search.new(Plan { first: 23, last: 31 })
+  while search.findings.is_empty() { search.advance(5000, 1) }
+  given = "M23 prime residue 0000000000000000 DD6569F2\n"
+  with_tool(() => {
+    write_file("results.txt", given)
+    write_file("checkpoints/M23-31.save", checkpoint.encode(search))
+    resumed = run_command("23 31 {keeping}")
+    expect resumed.exit_code == 0 and resumed.stdout == model.output(23, 31, 16)
+    expect resumed.stderr.count(is_refuted(23)) == 1
+    expect recorded().starts_with(given + records_of(["M23 composite factor 47"]))
   })
 }
 

@@ -23,6 +23,10 @@ fn disagree(exponent: Int) -> Text {
   "mersenne: the tests of M{exponent} in results.txt disagree, so none of them will be used\n"
 }
 
+pub fn is_refuted(exponent: Int) -> Text {
+  "mersenne: M{exponent}'s factor and its record as a prime disagree, so that record won't be used\n"
+}
+
 test "a recorded prime needs no work" with scenarios {
   with_tool(() => {
     before = "# five weeks of work\n\nM136279841 prime residue 0000000000000000 2CB44DD9\n"
@@ -232,6 +236,37 @@ test "tests that disagree are reported, and none of them is used" with scenarios
     expect run("4") == CommandResult { stdout: "M4 composite factor 3\n", stderr: disagree(67) }
     expect run("67")
       == CommandResult { stdout: "M67 composite residue 677D24EE8AE3B2C2\n", stderr: disagree(67) }
+  })
+}
+
+test "a recorded prime that has a factor in the file is reported, in the range or not"
+    with scenarios {
+  with_tool(() => {
+    write_file("results.txt", text_of([
+      "M23 prime residue 0000000000000000 DD6569F2",
+      each("M23 composite factor 47", "M23 composite factor 178481 263A8CC5"),
+      "M31 prime residue 0000000000000000 D352F414",
+    ]))
+
+    expect run("31")
+      == CommandResult { stdout: "M31 prime residue 0000000000000000\n", stderr: is_refuted(23) }
+
+    write_file(
+      "results.txt",
+      "M23 prime residue 0000000000000000 DD6569F2\nM23 composite factor 47\n",
+    )
+    expect run("23")
+      == CommandResult { stdout: "M23 composite factor 47\n", stderr: is_refuted(23) }
+
+    write_file("results.txt", text_of([
+      "M67 composite factor 193707721 712E92EA",
+      "M67 prime residue 0000000000000000 77253014",
+    ]))
+
+    expect run("66 68 --factor-only") == CommandResult {
+      stdout: "M66 composite factor 3\nM67 composite factor 193707721\nM68 composite factor 3\n",
+      stderr: is_refuted(67),
+    }
   })
 }
 
