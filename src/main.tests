@@ -292,11 +292,12 @@ const searched = "M101 no factor below 2^8"
 const composite = "M101 composite residue D0DD748DD7817436"
 
 // As with_frequent_saves, but the run keeps results. With arguments, it's the real main.
-fn with_results(plan: Plan, scene: fn()) {
+fn with_results(plan: Plan, cores: Size = 1, scene: fn()) {
   settings = Settings {
     folder: "checkpoints",
     save_every: 0s,
     results: "results.txt",
+    cores,
     slice: forty_steps,
   }
 
@@ -358,6 +359,54 @@ test "a stopped run's factor outranks a recorded prime, and is recorded too" wit
     expect resumed.stderr.count(is_refuted(23)) == 1
     expect recorded().starts_with(given + records_of(["M23 composite factor 47"]))
   })
+}
+
+type Source = stopped_run | in_file | added_after(saves: Int) | own_search
+
+// M131's line waits for M127's test, which ends after a few saves. The run goes on for longer.
+test "wherever a factor and a recorded prime come from, they're reported and the factor wins"
+    with scenarios {
+  later = Source.added_after(each(1..=6))
+  (of_factor, of_prime) = each(
+    (Source.stopped_run, Source.in_file),
+    (Source.stopped_run, later),
+    (:in_file, :in_file),
+    (Source.in_file, later),
+    (later, Source.in_file),
+    (Source.own_search, later),
+  )
+
+  (factor_line, prime_line) = ("M131 composite factor 263", "M131 prime residue 0000000000000000")
+  lines: List<(Source, Text)> = [(of_factor, factor_line), (of_prime, prime_line)]
+  plan = Plan { first: 127, last: 251, factor_bits: 9 }
+  with_results(plan, cores: 4, () => {
+    write_file("results.txt", records_from(:in_file, lines))
+    if of_factor is :stopped_run {
+      var search = Search.new(plan)
+      search.advance(forty_steps, 4)
+      write_file("checkpoints/M127-251-9bits.save", checkpoint.encode(search))
+    }
+
+    process = start_until("saved")
+    for saves in 1..=6 {
+      expect scenarios.becomes_true(1h, () => process.stderr().count("saved") >= saves)
+      added = records_from(:added_after(saves), lines)
+      if not added.is_empty() {
+        write_file("results.txt", recorded() + added)
+        break
+      }
+    }
+
+    // Only a line that was out before the run had the factor may call the number prime.
+    expect scenarios.becomes_true(1h, () => process.stderr().contains(is_refuted(131)))
+    is_too_late = of_factor == later and process.stdout().contains(prime_line)
+    expect process.wait_for_exit(1h) == 0
+    expect process.stdout().contains(if is_too_late { prime_line } else { factor_line })
+  })
+}
+
+fn records_from(source: Source, lines: [(Source, Text)]) -> Text {
+  records_of(lines.filter(line => line.0 == source).map(line => line.1))
 }
 
 test "a factor that's pasted in after a run found it gets no copy with a CRC" with scenarios {
