@@ -10,7 +10,7 @@ None.
 3. Every exponent in the range gets one line, in order, with the right verdict and residue. A good
    record's test or depth is taken as right.
 4. A resumed run prints just what an uninterrupted one would, with the same options and the same
-   results file, whatever options the stopped run had.
+   results file, whatever options the stopped run had. The one exception is rule 10.
 5. Work that fails its check is never kept. The run goes back to its last good state.
 6. A crash or a damaged checkpoint may cost time, but never changes an answer.
 7. Work that's in the results file is never lost or done again, and that includes a pasted factor.
@@ -19,6 +19,8 @@ None.
    removed. README.md describes the one exception, which follows a failed sync.
 9. However a signal stops a run, it leaves no false line without a warning. README.md describes the
    one exception, for a signal that isn't caught.
+10. No number is printed as prime by a run that has its factor, whether that's the stopped run's or
+    was read while the line waited.
 
 ## Other rules
 - Exponents go from 2 to 4,294,967,295, and a range includes both of its ends.
@@ -58,7 +60,8 @@ None.
 - A recorded factor needn't be prime, or the smallest. Its line may have no CRC, so one that a crash
   cut short just after the factor is good too, and isn't written again.
 - If a stopped run's work contradicts a record, the resumed run prints the record's line, and
-  records its own work too. The next run then reports the factor, or that the tests disagree.
+  records its own work too. The next run then reports the factor, or that the tests disagree. But a
+  factor is printed in place of a recorded prime.
 - The file already shows a search if it has one that's as deep, and a factor or a test if it has the
   same line, a factor's with or without its CRC. So a test that's run because others disagree is
   added only if it's a new answer.
@@ -66,7 +69,7 @@ None.
 - Records are written at each save and at the end. A run then also reads what others have added, and
   uses it for the exponents that it hasn't begun. It waits as long as another has the file locked.
 - A run goes on with an exponent in hand, even if its answer is pasted or recorded meanwhile. To
-  drop it, stop the run and resume it.
+  drop it, stop the run and resume it. A factor that's read in time still replaces a prime's line.
 - A write that fails takes back the bytes that it added. After that, or if the file is edited during
   a run, it's read from its start, so damage is reported again. Any of the run's own work that's no
   longer there is added again.

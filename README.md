@@ -59,6 +59,8 @@ Records serve any range and depth, in any order:
 - A recorded test isn't repeated, and is printed even with `--factor-only`. A prime needs no search.
   A composite is first searched to the depth asked for, and a factor wins.
 - Tests that disagree are reported, and none of them is used until you delete the wrong ones.
+- A factor outranks a recorded prime, even if only the stopped run found it. Standard error then
+  says that they disagree, for any exponent in the file.
 
 Blank lines, lines that begin with `#` and trailing white space are ignored. Any other line that
 isn't a good record is reported as damaged, and isn't used. A factor is checked to divide its
@@ -166,8 +168,10 @@ looking up each exponent's records, are only tested. Nothing proves a recorded t
 - Of an exponent's records, the smallest factor and the deepest search are kept, and tests that
   disagree are never used. Swapping two records changes nothing. That tests which agree are kept is
   only tested.
-- An exponent that's begun with a recorded factor, or else a recorded prime, gets that line with no
-  search or test. One with a recorded composite isn't tested again.
+- An exponent that's begun with a recorded factor, or else a recorded prime, gets that finding with
+  no search or test. One with a recorded composite isn't tested again.
+- A number isn't printed as prime if the records that have been read, or the run's own work on it,
+  hold a factor. The warning that they disagree is only tested.
 - A verdict that isn't worked out is the one that the records agree on, or else the stopped run's.
 - A search skips the candidates below the recorded depth, and no others but those that the stopped
   run noted as tried.

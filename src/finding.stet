@@ -15,6 +15,8 @@ pub fn Finding.exponent(self) -> Exponent {
   }
 }
 
+pub fn Finding.is_prime(self) -> Bool { self is :tested(outcome) and outcome.verdict is :prime }
+
 // A Factor's own claim says that it's right.
 pub spec fn Finding.is_true(self) -> Bool {
   if self is :tested(outcome) { is_true_verdict(outcome.exponent, outcome.verdict) } else { true }

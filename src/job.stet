@@ -118,7 +118,7 @@ pub fn Job.new(exponent: Exponent, factor_bits: Bits) -> Job {
 }
 
 // Begins a job with its records and the run's earlier work on it. That work only saves time: the
-// records outrank it, so the line is the one that a fresh run would print.
+// records outrank it, so the finding is the one that a fresh run would have.
 pub fn Job.resume(
   exponent: Exponent,
   factor_bits: Bits,

@@ -60,15 +60,28 @@ pub fn factor_only_output(first: Size, last: Size, factor_bits: Size) -> Text {
   lines.join("")
 }
 
-// The line for a prime exponent, if a results file has these good records' lines for it.
-pub fn line_given(exponent: Size, factor_bits: Size, factor_only: Bool, records: [Text]) -> Text {
+// The line for a prime exponent, if a results file has these good records' lines for it, and a
+// stopped run may have found a factor.
+pub fn line_given(
+  exponent: Size,
+  factor_bits: Size,
+  factor_only: Bool,
+  records: [Text],
+  stopped_factor: Text?,
+) -> Text {
   factors = records.filter(record => record.contains("composite factor"))
 
   // The lines differ only in their factors, and one with fewer digits is smaller.
   if factors.min_by(record => (record.size, record[..])) is some(smallest) { return "{smallest}\n" }
 
   tests = Set.of(records.filter(record => record.contains("residue"))).keys()
-  if tests is [only] and only.contains("prime") { return "{only}\n" }
+  if tests is [only] and only.contains("prime") {
+    return if stopped_factor is some(found) {
+      "M{exponent} composite factor {found}\n"
+    } else {
+      "{only}\n"
+    }
+  }
 
   searches = records.filter(record => record.contains("no factor"))
   depth = searches.map(record => last_number(record, '^')).max() else 0

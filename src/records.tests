@@ -37,13 +37,15 @@ type Depth = Int where 0 <= it <= 12
 
 fn lines(chosen: [Sample]) -> List<Text> { chosen.first_items(4).map(at => samples[at]) }
 
-fn expected(plan: Plan, recorded: [Text]) -> Text {
+fn expected(stopped: Search, recorded: [Text]) -> Text {
+  plan = stopped.plan
   [first, last] = [29, 31].map(
     exponent => model.line_given(
       exponent,
       plan.factor_bits_for(exponent),
       plan.factor_only,
       recorded.filter(line => line.starts_with("M{exponent} ")),
+      stopped.own_work().get(exponent)?.factor?.text(),
     )
   ) else panic("there are two")
 
@@ -52,6 +54,7 @@ fn expected(plan: Plan, recorded: [Text]) -> Text {
 
 fn finish(take search: Search, records: Records) -> Text {
   while not search.is_done() { search.advance(1000, 2, records) }
+  search.put_factors_first(0, records)
   finding.lines(search.findings)
 }
 
@@ -59,8 +62,8 @@ test "any two records give the model's lines, at every depth" {
   recorded = lines([each(0..13), each(0..13)])
   for factor_bits in [0, 8, 11, 12] {
     for factor_only in [false, true] {
-      plan = Plan { first: 29, last: 31, factor_bits, factor_only }
-      expect finish(Search.with_work(plan, Map()), of(recorded)) == expected(plan, recorded)
+      search = Search.with_work(Plan { first: 29, last: 31, factor_bits, factor_only }, Map())
+      expect finish(search, of(recorded)) == expected(search, recorded)
     }
   }
 }
@@ -83,8 +86,9 @@ test "a resumed search ends as the model does, whatever records the stopped ones
   }
 
   records = of(lines(chosen))
+  answer = expected(search, lines(chosen))
   search.replay(records)
-  expect finish(search, records) == expected(plan, lines(chosen))
+  expect finish(search, records) == answer
 }
 
 test "whatever two runs have recorded, the second prints the model's lines" {
@@ -92,8 +96,9 @@ test "whatever two runs have recorded, the second prints the model's lines" {
   (had, has) = (of(lines([each(0..13)])), lines([each(0..13)]))
   var search = Search.with_work(plan, Map())
   while not search.is_done() { search.advance(1000, 2, had) }
+  answer = expected(search, has)
   search.replay(of(has))
-  expect finish(search, of(has)) == expected(plan, has)
+  expect finish(search, of(has)) == answer
 }
 
 test "pasted factors end a search that was stopped after any round, and aren't saved with it" {

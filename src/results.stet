@@ -1,6 +1,7 @@
 // The results file. Runs take turns at it, under its lock.
 import io
 import ./finding { Finding }
+import ./mersenne { Exponent }
 import ./record
 import ./records { Records }
 import ./search { Search }
@@ -18,7 +19,8 @@ pub type Results {
   // What this run has written. It's kept from the records, so that a resumed run's lines don't
   // depend on when it first saves.
   added: Set<Finding> = Set(),
-  unsynced: Write? = none,  // the last write, if its sync failed
+  unsynced: Write? = none,        // the last write, if its sync failed
+  primes: Set<Exponent> = Set(),  // those in the file that haven't yet met a factor
 }
 
 pub fn Results.unkept() -> Results { Results { path: none } }
@@ -67,7 +69,7 @@ fn Results.take_turn(edit self, path: Path, search: Search) -> Bool {
   // Even with nothing added, this run may rely on records that a killed one never synced.
   log.sync()
   @unsynced = none
-  for finding in intact { @report_difference(finding, log.file.name) }
+  for finding in intact { @compare(finding, log.file.name) }
   @added.extend(intact)
   @bookmark = log.into_bookmark()
   intact.size == missing.size
@@ -122,13 +124,26 @@ fn Results.take_in(edit self, line: [u8], number: Size, file: Str) {
     return
   }
 
-  @report_difference(finding, file)
+  @compare(finding, file)
   @records.add(finding)
 }
 
-fn Results.report_difference(self, finding: Finding, file: Str) {
+// Reports a test that differs from an earlier one, and notes a prime to compare with factors.
+fn Results.compare(edit self, finding: Finding, file: Str) {
   exponent = finding.exponent()
+  if finding.is_prime() { @primes.add(exponent) }
   if @records.about(exponent).differs_from(finding) {
     Log.line("mersenne: the tests of M{exponent} in {file} disagree, so none of them will be used")
+  }
+}
+
+// Names each prime in the file that has a factor there or in the search, once.
+pub fn Results.report_refuted_primes(edit self, search: Search) {
+  for exponent in @primes.filter(prime => search.factor_of(prime, @records) is not none) {
+    Log.line(
+      "mersenne: M{exponent}'s factor and its record as a prime disagree, so that record won't be used"
+    )
+
+    @primes.swap_remove(exponent)
   }
 }

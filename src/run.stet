@@ -6,6 +6,7 @@ import ./finding { lines_of }
 import ./job { Job, Work }
 import ./mersenne { Exponent }
 import ./output
+import ./records { Records }
 import ./results { Results }
 import ./saves
 import ./search { Plan, Search }
@@ -63,6 +64,7 @@ pub fn to_end(edit search: Search, edit results: Results, settings: Settings) {
       and (file.path is none) == (old results.path is none)
   }
 
+  results.report_refuted_primes(search)
   work_until_done(edit search, edit results, settings) catch stop {
     if stop is :interrupted_in_line(rest) {
       // A second Ctrl-C mustn't end the run before the line is whole or the warning is out. That
@@ -106,7 +108,8 @@ fn work_until_done(edit search: Search, edit results: Results, settings: Setting
     invariant search.plan == old search.plan
     invariant (results.path is none) == (old results.path is none)
 
-    print_findings(search, printed)
+    search.put_factors_first(printed, results.records)
+    print_findings(search, printed, proof_only(results.records))
     proof finding.lines_split(search.findings, printed)
     prove io.printed() == lines_of(search.findings)
     spec shown = search.findings
@@ -138,16 +141,18 @@ fn save(edit search: Search, edit results: Results, folder: Path) {
 
 // Returns false if that failed. The work is still in the search, so the next call tries it again.
 fn keep_results(search: Search, edit results: Results) -> Bool {
+  var is_kept = true
   tasks.uncanceled(forever, () => results.keep(search)) catch failure {
     match failure {
       :damaged_in_memory => Log.line("mersenne: couldn't record: a finding in memory is damaged")
       :disk(e) => Log.line("mersenne: couldn't record: {e}")
     }
 
-    return false
+    is_kept = false
   }
 
-  true
+  results.report_refuted_primes(search)
+  is_kept
 }
 
 fn save_checkpoint(search: Search, folder: Path) {
@@ -172,7 +177,8 @@ fn progress(search: Search) -> LogLine {
   }
 }
 
-fn print_findings(search: Search, from: Size) {
+fn print_findings(search: Search, from: Size, records: ProofOnly<Records>) {
+  proved require search.calls_no_factored_number_prime(from, records)
   require from <= search.findings.size
   claim if succeeds { io.printed() == lines_of(search.findings[from..]) }
 

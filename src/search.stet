@@ -1,6 +1,7 @@
 // The work on a range of exponents.
 part proofs/search
 
+import ./factor { Factor }
 import ./finding { Finding }
 import ./job { Job, Stage, Work, min_exponent_to_transform }
 import ./mersenne { Exponent }
@@ -112,6 +113,45 @@ fn keep_work(edit work: Map<Exponent, OwnWork>, job: Job, plan: Plan) {
   claim if is_for_its_exponents(old work) { is_for_its_exponents(work) }
 
   if job.own_work(plan.factor_bits_for(job.exponent)) is some(own) { work[job.exponent] = own }
+}
+
+// Returns the recorded factor, or else one that this run or the stopped one found.
+pub fn Search.factor_of(self, exponent: Exponent, records: Records) -> Factor? {
+  claim if result is some(found) { found.exponent == exponent }
+  claim if result is none { not @has_factor_of(exponent, records) }
+
+  if records.about(exponent).factor is some(found) { return found }
+  if @set_aside?.get(exponent)?.factor is some(found) { return found }
+  job = try @jobs.get(exponent - @plan.first - @findings.size)
+  job.own_work(@plan.factor_bits_for(exponent))?.factor
+}
+
+// This is for an exponent that has its finding, so its own work has been set aside.
+pub spec fn Search.has_factor_of(self, exponent: Exponent, records: Records) -> Bool {
+  records.about(exponent).factor is not none
+    or (@set_aside is some(work) and work.get(exponent) is some(own) and own.factor is not none)
+}
+
+pub spec fn Search.calls_no_factored_number_prime(self, from: Int, records: Records) -> Bool {
+  @set_aside is none or every at, finding in @findings {
+    at < from or not finding.is_prime() or not @has_factor_of(finding.exponent(), records)
+  }
+}
+
+// A factor is checked, and a prime may only have been recorded. So the factor takes its place in
+// the findings from here on, even if it was read while they waited to be printed.
+pub fn Search.put_factors_first(edit self, from: Size, records: Records) {
+  require from <= @findings.size
+  claim @calls_no_factored_number_prime(from, records)
+  claim @plan == old @plan and identical(@findings[..from], (old @findings)[..from])
+  claim if (old self).is_exact() { @is_exact() }
+
+  if @set_aside is none { return }
+  for at in from..@findings.size {
+    if @findings[at].is_prime() and @factor_of(@plan.first + at, records) is some(found) {
+      @findings[at] = :factored(found)
+    }
+  }
 }
 
 // Starts over with the work that's been done, and goes on to the first exponent that needs more.
