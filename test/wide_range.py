@@ -4,8 +4,13 @@
 Other scripts share the machine, so this counts the processor's time, and allows about three times
 what README.md gives.
 """
+import hashlib
 import os
+import pathlib
+import random
+import signal
 import subprocess
+import time
 
 
 def start(arguments, **streams):
@@ -13,13 +18,17 @@ def start(arguments, **streams):
     return subprocess.Popen(command, **streams)
 
 
+def seconds_of_ended_runs():
+    return sum(os.times()[2:4])
+
+
 def finish(arguments):
     """Returns the output, and the seconds that it took."""
-    before = os.times()
+    before = seconds_of_ended_runs()
     with start(arguments, stdout=subprocess.PIPE) as run:
         printed = run.stdout.read()
     assert run.returncode == 0
-    return printed, sum(os.times()[2:4]) - sum(before[2:4])
+    return printed, seconds_of_ended_runs() - before
 
 
 def recorded_lines_come_quickly():
@@ -28,5 +37,55 @@ def recorded_lines_come_quickly():
     again, seconds = finish(arguments)
     assert again == whole and seconds < 5, seconds
 
+
+def seconds_used(run):
+    fields = pathlib.Path(f"/proc/{run.pid}/stat").read_text().rpartition(")")[2].split()
+    return (int(fields[11]) + int(fields[12])) / os.sysconf("SC_CLK_TCK")
+
+
+def stop(run):
+    """Returns what the run said, and the seconds that it took after the signal."""
+    before = seconds_of_ended_runs() + seconds_used(run)
+    run.send_signal(signal.SIGTERM)
+    said = run.communicate(timeout=600)[1].decode()
+    assert run.returncode == -signal.SIGTERM, said
+    return said, seconds_of_ended_runs() - before
+
+
+def read_lines(run, count):
+    """Returns a hash of about this many lines, which are some 30 bytes each."""
+    digest = hashlib.sha1()
+    for _ in range(count // 1000):
+        digest.update(run.stdout.read(30_000))
+    return digest.digest()
+
+
+def saved_lines_come_quickly_and_signals_lose_none(first, lines, options):
+    arguments = f"{first} {first + 20 * lines} --factor-only --factor-bits 34 {options}"
+    streams = {"stdout": subprocess.PIPE, "stderr": subprocess.PIPE}
+    with start(arguments, **streams) as run:
+        whole = read_lines(run, lines)
+        saved = stop(run)[0].splitlines()[-1]
+
+    # The signals come while it reads its files, replays them and prints.
+    for delay in [random.Random(first).uniform(0.05, 0.2) * 2**doubling for doubling in range(4)]:
+        run = start(arguments, stdout=subprocess.DEVNULL, stderr=subprocess.PIPE)
+        time.sleep(delay)
+        said, seconds = stop(run)
+        assert seconds < 3, (arguments, delay, seconds)
+        assert all(line.split()[1] in ["resuming", "saved"] for line in said.splitlines()), said
+        saved = ([saved] + [line for line in said.splitlines() if "saved" in line])[-1]
+
+    with start(arguments, **streams) as run:
+        assert read_lines(run, lines) == whole
+        assert seconds_used(run) < 3 * lines / 1_000_000, arguments
+        resuming = stop(run)[0].splitlines()[0]
+    assert resuming == saved.replace("saved", "resuming")
+    assert int(resuming.split("M")[1].split(",")[0]) > first + 0.9 * lines, resuming
+
+
+for digits, lines, options in [(9, 1, ""), (10, 1, "--results saved.txt"), (10, 6, "")]:
+    drawn = random.Random(lines).randrange(4 * 10 ** (digits - 1), 41 * 10 ** (digits - 2))
+    saved_lines_come_quickly_and_signals_lose_none(drawn, lines * 1_000_000, options)
 
 recorded_lines_come_quickly()
