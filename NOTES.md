@@ -33,6 +33,8 @@ None.
   to 64.
 - Work is done in slices of about 20 ms. A long number's slice is stretched to 32 steps, but not
   past a second or two unless one step takes longer. Signals and saves wait for the slices in hand.
+- A signal that comes before a resumed run says `resuming` ends it with no save, since it has done
+  nothing yet. Its checkpoint stays as it was.
 - A failed check is reported on standard error, and loses one slice of work. The third try squares
   without floats, and if it fails too the run stops. Its step takes about a second on M136279841,
   and several minutes on the largest exponents.

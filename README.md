@@ -110,6 +110,10 @@ A range needs that memory for each exponent in hand, which for long numbers is o
 The range from 100,000 to 100,400 takes 9 s. The search for factors of M136279841 covers about 2.5
 billion values of k in a second.
 
+Lines that are saved or recorded come at about two million a second. A resumed run first goes through
+them all, which is half of that time, and then prints them. A signal meanwhile waits only for the
+save, which takes about a second for twenty million lines.
+
 A million records are read in 1 to 2 s, and take 150 to 250 MB. A hundred thousand pasted factors of
 128 bits are read in about 0.2 s. A run also keeps about 60 bytes for each exponent that it has
 passed, so split a shallow search of hundreds of millions into ranges.
@@ -210,7 +214,7 @@ Nor is damage noticed in the moment between a line's check and its printing.
 - Pasted factors end a resumed run's work on their exponents, wherever it stopped. Their lines are
   left as they were, and get no copy with a CRC.
 - A signal stops a run at the end of the slice in hand. It leaves a slow reader whole lines, or else
-  a warning.
+  a warning. It's also heeded among saved or recorded lines, and those come quickly.
 - A run recovers from a wrong square, and from a residue or a count of steps that's damaged in
   memory. On M136279841, it recovers by its third try from digits that floats can't square.
 - A finding that's damaged in memory isn't printed or recorded.

@@ -117,8 +117,8 @@ pub fn Job.new(exponent: Exponent, factor_bits: Bits) -> Job {
   Job { exponent, stage: :factoring(trial.span(exponent, factor_bits)) }
 }
 
-// Begins a job with its records and the run's earlier work on it. That work only saves time: the
-// records outrank it, so the finding is the one that a fresh run would have.
+// Begins a prime exponent's job with its records and the run's earlier work on it. That work only
+// saves time: the records outrank it, so the finding is the one that a fresh run would have.
 pub fn Job.resume(
   exponent: Exponent,
   factor_bits: Bits,
@@ -127,14 +127,14 @@ pub fn Job.resume(
   take earlier: OwnWork,
 ) -> Job {
   proved require known.is_for(exponent) and earlier.is_for(exponent)
+  proved require every smaller in 2..exponent { exponent % smaller != 0 }
   claim result.exponent == exponent
     and result.stage.searches_to(trial.span(exponent, factor_bits).end)
   claim if factor_only { result.never_tests() } else { result.ends_in_verdict() }
 
-  // A recorded factor or prime ends a prime exponent's job, and a recorded test isn't repeated.
-  spec is_prime = every smaller in 2..exponent { exponent % smaller != 0 }
-  claim if is_prime and known.factor is some(found) { result.stage == :done(:factored(found)) }
-  claim if is_prime and known.factor is none and known.tests is :agree(outcome) {
+  // A recorded factor or prime ends the job, and a recorded test isn't repeated.
+  claim if known.factor is some(found) { result.stage == :done(:factored(found)) }
+  claim if known.factor is none and known.tests is :agree(outcome) {
     if outcome.verdict is :prime {
       result.stage == :done(:tested(outcome))
     } else {
@@ -160,8 +160,7 @@ pub fn Job.resume(
     every k in 1..result.next_candidate(end) { k < recorded_end or tried.next <= k < tried.end }
   }
 
-  fresh = Job.new(exponent, factor_bits)
-  :factoring(all) = fresh.stage else return fresh
+  all = trial.span(exponent, factor_bits)
   if known.answer() is some(finding) {
     return Job { exponent, stage: :done(finding), is_recorded: true }
   }

@@ -3,6 +3,7 @@ import cli
 import cores
 import io
 import sockets
+import tasks
 import ./checkpoint
 import ./lucas_lehmer { State }
 import ./mersenne { Exponent }
@@ -13,6 +14,8 @@ import ./run { Settings }
 import ./search { Plan, Search }
 import ./trial { Bits }
 import ./saves
+
+const interrupted: u8 = 130
 
 // Tests whether 2^p - 1 is prime, for each exponent p from FIRST to LAST.
 data Options {
@@ -102,12 +105,17 @@ fn run_plan(plan: Plan, settings: Settings) -> u8 {
   }
 
   results = Results.open(settings.results) catch e {
+    if e.reason is :canceled { return interrupted }
     return io.report(2, "mersenne: can't use the results file: {e}")
   }
 
   search = run.resume_or_start(settings.folder, plan, results) catch e {
+    if e.reason is :canceled { return interrupted }
     return io.report(2, "mersenne: can't read the checkpoint: {e}")
   }
+
+  // The run has done nothing yet, so it has nothing to save.
+  if tasks.is_canceled() { return interrupted }
 
   run_search(search, settings, results)
 }
@@ -119,7 +127,7 @@ fn run_search(
 ) -> u8 {
   run.to_end(edit search, edit results, settings) catch stop {
     return match stop {
-      :interrupted | :interrupted_in_line(_) => 130
+      :interrupted | :interrupted_in_line(_) => interrupted
       :checks_keep_failing(exponent) => io.report(
         1,
         "mersenne: M{exponent} keeps failing its checks, so this machine may be faulty",

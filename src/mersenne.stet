@@ -1,4 +1,5 @@
 // The numbers that this program tests.
+import ./small_primes
 
 pub type Exponent = Int where 2 <= it <= 0xffff_ffff
 
@@ -9,21 +10,11 @@ pub fn smallest_divisor(exponent: Exponent) -> Exponent {
   claim result <= exponent and exponent % result == 0
   claim every smaller in 2..result { exponent % smaller != 0 }
 
-  var divisor = 2
-  while divisor * divisor <= exponent {
-    if exponent % divisor == 0 { return divisor }
-    divisor += 1
-  }
-
-  prove every larger in divisor..exponent { exponent % larger != 0 } by {
-    divisors_pair_up(exponent, larger, divisor)
-  }
-
-  exponent
+  if exponent % 2 == 0 { 2 } else { small_primes.smallest_divisor(u32(exponent)) }
 }
 
-// Division is too slow for a million large exponents, so this is the Miller-Rabin test. No
-// composite number of 32 bits passes it to all three of these bases (Jaeschke, 1993).
+// This is the Miller-Rabin test. No composite number of 32 bits passes it to all three of these
+// bases (Jaeschke, 1993).
 pub fn is_prime(exponent: Exponent) -> Bool {
   bases: [u64; 3] = [2, 7, 61]
   bases.all(base => base == u64(exponent) or is_probable_prime(u64(exponent), base))
@@ -47,14 +38,6 @@ fn is_probable_prime(number: u64, base: u64) -> Bool {
   false
 }
 
-// A divisor above the square root has a partner below it.
-proof fn divisors_pair_up(number: Int, larger: Int, root: Int) {
-  require 2 <= root <= larger < number < root * root
-  claim if number % larger == 0 {
-    2 <= number / larger < root and number % (number / larger) == 0
-  }
-}
-
 test smallest_divisor {
   2             => 2
   3             => 3
@@ -68,6 +51,15 @@ test smallest_divisor {
 test "no smaller number divides the exponent" {
   for exponent in 2..1000 {
     for smaller in 2..smallest_divisor(exponent) { expect exponent % smaller != 0 }
+  }
+}
+
+test "the smallest divisor is the one that division finds" {
+  first = each(2, 65_521 * 65_521 - 1000, 0xffff_ffff - 2000)
+  for exponent in first..=first + 2000 {
+    var divisor = 2
+    while exponent % divisor != 0 and divisor * divisor < exponent { divisor += 1 }
+    expect smallest_divisor(exponent) == if exponent % divisor == 0 { divisor } else { exponent }
   }
 }
 

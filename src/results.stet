@@ -5,6 +5,7 @@ import ./mersenne { Exponent }
 import ./record
 import ./records { Records }
 import ./search { Search }
+import ./signals
 
 pub type WriteError = damaged_in_memory | disk(io.Error)
 
@@ -109,6 +110,7 @@ fn Results.catch_up(edit self, log: io.Appender) {
   var number = @whole_lines
   for line in unread.split('\n') {
     number += 1
+    if signals.is_stopping_at(number) { fail log.file.error(:canceled) }
     @take_in(line.trim_end(), number, log.file.name)
   }
 

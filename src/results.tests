@@ -325,6 +325,33 @@ test "a range is factored, deepened and then tested, and each result is recorded
   })
 }
 
+test "the largest exponents get the same lines when they're recorded" with scenarios {
+  with_tool(() => {
+    for bits in [40, 36] {
+      expect run("4000000005 4000000014 --factor-only --factor-bits {bits}").stdout == text_of([
+        "M4000000005 composite factor 7",
+        "M4000000006 composite factor 3",
+        "M4000000007 no factor below 2^40",
+        "M4000000008 composite factor 3",
+        "M4000000009 no factor below 2^40",
+        "M4000000010 composite factor 3",
+        "M4000000011 composite factor 7",
+        "M4000000012 composite factor 3",
+        "M4000000013 composite factor 2^569-1",
+        "M4000000014 composite factor 3",
+      ])
+    }
+
+    expect run("4293001439 4293001443 --factor-only --factor-bits 40").stdout == text_of([
+      "M4293001439 composite factor 2^71-1",
+      "M4293001440 composite factor 3",
+      "M4293001441 composite factor 2^65521-1",
+      "M4293001442 composite factor 3",
+      "M4293001443 composite factor 7",
+    ])
+  })
+}
+
 test "a search is recorded whatever follows it, unless it had no depth" with scenarios {
   with_tool(() => {
     _ = run("4 --factor-only")

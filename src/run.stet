@@ -10,6 +10,7 @@ import ./records { Records }
 import ./results { Results }
 import ./saves
 import ./search { Plan, Search }
+import ./signals
 
 const max_failed_checks = 3
 
@@ -40,7 +41,7 @@ pub fn resume_or_start(folder: Path, plan: Plan, results: Results) -> Search {
   }
 
   if results.path is not none or search.set_aside is not none { search.replay(results.records) }
-  Log.line("mersenne: resuming {progress(search)}")
+  if not tasks.is_canceled() { Log.line("mersenne: resuming {progress(search)}") }
   search
 }
 
@@ -116,8 +117,7 @@ fn work_until_done(edit search: Search, edit results: Results, settings: Setting
     printed = search.findings.size
     if search.is_done() { return }
 
-    // A signal is only sure to arrive at a real wait. `yield_now` can miss one for two more slices.
-    if tasks.sleep(1us) is not :woke { fail Stop.interrupted }
+    if signals.is_stopping() { fail Stop.interrupted }
     search.advance(settings.slice, settings.cores, results.records)
     for job in search.jobs { report_failed_check(job) }
     if not search.is_done() and Clock.monotonic() - saved_at >= settings.save_every {
@@ -190,6 +190,7 @@ fn print_findings(search: Search, from: Size, records: ProofOnly<Records>) {
     end = min(next + output.lines_per_write, search.findings.size)
     for at in next..end {
       exponent = search.plan.first + at
+      if signals.is_stopping_at(at + 1) { fail Stop.interrupted }
       if not search.findings[at].is_intact_for(exponent) { fail Stop.damaged_finding(exponent) }
     }
 

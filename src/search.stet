@@ -7,6 +7,7 @@ import ./job { Job, Stage, Work, min_exponent_to_transform }
 import ./mersenne { Exponent }
 import ./own_work { OwnWork }
 import ./records { Records }
+import ./signals
 import ./squarer
 import ./trial { Bits }
 
@@ -155,6 +156,7 @@ pub fn Search.put_factors_first(edit self, from: Size, records: Records) {
 }
 
 // Starts over with the work that's been done, and goes on to the first exponent that needs more.
+// It stops short if the task is canceled, with all of that work still set aside.
 pub fn Search.replay(edit self, records: Records = Records.new()) {
   claim @plan == old @plan and @set_aside is not none
 
@@ -163,7 +165,7 @@ pub fn Search.replay(edit self, records: Records = Records.new()) {
   for exponent in @plan.first..=min(last, @plan.last) {
     @jobs.push(begin_job(exponent, @plan, records, edit @set_aside))
     @collect_findings()
-    if not @jobs.is_empty() { return }
+    if not @jobs.is_empty() or signals.is_stopping_at(@findings.size) { return }
   }
 }
 
@@ -263,7 +265,10 @@ fn begin_job(
   claim if set_aside is none { result.is_true() and not result.stage.has_long_factor() }
 
   bits = plan.factor_bits_for(exponent)
-  edit work = set_aside else return Job.new(exponent, bits)
+  fresh = Job.new(exponent, bits)
+  if fresh.is_done() { return fresh }
+
+  edit work = set_aside else return fresh
   earlier = work.get(exponent) else OwnWork {}
   job = Job.resume(exponent, bits, plan.factor_only, records.about(exponent), earlier)
 
