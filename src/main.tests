@@ -252,6 +252,20 @@ test "a signal saves the run, and the next one goes on from there" with scenario
   })
 }
 
+test "a forgotten run leaves a later run's checkpoint alone, and says so" with scenarios {
+  var later = Search.new(short_plan)
+  for _ in 0..3 { later.advance(forty_steps, 1) }
+  with_frequent_saves(() => {
+    forgotten = start_until("step 0 ")
+    for file in [save_file, copy_file] { write_file(file, checkpoint.encode(later)) }
+    forgotten.signal(:hup)
+    expect forgotten.wait_for_exit(1h) == 129
+    expect forgotten.stderr()
+      .ends_with("mersenne: didn't save, since the checkpoint is further on\n")
+    expect run_command("") == finished("mersenne: resuming at M101, step 80 of 99\n")
+  })
+}
+
 test "a run that only factors gives each survivor's depth, even past the square root"
     with scenarios {
   with_tool(() => {
