@@ -1,0 +1,94 @@
+// These tests save and load on a simulated machine, as runs of one plan would.
+import server/scenarios { check_concurrent, run_command, start_command }
+import ./records
+
+// Two tests, and a search that ends on M71's factor.
+const plan = Plan { first: 61, last: 71, factor_bits: 20 }
+
+type Rounds = Int where 0 <= it <= 40
+type Cores = Int where 1 <= it <= 3
+
+// A recorded depth spares a run its searches, and a recorded prime the whole exponent.
+table Recorded | lines: List<Text> {
+  no_file      | []
+  depths       | ["M61 no factor below 2^19", "M67 no factor below 2^20"]
+  prime        | ["M61 prime residue 0000000000000000"]
+}
+
+data Run { rounds: Rounds, cores: Cores, recorded: Recorded }
+
+fn Run.search(self) -> Search {
+  known = records.of(@recorded.lines)
+  var search = if @recorded is :no_file { Search.new(plan) } else { Search.with_work(plan, Map()) }
+  for _ in 0..@rounds { search.advance(2000, @cores, known) }
+  search
+}
+
+// For each prime exponent, the candidates that were tried and the steps that were taken.
+fn amounts(search: Search) -> List<Int> {
+  work = search.own_work()
+  [61, 67, 71].flat_map(exponent => {
+    own = work.get(exponent) else return [0, 0]
+    steps = match own.test {
+      :not_begun => 0
+      :unfinished(state) => state.steps
+      :finished(_) => exponent
+    }
+
+    [own.tried.end - own.tried.next, steps]
+  })
+}
+
+// The command `N` saves the Nth run, and with no argument it prints what a run would resume from.
+fn with_runs(runs: [Run], scene: fn()) {
+  searches = runs.map(run => run.search())
+  scenarios.run(() => save_or_load(searches) catch _ { 1 }, autostart: false, scene)
+}
+
+fn save_or_load(searches: [Search]) -> u8 {
+  if Env.args() is [number] {
+    save("checkpoints", searches[number.to_int() else panic("it's a number")])
+  } else if load("checkpoints", plan) is some(search) {
+    Console.print("{amounts(search)}")
+  }
+
+  0
+}
+
+fn expect_furthest_of(runs: [Run]) {
+  all = runs.map(run => amounts(run.search()))
+  furthest =
+    List.filled_by(6, at => all.map(amount => amount[at]).max() else panic("there's a run"))
+  expect run_command("").stdout == "{furthest}\n"
+}
+
+test "no save loses any work that an earlier one had" (a: Run, b: Run, c: Run) with scenarios {
+  with_runs([a, b, c], () => {
+    for number in 0..3 { expect run_command("{number}").exit_code == 0 }
+    expect_furthest_of([a, b, c])
+  })
+}
+
+const earlier = Run { rounds: 7, cores: 1, recorded: :no_file }
+const later = Run { rounds: 12, cores: 1, recorded: :no_file }
+const apart = Run { rounds: 5, cores: 2, recorded: :depths }
+
+test "a run that's suspended anywhere in its save sets no other back" with scenarios {
+  with_runs([earlier, each(later, apart)], () => {
+    if each(false, true) { expect run_command("0").exit_code == 0 }
+    (first, second) = each(("0", "1"), ("1", "0"))
+    check_concurrent(first, second, reads: [""])
+  })
+}
+
+test "runs that are stopped at once keep all of their work" with scenarios {
+  with_runs([earlier, later, apart], () => {
+    simulate(only: [], () => {
+      for process in ["0", "1", "2"].map(number => start_command(number)) {
+        expect process.wait_for_exit(1h) == 0
+      }
+    })
+
+    expect_furthest_of([earlier, later, apart])
+  })
+}
