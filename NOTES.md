@@ -54,6 +54,10 @@ None.
   start over.
 - If both files are damaged, the run says so and starts over. If neither is good and one can't be
   read, it refuses to start.
+- A save waits 200 ms for another run's turn at each file, and then makes do with the other file. If
+  it gets neither in 20 s, it fails. A run resumes from the further work of the two files.
+- A save doesn't replace a file that it can't read, since that may be further on.
+- A run that's behind the checkpoint goes on from its own state. To catch up, stop it and resume it.
 - Each save is reported on standard error. One that fails doesn't stop the run.
 - A run whose output is lost, even to `| head`, saves before it exits. A second Ctrl-C ends a run
   without waiting for its save, unless the first cut a line short.

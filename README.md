@@ -34,6 +34,11 @@ A stopped run leaves only whole lines in a pipe, however slow its reader. A term
 take part of a line. It then gets half a second to take the rest, or else standard error says that
 output was lost. Only a signal that the run doesn't catch, such as SIGKILL, gives no warning there.
 
+Two runs of a range may go at once, and each prints every line. They share a checkpoint, and a run
+doesn't save over one that's further on than its own. Where each has work that the other lacks, the
+checkpoint keeps the further search and the further test of each exponent. Standard error says so in
+both cases. The further search is the one that found a factor, or else tried more candidates.
+
 It exits with 0 when the range is done, 1 if checks keep failing or a finding was damaged in memory,
 2 for a wrong command line, a checkpoint that can't be read or a results file that can't be used,
 and 3 if output was lost or work couldn't be recorded.
@@ -154,6 +159,8 @@ given: that the Lucas-Lehmer test ends at 0 just for a prime, and that factors h
 - For a run that has had neither `--results` nor `--factor-only`, a checkpoint's bytes read back
   with every exponent at the stage that it had reached. Saving on time, keeping those bytes on disk
   and resuming from them are only tested.
+- Of two runs' work, what's chosen to be kept has each exponent's further search and test. That
+  every save makes this choice, and that runs take turns at it, are only tested.
 - A prime verdict is read from a checkpoint only with its seal, a check value that no composite and
   no other exponent's prime has.
 - A run removes its checkpoint only after it has printed every line, and has then written to any
@@ -207,6 +214,7 @@ Nor is damage noticed in the moment between a line's check and its printing.
 - Whole runs are compared with a slow model, with Python and with the known Mersenne primes.
 - A resumed run prints what an uninterrupted one does, after signals, kills, power cuts, disk
   failures and damaged checkpoints, and beside a second run. Earlier versions' checkpoints resume.
+- No save loses another run's work, even if they're stopped at once or one is suspended in its save.
 - With records, lines are compared with a slow model, also after stopped runs that had other records
   or none. No record's verdict or depth reaches a run that's resumed without it.
 - Each result is recorded once, and by the next save, through kills, power cuts, failed writes,

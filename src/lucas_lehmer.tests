@@ -153,7 +153,8 @@ test "a state with a wrong bit is never saved"
   for damaged in with_one_wrong_bit(good) {
     jobs = [Job.at(127, :testing(damaged, good))]
     search = Search.with_jobs(Plan { first: 127, last: 127 }, jobs)
-    expect saves.save("checkpoints", search) fails :damaged_in_memory
+    var own = saves.OwnSave.new()
+    expect saves.save("checkpoints", search, edit own) fails :damaged_in_memory
   }
 
   expect Fs.files.is_empty()

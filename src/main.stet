@@ -13,7 +13,7 @@ import ./results { Results }
 import ./run { Settings }
 import ./search { Plan, Search }
 import ./trial { Bits }
-import ./saves
+import ./saves { OwnSave }
 
 const interrupted: u8 = 130
 
@@ -91,12 +91,12 @@ fn until_signal(work: fn() -> u8) -> u8 {
 
 fn run_plan(plan: Plan, settings: Settings) -> u8 {
   // It exits with 0 only if the search for this plan was run to its end.
-  claim before run.to_end(search, _, _) { search.plan == plan and not run.to_end called }
-  claim before run.to_end(_, results, _) { (results.path is none) == (settings.results is none) }
+  claim before run.to_end(search, _, _, _) { search.plan == plan and not run.to_end called }
+  claim before run.to_end(_, results, _, _) { (results.path is none) == (settings.results is none) }
   claim if result == 0 { run.to_end returned _ }
 
   // A fresh run of short numbers starts with nothing false, and `to_end` keeps it so.
-  claim before run.to_end(search, _, _) {
+  claim before run.to_end(search, _, _, _) {
     plan.last >= 5000
       or not saves.load returned none
       or settings.results is not none
@@ -109,7 +109,8 @@ fn run_plan(plan: Plan, settings: Settings) -> u8 {
     return io.report(2, "mersenne: can't use the results file: {e}")
   }
 
-  search = run.resume_or_start(settings.folder, plan, results) catch e {
+  var own = OwnSave.new()
+  search = run.resume_or_start(settings.folder, plan, results, edit own) catch e {
     if e.reason is :canceled { return interrupted }
     return io.report(2, "mersenne: can't read the checkpoint: {e}")
   }
@@ -117,15 +118,17 @@ fn run_plan(plan: Plan, settings: Settings) -> u8 {
   // The run has done nothing yet, so it has nothing to save.
   if tasks.is_canceled() { return interrupted }
 
-  run_search(search, settings, results)
+  run_search(search, settings, results, own)
 }
 
 fn run_search(
   take search: Search,
   settings: Settings,
   take results: Results = Results.unkept(),
+  loaded: OwnSave = OwnSave.new(),
 ) -> u8 {
-  run.to_end(edit search, edit results, settings) catch stop {
+  var own = loaded
+  run.to_end(edit search, edit results, edit own, settings) catch stop {
     return match stop {
       :interrupted | :interrupted_in_line(_) => interrupted
       :checks_keep_failing(exponent) => io.report(

@@ -60,3 +60,32 @@ pub fn OwnWork.factor_at_end(self) -> Factor? {
 pub fn position(found: Factor) -> Int? {
   Int(((try found.short_number()) - 1) / u64(2 * found.exponent))
 }
+
+// A factor ends a search, so it's further on than any number of candidates.
+fn OwnWork.has_searched_further(self, other: OwnWork) -> Bool {
+  if (@factor is none) != (other.factor is none) { return other.factor is none }
+  @tried.end - @tried.next > other.tried.end - other.tried.next
+}
+
+fn Test.steps(self) -> Int {
+  match self {
+    :not_begun => 0
+    :unfinished(state) => state.steps
+    :finished(_) => Int.max_value()
+  }
+}
+
+pub fn OwnWork.has_all_of(self, other: OwnWork) -> Bool {
+  not other.has_searched_further(self) and @test.steps() >= other.test.steps()
+}
+
+// Takes the other's search if that's further on, and likewise its test.
+pub fn OwnWork.catch_up(edit self, other: OwnWork) {
+  claim @has_all_of(old self) and @has_all_of(other)
+  claim every exponent: Int {
+    if (old self).is_for(exponent) and other.is_for(exponent) { @is_for(exponent) }
+  }
+
+  if other.has_searched_further(self) { (@tried, @factor) = (other.tried, other.factor) }
+  if other.test.steps() > @test.steps() { @test = other.test }
+}

@@ -8,7 +8,7 @@ import ./mersenne { Exponent }
 import ./output
 import ./records { Records }
 import ./results { Results }
-import ./saves
+import ./saves { OwnSave }
 import ./search { Plan, Search }
 import ./signals
 
@@ -30,13 +30,13 @@ pub type Stop =
   | output_lost(io.Error)
   | results_not_kept
 
-pub fn resume_or_start(folder: Path, plan: Plan, results: Results) -> Search {
+pub fn resume_or_start(folder: Path, plan: Plan, results: Results, edit own: OwnSave) -> Search {
   claim if succeeds { result.plan == plan }
   claim if succeeds and plan.last < 5000 and saves.load returned none {
     results.path is not none or plan.factor_only or result.is_exact()
   }
 
-  var search = saves.load(folder, plan) else {
+  var search = saves.load(folder, plan, edit own) else {
     return if results.path is none { Search.new(plan) } else { Search.with_work(plan, Map()) }
   }
 
@@ -46,7 +46,7 @@ pub fn resume_or_start(folder: Path, plan: Plan, results: Results) -> Search {
 }
 
 // A resumed search's earlier findings are printed again, so the output is always whole.
-pub fn to_end(edit search: Search, edit results: Results, settings: Settings) {
+pub fn to_end(edit search: Search, edit results: Results, edit own: OwnSave, settings: Settings) {
   claim search.plan == old search.plan
   claim if (old search).is_exact() { search.is_exact() }
 
@@ -66,26 +66,26 @@ pub fn to_end(edit search: Search, edit results: Results, settings: Settings) {
   }
 
   results.report_refuted_primes(search)
-  work_until_done(edit search, edit results, settings) catch stop {
+  work_until_done(edit search, edit results, edit own, settings) catch stop {
     if stop is :interrupted_in_line(rest) {
       // A second Ctrl-C mustn't end the run before the line is whole or the warning is out. That
       // follows the save, since standard error may be held up by the same reader.
       sockets.ignore_signals([:int], () => {
         is_whole = output.finish_line(rest)
-        save(edit search, edit results, settings.folder)
+        save(edit search, edit results, edit own, settings.folder)
         if not is_whole {
           Log.line("mersenne: output was lost: its last line is cut short")
         }
       })
     } else {
-      save(edit search, edit results, settings.folder)
+      save(edit search, edit results, edit own, settings.folder)
     }
 
     fail stop
   }
 
   if not keep_results(search, edit results) {
-    save_checkpoint(search, settings.folder)
+    save_checkpoint(search, edit own, settings.folder)
     fail Stop.results_not_kept
   }
 
@@ -94,7 +94,12 @@ pub fn to_end(edit search: Search, edit results: Results, settings: Settings) {
   }
 }
 
-fn work_until_done(edit search: Search, edit results: Results, settings: Settings) {
+fn work_until_done(
+  edit search: Search,
+  edit results: Results,
+  edit own: OwnSave,
+  settings: Settings,
+) {
   claim search.plan == old search.plan
   claim (results.path is none) == (old results.path is none)
   claim if (old search).is_exact() { search.is_exact() }
@@ -121,7 +126,7 @@ fn work_until_done(edit search: Search, edit results: Results, settings: Setting
     search.advance(settings.slice, settings.cores, results.records)
     for job in search.jobs { report_failed_check(job) }
     if not search.is_done() and Clock.monotonic() - saved_at >= settings.save_every {
-      save(edit search, edit results, settings.folder)
+      save(edit search, edit results, edit own, settings.folder)
       saved_at = Clock.monotonic()
     }
 
@@ -130,13 +135,13 @@ fn work_until_done(edit search: Search, edit results: Results, settings: Setting
 }
 
 // A failure is only reported, since stopping would throw away the work that wasn't saved.
-fn save(edit search: Search, edit results: Results, folder: Path) {
+fn save(edit search: Search, edit results: Results, edit own: OwnSave, folder: Path) {
   claim (results.path is none) == (old results.path is none)
 
   // Saving takes several copies of each residue, for which this makes room.
   search.drop_squarers()
   _ = keep_results(search, edit results)
-  save_checkpoint(search, folder)
+  save_checkpoint(search, edit own, folder)
 }
 
 // Returns false if that failed. The work is still in the search, so the next call tries it again.
@@ -155,8 +160,8 @@ fn keep_results(search: Search, edit results: Results) -> Bool {
   is_kept
 }
 
-fn save_checkpoint(search: Search, folder: Path) {
-  tasks.uncanceled(forever, () => saves.save(folder, search)) catch failure {
+fn save_checkpoint(search: Search, edit own: OwnSave, folder: Path) {
+  saved = tasks.uncanceled(forever, () => saves.save(folder, search, edit own)) catch failure {
     match failure {
       :damaged_in_memory => Log.line("mersenne: couldn't save: the state in memory is damaged")
       :disk(e) => Log.line("mersenne: couldn't save: {e}")
@@ -165,7 +170,11 @@ fn save_checkpoint(search: Search, folder: Path) {
     return
   }
 
-  Log.line("mersenne: saved {progress(search)}")
+  Log.line(match saved {
+    :alone => "mersenne: saved {progress(search)}"
+    :with_other_work => "mersenne: saved {progress(search)}, and kept work that's further on"
+    :not_needed => "mersenne: didn't save, since the checkpoint is further on"
+  })
 }
 
 fn progress(search: Search) -> LogLine {

@@ -1,14 +1,33 @@
 // Checkpoints on disk. Each is saved twice, so that damage to one file costs nothing.
 //
-// There's no lock. Every plan has its own files, a save replaces a file whole, and two runs of one
-// plan compute the same things, so either's checkpoint is right for both.
+// Every plan has its own files, and two runs of one plan compute the same things, so either's work
+// is right for both. They take turns at each file, and leave it with the further work. A run may be
+// suspended during its turn, so the others then make do with one file, and both are always read.
 import io
 import ./checkpoint
 import ./search { Plan, Search }
 
 pub type SaveError = damaged_in_memory | disk(io.Error)
 
-// The first is written first, so it's never the older one.
+// A run waits this long for its turn at a file, and tries again only if it got neither.
+const turn_wait = 200ms
+const max_tries = 50
+
+// Another run's checkpoint may have had some work that this search lacks, or all that it has too.
+pub type Saved = alone | with_other_work | not_needed
+
+// The size and CRC of what this run last saved or loaded. That holds no work that's new to it, and
+// comparing the two would double the time of a save.
+pub type OwnSave { mark: (Size, u32?)? = none }
+
+pub fn OwnSave.new() -> OwnSave { OwnSave {} }
+
+fn OwnSave.of(encoded: [u8]) -> OwnSave {
+  OwnSave { mark: (encoded.size, encoded.le32(encoded.size - 4)) }
+}
+
+fn OwnSave.is_same(self, encoded: [u8]) -> Bool { self == OwnSave.of(encoded) }
+
 fn files(folder: Path, plan: Plan) -> [Path; 2] {
   depth = if plan.factor_bits is some(bits) { "-{bits}bits" } else { "" }
   kind = if plan.factor_only { "-factor-only" } else { "" }
@@ -18,36 +37,104 @@ fn files(folder: Path, plan: Plan) -> [Path; 2] {
 
 // Returns none if there's no good checkpoint. But it fails if there's none and a file can't be
 // read, since starting over would replace work that may still be good.
-pub fn load(folder: Path, plan: Plan) -> Search? {
+pub fn load(folder: Path, plan: Plan, edit own: OwnSave) -> Search? {
   claim if succeeds and result is some(search) { search.plan == plan }
 
-  var read_error: io.Error? = none
+  var found: Search? = none, read_error: io.Error? = none
   for file in files(folder, plan) {
     encoded = io.read(file) catch e {
       if e.reason is not :missing { read_error = e }
       continue
     }
 
-    if checkpoint.decode(encoded, plan) is some(search) { return search }
-    Log.line("mersenne: {file} is damaged, and won't be used")
+    if own.is_same(encoded) { continue }
+    search = checkpoint.decode(encoded, plan) else {
+      if found is none { Log.line("mersenne: {file} is damaged, and won't be used") }
+      continue
+    }
+
+    match found?.beside(search) {
+      some(:has_all) => {}
+      none | some(:behind) => (found, own) = (search, OwnSave.of(encoded))
+      some(:apart(both)) => found = both
+    }
   }
 
-  if read_error is some(e) { fail e }
-  none
+  if found is none and read_error is some(e) { fail e }
+  found
 }
 
-pub fn save(folder: Path, search: Search) {
-  // A good checkpoint is only ever replaced by bytes that can be resumed from.
-  claim before io.save(_, written) { last checkpoint.decode(written, _) returned some(_) }
+pub fn save(folder: Path, search: Search, edit own: OwnSave) -> Saved {
+  // Nothing is written unless the search can be resumed from.
+  claim before io.update(_, _, _, _) { encode_checked(search) returned _ }
 
-  // They hold this search, which is undamaged. So by `checkpoint.reads_back` it resumes as it was.
-  claim before io.save(_, written) {
-    written == checkpoint.encode(search)
+  encoded = encode_checked(search)
+  io.make_folders(folder) catch e { fail SaveError.disk(e) }
+  var tries = 0
+  loop {
+    var saved: Saved? = none, error: io.Error? = none
+    for file in files(folder, search.plan) {
+      var in_file = Saved.alone
+      io.update(file, wait: turn_wait, had => {
+        (contents, how) = next_contents(had, search, encoded, own)
+        in_file = how
+        contents
+      }) catch io.Error(e) {
+        if error is none or e.reason is not :busy { error = e }
+        continue
+      }
+
+      saved = if saved is some(first) and first != in_file { :with_other_work } else { in_file }
+    }
+
+    tries += 1
+    if error is some(e) and (e.reason is not :busy or (saved is none and tries == max_tries)) {
+      fail SaveError.disk(e)
+    }
+
+    if saved is some(how) {
+      own = OwnSave.of(encoded)
+      return how
+    }
+  }
+}
+
+// Returns what a file should hold, given what it had and the search's checked bytes.
+fn next_contents(had: [u8]?, search: Search, encoded: [u8], own: OwnSave) -> (List<u8>, Saved) {
+  // A good checkpoint is only ever replaced by bytes that can be resumed from.
+  claim if succeeds {
+    result.0 == encoded
+      or had == result.0[..]
+      or (last encode_checked returned checked and result.0 == checked)
+  }
+
+  if had is some(bytes)
+      and not own.is_same(bytes)
+      and checkpoint.decode(bytes, search.plan) is some(other) {
+    match search.beside(other) {
+      :has_all => {}
+      :behind => return (copy bytes, :not_needed)
+      :apart(both) => return (encode_checked(both), :with_other_work)
+    }
+  }
+
+  (copy encoded, :alone)
+}
+
+fn encode_checked(search: Search) -> List<u8> {
+  claim if succeeds {
+    last checkpoint.decode(checked, _) returned some(_) and checked == result
+  }
+
+  // The bytes hold this search, which is undamaged. So by `checkpoint.reads_back` it resumes as it
+  // was.
+  claim if succeeds {
+    result == checkpoint.encode(search)
       and every stage in search.stages() { checkpoint.is_intact(stage) }
   }
 
   // Any but a plain search is saved only if its own work reads back as it is.
-  claim before io.save(_, _) {
+  claim if succeeds {
     search.set_aside is none
       or (last checkpoint.decode returned some(restored)
         and last Search.own_work returned work
@@ -65,12 +152,7 @@ pub fn save(folder: Path, search: Search) {
     fail SaveError.damaged_in_memory
   }
 
-  {
-    io.make_folders(folder)
-    for file in files(folder, search.plan) { io.save(file, encoded) }
-  } catch e {
-    fail SaveError.disk(e)
-  }
+  encoded
 }
 
 pub fn remove(folder: Path, plan: Plan) {

@@ -46,9 +46,10 @@ fn with_runs(runs: [Run], scene: fn()) {
 }
 
 fn save_or_load(searches: [Search]) -> u8 {
+  var own = OwnSave.new()
   if Env.args() is [number] {
-    save("checkpoints", searches[number.to_int() else panic("it's a number")])
-  } else if load("checkpoints", plan) is some(search) {
+    _ = save("checkpoints", searches[number.to_int() else panic("it's a number")], edit own)
+  } else if load("checkpoints", plan, edit own) is some(search) {
     Console.print("{amounts(search)}")
   }
 

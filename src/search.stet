@@ -116,6 +116,51 @@ fn keep_work(edit work: Map<Exponent, OwnWork>, job: Job, plan: Plan) {
   if job.own_work(plan.factor_bits_for(job.exponent)) is some(own) { work[job.exponent] = own }
 }
 
+// How a search stands beside another of its plan. If each has work that the other lacks, this holds
+// a search with the further of the two on each exponent.
+pub type Standing = has_all | behind | apart(Search)
+
+pub fn Search.beside(self, other: Search) -> Standing {
+  claim if result is :apart(both) { both.plan == @plan }
+
+  // The one that's chosen lacks nothing that either has.
+  claim match result {
+    :has_all => has_all(@own_work(), other.own_work())
+    :behind => has_all(other.own_work(), @own_work())
+    :apart(both) => both.set_aside is some(work)
+      and has_all(work, @own_work())
+      and has_all(work, other.own_work())
+  }
+
+  (ours, theirs) = (@own_work(), other.own_work())
+  if has_all(ours, theirs) { return :has_all }
+  if has_all(theirs, ours) { return :behind }
+  :apart(Search.with_work(@plan, furthest(ours, theirs)))
+}
+
+fn has_all(work: Map<Exponent, OwnWork>, other: Map<Exponent, OwnWork>) -> Bool {
+  other.all((exponent, theirs) => work.get(exponent) is some(ours) and ours.has_all_of(theirs))
+}
+
+fn furthest(
+  take work: Map<Exponent, OwnWork>,
+  other: Map<Exponent, OwnWork>,
+) -> Map<Exponent, OwnWork> {
+  proved require is_for_its_exponents(work) and is_for_its_exponents(other)
+  claim is_for_its_exponents(result) and has_all(result, old work) and has_all(result, other)
+
+  for exponent, theirs in other {
+    invariant is_for_its_exponents(work) and has_all(work, old work)
+    invariant every done, had in other {
+      _rest.has(done) or (work.get(done) is some(ours) and ours.has_all_of(had))
+    }
+
+    work.get_or_insert(exponent, theirs).catch_up(theirs)
+  }
+
+  work
+}
+
 // Returns the recorded factor, or else one that this run or the stopped one found.
 pub fn Search.factor_of(self, exponent: Exponent, records: Records) -> Factor? {
   claim if result is some(found) { found.exponent == exponent }
