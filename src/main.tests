@@ -338,6 +338,33 @@ test "a stopped run that's given --results keeps its work, and records it" with 
   })
 }
 
+fn is_kept(exponent: Int, step: Int) -> Text {
+  "mersenne: kept the unfinished test of M{exponent}, at step {step}. A run without --results resumes it\n"
+}
+
+test "looking up a record keeps a stopped double check" with scenarios {
+  var search = Search.new(Plan { first: 216_090, last: 216_092, factor_bits: 0 })
+  for _ in 0..2 { search.advance(1_000_000, 1) }
+  :testing(good, _) = search.jobs[0].stage else panic("the test has only begun")
+  command = "216090 216092 --factor-bits 0"
+  with_tool(() => {
+    write_file("results.txt", "M216091 prime residue 0000000000000000 6DFF47AA\n")
+    write_file("checkpoints/M216090-216092-0bits.save", checkpoint.encode(search))
+    for _ in 0..2 {
+      lookup = run_command("{command} {keeping}")
+      expect lookup.exit_code == 0 and lookup.stderr.ends_with(is_kept(216_091, good.steps))
+      expect lookup.stdout
+        == "M216090 composite factor 3\nM216091 prime residue 0000000000000000\nM216092 composite factor 3\n"
+    }
+
+    check = start_command(command)
+    check.close_output()
+    expect check.wait_for_exit(1m) == 3
+    expect check.stderr()
+      .starts_with("mersenne: resuming at M216091, step {good.steps} of 216089\n")
+  })
+}
+
 test "a record outranks a stopped run's finding, which is recorded too" with scenarios {
   var search = Search.new(Plan { first: 11, last: 13, factor_bits: 5 })
   while not search.is_done() { search.advance(5000, 1) }
