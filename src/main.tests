@@ -365,6 +365,73 @@ test "looking up a record keeps a stopped double check" with scenarios {
   })
 }
 
+type Rounds = Int where 0 <= it <= 30
+type Cores = Int where 1 <= it <= 3
+type Answer = unknown | tested | factored
+
+// None of these has a factor within the run's search, and M73's test keeps the run going.
+const checked_plan = Plan { first: 59, last: 73, factor_bits: 8 }
+const checked_files = ["checkpoints/M59-73-8bits.save", "checkpoints/M59-73-8bits.copy"]
+const known_factors = [(59, 179_951), (67, 193_707_721), (71, 228_479)]
+
+fn saved_steps(search: Search) -> List<(Int, Int)> {
+  search.own_work()
+    .filter_map((exponent, own) => {
+      if own.test is :unfinished(state) and state.steps > 0 {
+        (Int(exponent), Int(state.steps))
+      } else {
+        none
+      }
+    })
+    .sorted()
+}
+
+test "a finished run keeps just the tests that it neither finished nor has a factor for" (
+  rounds: Rounds,
+  cores: Cores,
+  answers: [Answer; 3],
+  is_saved_meanwhile: Bool,
+) with scenarios {
+  var stopped = Search.new(checked_plan)
+  for _ in 0..rounds { stopped.advance(4000, cores) }
+
+  var lines = List<Text>(), expected = List<(Int, Int)>()
+  for at, (exponent, number) in known_factors {
+    if answers[at] is not :unknown { lines.push(model.line(exponent, 0).trim_end()) }
+    if answers[at] is :factored { lines.push("M{exponent} composite factor {number}") }
+    if answers[at] is :tested {
+      expected += saved_steps(stopped).filter(test => test.0 == exponent)
+    }
+  }
+
+  with_results(checked_plan, () => {
+    write_file("results.txt", records_of(lines))
+    if not is_saved_meanwhile { write_file(checked_files[0], checkpoint.encode(stopped)) }
+    process = start_until("saved")
+    if is_saved_meanwhile {
+      for file in checked_files { write_file(file, checkpoint.encode(stopped)) }
+    }
+
+    expect process.wait_for_exit(1h) == 0
+    expect process.stderr().count("kept the unfinished") == expected.size
+    expect expected.all(((exponent, step)) => process.stderr().contains(is_kept(exponent, step)))
+    for file in checked_files {
+      left = read_file_bytes(file)
+        .map(encoded => checkpoint.decode(encoded, checked_plan) else panic("it's good"))
+      expect (left is none) == expected.is_empty()
+      if left is some(search) {
+        // Another run may still be at work on a test that this one has a factor for.
+        steps = saved_steps(search)
+        expect if is_saved_meanwhile {
+          expected.all(test => steps.has(test))
+        } else {
+          steps == expected
+        }
+      }
+    }
+  })
+}
+
 test "a record outranks a stopped run's finding, which is recorded too" with scenarios {
   var search = Search.new(Plan { first: 11, last: 13, factor_bits: 5 })
   while not search.is_done() { search.advance(5000, 1) }
