@@ -21,6 +21,8 @@ None.
    one exception, for a signal that isn't caught.
 10. No number is printed as prime by a run that has its factor, whether that's the stopped run's or
     was read while the line waited.
+11. A test's saved steps are kept until it's finished or a factor is known, whatever records say and
+    whichever run saves last.
 
 ## Other rules
 - Exponents go from 2 to 4,294,967,295, and a range includes both of its ends.
@@ -44,7 +46,8 @@ None.
   together, so their lines come at once.
 - Each range and `--factor-bits` has its own checkpoint, and another for `--factor-only`, so a run
   with others starts afresh. It's saved in two files, which are removed when the range is done,
-  without syncing the output.
+  without syncing the output. If a test is kept, so is the rest of the run's own work. A test that's
+  still at step 0 isn't kept.
 - A checkpoint holds only its run's own work, and nothing from records. If a search began at a
   recorded depth, and is resumed without that record, it starts again. Its test is kept.
 - A run that's resumed on fewer cores goes on with all the exponents that were in hand. If it or the
@@ -56,7 +59,7 @@ None.
   read, it refuses to start.
 - A save waits 200 ms for another run's turn at each file, and then makes do with the other file. If
   it gets neither in 20 s, it fails. A run resumes from the further work of the two files.
-- A save doesn't replace a file that it can't read, since that may be further on.
+- A checkpoint's file that can't be read is neither replaced nor removed, since it may be further on.
 - A run that's behind the checkpoint goes on from its own state. To catch up, stop it and resume it.
 - Each save is reported on standard error. One that fails doesn't stop the run.
 - A run whose output is lost, even to `| head`, saves before it exits. A second Ctrl-C ends a run

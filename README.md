@@ -67,6 +67,10 @@ Records serve any range and depth, in any order:
 - A factor outranks a recorded prime, even if only the stopped run found it. Standard error then
   says that they disagree, for any exponent in the file.
 
+To double check a recorded test, run it without the file. If you stop that and look the record up,
+the run keeps the checkpoint with the unfinished test, and says so. A later run without the file
+resumes at that step. The test is dropped if a factor is known.
+
 Blank lines, lines that begin with `#` and trailing white space are ignored. Any other line that
 isn't a good record is reported as damaged, and isn't used. A factor is checked to divide its
 number. A test or a depth is taken on its CRC, which shows damage but not forgery.
@@ -165,8 +169,9 @@ given: that the Lucas-Lehmer test ends at 0 just for a prime, and that factors h
   no other exponent's prime has.
 - A run removes its checkpoint only after it has printed every line, and has then written to any
   results file and synced it, with no failure. That it writes all the missing work is only tested.
-  The printed lines aren't synced. A line may come from a record, and an unfinished test of that
-  exponent is then removed with the checkpoint.
+  The printed lines aren't synced.
+- Nor does it remove the checkpoint while it holds steps of an unfinished test, unless that number
+  has a factor. That it also looks for tests that another run has saved is only tested.
 
 **Records**
 

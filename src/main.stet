@@ -1,6 +1,7 @@
 // mersenne FIRST [LAST] [OPTIONS]
 import cli
 import cores
+import file_changes
 import io
 import sockets
 import tasks
@@ -42,7 +43,8 @@ Options is cli.Cli {
 claim never uses Stdout except [run.to_end, cli.read, cli.report]
 
 // Nothing is removed but a finished run's checkpoint.
-claim never uses io.remove except [saves.remove]
+claim never uses io.remove
+claim never uses file_changes.Snapshot.remove_if_unchanged except [saves.remove]
 claim never uses saves.remove except [run.to_end]
 
 // The results file is only ever added to, except to take back a write that failed.

@@ -407,7 +407,7 @@ test "a finished run keeps just the tests that it neither finished nor has a fac
   with_results(checked_plan, () => {
     write_file("results.txt", records_of(lines))
     if not is_saved_meanwhile { write_file(checked_files[0], checkpoint.encode(stopped)) }
-    process = start_until("saved")
+    process = if is_saved_meanwhile { start_until("saved") } else { start_command("") }
     if is_saved_meanwhile {
       for file in checked_files { write_file(file, checkpoint.encode(stopped)) }
     }

@@ -75,6 +75,12 @@ fn Test.steps(self) -> Int {
   }
 }
 
+// Returns the steps of a test that's under way, unless a factor makes them useless.
+pub fn OwnWork.steps_to_keep(self, recorded: Factor?) -> Size? {
+  :unfinished(state) = @test else return none
+  if state.steps > 0 and @factor is none and recorded is none { state.steps } else { none }
+}
+
 pub fn OwnWork.has_all_of(self, other: OwnWork) -> Bool {
   not other.has_searched_further(self) and @test.steps() >= other.test.steps()
 }

@@ -56,13 +56,25 @@ pub fn to_end(edit search: Search, edit results: Results, edit own: OwnSave, set
   }
 
   // Saved work is only thrown away once all of its lines are out.
-  claim before saves.remove(_, plan) { plan == old search.plan and work_until_done returned _ }
+  claim before saves.remove(_, done, _, _) {
+    done.plan == old search.plan and work_until_done returned _
+  }
 
   // Nor is it thrown away until the results file has what the search has finished.
-  claim before saves.remove(_, _) {
+  claim before saves.remove(_, _, _, _) {
     last Results.keep(file, kept) returned _
       and kept.is_done()
       and (file.path is none) == (old results.path is none)
+  }
+
+  // Nor while the search holds a test's steps, unless the number has a factor.
+  claim before saves.remove(_, done, records, _) {
+    every exponent, own_work in done.own_work() {
+      own_work.test is not :unfinished(state)
+        or state.steps == 0
+        or own_work.factor is not none
+        or records.about(exponent).factor is not none
+    }
   }
 
   results.report_refuted_primes(search)
@@ -89,8 +101,24 @@ pub fn to_end(edit search: Search, edit results: Results, edit own: OwnSave, set
     fail Stop.results_not_kept
   }
 
-  tasks.uncanceled(forever, () => saves.remove(settings.folder, search.plan)) catch e {
-    Log.line("mersenne: couldn't remove the checkpoint: {e}")
+  var kept = search.tests_to_keep(results.records)
+  if kept.is_empty() {
+    kept = tasks.uncanceled(
+      forever,
+      () => saves.remove(settings.folder, search, results.records, own),
+    ) catch e {
+      Log.line("mersenne: couldn't remove the checkpoint: {e}")
+      return
+    }
+  } else {
+    search.drop_factored_tests(results.records)
+    save_checkpoint(search, edit own, settings.folder)
+  }
+
+  for test in kept {
+    Log.line(
+      "mersenne: kept the unfinished test of M{test.exponent}, at step {test.steps}. A run without --results resumes it"
+    )
   }
 }
 

@@ -3,15 +3,18 @@
 // Every plan has its own files, and two runs of one plan compute the same things, so either's work
 // is right for both. They take turns at each file, and leave it with the further work. A run may be
 // suspended during its turn, so the others then make do with one file, and both are always read.
+import file_changes
 import io
+import tasks
 import ./checkpoint
-import ./search { Plan, Search }
+import ./records { Records }
+import ./search { KeptTest, Plan, Search }
 
 pub type SaveError = damaged_in_memory | disk(io.Error)
 
 // A run waits this long for its turn at a file, and tries again only if it got neither.
 const turn_wait = 200ms
-const max_tries = 50
+const longest_wait = 20s
 
 // Another run's checkpoint may have had some work that this search lacks, or all that it has too.
 pub type Saved = alone | with_other_work | not_needed
@@ -70,7 +73,7 @@ pub fn save(folder: Path, search: Search, edit own: OwnSave) -> Saved {
 
   encoded = encode_checked(search)
   io.make_folders(folder) catch e { fail SaveError.disk(e) }
-  var tries = 0
+  began = Clock.monotonic()
   loop {
     var saved: Saved? = none, error: io.Error? = none
     for file in files(folder, search.plan) {
@@ -87,8 +90,8 @@ pub fn save(folder: Path, search: Search, edit own: OwnSave) -> Saved {
       saved = if saved is some(first) and first != in_file { :with_other_work } else { in_file }
     }
 
-    tries += 1
-    if error is some(e) and (e.reason is not :busy or (saved is none and tries == max_tries)) {
+    is_late = Clock.monotonic() - began >= longest_wait
+    if error is some(e) and (e.reason is not :busy or (saved is none and is_late)) {
       fail SaveError.disk(e)
     }
 
@@ -108,9 +111,7 @@ fn next_contents(had: [u8]?, search: Search, encoded: [u8], own: OwnSave) -> (Li
       or (last encode_checked returned checked and result.0 == checked)
   }
 
-  if had is some(bytes)
-      and not own.is_same(bytes)
-      and checkpoint.decode(bytes, search.plan) is some(other) {
+  if had is some(bytes) and other_search(bytes, search.plan, own) is some(other) {
     match search.beside(other) {
       :has_all => {}
       :behind => return (copy bytes, :not_needed)
@@ -155,6 +156,33 @@ fn encode_checked(search: Search) -> List<u8> {
   encoded
 }
 
-pub fn remove(folder: Path, plan: Plan) {
-  for file in files(folder, plan) { io.remove(file) }
+// Removes the checkpoint, unless another run has saved tests in it that have to be kept. Then it
+// returns those.
+pub fn remove(folder: Path, search: Search, records: Records, own: OwnSave) -> List<KeptTest> {
+  paths = files(folder, search.plan)
+  loop {
+    seen = paths.map(file => file_changes.snapshot(file))
+    for snapshot in seen {
+      other = other_search(snapshot.bytes, search.plan, own) else continue
+      tests = search.tests_to_keep(records, other)
+      if not tests.is_empty() { return tests }
+    }
+
+    {
+      for at, file in paths {
+        if seen[at].bytes is none { continue }
+        tasks.limit_waits(longest_wait, () => seen[at].remove_if_unchanged(file))
+      }
+    } catch io.Error { reason: :changed, .. } {
+      continue
+    }
+
+    return []
+  }
+}
+
+// Returns none unless these bytes are a good checkpoint that another run saved.
+fn other_search(had: [u8]?, plan: Plan, own: OwnSave) -> Search? {
+  encoded = try had
+  if own.is_same(encoded) { none } else { checkpoint.decode(encoded, plan) }
 }

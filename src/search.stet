@@ -161,6 +161,29 @@ fn furthest(
   work
 }
 
+pub data KeptTest { exponent: Exponent, steps: Size }
+
+// Returns the tests that this search or the other has begun, if neither has finished them and no
+// factor is known. A search that's done has them if it took their lines from records.
+pub fn Search.tests_to_keep(self, records: Records, other: Search? = none) -> List<KeptTest> {
+  work = if other is some(saved) { furthest(@own_work(), saved.own_work()) } else { @own_work() }
+  tests = work.filter_map((exponent, own) => {
+    if own.test is not :unfinished(_) { return none }
+    KeptTest { exponent, steps: try own.steps_to_keep(records.about(exponent).factor) }
+  })
+
+  tests.sorted_by(test => test.exponent)
+}
+
+pub fn Search.drop_factored_tests(edit self, records: Records) {
+  edit work = @set_aside else return
+  for exponent, edit own in work {
+    if own.test is :unfinished(_) and own.steps_to_keep(records.about(exponent).factor) is none {
+      own.test = :not_begun
+    }
+  }
+}
+
 // Returns the recorded factor, or else one that this run or the stopped one found.
 pub fn Search.factor_of(self, exponent: Exponent, records: Records) -> Factor? {
   claim if result is some(found) { found.exponent == exponent }
