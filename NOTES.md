@@ -58,8 +58,10 @@ None.
 - If both files are damaged, the run says so and starts over. If neither is good and one can't be
   read, it refuses to start.
 - A save waits 200 ms for another run's turn at each file, and then makes do with the other file. If
-  it gets neither in 20 s, it fails. A run resumes from the further work of the two files.
-- A checkpoint's file that can't be read is neither replaced nor removed, since it may be further on.
+  it gets neither in 20 s, it fails. A run resumes from the further work of the two files. A
+  removal waits 20 s for each file, and then says that it couldn't be done.
+- A checkpoint's file that can't be read is neither replaced nor removed, since it may be further
+  on.
 - A run that's behind the checkpoint goes on from its own state. To catch up, stop it and resume it.
 - Each save is reported on standard error. One that fails doesn't stop the run.
 - A run whose output is lost, even to `| head`, saves before it exits. A second Ctrl-C ends a run

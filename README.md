@@ -119,9 +119,9 @@ A range needs that memory for each exponent in hand, which for long numbers is o
 The range from 100,000 to 100,400 takes 9 s. The search for factors of M136279841 covers about 2.5
 billion values of k in a second.
 
-Lines that are saved or recorded come at about two million a second. A resumed run first goes through
-them all, which is half of that time, and then prints them. A signal meanwhile waits only for the
-save, which takes about a second for twenty million lines.
+Lines that are saved or recorded come at about two million a second. A resumed run first goes
+through them all, in about half of that time, and then prints them. A signal meanwhile waits only
+for the save, which takes about a second for twenty million lines.
 
 A million records are read in 1 to 2 s, and take 150 to 250 MB. A hundred thousand pasted factors of
 128 bits are read in about 0.2 s. A run also keeps about 60 bytes for each exponent that it has
@@ -163,15 +163,16 @@ given: that the Lucas-Lehmer test ends at 0 just for a prime, and that factors h
 - For a run that has had neither `--results` nor `--factor-only`, a checkpoint's bytes read back
   with every exponent at the stage that it had reached. Saving on time, keeping those bytes on disk
   and resuming from them are only tested.
-- Of two runs' work, what's chosen to be kept has each exponent's further search and test. That
-  every save makes this choice, and that runs take turns at it, are only tested.
+- Of two runs' work, what's chosen to be kept has each exponent's further search and test. Telling
+  which is further, making this choice at every save and taking turns at it are only tested.
 - A prime verdict is read from a checkpoint only with its seal, a check value that no composite and
   no other exponent's prime has.
 - A run removes its checkpoint only after it has printed every line, and has then written to any
   results file and synced it, with no failure. That it writes all the missing work is only tested.
   The printed lines aren't synced.
-- Nor does it remove the checkpoint while it holds steps of an unfinished test, unless that number
-  has a factor. That it also looks for tests that another run has saved is only tested.
+- Nor does a run remove its checkpoint while its own work has steps of an unfinished test, unless
+  that number has a factor. Carrying those steps over from the stopped run, and looking for tests
+  that another run has saved meanwhile, are only tested.
 
 **Records**
 
@@ -186,8 +187,9 @@ looking up each exponent's records, are only tested. Nothing proves a recorded t
   only tested.
 - An exponent that's begun with a recorded factor, or else a recorded prime, gets that finding with
   no search or test. One with a recorded composite isn't tested again.
-- A number isn't printed as prime if the records that have been read, or the run's own work on it,
-  hold a factor. The warning that they disagree is only tested.
+- With `--results`, a number isn't printed as prime if the records that have been read hold a
+  factor, or the run's own work does. Carrying a stopped run's factor over into that work, and the
+  warning that they disagree, are only tested.
 - A verdict that isn't worked out is the one that the records agree on, or else the stopped run's.
 - A search skips the candidates below the recorded depth, and no others but those that the stopped
   run noted as tried.

@@ -32,6 +32,7 @@ pub type Stop =
 
 pub fn resume_or_start(folder: Path, plan: Plan, results: Results, edit own: OwnSave) -> Search {
   claim if succeeds { result.plan == plan }
+  claim if succeeds and results.path is not none { result.set_aside is not none }
   claim if succeeds and plan.last < 5000 and saves.load returned none {
     results.path is not none or plan.factor_only or result.is_exact()
   }

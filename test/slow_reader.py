@@ -89,12 +89,14 @@ SAVING = [[SIGINT], [SIGTERM], [SIGHUP]]
 
 
 def no_signal_leaves_a_cut_line_without_a_warning():
+    channels = [os.pipe, terminal, sockets]
     cases = [
-        *itertools.product([os.pipe, terminal, sockets], [*SAVING, [SIGINT, SIGINT]], [False, True]),
+        *itertools.product(channels, [*SAVING, [SIGINT, SIGINT]], [False, True]),
         *itertools.product([os.pipe], [[SIGKILL], [SIGQUIT]], [False]),
     ]
+    seeds = itertools.count()
     with concurrent.futures.ThreadPoolExecutor(4) as pool:
-        list(pool.map(lambda seed, case: stop_with_reader_behind(*case, seed), range(999), cases * 2))
+        list(pool.map(lambda seed, case: stop_with_reader_behind(*case, seed), seeds, cases * 2))
 
 
 # A program inherits the signals that are ignored, as they are under nohup or after a shell's &.
