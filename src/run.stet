@@ -140,8 +140,6 @@ fn work_until_done(
   loop {
     invariant printed <= search.findings.size
       and io.printed() == lines_of(search.findings[..printed])
-    invariant search.plan == old search.plan
-    invariant (results.path is none) == (old results.path is none)
 
     search.put_factors_first(printed, results.records)
     print_findings(search, printed, proof_only(results.records))

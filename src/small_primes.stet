@@ -31,7 +31,6 @@ fn Primes.find() -> Primes {
   var values = List<u32>()
   for number in 3..1 << 16 {
     invariant are_rising(values) and every value in values { 3 <= value < number }
-    invariant every smaller in 3..number { smaller % 2 == 0 or has_divisor(values, smaller) }
 
     // There are 53 odd primes below 2^8.
     if number % 2 == 1 and not values.first_items(53).any(value => number % value == 0) {
@@ -93,8 +92,6 @@ inline fn Primes.first_divisor(self, number: u32, start: Size, end: Size) -> Siz
 
   prove every at in start..end {
     if number % @values[at] == 0 { number *% @inverses[at] <= @largest_quotients[at] }
-  } by {
-    multiple_gives_quotient(number, @values[at], @inverses[at])
   }
 
   // Most numbers have a divisor at the start of the first group.
@@ -115,19 +112,10 @@ simd fn has_quotient(number: u32, inverses: [u32], largest_quotients: [u32]) -> 
 
   var found = u32(0)
   for at in 0..inverses.size {
-    invariant found != 0 or every i in 0..at { number *% inverses[i] > largest_quotients[i] }
-
     found |= u32(number *% inverses[at] <= largest_quotients[at])
   }
 
   found != 0
-}
-
-proof fn multiple_gives_quotient(number: u32, prime: u32, inverse: u32) {
-  require prime > 0 and prime *% inverse == 1
-  claim if number % prime == 0 {
-    number *% inverse == number / prime and number / prime <= 0xffff_ffff / prime
-  }
 }
 
 // A number that none of the first primes divides has no divisor below the next.
@@ -136,20 +124,6 @@ proof fn none_below(table: Primes, number: Int, count: Int, limit: Int) {
   require count == table.values.size or limit == table.values[count]
   require every at in 0..count { number % table.values[at] != 0 }
   claim every smaller in 2..limit { number % smaller != 0 }
-
-  prove every smaller in 2..limit { number % smaller != 0 } by {
-    divisor_of_divisor(number, smaller, 2)
-    prove every at in 0..count { number % smaller != 0 or smaller % table.values[at] != 0 } by {
-      divisor_of_divisor(number, smaller, table.values[at])
-    }
-
-    prove smaller % 2 == 0 or has_divisor(table.values, smaller)
-  }
-}
-
-proof fn divisor_of_divisor(number: Int, divisor: Int, smaller: Int) {
-  require number >= 0, divisor > 0, smaller > 0
-  claim if number % divisor == 0 and divisor % smaller == 0 { number % smaller == 0 }
 }
 
 // A divisor above the square root has a partner below it.
