@@ -83,13 +83,14 @@ test "a run that's suspended anywhere in its save sets no other back" with scena
 }
 
 test "runs that are stopped at once keep all of their work" with scenarios {
-  with_runs([earlier, later, apart], () => {
+  runs: List<Run> = each([earlier, later], [later, apart], [earlier, later, apart])
+  with_runs(runs, () => {
     simulate(only: [], () => {
-      for process in ["0", "1", "2"].map(number => start_command(number)) {
+      for process in List.filled_by(runs.size, number => start_command("{number}")) {
         expect process.wait_for_exit(1h) == 0
       }
     })
 
-    expect_furthest_of([earlier, later, apart])
+    expect_furthest_of(runs)
   })
 }

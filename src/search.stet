@@ -166,6 +166,10 @@ pub data KeptTest { exponent: Exponent, steps: Size }
 // Returns the tests that this search or the other has begun, if neither has finished them and no
 // factor is known. A search that's done has them if it took their lines from records.
 pub fn Search.tests_to_keep(self, records: Records, other: Search? = none) -> List<KeptTest> {
+  claim if other is none and result.is_empty() {
+    every exponent, own in @own_work() { own.steps_to_keep(records.about(exponent).factor) is none }
+  }
+
   work = if other is some(saved) { furthest(@own_work(), saved.own_work()) } else { @own_work() }
   tests = work.filter_map((exponent, own) => {
     if own.test is not :unfinished(_) { return none }
@@ -176,6 +180,9 @@ pub fn Search.tests_to_keep(self, records: Records, other: Search? = none) -> Li
 }
 
 pub fn Search.drop_factored_tests(edit self, records: Records) {
+  claim @plan == old @plan and identical(@findings, old @findings)
+  claim if (old self).is_exact() { @is_exact() }
+
   edit work = @set_aside else return
   for exponent, edit own in work {
     if own.test is :unfinished(_) and own.steps_to_keep(records.about(exponent).factor) is none {
@@ -231,6 +238,10 @@ pub fn Search.replay(edit self, records: Records = Records.new()) {
   self = Search.with_work(@plan, @own_work())
   last = (@set_aside?.keys().max()) else @plan.first
   for exponent in @plan.first..=min(last, @plan.last) {
+    // These make the proof much quicker.
+    invariant @plan == old @plan and @set_aside is not none
+    invariant @jobs.is_empty() and exponent == @next_exponent()
+
     @jobs.push(begin_job(exponent, @plan, records, edit @set_aside))
     @collect_findings()
     if not @jobs.is_empty() or signals.is_stopping_at(@findings.size) { return }
@@ -349,6 +360,8 @@ fn begin_job(
 fn Search.collect_findings(edit self) {
   claim @plan == old @plan and (old @findings).is_prefix_of(@findings)
   claim @stages() == (old self).stages()
+  claim @next_exponent() == (old self).next_exponent()
+    and (@set_aside is none) == (old @set_aside is none)
   claim if (old self).is_exact() { @is_exact() }
 
   var finished = 0
