@@ -6,23 +6,22 @@ None.
 ## Rules that must always hold
 1. A reported factor divides its number exactly, and is neither 1 nor the number itself.
 2. A number is called prime only after every squaring of its test is done and has left 0, in this
-   run or in a good record.
+   run or in a good record. It's never called prime by a run that has its factor, even one that only
+   the stopped run found or that was read while the line waited.
 3. Every exponent in the range gets one line, in order, with the right verdict and residue. A good
    record's test or depth is taken as right.
-4. A resumed run prints just what an uninterrupted one would, with the same options and the same
-   results file, whatever options the stopped run had. The one exception is rule 10.
+4. A resumed run prints just what an uninterrupted one would with the same options and results file,
+   whatever options the stopped run had, unless rule 2 forbids that. A crash or a damaged checkpoint
+   may cost time, but never changes an answer.
 5. Work that fails its check is never kept. The run goes back to its last good state.
-6. A crash or a damaged checkpoint may cost time, but never changes an answer.
-7. Work that's in the results file is never lost or done again, and that includes a pasted factor.
-   Damage to the file may cost time, but never gives a false line.
-8. Finished work is in the results file, on disk, by the next save and before the checkpoint is
-   removed. README.md describes the one exception, which follows a failed sync.
-9. However a signal stops a run, it leaves no false line without a warning. README.md describes the
-   one exception, for a signal that isn't caught.
-10. No number is printed as prime by a run that has its factor, whether that's the stopped run's or
-    was read while the line waited.
-11. A test's saved steps are kept until it's finished or a factor is known, whatever records say and
-    whichever run saves last.
+6. Finished work is in the results file, on disk, by the next save and before the checkpoint is
+   removed. Work that's there, including a pasted factor, is never lost or done again. Damage to the
+   file may cost time, but never gives a false line. README.md's limits give the one exception,
+   which follows a failed sync.
+7. However a signal stops a run, it leaves no false line without a warning. README.md's limits give
+   the one exception, for a signal that isn't caught.
+8. A test's saved steps are kept until it's finished or a factor is known, whatever records say and
+   whichever run saves last.
 
 ## Other rules
 - Exponents go from 2 to 4,294,967,295, and a range includes both of its ends.
@@ -44,10 +43,8 @@ None.
   the last good checkpoint.
 - On several cores, a range's last tests of exponents below about 300,000 are brought to an end
   together, so their lines come at once.
-- Each range and `--factor-bits` has its own checkpoint, and another for `--factor-only`, so a run
-  with others starts afresh. It's saved in two files, which are removed when the range is done,
-  without syncing the output. If a test is kept, so is the rest of the run's own work. A test that's
-  still at step 0 isn't kept.
+- A checkpoint is saved in two files, which are removed when the range is done. If a test is kept,
+  so is the rest of the run's own work. A test that's still at step 0 isn't kept.
 - A checkpoint holds only its run's own work, and nothing from records. If a search began at a
   recorded depth, and is resumed without that record, it starts again. Its test is kept.
 - A run that's resumed on fewer cores goes on with all the exponents that were in hand. If it or the
@@ -71,16 +68,14 @@ None.
 - A recorded factor needn't be prime, or the smallest. Its line may have no CRC, so one that a crash
   cut short just after the factor is good too, and isn't written again.
 - If a stopped run's work contradicts a record, the resumed run prints the record's line, and
-  records its own work too. The next run then reports the factor, or that the tests disagree. But a
-  factor is printed in place of a recorded prime.
+  records its own work too. The next run then reports the factor, or that the tests disagree. Rule 2
+  comes first.
 - The file already shows a search if it has one that's as deep, and a factor or a test if it has the
   same line, a factor's with or without its CRC. So a test that's run because others disagree is
   added only if it's a new answer.
 - `--factor-bits 0` searches nothing, so `no factor below 2^0` may be printed, but isn't recorded.
 - Records are written at each save and at the end. A run then also reads what others have added, and
-  uses it for the exponents that it hasn't begun. It waits as long as another has the file locked.
-- A run goes on with an exponent in hand, even if its answer is pasted or recorded meanwhile. To
-  drop it, stop the run and resume it. A factor that's read in time still replaces a prime's line.
+  uses it for the exponents that it hasn't begun.
 - A write that fails takes back the bytes that it added. After that, or if the file is edited during
   a run, it's read from its start, so damage is reported again. Any of the run's own work that's no
   longer there is added again.

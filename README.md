@@ -238,3 +238,11 @@ Two scripts are too slow for the gate. slow/large_exponents.sh confirms known pr
 and takes a few minutes. slow/longest_numbers.sh takes about 15. It measures the error of every size
 of transform from 6 million up, compares exact steps up to about 600 million, and takes the third
 try on the largest exponent.
+
+## Limits
+- Printed lines aren't synced, so a power cut just after a run ends can lose them. A results file is
+  synced.
+- Another `--factor-bits` starts afresh, with no warning, even if it's the default's value.
+- A lock that's held on the results file holds up saves and signals.
+- A search for factors crawls beside long tests of later exponents.
+- A byte order mark makes the results file's first line damaged.
