@@ -1,3 +1,5 @@
+import ./model
+
 test smallest_divisor {
   2             => 2
   3             => 3
@@ -17,19 +19,6 @@ test "no smaller number divides the exponent" {
 test "the smallest divisor is the one that division finds" {
   first = each(2, 65_521 * 65_521 - 1000, 0xffff_ffff - 2000)
   for exponent in first..=first + 2000 {
-    var divisor = 2
-    while exponent % divisor != 0 and divisor * divisor < exponent { divisor += 1 }
-    expect smallest_divisor(exponent) == if exponent % divisor == 0 { divisor } else { exponent }
+    expect smallest_divisor(exponent) == model.smallest_divisor(exponent)
   }
-}
-
-test "the quick test for primes agrees with division" {
-  first = each(2, 4_294_966_000)
-  for exponent in first..first + if first == 2 { 100_000 } else { 1296 } {
-    expect is_prime(exponent) == (smallest_divisor(exponent) == exponent)
-  }
-}
-
-test "composite numbers that pass to some of the bases aren't taken for primes" {
-  expect not is_prime(each(2047, 79_381, 314_821, 916_327, 3_215_031_751))
 }

@@ -10,6 +10,12 @@ pub fn modulo(number: Nat, modulus: Nat) -> Nat {
   (number.div_rem(modulus) else panic("the modulus isn't 0")).remainder
 }
 
+pub fn smallest_divisor(number: Size) -> Size {
+  var divisor = 2
+  while number % divisor != 0 and divisor * divisor < number { divisor += 1 }
+  if number % divisor == 0 { divisor } else { number }
+}
+
 pub fn residue_after(exponent: Size, steps: Size) -> Nat {
   modulus = mersenne_number(exponent)
   minus_two = modulus.checked_sub(Nat.from_u64(2)) else panic("the modulus is at least 3")

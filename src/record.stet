@@ -5,7 +5,7 @@ import crc
 import u128 { U128 }
 import ./factor
 import ./finding { Finding }
-import ./mersenne { Exponent, is_prime }
+import ./mersenne { Exponent, smallest_divisor }
 import ./outcome { Outcome }
 import ./survivor { Survivor }
 import ./trial { Bits }
@@ -33,7 +33,7 @@ pub fn parse(line: [u8]) -> Finding? {
 fn guess_finding(line: Str) -> Finding? {
   [name, first, second, third, ..] = line.words().list() else return none
   exponent = try Exponent.of(try name.trim_prefix("M").parse_digits(10))
-  if not is_prime(exponent) { return none }
+  if smallest_divisor(exponent) != exponent { return none }
   match (first, second) {
     ("composite", "factor") => :factored(try factor.confirm(exponent, try number(third)))
     ("composite", "residue") => :tested(Outcome.of_record(exponent, :composite(try residue(third))))

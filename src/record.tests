@@ -1,3 +1,5 @@
+import ./model
+
 // Adds the right CRC to any line.
 pub fn with_crc(line: Str) -> Text { "{line} {crc.crc32(0, line).hex(8).upper_ascii()}" }
 
@@ -22,6 +24,21 @@ test "each finding of a prime exponent reads back" (residue: u64, depth: Bits) {
   ] {
     expect parse(of(finding)) == finding
   }
+}
+
+fn may_have_records(exponent: Exponent) -> Bool {
+  parse(with_crc("M{exponent} no factor below 2^1")) is not none
+}
+
+test "just the prime exponents have records" {
+  (first, count) = each((2, 100_000), (4_294_966_000, 1296))
+  for exponent in first..first + count {
+    expect may_have_records(exponent) == (model.smallest_divisor(exponent) == exponent)
+  }
+}
+
+test "a composite exponent that passes for a probable prime has no records" {
+  expect not may_have_records(each(2047, 79_381, 314_821, 916_327, 3_215_031_751))
 }
 
 test "a factor of 64 bits is read" {
