@@ -2,6 +2,7 @@
 part proofs/sieve
 
 import ./mersenne { smallest_divisor }
+import ./small_primes
 
 // One bit for each term, which is set if the term is ruled out.
 pub type Marks { bytes: List<u8> }
@@ -14,19 +15,10 @@ spec fn is_clear(bytes: [u8], bit: Int) -> Bool {
 
 // Past this, a prime costs more to sieve by than its few multiples would cost to try.
 const prime_limit = 1 << 16
+
+// The proofs here and in trial.stet rely on this range, so the list is copied to give it that type.
 pub type Prime = Int where 2 < it < prime_limit
-pub const primes: List<Prime> = odd_primes()
-
-fn odd_primes() -> List<Prime> {
-  var is_composite = List.filled(prime_limit, false), found = List<Prime>()
-  for odd in 3..prime_limit by 2 {
-    if is_composite[odd] { continue }
-    found.push(odd)
-    for multiple in odd * odd..prime_limit by 2 * odd { is_composite[multiple] = true }
-  }
-
-  found
-}
+pub const primes: List<Prime> = small_primes.primes.values.map(prime => Prime(prime))
 
 // A small prime marks a whole block at once, from a pattern that has a bit for each of its
 // multiples. That repeats after `prime` bytes.

@@ -1,3 +1,5 @@
+import ./model
+
 fn terms_left(marks: Marks) -> List<Int> {
   var terms = List<Int>(), offsets = List.filled(batch_size, u16(0))
   for first in 0..marks.end() by batch_size {
@@ -10,7 +12,7 @@ fn terms_left(marks: Marks) -> List<Int> {
 
 test "the primes are the odd ones below the limit" {
   expect primes.size == 6541 and primes.is_sorted()
-  expect primes.all(prime => smallest_divisor(prime) == prime)
+  expect primes.all(prime => model.smallest_divisor(prime) == prime)
 }
 
 test "no term is ruled out at first, and none is added" {

@@ -1,8 +1,13 @@
 // The odd primes below 2^16. An odd composite number of 32 bits is a multiple of one of them.
+// They tell which exponents are prime, and the sieve rules out candidate factors by them.
 //
 // Division is too slow to try them all on each exponent of a wide range. But modulo 2^32, a
 // multiple times its prime's inverse is their quotient, and any other number's product is larger.
-type Primes { values: List<u32>, inverses: List<u32>, largest_quotients: List<u32> }
+pub type Primes {
+  pub readonly values: List<u32>,
+  inverses: List<u32>,
+  largest_quotients: List<u32>,
+}
   claim @inverses.size == @values.size and @largest_quotients.size == @values.size
   claim every i, value in @values {
     3 <= value < 1 << 16
@@ -12,7 +17,7 @@ type Primes { values: List<u32>, inverses: List<u32>, largest_quotients: List<u3
   claim are_rising(@values)
   claim every number in 3..1 << 16 { number % 2 == 0 or has_divisor(@values, number) }
 
-const primes: Primes = Primes.find()
+pub const primes: Primes = Primes.find()
 
 // This many are ruled out side by side.
 const group_size = 128
