@@ -89,6 +89,18 @@ test "checkpoints that were saved earlier still resume, but an unsealed prime is
   expect finding.lines(search.findings) == model.output(58, 73, 12)
 }
 
+// A run that had a results file saved this. It has a factor, finished tests and unfinished ones.
+const of_own_work: [u8] = embed "golden/own_work.save"
+
+test "an earlier checkpoint of a run's own work still resumes, and is saved as the same bytes" {
+  var search = decode(of_own_work, plan) else panic("it isn't damaged")
+  expect encode(search) == of_own_work
+  search.replay()
+  expect search.findings.size == 9
+  while not search.is_done() { search.advance(5000, 2) }
+  expect finding.lines(search.findings) == model.output(58, 73, 12)
+}
+
 test "no entries make the reader panic" (entries: List<Entry>) {
   restored = decode(with_checksum(bytes.encode(Checkpoint { plan, entries })), plan)
   if restored is some(search) {

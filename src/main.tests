@@ -19,7 +19,7 @@ fn with_tool(scene: fn()) { scenarios.run(main, autostart: false, scene) }
 
 test "each exponent in the range gets a line" with scenarios {
   with_tool(() => {
-    expect run_command("2 7") == CommandResult {
+    expect run_command("2 13") == CommandResult {
       stdout: """
         M2 prime residue 0000000000000000
         M3 prime residue 0000000000000000
@@ -27,11 +27,44 @@ test "each exponent in the range gets a line" with scenarios {
         M5 prime residue 0000000000000000
         M6 composite factor 3
         M7 prime residue 0000000000000000
+        M8 composite factor 3
+        M9 composite factor 7
+        M10 composite factor 3
+        M11 composite factor 23
+        M12 composite factor 3
+        M13 prime residue 0000000000000000
 
         """,
     }
 
     expect run_command("4294967295") == CommandResult { stdout: "M4294967295 composite factor 7\n" }
+  })
+}
+
+test "a composite exponent's factor is written out only if it fits in 64 bits" with scenarios {
+  with_tool(() => {
+    expect run_command("4488 4490") == CommandResult {
+      stdout: "M4488 composite factor 3\nM4489 composite factor 2^67-1\nM4490 composite factor 3\n",
+    }
+  })
+}
+
+test "numbers that are squared in floats get their verdicts and residues" with scenarios {
+  with_tool(() => {
+    expect run_command("9689 9697 --factor-bits 0 --save-every 1h") == CommandResult {
+      stdout: """
+        M9689 prime residue 0000000000000000
+        M9690 composite factor 3
+        M9691 composite factor 2047
+        M9692 composite factor 3
+        M9693 composite factor 7
+        M9694 composite factor 3
+        M9695 composite factor 31
+        M9696 composite factor 3
+        M9697 composite residue A23DAD2328692889
+
+        """,
+    }
   })
 }
 
@@ -59,6 +92,13 @@ test "a wrong command line is refused" with scenarios {
       result = run_command(arguments)
       expect result.exit_code == 2 and result.stdout == ""
     }
+  })
+}
+
+test "a refusal names the argument that's wrong" with scenarios {
+  with_tool(() => {
+    expect run_command("7 5").stderr.contains("LAST")
+    expect run_command("11 --factor-bits 65").stderr.contains("factor-bits")
   })
 }
 
@@ -204,10 +244,22 @@ test "a damaged checkpoint gives way to its copy, and then to a fresh start" wit
   })
 }
 
+test "files that aren't checkpoints at all count as damaged" with scenarios {
+  with_tool(() => {
+    write_file("kept/M61-61.save", "not a checkpoint\n")
+    write_file("kept/M61-61.copy", "nor is this\n")
+    expect run_command("61 --checkpoints kept") == CommandResult {
+      stdout: "M61 prime residue 0000000000000000\n",
+      stderr: is_damaged("kept/M61-61.save") + is_damaged("kept/M61-61.copy"),
+    }
+  })
+}
+
 test "a run doesn't start over a checkpoint that it can't read" with scenarios {
   with_tool(() => {
-    write_file("{save_file}/inner", "")
-    result = run_command(short_command)
+    (command, file) = each((short_command, save_file), ("61", "checkpoints/M61-61.save"))
+    write_file("{file}/note.txt", "a folder\n")
+    result = run_command(command)
     expect result.exit_code == 2 and result.stdout == ""
     expect result.stderr.starts_with("mersenne: can't read the checkpoint")
   })
