@@ -8,6 +8,7 @@ import u128 { U128 }
 import ./factor
 import ./finding { Finding }
 import ./job { Job, Stage, testing_from }
+import ./ledger { Ledger }
 import ./lucas_lehmer { State, Verdict }
 import ./mersenne { Exponent }
 import ./outcome { Outcome }
@@ -54,7 +55,7 @@ spec fn with_new_spare(stage: Stage) -> Stage {
 
 pub fn encode(search: Search) -> List<u8> {
   if search.set_aside is none { return pack(checkpoint_of(search)) }
-  pack(Checkpoint { plan: search.plan, entries: [], work: search.own_work().map(work_entry) })
+  pack(Checkpoint { plan: search.plan, entries: [], work: search.own_work().work.map(work_entry) })
 }
 
 fn pack(saved: Checkpoint) -> List<u8> {
@@ -127,9 +128,9 @@ pub fn decode(encoded: [u8], plan: Plan) -> Search? {
   if saved.plan != plan { return none }
   entries = saved.work else return search_of(saved)
 
-  var work = Map<Exponent, OwnWork>()
-  for entry in entries { work[entry.exponent] = try restore_work(entry, plan) }
-  Search.with_work(plan, work)
+  var ledger = Ledger.new()
+  for entry in entries { ledger.put(entry.exponent, try restore_work(entry, plan)) }
+  Search.with_work(plan, ledger)
 }
 
 fn restore_work(entry: WorkEntry, plan: Plan) -> OwnWork? {

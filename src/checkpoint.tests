@@ -152,7 +152,7 @@ test "a factor that no search would find isn't taken for the run's own work" {
   only = Plan { first: exponent, last: exponent }
   saved = pack(Checkpoint { plan: only, entries: [:factor(u64(number))] })
   search = decode(saved, only) else panic("it divides")
-  expect search.own_work().is_empty()
+  expect search.own_work().work.is_empty()
 }
 
 test "no work that's accepted makes a replay panic" (entries: List<Entry>, work: List<WorkEntry>?) {

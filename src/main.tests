@@ -427,7 +427,7 @@ const checked_files = ["checkpoints/M59-73-8bits.save", "checkpoints/M59-73-8bit
 const known_factors = [(59, 179_951), (67, 193_707_721), (71, 228_479)]
 
 fn saved_steps(search: Search) -> List<(Int, Int)> {
-  search.own_work()
+  search.own_work().work
     .filter_map((exponent, own) => {
       if own.test is :unfinished(state) and state.steps > 0 {
         (Int(exponent), Int(state.steps))

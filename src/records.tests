@@ -1,5 +1,6 @@
 import ./checkpoint
 import ./job { Stage }
+import ./ledger { Ledger }
 import ./model
 import ./record
 import ./search { Plan, Search }
@@ -45,7 +46,7 @@ fn expected(stopped: Search, recorded: [Text]) -> Text {
       plan.factor_bits_for(exponent),
       plan.factor_only,
       recorded.filter(line => line.starts_with("M{exponent} ")),
-      stopped.own_work().get(exponent)?.factor?.text(),
+      stopped.own_work().work.get(exponent)?.factor?.text(),
     )
   ) else panic("there are two")
 
@@ -62,7 +63,8 @@ test "any two records give the model's lines, at every depth" {
   recorded = lines([each(0..13), each(0..13)])
   for factor_bits in [0, 8, 11, 12] {
     for factor_only in [false, true] {
-      search = Search.with_work(Plan { first: 29, last: 31, factor_bits, factor_only }, Map())
+      search =
+        Search.with_work(Plan { first: 29, last: 31, factor_bits, factor_only }, Ledger.new())
       expect finish(search, of(recorded)) == expected(search, recorded)
     }
   }
@@ -94,7 +96,7 @@ test "a resumed search ends as the model does, whatever records the stopped ones
 test "whatever two runs have recorded, the second prints the model's lines" {
   plan = Plan { first: 29, last: 31, factor_bits: each(7, 11) }
   (had, has) = (of(lines([each(0..13)])), lines([each(0..13)]))
-  var search = Search.with_work(plan, Map())
+  var search = Search.with_work(plan, Ledger.new())
   while not search.is_done() { search.advance(1000, 2, had) }
   answer = expected(search, has)
   search.replay(of(has))
@@ -109,7 +111,12 @@ test "pasted factors end a search that was stopped after any round, and aren't s
 
   answer = "{pasted[0]}\nM138 composite factor 3\n{pasted[1]}\n"
   plan = Plan { first: 137, last: 139, factor_bits: 20, factor_only: each(false, true) }
-  var stopped = if each(false, true) { Search.new(plan) } else { Search.with_work(plan, Map()) }
+  var stopped = if each(false, true) {
+    Search.new(plan)
+  } else {
+    Search.with_work(plan, Ledger.new())
+  }
+
   unaided = finish(stopped, Records.new())
   cores = each(1, 4)
   while not stopped.is_done() {
@@ -129,7 +136,7 @@ fn stage_of_first(search: Search) -> Stage { search.jobs[0].stage }
 
 test "a test that's under way is kept while its search is done again" {
   deep = of(["M101 no factor below 2^20"])
-  var search = Search.with_work(Plan { first: 101, last: 101, factor_bits: 20 }, Map())
+  var search = Search.with_work(Plan { first: 101, last: 101, factor_bits: 20 }, Ledger.new())
   search.advance(10_000, 1, deep)
   testing = stage_of_first(search)
   expect testing is :testing(good, _) and good.steps == 21
@@ -144,7 +151,8 @@ test "a test that's under way is kept while its search is done again" {
 test "exponents whose records are gone are taken in hand a few at a time" {
   primes = [400_009, 400_031, 400_033, 400_051]
   recorded = of(primes.map(exponent => "M{exponent} composite residue 0000000000000001"))
-  var search = Search.with_work(Plan { first: 400_009, last: 400_051, factor_bits: 0 }, Map())
+  var search =
+    Search.with_work(Plan { first: 400_009, last: 400_051, factor_bits: 0 }, Ledger.new())
   search.advance(1000, 2, recorded)
   expect search.is_done()
 

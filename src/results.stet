@@ -89,7 +89,7 @@ fn Results.take_back_unsynced(edit self, edit log: io.Appender) {
 
 fn Results.missing_from(self, search: Search) -> List<Finding> {
   var missing = List<Finding>()
-  for exponent, own in search.own_work() {
+  for exponent, own in search.own_work().work {
     bits = search.plan.factor_bits_for(exponent)
     for finding in own.findings(exponent, bits, @records.about(exponent).depth()) {
       if not @records.shows(finding) and not @added.has(finding) { missing.push(finding) }

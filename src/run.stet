@@ -4,6 +4,7 @@ import sockets
 import tasks
 import ./finding { lines_of }
 import ./job { Job, Work }
+import ./ledger { Ledger }
 import ./mersenne { Exponent }
 import ./output
 import ./records { Records }
@@ -38,7 +39,11 @@ pub fn resume_or_start(folder: Path, plan: Plan, results: Results, edit own: Own
   }
 
   var search = saves.load(folder, plan, edit own) else {
-    return if results.path is none { Search.new(plan) } else { Search.with_work(plan, Map()) }
+    return if results.path is none {
+      Search.new(plan)
+    } else {
+      Search.with_work(plan, Ledger.new())
+    }
   }
 
   if results.path is not none or search.set_aside is not none { search.replay(results.records) }
@@ -70,7 +75,7 @@ pub fn to_end(edit search: Search, edit results: Results, edit own: OwnSave, set
 
   // Nor while the search holds a test's steps, unless the number has a factor.
   claim before saves.remove(_, done, records, _) {
-    every exponent, own_work in done.own_work() {
+    every exponent, own_work in done.own_work().work {
       own_work.test is not :unfinished(state)
         or state.steps == 0
         or own_work.factor is not none
@@ -102,7 +107,7 @@ pub fn to_end(edit search: Search, edit results: Results, edit own: OwnSave, set
     fail Stop.results_not_kept
   }
 
-  var kept = search.tests_to_keep(results.records)
+  var kept = search.own_work().tests_to_keep(results.records)
   if kept.is_empty() {
     kept = tasks.uncanceled(
       forever,
@@ -112,7 +117,7 @@ pub fn to_end(edit search: Search, edit results: Results, edit own: OwnSave, set
       return
     }
   } else {
-    search.drop_factored_tests(results.records)
+    search.drop_useless_tests(results.records)
     save_checkpoint(search, edit own, settings.folder)
   }
 

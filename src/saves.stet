@@ -7,8 +7,9 @@ import file_changes
 import io
 import tasks
 import ./checkpoint
+import ./ledger { KeptTest }
 import ./records { Records }
-import ./search { KeptTest, Plan, Search }
+import ./search { Plan, Search }
 
 pub type SaveError = damaged_in_memory | disk(io.Error)
 
@@ -56,10 +57,10 @@ pub fn load(folder: Path, plan: Plan, edit own: OwnSave) -> Search? {
       continue
     }
 
-    match found?.beside(search) {
+    match found?.own_work().beside(search.own_work()) {
       some(:has_all) => {}
       none | some(:behind) => (found, own) = (search, OwnSave.of(encoded))
-      some(:apart(both)) => found = both
+      some(:apart(both)) => found = Search.with_work(plan, both)
     }
   }
 
@@ -112,10 +113,10 @@ fn next_contents(had: [u8]?, search: Search, encoded: [u8], own: OwnSave) -> (Li
   }
 
   if had is some(bytes) and other_search(bytes, search.plan, own) is some(other) {
-    match search.beside(other) {
+    match search.own_work().beside(other.own_work()) {
       :has_all => {}
       :behind => return (copy bytes, :not_needed)
-      :apart(both) => return (encode_checked(both), :with_other_work)
+      :apart(both) => return (encode_checked(Search.with_work(search.plan, both)), :with_other_work)
     }
   }
 
@@ -164,7 +165,7 @@ pub fn remove(folder: Path, search: Search, records: Records, own: OwnSave) -> L
     seen = paths.map(file => file_changes.snapshot(file))
     for snapshot in seen {
       other = other_search(snapshot.bytes, search.plan, own) else continue
-      tests = search.tests_to_keep(records, other)
+      tests = search.own_work().merged_with(other.own_work()).tests_to_keep(records)
       if not tests.is_empty() { return tests }
     }
 

@@ -1,5 +1,6 @@
 // These tests save and load on a simulated machine, as runs of one plan would.
 import server/scenarios { check_concurrent, run_command, start_command }
+import ./ledger { Ledger }
 import ./records
 
 // Two tests, and a search that ends on M71's factor.
@@ -19,14 +20,19 @@ data Run { rounds: Rounds, cores: Cores, recorded: Recorded }
 
 fn Run.search(self) -> Search {
   known = records.of(@recorded.lines)
-  var search = if @recorded is :no_file { Search.new(plan) } else { Search.with_work(plan, Map()) }
+  var search = if @recorded is :no_file {
+    Search.new(plan)
+  } else {
+    Search.with_work(plan, Ledger.new())
+  }
+
   for _ in 0..@rounds { search.advance(2000, @cores, known) }
   search
 }
 
 // For each prime exponent, the candidates that were tried and the steps that were taken.
 fn amounts(search: Search) -> List<Int> {
-  work = search.own_work()
+  work = search.own_work().work
   [61, 67, 71].flat_map(exponent => {
     own = work.get(exponent) else return [0, 0]
     steps = match own.test {

@@ -4,6 +4,7 @@ part proofs/search
 import ./factor { Factor }
 import ./finding { Finding }
 import ./job { Job, Stage, Work, min_exponent_to_transform }
+import ./ledger { Ledger }
 import ./mersenne { Exponent }
 import ./own_work { OwnWork }
 import ./records { Records }
@@ -36,23 +37,19 @@ pub type Search {
   pub readonly jobs: List<Job> = [],
   // The run's own work on the exponents that aren't in hand. It's none for a plain search, whose
   // findings and jobs are all its own work, and are saved as they stand.
-  pub readonly set_aside: Map<Exponent, OwnWork>? = none,
+  pub readonly set_aside: Ledger? = none,
 }
   claim every i, finding in @findings { finding.exponent() == @plan.first + i }
   claim are_in_order(@jobs, @plan.first + @findings.size)
   claim @findings.size + @jobs.size <= @plan.size()
   claim every job in @jobs { @plan.is_followed_by(job) }
   claim every finding in @findings { @plan.factor_only or finding is not :survived(_) }
-  claim if @set_aside is some(work) { is_for_its_exponents(work) } else { not @plan.factor_only }
+  claim if @set_aside is none { not @plan.factor_only }
   // A checkpoint relies on this, and saves a plain search's factors in 64 bits.
   claim if @set_aside is none {
     (every finding in @findings { not Stage.done(finding).has_long_factor() })
       and every job in @jobs { not job.stage.has_long_factor() }
   }
-
-pub spec fn is_for_its_exponents(work: Map<Exponent, OwnWork>) -> Bool {
-  every exponent, own in work { own.is_for(exponent) }
-}
 
 spec fn are_in_order(jobs: [Job], first: Int) -> Bool {
   every i, job in jobs { job.exponent == first + i }
@@ -74,13 +71,11 @@ pub spec fn Search.is_exact(self) -> Bool {
 spec fn is_exact(job: Job) -> Bool { job.exponent < min_exponent_to_transform and job.is_true() }
 
 pub fn Search.new(plan: Plan) -> Search {
-  if plan.factor_only { Search.with_work(plan, Map()) } else { Search { plan } }
+  if plan.factor_only { Search.with_work(plan, Ledger.new()) } else { Search { plan } }
 }
 
-pub fn Search.with_work(plan: Plan, take work: Map<Exponent, OwnWork>) -> Search {
-  proved require is_for_its_exponents(work)
-
-  Search { plan, set_aside: work }
+pub fn Search.with_work(plan: Plan, take ledger: Ledger) -> Search {
+  Search { plan, set_aside: ledger }
 }
 
 pub fn Search.with_jobs(plan: Plan, take jobs: List<Job>) -> Search {
@@ -96,99 +91,27 @@ pub fn Search.with_jobs(plan: Plan, take jobs: List<Job>) -> Search {
 
 pub fn Search.is_done(self) -> Bool { @findings.size == @plan.size() }
 
-pub fn Search.own_work(self) -> Map<Exponent, OwnWork> {
-  claim is_for_its_exponents(result)
-
-  var work = copy @set_aside else Map<Exponent, OwnWork>()
+pub fn Search.own_work(self) -> Ledger {
+  var ledger = copy @set_aside else Ledger.new()
   if @set_aside is none {
     for at, finding in @findings {
-      keep_work(edit work, Job.at(@plan.first + at, :done(finding)), @plan)
+      keep_work(edit ledger, Job.at(@plan.first + at, :done(finding)), @plan)
     }
   }
 
-  for job in @jobs { keep_work(edit work, job, @plan) }
-  work
+  for job in @jobs { keep_work(edit ledger, job, @plan) }
+  ledger
 }
 
-fn keep_work(edit work: Map<Exponent, OwnWork>, job: Job, plan: Plan) {
-  claim if is_for_its_exponents(old work) { is_for_its_exponents(work) }
-
-  if job.own_work(plan.factor_bits_for(job.exponent)) is some(own) { work[job.exponent] = own }
+fn keep_work(edit ledger: Ledger, job: Job, plan: Plan) {
+  if job.own_work(plan.factor_bits_for(job.exponent)) is some(own) { ledger.put(job.exponent, own) }
 }
 
-// How a search stands beside another of its plan. If each has work that the other lacks, this holds
-// a search with the further of the two on each exponent.
-pub type Standing = has_all | behind | apart(Search)
-
-pub fn Search.beside(self, other: Search) -> Standing {
-  claim if result is :apart(both) { both.plan == @plan }
-
-  // The one that's chosen lacks nothing that either has.
-  claim match result {
-    :has_all => has_all(@own_work(), other.own_work())
-    :behind => has_all(other.own_work(), @own_work())
-    :apart(both) => both.set_aside is some(work)
-      and has_all(work, @own_work())
-      and has_all(work, other.own_work())
-  }
-
-  (ours, theirs) = (@own_work(), other.own_work())
-  if has_all(ours, theirs) { return :has_all }
-  if has_all(theirs, ours) { return :behind }
-  :apart(Search.with_work(@plan, furthest(ours, theirs)))
-}
-
-fn has_all(work: Map<Exponent, OwnWork>, other: Map<Exponent, OwnWork>) -> Bool {
-  other.all((exponent, theirs) => work.get(exponent) is some(ours) and ours.has_all_of(theirs))
-}
-
-fn furthest(
-  take work: Map<Exponent, OwnWork>,
-  other: Map<Exponent, OwnWork>,
-) -> Map<Exponent, OwnWork> {
-  proved require is_for_its_exponents(work) and is_for_its_exponents(other)
-  claim is_for_its_exponents(result) and has_all(result, old work) and has_all(result, other)
-
-  for exponent, theirs in other {
-    invariant is_for_its_exponents(work) and has_all(work, old work)
-    invariant every done, had in other {
-      _rest.has(done) or (work.get(done) is some(ours) and ours.has_all_of(had))
-    }
-
-    work.get_or_insert(exponent, theirs).catch_up(theirs)
-  }
-
-  work
-}
-
-pub data KeptTest { exponent: Exponent, steps: Size }
-
-// Returns the tests that this search or the other has begun, if neither has finished them and no
-// factor is known. A search that's done has them if it took their lines from records.
-pub fn Search.tests_to_keep(self, records: Records, other: Search? = none) -> List<KeptTest> {
-  claim if other is none and result.is_empty() {
-    every exponent, own in @own_work() { own.steps_to_keep(records.about(exponent).factor) is none }
-  }
-
-  work = if other is some(saved) { furthest(@own_work(), saved.own_work()) } else { @own_work() }
-  tests = work.filter_map((exponent, own) => {
-    if own.test is not :unfinished(_) { return none }
-    KeptTest { exponent, steps: try own.steps_to_keep(records.about(exponent).factor) }
-  })
-
-  tests.sorted_by(test => test.exponent)
-}
-
-pub fn Search.drop_factored_tests(edit self, records: Records) {
+pub fn Search.drop_useless_tests(edit self, records: Records) {
   claim @plan == old @plan and identical(@findings, old @findings)
   claim if (old self).is_exact() { @is_exact() }
 
-  edit work = @set_aside else return
-  for exponent, edit own in work {
-    if own.test is :unfinished(_) and own.steps_to_keep(records.about(exponent).factor) is none {
-      own.test = :not_begun
-    }
-  }
+  if edit @set_aside is some(ledger) { ledger.drop_useless_tests(records) }
 }
 
 // Returns the recorded factor, or else one that this run or the stopped one found.
@@ -197,7 +120,7 @@ pub fn Search.factor_of(self, exponent: Exponent, records: Records) -> Factor? {
   claim if result is none { not @has_factor_of(exponent, records) }
 
   if records.about(exponent).factor is some(found) { return found }
-  if @set_aside?.get(exponent)?.factor is some(found) { return found }
+  if @set_aside?.work.get(exponent)?.factor is some(found) { return found }
   job = try @jobs.get(exponent - @plan.first - @findings.size)
   job.own_work(@plan.factor_bits_for(exponent))?.factor
 }
@@ -205,7 +128,9 @@ pub fn Search.factor_of(self, exponent: Exponent, records: Records) -> Factor? {
 // This is for an exponent that has its finding, so its own work has been set aside.
 pub spec fn Search.has_factor_of(self, exponent: Exponent, records: Records) -> Bool {
   records.about(exponent).factor is not none
-    or (@set_aside is some(work) and work.get(exponent) is some(own) and own.factor is not none)
+    or (@set_aside is some(ledger)
+      and ledger.work.get(exponent) is some(own)
+      and own.factor is not none)
 }
 
 pub spec fn Search.calls_no_factored_number_prime(self, from: Int, records: Records) -> Bool {
@@ -236,7 +161,7 @@ pub fn Search.replay(edit self, records: Records = Records.new()) {
   claim @plan == old @plan and @set_aside is not none
 
   self = Search.with_work(@plan, @own_work())
-  last = (@set_aside?.keys().max()) else @plan.first
+  last = (@set_aside?.work.keys().max()) else @plan.first
   for exponent in @plan.first..=min(last, @plan.last) {
     // These make the proof much quicker.
     invariant @plan == old @plan and @set_aside is not none
@@ -326,19 +251,8 @@ fn Search.start_jobs(edit self, slice: Work, cores: Size, records: Records) {
   }
 }
 
-fn begin_job(
-  exponent: Exponent,
-  plan: Plan,
-  records: Records,
-  edit set_aside: Map<Exponent, OwnWork>?,
-) -> Job {
-  proved require if set_aside is some(work) {
-    is_for_its_exponents(work)
-  } else {
-    not plan.factor_only
-  }
-
-  claim if set_aside is some(work) { is_for_its_exponents(work) }
+fn begin_job(exponent: Exponent, plan: Plan, records: Records, edit set_aside: Ledger?) -> Job {
+  proved require set_aside is not none or not plan.factor_only
   claim (set_aside is none) == (old set_aside is none)
   claim result.exponent == exponent and plan.is_followed_by(result)
   claim if set_aside is none { result.is_true() and not result.stage.has_long_factor() }
@@ -347,12 +261,12 @@ fn begin_job(
   fresh = Job.new(exponent, bits)
   if fresh.is_done() { return fresh }
 
-  edit work = set_aside else return fresh
-  earlier = work.get(exponent) else OwnWork {}
+  edit ledger = set_aside else return fresh
+  earlier = ledger.work.get(exponent) else OwnWork {}
   job = Job.resume(exponent, bits, plan.factor_only, records.about(exponent), earlier)
 
   // Work that a record outranks is still kept, since a later run may not have that record.
-  if not job.is_recorded { work.swap_remove(exponent) }
+  if not job.is_recorded { ledger.remove(exponent) }
   job
 }
 
@@ -368,7 +282,7 @@ fn Search.collect_findings(edit self) {
   for job in @jobs {
     :done(finding) = job.stage else break
     @findings.push(finding)
-    if edit @set_aside is some(work) { keep_work(edit work, job, @plan) }
+    if edit @set_aside is some(ledger) { keep_work(edit ledger, job, @plan) }
     finished += 1
   }
 
