@@ -1,6 +1,4 @@
 // The work on a range of exponents.
-part proofs/search
-
 import ./factor { Factor }
 import ./finding { Finding }
 import ./job { Job, Stage, Work, min_exponent_to_transform }
@@ -8,8 +6,8 @@ import ./ledger { Ledger }
 import ./mersenne { Exponent }
 import ./own_work { OwnWork }
 import ./records { Records }
+import ./schedule { Room }
 import ./signals
-import ./squarer
 import ./trial { Bits }
 
 pub data Plan {
@@ -67,8 +65,6 @@ pub spec fn Search.is_exact(self) -> Bool {
     and (every finding in @findings { finding.is_true() })
     and every job in @jobs { job.is_true() }
 }
-
-spec fn is_exact(job: Job) -> Bool { job.exponent < min_exponent_to_transform and job.is_true() }
 
 pub fn Search.new(plan: Plan) -> Search {
   if plan.factor_only { Search.with_work(plan, Ledger.new()) } else { Search { plan } }
@@ -177,10 +173,6 @@ pub fn Search.drop_squarers(edit self) {
   for edit job in @jobs { job.drop_squarer() }
 }
 
-// Cores run at different speeds, and a round ends with the slowest. So jobs are dealt in this many
-// waves, each with half the work of the one before, and the faster cores take more of them.
-const waves = 4
-
 // Does one or two slices of work on each core. A plain search doesn't use the records.
 pub fn Search.advance(edit self, slice: Work, cores: Size, records: Records = Records.new()) {
   claim @plan == old @plan and (old @findings).is_prefix_of(@findings)
@@ -188,65 +180,21 @@ pub fn Search.advance(edit self, slice: Work, cores: Size, records: Records = Re
 
   @start_jobs(slice, cores, records)
   is_ending = @next_exponent() > @plan.last
-  advance_jobs(edit @jobs, slice, cores, is_ending, proof_only(@plan))
+  schedule.run_round(edit @jobs, slice, cores, is_ending, proof_only(@plan))
   @collect_findings()
-}
-
-fn advance_jobs(
-  edit jobs: [Job],
-  slice: Work,
-  cores: Size,
-  is_ending: Bool,
-  plan: ProofOnly<Plan>,
-) {
-  proved require every i in 1..jobs.size { jobs[i - 1].exponent < jobs[i].exponent }
-  claim every i, job in jobs { job.exponent == (old jobs)[i].exponent }
-  claim if (old jobs).all(job => plan.is_followed_by(job)) {
-    jobs.all(job => plan.is_followed_by(job))
-  }
-
-  claim if (old jobs).all(job => is_exact(job)) { jobs.all(job => is_exact(job)) }
-  claim if (old jobs).all(job => not job.stage.has_long_factor()) {
-    jobs.all(job => not job.stage.has_long_factor())
-  }
-
-  cores_each = max(cores / max(jobs.count(job => not job.is_done()), 1), 1)
-
-  // Jobs are favored in order, until the last has begun. Then they're brought to an end together.
-  if is_ending { jobs.sort_by(job => -job.work_left()) } else { jobs.sort_by(job => job.is_done()) }
-
-  spec ranked = jobs
-  jobs.parallel_each((rank, edit job) => {
-    invariant every i in 0..jobs.size {
-      if plan.is_followed_by(ranked[i]) { plan.is_followed_by(jobs[i]) }
-    }
-
-    job.advance(slice >> min(rank / cores, waves - 1), cores_each)
-  })
-
-  spec advanced = jobs
-  jobs.sort_by(job => job.exponent)
-  proof order_is_restored(old jobs, ranked, advanced, jobs)
 }
 
 fn Search.next_exponent(self) -> Int { @plan.first + @findings.size + @jobs.size }
 
-// Jobs with no test may take almost no work. This keeps a round from taking on all of a wide range.
-const max_jobs_per_core = 1024
-
-// A long job fills one slice, while short ones are started many at a time.
 fn Search.start_jobs(edit self, slice: Work, cores: Size, records: Records) {
   claim @plan == old @plan and @findings == old @findings
   claim if (old self).is_exact() { @is_exact() }
 
-  // An idle core can help with a step of a long number, so those need only one wave.
-  is_shared = squarer.is_shared_among_cores(min(@next_exponent(), @plan.last))
-  slices = if cores == 1 or is_shared { cores } else { waves * cores }
-  var work = @jobs.sum(job => job.work_in(slice))
+  var room = Room.beside(@jobs, min(@next_exponent(), @plan.last), slice, cores)
   for exponent in @next_exponent()..=@plan.last {
-    if work >= slices * slice or @jobs.size >= max_jobs_per_core * cores { return }
+    if room.is_full() { return }
     job = begin_job(exponent, @plan, records, edit @set_aside)
-    work += job.work_in(slice)
+    room.give_to(job)
     @jobs.push(job)
   }
 }

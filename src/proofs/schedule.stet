@@ -1,4 +1,4 @@
-part of search
+part of schedule
 
 spec fn exponents(jobs: [Job]) -> [Int] { jobs.map(job => Int(job.exponent)) }
 
