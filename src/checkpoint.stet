@@ -1,5 +1,5 @@
 // A search as bytes: its plan, an entry for each exponent that it has begun, and then a CRC-32.
-// Unless it's a plain search, it has only its own work on each prime exponent in place of those.
+// A search that keeps a ledger has that in place of the entries.
 part proofs/checkpoint
 
 import bytes { Bytes }
@@ -36,7 +36,7 @@ data WorkEntry { exponent: Exponent, tried: Span, factor: u64?, test: Entry? }
 // Unless a state was damaged, every exponent of a plain search is resumed at just the stage that it
 // was saved at. Any other search's own work is read back and compared by each save.
 pub proof fn reads_back(search: Search) {
-  require search.set_aside is none
+  require search.is_plain()
   require every stage in search.stages() { is_intact(stage) }
   claim decode(encode(search), search.plan) is some(restored)
     and restored.plan == search.plan
@@ -54,7 +54,7 @@ spec fn with_new_spare(stage: Stage) -> Stage {
 }
 
 pub fn encode(search: Search) -> List<u8> {
-  if search.set_aside is none { return pack(checkpoint_of(search)) }
+  if search.is_plain() { return pack(checkpoint_of(search)) }
   pack(Checkpoint { plan: search.plan, entries: [], work: search.own_work().work.map(work_entry) })
 }
 
@@ -130,7 +130,7 @@ pub fn decode(encoded: [u8], plan: Plan) -> Search? {
 
   var ledger = Ledger.new()
   for entry in entries { ledger.put(entry.exponent, try restore_work(entry, plan)) }
-  Search.with_work(plan, ledger)
+  Search.with_ledger(plan, ledger)
 }
 
 fn restore_work(entry: WorkEntry, plan: Plan) -> OwnWork? {
@@ -170,7 +170,7 @@ fn search_of(saved: Checkpoint) -> Search? {
     jobs.push(Job.at(exponent, try restore(entry, exponent, plan)))
   }
 
-  Search.with_jobs(plan, jobs)
+  Search.plain(plan, jobs)
 }
 
 fn restore(entry: Entry, exponent: Exponent, plan: Plan) -> Stage? {

@@ -1,17 +1,18 @@
 import ./faults
 import ./model
+import ./search { fresh, resume }
 
 // This has primes, composite exponents, factors, and numbers with no small factor.
 const plan = Plan { first: 58, last: 73, factor_bits: 12 }
 
 fn search_after(rounds: Size) -> Search {
-  var search = Search.new(plan)
+  var search = fresh(plan)
   for _ in 0..rounds { search.advance(50, 2) }
   search
 }
 
 test "a search that's restored after every round ends as the model does" {
-  var search = Search.new(plan)
+  var search = fresh(plan)
   (slice, cores) = each((50, 1), (50, 4), (5000, 2))
   while not search.is_done() {
     search.advance(slice, cores)
@@ -95,7 +96,7 @@ const of_own_work: [u8] = embed "golden/own_work.save"
 test "an earlier checkpoint of a run's own work still resumes, and is saved as the same bytes" {
   var search = decode(of_own_work, plan) else panic("it isn't damaged")
   expect encode(search) == of_own_work
-  search.replay()
+  search = resume(search)
   expect search.findings.size == 9
   while not search.is_done() { search.advance(5000, 2) }
   expect finding.lines(search.findings) == model.output(58, 73, 12)
@@ -111,14 +112,14 @@ test "no entries make the reader panic" (entries: List<Entry>) {
 test "a search that's replayed from its own work after every round ends as the model does" {
   factor_only = each(false, true)
   (slice, cores) = each((50, 1), (50, 4), (5000, 2))
-  var search = Search.new(Plan { ..plan, factor_only })
+  var search = fresh(Plan { ..plan, factor_only })
   while not search.is_done() {
     search.advance(slice, cores)
     work = search.own_work()
-    search.replay()
+    search = resume(search)
     search = decode(encode(search), search.plan) else panic("it was just encoded")
-    expect search.set_aside == work
-    search.replay()
+    expect search.has_ledger(work)
+    search = resume(search)
   }
 
   expect finding.lines(search.findings)
@@ -157,7 +158,7 @@ test "a factor that no search would find isn't taken for the run's own work" {
 
 test "no work that's accepted makes a replay panic" (entries: List<Entry>, work: List<WorkEntry>?) {
   var search = decode(pack(Checkpoint { plan, entries, work }), plan) else return
-  search.replay()
+  search = resume(search)
   search.advance(5000, 2)
   expect decode(encode(search), plan) is not none
 }

@@ -152,7 +152,7 @@ test "a state with a wrong bit is never saved"
   good = state_after(127, 20)
   for damaged in with_one_wrong_bit(good) {
     jobs = [Job.at(127, :testing(damaged, good))]
-    search = Search.with_jobs(Plan { first: 127, last: 127 }, jobs)
+    search = Search.plain(Plan { first: 127, last: 127 }, jobs)
     var own = saves.OwnSave.new()
     expect saves.save("checkpoints", search, edit own) fails :damaged_in_memory
   }

@@ -97,10 +97,8 @@ fn run_plan(plan: Plan, settings: Settings) -> u8 {
   claim before run.to_end(_, results, _, _) { (results.path is none) == (settings.results is none) }
   claim if result == 0 { run.to_end returned _ }
 
-  // A run that has records sets its own work aside, so `to_end` compares its primes with factors.
-  claim before run.to_end(search, _, _, _) {
-    settings.results is none or search.set_aside is not none
-  }
+  // A run that has records keeps a ledger, so `to_end` compares its primes with factors.
+  claim before run.to_end(search, _, _, _) { settings.results is none or not search.is_plain() }
 
   // A fresh run of short numbers starts with nothing false, and `to_end` keeps it so.
   claim before run.to_end(search, _, _, _) {

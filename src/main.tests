@@ -8,11 +8,11 @@ import ./checkpoint
 import ./factor
 import ./faults
 import ./finding { Finding }
-import ./job { Job }
 import ./lucas_lehmer { State }
 import ./model
 import ./outcome
 import ./results { is_refuted, recorded, records_of }
+import ./search { at_stage, fresh, resume }
 import ./survivor { Survivor }
 
 fn with_tool(scene: fn()) { scenarios.run(main, autostart: false, scene) }
@@ -112,8 +112,7 @@ test "output that can't be written is reported" with scenarios {
 
 // Tests 2^127 - 1 from these states, as if memory had left them so.
 fn run_from(good: State, spare: State) -> u8 {
-  jobs = [Job.at(127, :testing(good, spare))]
-  run_search(Search.with_jobs(Plan { first: 127, last: 127 }, jobs), Settings {
+  run_search(at_stage(127, :testing(good, spare)), Settings {
     folder: "checkpoints",
     save_every: 1m,
   })
@@ -141,8 +140,7 @@ test "a run that can't recover gives no verdict" with scenarios {
 
 // Runs the plan for one exponent, which has only this finding left to print.
 fn run_with_finding(exponent: Exponent, finding: Finding, factor_only: Bool) -> u8 {
-  plan = Plan { first: exponent, last: exponent, factor_only }
-  run_search(Search.with_jobs(plan, [Job.at(exponent, :done(finding))]), Settings {
+  run_search(at_stage(exponent, :done(finding), factor_only), Settings {
     folder: "checkpoints",
     save_every: 1m,
   })
@@ -205,7 +203,7 @@ fn with_frequent_saves(scene: fn()) {
 }
 
 fn halfway() -> List<u8> {
-  var search = Search.new(short_plan)
+  var search = fresh(short_plan)
   for _ in 0..2 { search.advance(forty_steps, 1) }
   checkpoint.encode(search)
 }
@@ -305,7 +303,7 @@ test "a signal saves the run, and the next one goes on from there" with scenario
 }
 
 test "a forgotten run leaves a later run's checkpoint alone, and says so" with scenarios {
-  var later = Search.new(short_plan)
+  var later = fresh(short_plan)
   for _ in 0..3 { later.advance(forty_steps, 1) }
   with_frequent_saves(() => {
     forgotten = start_until("step 0 ")
@@ -339,7 +337,7 @@ test "a run that only factors leaves a testing run's checkpoint alone" with scen
 }
 
 test "a run that only factors resumes from a checkpoint of its own" with scenarios {
-  var search = Search.new(Plan { first: 59, last: 67, factor_bits: 28, factor_only: true })
+  var search = fresh(Plan { first: 59, last: 67, factor_bits: 28, factor_only: true })
   while search.findings.size < 8 { search.advance(500_000, 1) }
   :factoring(ks) = search.jobs[0].stage else panic("M67 is still being searched")
   with_tool(() => {
@@ -395,7 +393,7 @@ fn is_kept(exponent: Int, step: Int) -> Text {
 }
 
 test "looking up a record keeps a stopped double check" with scenarios {
-  var search = Search.new(Plan { first: 216_090, last: 216_092, factor_bits: 0 })
+  var search = fresh(Plan { first: 216_090, last: 216_092, factor_bits: 0 })
   for _ in 0..2 { search.advance(1_000_000, 1) }
   :testing(good, _) = search.jobs[0].stage else panic("the test has only begun")
   command = "216090 216092 --factor-bits 0"
@@ -444,7 +442,7 @@ test "a finished run keeps just the tests that it neither finished nor has a fac
   answers: [Answer; 3],
   is_saved_meanwhile: Bool,
 ) with scenarios {
-  var stopped = Search.new(checked_plan)
+  var stopped = fresh(checked_plan)
   for _ in 0..rounds { stopped.advance(4000, cores) }
 
   var lines = List<Text>(), expected = List<(Int, Int)>()
@@ -485,7 +483,7 @@ test "a finished run keeps just the tests that it neither finished nor has a fac
 }
 
 test "a record outranks a stopped run's finding, which is recorded too" with scenarios {
-  var search = Search.new(Plan { first: 11, last: 13, factor_bits: 5 })
+  var search = fresh(Plan { first: 11, last: 13, factor_bits: 5 })
   while not search.is_done() { search.advance(5000, 1) }
   given = records_of(["M11 composite factor 89", "M13 composite residue 0000000000000001"])
   with_tool(() => {
@@ -508,7 +506,7 @@ test "a record outranks a stopped run's finding, which is recorded too" with sce
 }
 
 test "a stopped run's factor outranks a recorded prime, and is recorded too" with scenarios {
-  var search = Search.new(Plan { first: 23, last: 31 })
+  var search = fresh(Plan { first: 23, last: 31 })
   while search.findings.is_empty() { search.advance(5000, 1) }
   given = "M23 prime residue 0000000000000000 DD6569F2\n"
   with_tool(() => {
@@ -542,7 +540,7 @@ test "wherever a factor and a recorded prime come from, they're reported and the
   with_results(plan, cores: 4, () => {
     write_file("results.txt", records_from(:in_file, lines))
     if of_factor is :stopped_run {
-      var search = Search.new(plan)
+      var search = fresh(plan)
       search.advance(forty_steps, 4)
       write_file("checkpoints/M127-251-9bits.save", checkpoint.encode(search))
     }
@@ -570,7 +568,7 @@ fn records_from(source: Source, lines: [(Source, Text)]) -> Text {
 }
 
 test "a factor that's pasted in after a run found it gets no copy with a CRC" with scenarios {
-  var search = Search.new(Plan { first: 11, last: 11 })
+  var search = fresh(Plan { first: 11, last: 11 })
   while not search.is_done() { search.advance(5000, 1) }
   with_tool(() => {
     pasted = "M11 composite factor 23{each("", "\n")}"
@@ -727,11 +725,9 @@ test "records whose sync failed are written again, even if they couldn't be cut 
 test "a finding that's damaged in memory isn't recorded" with scenarios {
   [damaged, ..] =
     outcome.with_wrong_bit(outcome.of_exponent(67), 3).reversed() else panic("it has some")
-  job = Job.at(67, :done(:tested(damaged)))
   scenarios.run(
     () => {
-      var search = Search.with_jobs(Plan { first: 67, last: 67 }, [job])
-      search.replay()
+      search = resume(at_stage(67, :done(:tested(damaged))))
       kept = Results.open("results.txt") catch _ { return 2 }
       run_search(search, Settings { folder: "checkpoints", save_every: 1m }, kept)
     },

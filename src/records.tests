@@ -1,9 +1,8 @@
 import ./checkpoint
 import ./job { Stage }
-import ./ledger { Ledger }
 import ./model
 import ./record
-import ./search { Plan, Search }
+import ./search { Plan, Search, fresh, resume }
 
 // Returns the records of these lines, which need no CRC.
 pub fn of(lines: [Text]) -> Records {
@@ -63,8 +62,7 @@ test "any two records give the model's lines, at every depth" {
   recorded = lines([each(0..13), each(0..13)])
   for factor_bits in [0, 8, 11, 12] {
     for factor_only in [false, true] {
-      search =
-        Search.with_work(Plan { first: 29, last: 31, factor_bits, factor_only }, Ledger.new())
+      search = fresh(Plan { first: 29, last: 31, factor_bits, factor_only }, has_results: true)
       expect finish(search, of(recorded)) == expected(search, recorded)
     }
   }
@@ -79,27 +77,27 @@ test "a resumed search ends as the model does, whatever records the stopped ones
   chosen: List<Sample>,
 ) {
   plan = Plan { first: 29, last: 31, factor_bits, factor_only }
-  var search = Search.new(plan)
+  var search = fresh(plan)
   for (had, rounds) in stopped.first_items(3) {
     records = of(lines(had))
-    if not had.is_empty() or search.set_aside is not none { search.replay(records) }
+    search = Search.begin(plan, search, not had.is_empty(), records)
     for _ in 0..rounds * rounds { search.advance(8, 2, records) }
     search = checkpoint.decode(checkpoint.encode(search), plan) else panic("it was just encoded")
   }
 
   records = of(lines(chosen))
   answer = expected(search, lines(chosen))
-  search.replay(records)
+  search = resume(search, records)
   expect finish(search, records) == answer
 }
 
 test "whatever two runs have recorded, the second prints the model's lines" {
   plan = Plan { first: 29, last: 31, factor_bits: each(7, 11) }
   (had, has) = (of(lines([each(0..13)])), lines([each(0..13)]))
-  var search = Search.with_work(plan, Ledger.new())
+  var search = fresh(plan, has_results: true)
   while not search.is_done() { search.advance(1000, 2, had) }
   answer = expected(search, has)
-  search.replay(of(has))
+  search = resume(search, of(has))
   expect finish(search, of(has)) == answer
 }
 
@@ -111,23 +109,19 @@ test "pasted factors end a search that was stopped after any round, and aren't s
 
   answer = "{pasted[0]}\nM138 composite factor 3\n{pasted[1]}\n"
   plan = Plan { first: 137, last: 139, factor_bits: 20, factor_only: each(false, true) }
-  var stopped = if each(false, true) {
-    Search.new(plan)
-  } else {
-    Search.with_work(plan, Ledger.new())
-  }
+  var stopped = fresh(plan, has_results: each(false, true))
 
   unaided = finish(stopped, Records.new())
   cores = each(1, 4)
   while not stopped.is_done() {
     stopped.advance(2000, cores)
     var resumed = checkpoint.decode(checkpoint.encode(stopped), plan) else panic("it's undamaged")
-    resumed.replay(of(pasted))
+    resumed = resume(resumed, of(pasted))
     resumed.advance(1, 1, of(pasted))
     expect finding.lines(resumed.findings) == answer and resumed.own_work() == stopped.own_work()
 
     var without = checkpoint.decode(checkpoint.encode(resumed), plan) else panic("it's undamaged")
-    without.replay()
+    without = resume(without)
     expect finish(without, Records.new()) == unaided
   }
 }
@@ -136,12 +130,12 @@ fn stage_of_first(search: Search) -> Stage { search.jobs[0].stage }
 
 test "a test that's under way is kept while its search is done again" {
   deep = of(["M101 no factor below 2^20"])
-  var search = Search.with_work(Plan { first: 101, last: 101, factor_bits: 20 }, Ledger.new())
+  var search = fresh(Plan { first: 101, last: 101, factor_bits: 20 }, has_results: true)
   search.advance(10_000, 1, deep)
   testing = stage_of_first(search)
   expect testing is :testing(good, _) and good.steps == 21
 
-  search.replay()
+  search = resume(search)
   expect stage_of_first(search) is :factoring(ks) and ks.next == 1
   search = checkpoint.decode(checkpoint.encode(search), search.plan) else panic("it's undamaged")
   search.advance(10_000, 1)
@@ -151,12 +145,11 @@ test "a test that's under way is kept while its search is done again" {
 test "exponents whose records are gone are taken in hand a few at a time" {
   primes = [400_009, 400_031, 400_033, 400_051]
   recorded = of(primes.map(exponent => "M{exponent} composite residue 0000000000000001"))
-  var search =
-    Search.with_work(Plan { first: 400_009, last: 400_051, factor_bits: 0 }, Ledger.new())
+  var search = fresh(Plan { first: 400_009, last: 400_051, factor_bits: 0 }, has_results: true)
   search.advance(1000, 2, recorded)
   expect search.is_done()
 
-  search.replay()
+  search = resume(search)
   search.advance(1000, 2)
   expect search.jobs.count(job => not job.is_done()) == 2
 }

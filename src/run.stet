@@ -4,7 +4,6 @@ import sockets
 import tasks
 import ./finding { lines_of }
 import ./job { Job, Work }
-import ./ledger { Ledger }
 import ./mersenne { Exponent }
 import ./output
 import ./records { Records }
@@ -33,21 +32,16 @@ pub type Stop =
 
 pub fn resume_or_start(folder: Path, plan: Plan, results: Results, edit own: OwnSave) -> Search {
   claim if succeeds { result.plan == plan }
-  claim if succeeds and results.path is not none { result.set_aside is not none }
+  claim if succeeds and results.path is not none { not result.is_plain() }
   claim if succeeds and plan.last < 5000 and saves.load returned none {
     results.path is not none or plan.factor_only or result.is_exact()
   }
 
-  var search = saves.load(folder, plan, edit own) else {
-    return if results.path is none {
-      Search.new(plan)
-    } else {
-      Search.with_work(plan, Ledger.new())
-    }
-  }
-
-  if results.path is not none or search.set_aside is not none { search.replay(results.records) }
-  if not tasks.is_canceled() { Log.line("mersenne: resuming {progress(search)}") }
+  stopped = saves.load(folder, plan, edit own)
+  is_resumed = stopped is not none
+  search =
+    Search.begin(plan, stopped, has_results: results.path is not none, records: results.records)
+  if is_resumed and not tasks.is_canceled() { Log.line("mersenne: resuming {progress(search)}") }
   search
 }
 

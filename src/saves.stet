@@ -60,7 +60,7 @@ pub fn load(folder: Path, plan: Plan, edit own: OwnSave) -> Search? {
     match found?.own_work().beside(search.own_work()) {
       some(:has_all) => {}
       none | some(:behind) => (found, own) = (search, OwnSave.of(encoded))
-      some(:apart(both)) => found = Search.with_work(plan, both)
+      some(:apart(both)) => found = Search.with_ledger(plan, both)
     }
   }
 
@@ -116,7 +116,8 @@ fn next_contents(had: [u8]?, search: Search, encoded: [u8], own: OwnSave) -> (Li
     match search.own_work().beside(other.own_work()) {
       :has_all => {}
       :behind => return (copy bytes, :not_needed)
-      :apart(both) => return (encode_checked(Search.with_work(search.plan, both)), :with_other_work)
+      :apart(both) =>
+        return (encode_checked(Search.with_ledger(search.plan, both)), :with_other_work)
     }
   }
 
@@ -137,15 +138,15 @@ fn encode_checked(search: Search) -> List<u8> {
 
   // Any but a plain search is saved only if its own work reads back as it is.
   claim if succeeds {
-    search.set_aside is none
+    search.is_plain()
       or (last checkpoint.decode returned some(restored)
         and last Search.own_work returned work
-        and restored.set_aside == work)
+        and restored.has_ledger(work))
   }
 
   encoded = checkpoint.encode(search)
   restored = checkpoint.decode(encoded, search.plan) else fail SaveError.damaged_in_memory
-  if search.set_aside is not none and restored.set_aside != search.own_work() {
+  if not search.is_plain() and not restored.has_ledger(search.own_work()) {
     fail SaveError.damaged_in_memory
   }
 

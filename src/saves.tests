@@ -1,7 +1,7 @@
 // These tests save and load on a simulated machine, as runs of one plan would.
 import server/scenarios { check_concurrent, run_command, start_command }
-import ./ledger { Ledger }
 import ./records
+import ./search { fresh }
 
 // Two tests, and a search that ends on M71's factor.
 const plan = Plan { first: 61, last: 71, factor_bits: 20 }
@@ -20,12 +20,7 @@ data Run { rounds: Rounds, cores: Cores, recorded: Recorded }
 
 fn Run.search(self) -> Search {
   known = records.of(@recorded.lines)
-  var search = if @recorded is :no_file {
-    Search.new(plan)
-  } else {
-    Search.with_work(plan, Ledger.new())
-  }
-
+  var search = fresh(plan, has_results: @recorded is not :no_file)
   for _ in 0..@rounds { search.advance(2000, @cores, known) }
   search
 }

@@ -32,7 +32,7 @@ spec fn holds(saved: Checkpoint, stages: [Stage]) -> Bool {
 }
 
 proof fn stages_fit(search: Search) {
-  require search.set_aside is none
+  require search.is_plain()
   require every stage in search.stages() { is_intact(stage) }
   claim search.stages().size <= search.plan.size()
     and every i, stage in search.stages() { fits(stage, search.plan.first + i, search.plan) }
