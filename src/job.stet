@@ -7,6 +7,7 @@ import ./lucas_lehmer { FailedCheck, State }
 import ./mersenne { Exponent }
 import ./outcome { Outcome }
 import ./own_work { OwnWork }
+import ./precedence
 import ./records { Known }
 import ./reduce
 import ./squarer { Squarer, is_shared_among_cores }
@@ -117,9 +118,9 @@ pub fn Job.new(exponent: Exponent, factor_bits: Bits) -> Job {
   Job { exponent, stage: :factoring(trial.span(exponent, factor_bits)) }
 }
 
-// Begins a prime exponent's job with its records and the run's earlier work on it. That work only
-// saves time: the records outrank it, so the finding is the one that a fresh run would have.
-pub fn Job.resume(
+// Begins a prime exponent's job from its records and the run's earlier work on it, if there are
+// any. precedence.stet gives their order.
+pub fn Job.from_known(
   exponent: Exponent,
   factor_bits: Bits,
   factor_only: Bool,
@@ -161,20 +162,12 @@ pub fn Job.resume(
   }
 
   all = trial.span(exponent, factor_bits)
-  if known.answer() is some(finding) {
+  if precedence.before_search(known) is some(finding) {
     return Job { exponent, stage: :done(finding), is_recorded: true }
   }
 
-  fallback: Finding? = if known.tests is :agree(outcome) {
-    :tested(outcome)
-  } else if factor_only {
-    :survived(known.deepest(Survivor.new(exponent, factor_bits)))
-  } else if earlier.test is :finished(outcome) {
-    :tested(outcome)
-  } else {
-    none
-  }
-
+  searched = Survivor.new(exponent, factor_bits)
+  fallback = precedence.after_search(known, searched, factor_only, earlier.test)
   earlier.skip_to(min(trial.span(exponent, known.depth()).end, all.end))
   ks = Span { next: earlier.tried.end, end: all.end }
   var job = Job { exponent, stage: :factoring(ks), fallback, earlier }

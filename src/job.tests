@@ -83,7 +83,7 @@ test "a test ends rightly after slices with floats and without" {
 
 test "a test that's damaged while it waits for the search isn't gone on with" {
   earlier = OwnWork { test: :unfinished(faults.damaged(State.start(101))) }
-  var job = Job.resume(101, 16, false, Known {}, earlier)
+  var job = Job.from_known(101, 16, false, Known {}, earlier)
   job.advance(1000)
   expect job.failed_checks == 1 and job.stage is :factoring(_)
 }

@@ -1,4 +1,4 @@
-// What a set of records says about each exponent.
+// What a set of records says about each exponent. precedence.stet says how a run uses that.
 import ./factor { Factor }
 import ./finding { Finding }
 import ./mersenne { Exponent }
@@ -24,12 +24,6 @@ pub fn Known.depth(self) -> Bits { @search?.depth else 0 }
 
 pub fn Known.deepest(self, other: Survivor) -> Survivor {
   if @search is some(held) and held.depth > other.depth { held } else { other }
-}
-
-// Returns the line of an exponent that needs no more work, at any depth.
-pub fn Known.answer(self) -> Finding? {
-  if @factor is some(found) { return :factored(found) }
-  if @tests is :agree(outcome) and outcome.verdict is :prime { :tested(outcome) } else { none }
 }
 
 pub fn Known.differs_from(self, finding: Finding) -> Bool {
@@ -89,7 +83,7 @@ fn is_smaller(factor: Factor, other: Factor) -> Bool {
 
 pub type Records {
   known: Map<Exponent, Known> = Map(),
-  verdicts: Set<Finding> = Set(),  // every factor and test, even those that aren't used
+  factors_and_tests: Set<Finding> = Set(),  // even those that aren't used
 }
   claim every exponent, known in @known { known.is_for(exponent) }
 
@@ -104,11 +98,11 @@ pub fn Records.about(self, exponent: Exponent) -> Known {
 pub fn Records.add(edit self, finding: Finding) {
   exponent = finding.exponent()
   @known[exponent] = @about(exponent).with_finding(finding)
-  if finding is not :survived(_) { @verdicts.add(finding) }
+  if finding is not :survived(_) { @factors_and_tests.add(finding) }
 }
 
 // Says whether a record of this would add nothing.
 pub fn Records.shows(self, finding: Finding) -> Bool {
-  :survived(survivor) = finding else return @verdicts.has(finding)
+  :survived(survivor) = finding else return @factors_and_tests.has(finding)
   survivor.depth <= @about(survivor.exponent).depth()
 }

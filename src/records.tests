@@ -54,7 +54,7 @@ fn expected(stopped: Search, recorded: [Text]) -> Text {
 
 fn finish(take search: Search, records: Records) -> Text {
   while not search.is_done() { search.advance(1000, 2, records) }
-  search.put_factors_first(0, records)
+  search.replace_refuted_primes(0, records)
   finding.lines(search.findings)
 }
 

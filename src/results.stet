@@ -20,8 +20,8 @@ pub type Results {
   // What this run has written. It's kept from the records, so that a resumed run's lines don't
   // depend on when it first saves.
   added: Set<Finding> = Set(),
-  unsynced: Write? = none,        // the last write, if its sync failed
-  primes: Set<Exponent> = Set(),  // those in the file that haven't yet met a factor
+  unsynced: Write? = none,                // the last write, if its sync failed
+  watched_primes: Set<Exponent> = Set(),  // those in the file that no factor has refuted yet
 }
 
 pub fn Results.unkept() -> Results { Results { path: none } }
@@ -70,7 +70,11 @@ fn Results.take_turn(edit self, path: Path, search: Search) -> Bool {
   // Even with nothing added, this run may rely on records that a killed one never synced.
   log.sync()
   @unsynced = none
-  for finding in intact { @compare(finding, log.file.name) }
+  for finding in intact {
+    @report_disagreement(finding, log.file.name)
+    @watch_if_prime(finding)
+  }
+
   @added.extend(intact)
   @bookmark = log.into_bookmark()
   intact.size == missing.size
@@ -126,26 +130,29 @@ fn Results.take_in(edit self, line: [u8], number: Size, file: Str) {
     return
   }
 
-  @compare(finding, file)
+  @report_disagreement(finding, file)
+  @watch_if_prime(finding)
   @records.add(finding)
 }
 
-// Reports a test that differs from an earlier one, and notes a prime to compare with factors.
-fn Results.compare(edit self, finding: Finding, file: Str) {
+fn Results.report_disagreement(self, finding: Finding, file: Str) {
   exponent = finding.exponent()
-  if finding.is_prime() { @primes.add(exponent) }
   if @records.about(exponent).differs_from(finding) {
     Log.line("mersenne: the tests of M{exponent} in {file} disagree, so none of them will be used")
   }
 }
 
+fn Results.watch_if_prime(edit self, finding: Finding) {
+  if finding.is_prime() { @watched_primes.add(finding.exponent()) }
+}
+
 // Names each prime in the file that has a factor there or in the search, once.
 pub fn Results.report_refuted_primes(edit self, search: Search) {
-  for exponent in @primes.filter(prime => search.factor_of(prime, @records) is not none) {
+  for exponent in @watched_primes.filter(prime => search.factor_of(prime, @records) is not none) {
     Log.line(
       "mersenne: M{exponent}'s factor and its record as a prime disagree, so that record won't be used"
     )
 
-    @primes.swap_remove(exponent)
+    @watched_primes.swap_remove(exponent)
   }
 }

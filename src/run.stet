@@ -140,7 +140,7 @@ fn work_until_done(
     invariant printed <= search.findings.size
       and io.printed() == lines_of(search.findings[..printed])
 
-    search.put_factors_first(printed, results.records)
+    search.replace_refuted_primes(printed, results.records)
     print_findings(search, printed, proof_only(results.records))
     proof finding.lines_split(search.findings, printed)
     prove io.printed() == lines_of(search.findings)

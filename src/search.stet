@@ -5,6 +5,7 @@ import ./job { Job, Stage, Work, min_exponent_to_transform }
 import ./ledger { Ledger }
 import ./mersenne { Exponent }
 import ./own_work { OwnWork }
+import ./precedence
 import ./records { Records }
 import ./schedule { Room }
 import ./signals
@@ -172,12 +173,15 @@ pub fn Search.drop_useless_tests(edit self, records: Records) {
   if edit @bookkeeping is :ledger(ledger) { ledger.drop_useless_tests(records) }
 }
 
-// Returns the recorded factor, or else one that this run or the stopped one found.
+// Returns the factor that shows this number isn't prime, if the records or the run have one.
 pub fn Search.factor_of(self, exponent: Exponent, records: Records) -> Factor? {
   claim if result is some(found) { found.exponent == exponent }
   claim if result is none { not @has_factor_of(exponent, records) }
 
-  if records.about(exponent).factor is some(found) { return found }
+  precedence.over_prime(records.about(exponent), @own_factor_of(exponent))
+}
+
+fn Search.own_factor_of(self, exponent: Exponent) -> Factor? {
   if @bookkeeping is :ledger(ledger) and ledger.work.get(exponent)?.factor is some(found) {
     return found
   }
@@ -200,9 +204,8 @@ pub spec fn Search.calls_no_factored_number_prime(self, from: Int, records: Reco
   }
 }
 
-// A factor is checked, and a prime may only have been recorded. So the factor takes its place in
-// the findings from here on, even if it was read while they waited to be printed.
-pub fn Search.put_factors_first(edit self, from: Size, records: Records) {
+// Gives each prime among the findings from here on its factor instead, if one is known by now.
+pub fn Search.replace_refuted_primes(edit self, from: Size, records: Records) {
   require from <= @findings.size
   claim @calls_no_factored_number_prime(from, records)
   claim @plan == old @plan and identical(@findings[..from], (old @findings)[..from])
@@ -263,7 +266,7 @@ fn begin_job(
 
   :ledger(ledger) = edit bookkeeping else return fresh
   earlier = ledger.work.get(exponent) else OwnWork {}
-  job = Job.resume(exponent, bits, plan.factor_only, records.about(exponent), earlier)
+  job = Job.from_known(exponent, bits, plan.factor_only, records.about(exponent), earlier)
 
   // Work that a record outranks is still kept, since a later run may not have that record.
   if not job.is_recorded { ledger.remove(exponent) }
