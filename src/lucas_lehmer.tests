@@ -3,7 +3,7 @@ import system { FakeDisk }
 import ./model
 import ./exact { square_exactly }
 import ./job { Job }
-import ./saves
+import ./saves { Saves }
 import ./search { Plan, Search }
 
 fn state_after(exponent: Exponent, steps: Size) -> State {
@@ -153,8 +153,8 @@ test "a state with a wrong bit is never saved"
   for damaged in with_one_wrong_bit(good) {
     jobs = [Job.at(127, :testing(damaged, good))]
     search = Search.plain(Plan { first: 127, last: 127 }, jobs)
-    var own = saves.OwnSave.new()
-    expect saves.save("checkpoints", search, edit own) fails :damaged_in_memory
+    var saves = Saves.new("checkpoints")
+    expect saves.save(search) fails :damaged_in_memory
   }
 
   expect Fs.files.is_empty()

@@ -14,7 +14,7 @@ import ./results { Results }
 import ./run { Settings }
 import ./search { Plan, Search }
 import ./trial { Bits }
-import ./saves { OwnSave }
+import ./saves { Saves }
 
 const interrupted: u8 = 130
 
@@ -44,14 +44,14 @@ claim never uses Stdout except [run.to_end, cli.read, cli.report]
 
 // Nothing is removed but a finished run's checkpoint.
 claim never uses io.remove
-claim never uses file_changes.Snapshot.remove_if_unchanged except [saves.remove]
-claim never uses saves.remove except [run.to_end]
+claim never uses file_changes.Snapshot.remove_if_unchanged except [Saves.remove]
+claim never uses Saves.remove except [run.to_end]
 
 // The results file is only ever added to, except to take back a write that failed.
 claim never uses files except [
-  saves.load,
-  saves.save,
-  saves.remove,
+  Saves.load,
+  Saves.save,
+  Saves.remove,
   io.open_appender,
   io.File.read_exact,
   io.Appender.add,
@@ -103,7 +103,7 @@ fn run_plan(plan: Plan, settings: Settings) -> u8 {
   // A fresh run of short numbers starts with nothing false, and `to_end` keeps it so.
   claim before run.to_end(search, _, _, _) {
     plan.last >= 5000
-      or not saves.load returned none
+      or not Saves.load returned none
       or settings.results is not none
       or plan.factor_only
       or search.is_exact()
@@ -114,8 +114,8 @@ fn run_plan(plan: Plan, settings: Settings) -> u8 {
     return io.report(2, "mersenne: can't use the results file: {e}")
   }
 
-  var own = OwnSave.new()
-  search = run.resume_or_start(settings.folder, plan, results, edit own) catch e {
+  var saves = Saves.new(settings.folder)
+  search = run.resume_or_start(plan, results, edit saves) catch e {
     if e.reason is :canceled { return interrupted }
     return io.report(2, "mersenne: can't read the checkpoint: {e}")
   }
@@ -123,17 +123,16 @@ fn run_plan(plan: Plan, settings: Settings) -> u8 {
   // The run has done nothing yet, so it has nothing to save.
   if tasks.is_canceled() { return interrupted }
 
-  run_search(search, settings, results, own)
+  run_search(search, settings, results, saves)
 }
 
 fn run_search(
   take search: Search,
   settings: Settings,
   take results: Results = Results.unkept(),
-  loaded: OwnSave = OwnSave.new(),
+  take saves: Saves = Saves.new("checkpoints"),
 ) -> u8 {
-  var own = loaded
-  run.to_end(edit search, edit results, edit own, settings) catch stop {
+  run.to_end(edit search, edit results, edit saves, settings) catch stop {
     return match stop {
       :interrupted | :interrupted_in_line(_) => interrupted
       :checks_keep_failing(exponent) => io.report(

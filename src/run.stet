@@ -8,7 +8,7 @@ import ./mersenne { Exponent }
 import ./output
 import ./records { Records }
 import ./results { Results }
-import ./saves { OwnSave }
+import ./saves { Saves }
 import ./search { Plan, Search }
 import ./signals
 
@@ -30,14 +30,14 @@ pub type Stop =
   | output_lost(io.Error)
   | results_not_kept
 
-pub fn resume_or_start(folder: Path, plan: Plan, results: Results, edit own: OwnSave) -> Search {
+pub fn resume_or_start(plan: Plan, results: Results, edit saves: Saves) -> Search {
   claim if succeeds { result.plan == plan }
   claim if succeeds and results.path is not none { not result.is_plain() }
-  claim if succeeds and plan.last < 5000 and saves.load returned none {
+  claim if succeeds and plan.last < 5000 and Saves.load returned none {
     results.path is not none or plan.factor_only or result.is_exact()
   }
 
-  stopped = saves.load(folder, plan, edit own)
+  stopped = saves.load(plan)
   is_resumed = stopped is not none
   search =
     Search.begin(plan, stopped, has_results: results.path is not none, records: results.records)
@@ -46,7 +46,7 @@ pub fn resume_or_start(folder: Path, plan: Plan, results: Results, edit own: Own
 }
 
 // A resumed search's earlier findings are printed again, so the output is always whole.
-pub fn to_end(edit search: Search, edit results: Results, edit own: OwnSave, settings: Settings) {
+pub fn to_end(edit search: Search, edit results: Results, edit saves: Saves, settings: Settings) {
   claim search.plan == old search.plan
   claim if (old search).is_exact() { search.is_exact() }
 
@@ -56,19 +56,19 @@ pub fn to_end(edit search: Search, edit results: Results, edit own: OwnSave, set
   }
 
   // Saved work is only thrown away once all of its lines are out.
-  claim before saves.remove(_, done, _, _) {
+  claim before Saves.remove(_, done, _) {
     done.plan == old search.plan and work_until_done returned _
   }
 
   // Nor is it thrown away until the results file has what the search has finished.
-  claim before saves.remove(_, _, _, _) {
+  claim before Saves.remove(_, _, _) {
     last Results.keep(file, kept) returned _
       and kept.is_done()
       and (file.path is none) == (old results.path is none)
   }
 
   // Nor while the search holds a test's steps, unless the number has a factor.
-  claim before saves.remove(_, done, records, _) {
+  claim before Saves.remove(_, done, records) {
     every exponent, own_work in done.own_work().work {
       own_work.test is not :unfinished(state)
         or state.steps == 0
@@ -78,41 +78,38 @@ pub fn to_end(edit search: Search, edit results: Results, edit own: OwnSave, set
   }
 
   results.report_refuted_primes(search)
-  work_until_done(edit search, edit results, edit own, settings) catch stop {
+  work_until_done(edit search, edit results, edit saves, settings) catch stop {
     if stop is :interrupted_in_line(rest) {
       // A second Ctrl-C mustn't end the run before the line is whole or the warning is out. That
       // follows the save, since standard error may be held up by the same reader.
       sockets.ignore_signals([:int], () => {
         is_whole = output.finish_line(rest)
-        save(edit search, edit results, edit own, settings.folder)
+        save(edit search, edit results, edit saves)
         if not is_whole {
           Log.line("mersenne: output was lost: its last line is cut short")
         }
       })
     } else {
-      save(edit search, edit results, edit own, settings.folder)
+      save(edit search, edit results, edit saves)
     }
 
     fail stop
   }
 
   if not keep_results(search, edit results) {
-    save_checkpoint(search, edit own, settings.folder)
+    save_checkpoint(search, edit saves)
     fail Stop.results_not_kept
   }
 
   var kept = search.own_work().tests_to_keep(results.records)
   if kept.is_empty() {
-    kept = tasks.uncanceled(
-      forever,
-      () => saves.remove(settings.folder, search, results.records, own),
-    ) catch e {
+    kept = tasks.uncanceled(forever, () => saves.remove(search, results.records)) catch e {
       Log.line("mersenne: couldn't remove the checkpoint: {e}")
       return
     }
   } else {
     search.drop_useless_tests(results.records)
-    save_checkpoint(search, edit own, settings.folder)
+    save_checkpoint(search, edit saves)
   }
 
   for test in kept {
@@ -125,7 +122,7 @@ pub fn to_end(edit search: Search, edit results: Results, edit own: OwnSave, set
 fn work_until_done(
   edit search: Search,
   edit results: Results,
-  edit own: OwnSave,
+  edit saves: Saves,
   settings: Settings,
 ) {
   claim search.plan == old search.plan
@@ -152,7 +149,7 @@ fn work_until_done(
     search.advance(settings.slice, settings.cores, results.records)
     for job in search.jobs { report_failed_check(job) }
     if not search.is_done() and Clock.monotonic() - saved_at >= settings.save_every {
-      save(edit search, edit results, edit own, settings.folder)
+      save(edit search, edit results, edit saves)
       saved_at = Clock.monotonic()
     }
 
@@ -161,13 +158,13 @@ fn work_until_done(
 }
 
 // A failure is only reported, since stopping would throw away the work that wasn't saved.
-fn save(edit search: Search, edit results: Results, edit own: OwnSave, folder: Path) {
+fn save(edit search: Search, edit results: Results, edit saves: Saves) {
   claim (results.path is none) == (old results.path is none)
 
   // Saving takes several copies of each residue, for which this makes room.
   search.drop_squarers()
   _ = keep_results(search, edit results)
-  save_checkpoint(search, edit own, folder)
+  save_checkpoint(search, edit saves)
 }
 
 // Returns false if that failed. The work is still in the search, so the next call tries it again.
@@ -186,8 +183,8 @@ fn keep_results(search: Search, edit results: Results) -> Bool {
   is_kept
 }
 
-fn save_checkpoint(search: Search, edit own: OwnSave, folder: Path) {
-  saved = tasks.uncanceled(forever, () => saves.save(folder, search, edit own)) catch failure {
+fn save_checkpoint(search: Search, edit saves: Saves) {
+  saved = tasks.uncanceled(forever, () => saves.save(search)) catch failure {
     match failure {
       :damaged_in_memory => Log.line("mersenne: couldn't save: the state in memory is damaged")
       :disk(e) => Log.line("mersenne: couldn't save: {e}")

@@ -20,38 +20,45 @@ const longest_wait = 20s
 // Another run's checkpoint may have had some work that this search lacks, or all that it has too.
 pub type Saved = alone | with_other_work | not_needed
 
-// The size and CRC of what this run last saved or loaded. That holds no work that's new to it, and
-// comparing the two would double the time of a save.
-pub type OwnSave { mark: (Size, u32?)? = none }
-
-pub fn OwnSave.new() -> OwnSave { OwnSave {} }
-
-fn OwnSave.of(encoded: [u8]) -> OwnSave {
-  OwnSave { mark: (encoded.size, encoded.le32(encoded.size - 4)) }
+// One run's access to the folder of checkpoints.
+pub type Saves {
+  folder: Path,
+  // This tells the bytes that the run last saved or loaded from another run's. Its own hold no work
+  // that it lacks, so it needn't decode and compare them, which would double the time of a save.
+  last_own: Fingerprint? = none,
 }
 
-fn OwnSave.is_same(self, encoded: [u8]) -> Bool { self == OwnSave.of(encoded) }
+// A checkpoint ends in its CRC.
+data Fingerprint { size: Size, crc: u32? }
 
-fn files(folder: Path, plan: Plan) -> [Path; 2] {
+fn Fingerprint.of(encoded: [u8]) -> Fingerprint {
+  Fingerprint { size: encoded.size, crc: encoded.le32(encoded.size - 4) }
+}
+
+pub fn Saves.new(folder: Path) -> Saves { Saves { folder } }
+
+fn Saves.is_own(self, encoded: [u8]) -> Bool { @last_own == Fingerprint.of(encoded) }
+
+fn Saves.files(self, plan: Plan) -> [Path; 2] {
   depth = if plan.factor_bits is some(bits) { "-{bits}bits" } else { "" }
   kind = if plan.factor_only { "-factor-only" } else { "" }
   name = "M{plan.first}-{plan.last}{depth}{kind}"
-  ["{folder}/{name}.save", "{folder}/{name}.copy"]
+  ["{@folder}/{name}.save", "{@folder}/{name}.copy"]
 }
 
 // Returns none if there's no good checkpoint. But it fails if there's none and a file can't be
 // read, since starting over would replace work that may still be good.
-pub fn load(folder: Path, plan: Plan, edit own: OwnSave) -> Search? {
+pub fn Saves.load(edit self, plan: Plan) -> Search? {
   claim if succeeds and result is some(search) { search.plan == plan }
 
   var found: Search? = none, read_error: io.Error? = none
-  for file in files(folder, plan) {
+  for file in @files(plan) {
     encoded = io.read(file) catch e {
       if e.reason is not :missing { read_error = e }
       continue
     }
 
-    if own.is_same(encoded) { continue }
+    if @is_own(encoded) { continue }
     search = checkpoint.decode(encoded, plan) else {
       if found is none { Log.line("mersenne: {file} is damaged, and won't be used") }
       continue
@@ -59,7 +66,7 @@ pub fn load(folder: Path, plan: Plan, edit own: OwnSave) -> Search? {
 
     match found?.own_work().beside(search.own_work()) {
       some(:has_all) => {}
-      none | some(:behind) => (found, own) = (search, OwnSave.of(encoded))
+      none | some(:behind) => (found, @last_own) = (search, Fingerprint.of(encoded))
       some(:apart(both)) => found = Search.with_ledger(plan, both)
     }
   }
@@ -68,19 +75,19 @@ pub fn load(folder: Path, plan: Plan, edit own: OwnSave) -> Search? {
   found
 }
 
-pub fn save(folder: Path, search: Search, edit own: OwnSave) -> Saved {
+pub fn Saves.save(edit self, search: Search) -> Saved {
   // Nothing is written unless the search can be resumed from.
   claim before io.update(_, _, _, _) { encode_checked(search) returned _ }
 
   encoded = encode_checked(search)
-  io.make_folders(folder) catch e { fail SaveError.disk(e) }
+  io.make_folders(@folder) catch e { fail SaveError.disk(e) }
   began = Clock.monotonic()
   loop {
     var saved: Saved? = none, error: io.Error? = none
-    for file in files(folder, search.plan) {
+    for file in @files(search.plan) {
       var in_file = Saved.alone
       io.update(file, wait: turn_wait, had => {
-        (contents, how) = next_contents(had, search, encoded, own)
+        (contents, how) = @next_contents(had, search, encoded)
         in_file = how
         contents
       }) catch io.Error(e) {
@@ -97,14 +104,14 @@ pub fn save(folder: Path, search: Search, edit own: OwnSave) -> Saved {
     }
 
     if saved is some(how) {
-      own = OwnSave.of(encoded)
+      @last_own = Fingerprint.of(encoded)
       return how
     }
   }
 }
 
 // Returns what a file should hold, given what it had and the search's checked bytes.
-fn next_contents(had: [u8]?, search: Search, encoded: [u8], own: OwnSave) -> (List<u8>, Saved) {
+fn Saves.next_contents(self, had: [u8]?, search: Search, encoded: [u8]) -> (List<u8>, Saved) {
   // A good checkpoint is only ever replaced by bytes that can be resumed from.
   claim if succeeds {
     result.0 == encoded
@@ -112,7 +119,7 @@ fn next_contents(had: [u8]?, search: Search, encoded: [u8], own: OwnSave) -> (Li
       or (last encode_checked returned checked and result.0 == checked)
   }
 
-  if had is some(bytes) and other_search(bytes, search.plan, own) is some(other) {
+  if had is some(bytes) and @other_search(bytes, search.plan) is some(other) {
     match search.own_work().beside(other.own_work()) {
       :has_all => {}
       :behind => return (copy bytes, :not_needed)
@@ -160,12 +167,12 @@ fn encode_checked(search: Search) -> List<u8> {
 
 // Removes the checkpoint, unless another run has saved tests in it that have to be kept. Then it
 // returns those.
-pub fn remove(folder: Path, search: Search, records: Records, own: OwnSave) -> List<KeptTest> {
-  paths = files(folder, search.plan)
+pub fn Saves.remove(self, search: Search, records: Records) -> List<KeptTest> {
+  paths = @files(search.plan)
   loop {
     seen = paths.map(file => file_changes.snapshot(file))
     for snapshot in seen {
-      other = other_search(snapshot.bytes, search.plan, own) else continue
+      other = @other_search(snapshot.bytes, search.plan) else continue
       tests = search.own_work().merged_with(other.own_work()).tests_to_keep(records)
       if not tests.is_empty() { return tests }
     }
@@ -184,7 +191,7 @@ pub fn remove(folder: Path, search: Search, records: Records, own: OwnSave) -> L
 }
 
 // Returns none unless these bytes are a good checkpoint that another run saved.
-fn other_search(had: [u8]?, plan: Plan, own: OwnSave) -> Search? {
+fn Saves.other_search(self, had: [u8]?, plan: Plan) -> Search? {
   encoded = try had
-  if own.is_same(encoded) { none } else { checkpoint.decode(encoded, plan) }
+  if @is_own(encoded) { none } else { checkpoint.decode(encoded, plan) }
 }

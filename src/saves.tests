@@ -47,10 +47,10 @@ fn with_runs(runs: [Run], scene: fn()) {
 }
 
 fn save_or_load(searches: [Search]) -> u8 {
-  var own = OwnSave.new()
+  var saves = Saves.new("checkpoints")
   if Env.args() is [number] {
-    _ = save("checkpoints", searches[number.to_int() else panic("it's a number")], edit own)
-  } else if load("checkpoints", plan, edit own) is some(search) {
+    _ = saves.save(searches[number.to_int() else panic("it's a number")])
+  } else if saves.load(plan) is some(search) {
     Console.print("{amounts(search)}")
   }
 
