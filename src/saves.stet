@@ -81,33 +81,45 @@ pub fn Saves.save(edit self, search: Search) -> Saved {
 
   encoded = encode_checked(search)
   io.make_folders(@folder) catch e { fail SaveError.disk(e) }
+  [first, second] = @files(search.plan)
   began = Clock.monotonic()
   loop {
-    var saved: Saved? = none, error: io.Error? = none
-    for file in @files(search.plan) {
-      var in_file = Saved.alone
-      io.update(file, wait: turn_wait, had => {
-        (contents, how) = @next_contents(had, search, encoded)
-        in_file = how
-        contents
-      }) catch io.Error(e) {
-        if error is none or e.reason is not :busy { error = e }
-        continue
+    match combined(@take_turn(first, search, encoded), @take_turn(second, search, encoded)) {
+      :taken(saved) => {
+        @last_own = Fingerprint.of(encoded)
+        return saved
       }
-
-      saved = if saved is some(first) and first != in_file { :with_other_work } else { in_file }
-    }
-
-    is_late = Clock.monotonic() - began >= longest_wait
-    if error is some(e) and (e.reason is not :busy or (saved is none and is_late)) {
-      fail SaveError.disk(e)
-    }
-
-    if saved is some(how) {
-      @last_own = Fingerprint.of(encoded)
-      return how
+      :busy(_) if Clock.monotonic() - began < longest_wait => continue
+      :busy(e) | :failed(e) => fail SaveError.disk(e)
     }
   }
+}
+
+// What came of trying to update a file. It's busy while another run has its turn.
+type Turn = taken(Saved) | busy(io.Error) | failed(io.Error)
+
+// A failure at either file is the save's. But if one is only busy, the other will do.
+fn combined(first: Turn, second: Turn) -> Turn {
+  match (first, second) {
+    (_, :failed(_)) => second
+    (:failed(_), _) | (_, :busy(_)) => first
+    (:busy(_), _) => second
+    (:taken(one), :taken(other)) => :taken(if one == other { one } else { :with_other_work })
+  }
+}
+
+fn Saves.take_turn(self, file: Path, search: Search, encoded: [u8]) -> Turn {
+  // `io.update` takes only bytes from its closure, which it calls again if the file changes.
+  var last_choice = Saved.alone
+  io.update(file, wait: turn_wait, had => {
+    (contents, choice) = @next_contents(had, search, encoded)
+    last_choice = choice
+    contents
+  }) catch io.Error(e) {
+    return if e.reason is :busy { :busy(e) } else { :failed(e) }
+  }
+
+  :taken(last_choice)
 }
 
 // Returns what a file should hold, given what it had and the search's checked bytes.

@@ -71,6 +71,33 @@ test "no save loses any work that an earlier one had" (a: Run, b: Run, c: Run) w
   })
 }
 
+fn turn(name: Str) -> Turn {
+  match name {
+    "busy" => :busy(io.error("file", :busy))
+    "full" => :failed(io.error("file", :full))
+    "denied" => :failed(io.error("file", :denied))
+    else => :taken(Saved.from_name(name) else panic("it's a way to save"))
+  }
+}
+
+test "a save fails if either file does, and waits only if both are busy" {
+  for (first, second, both) in [
+    ("alone", "alone", "alone"),
+    ("not_needed", "not_needed", "not_needed"),
+    ("alone", "not_needed", "with_other_work"),
+    ("busy", "alone", "alone"),
+    ("not_needed", "busy", "not_needed"),
+    ("busy", "busy", "busy"),
+    ("alone", "full", "full"),
+    ("full", "alone", "full"),
+    ("busy", "full", "full"),
+    ("full", "busy", "full"),
+    ("full", "denied", "denied"),
+  ] {
+    expect combined(turn(first), turn(second)) == turn(both)
+  }
+}
+
 const earlier = Run { rounds: 7, cores: 1, recorded: :no_file }
 const later = Run { rounds: 12, cores: 1, recorded: :no_file }
 const apart = Run { rounds: 5, cores: 2, recorded: :depths }
