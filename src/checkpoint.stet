@@ -34,7 +34,7 @@ type Entry =
 data WorkEntry { exponent: Exponent, tried: Span, factor: u64?, test: Entry? }
 
 // Unless a state was damaged, every exponent of a plain search is resumed at just the stage that it
-// was saved at. Any other search's own work is read back and compared by each save.
+// was saved at. A ledger is read back and compared by each save.
 pub proof fn reads_back(search: Search) {
   require search.is_plain()
   require every stage in search.stages() { is_intact(stage) }
@@ -56,6 +56,34 @@ spec fn with_new_spare(stage: Stage) -> Stage {
 pub fn encode(search: Search) -> List<u8> {
   if search.is_plain() { return pack(checkpoint_of(search)) }
   pack(Checkpoint { plan: search.plan, entries: [], work: search.own_work().work.map(work_entry) })
+}
+
+// Returns none unless the bytes read back, which only damage in memory can prevent.
+pub fn encode_checked(search: Search) -> List<u8>? {
+  claim if result is some(encoded) {
+    last decode(checked, _) returned some(_) and checked == encoded
+  }
+
+  // The bytes hold this search, which is undamaged. So by `reads_back` it resumes as it was.
+  claim if result is some(encoded) {
+    encoded == encode(search) and every stage in search.stages() { is_intact(stage) }
+  }
+
+  // A ledger is saved only if it reads back as it is.
+  claim if result is not none {
+    search.is_plain()
+      or (last decode returned some(restored)
+        and last Search.own_work returned work
+        and restored.has_ledger(work))
+  }
+
+  encoded = encode(search)
+  restored = try decode(encoded, search.plan)
+  if not search.is_plain() and not restored.has_ledger(search.own_work()) { return none }
+
+  // A checkpoint has only one of a state's two counts, so reading it back can't compare them.
+  if search.jobs.any(job => job.stage is :testing(good, _) and not good.is_intact()) { return none }
+  encoded
 }
 
 fn pack(saved: Checkpoint) -> List<u8> {

@@ -76,8 +76,11 @@ pub fn Saves.load(edit self, plan: Plan) -> Search? {
 }
 
 pub fn Saves.save(edit self, search: Search) -> Saved {
-  // Nothing is written unless the search can be resumed from.
-  claim before io.update(_, _, _, _) { encode_checked(search) returned _ }
+  // The bytes that a save writes are the ones that were checked. They're handed to `take_turn`,
+  // whose claims go on from there, and nothing else writes.
+  claim before Saves.take_turn(_, _, _, handed) { encode_checked(search) returned handed }
+
+  claim never uses files except [io.make_folders, Saves.take_turn]
 
   encoded = encode_checked(search)
   io.make_folders(@folder) catch e { fail SaveError.disk(e) }
@@ -109,9 +112,20 @@ fn combined(first: Turn, second: Turn) -> Turn {
 }
 
 fn Saves.take_turn(self, file: Path, search: Search, encoded: [u8]) -> Turn {
+  claim io.update.calls.size <= 1
+  claim never uses files except [io.update]
+
   // `io.update` takes only bytes from its closure, which it calls again if the file changes.
   var last_choice = Saved.alone
   io.update(file, wait: turn_wait, had => {
+    // The file gets the bytes that were handed in, or keeps its own, or gets merged work that has
+    // passed the same check.
+    claim if succeeds {
+      result == encoded
+        or had == result[..]
+        or (last encode_checked returned merged and result == merged)
+    }
+
     (contents, choice) = @next_contents(had, search, encoded)
     last_choice = choice
     contents
@@ -124,13 +138,6 @@ fn Saves.take_turn(self, file: Path, search: Search, encoded: [u8]) -> Turn {
 
 // Returns what a file should hold, given what it had and the search's checked bytes.
 fn Saves.next_contents(self, had: [u8]?, search: Search, encoded: [u8]) -> (List<u8>, Saved) {
-  // A good checkpoint is only ever replaced by bytes that can be resumed from.
-  claim if succeeds {
-    result.0 == encoded
-      or had == result.0[..]
-      or (last encode_checked returned checked and result.0 == checked)
-  }
-
   if had is some(bytes) and @other_search(bytes, search.plan) is some(other) {
     match search.own_work().beside(other.own_work()) {
       :has_all => {}
@@ -145,36 +152,10 @@ fn Saves.next_contents(self, had: [u8]?, search: Search, encoded: [u8]) -> (List
 
 fn encode_checked(search: Search) -> List<u8> {
   claim if succeeds {
-    last checkpoint.decode(checked, _) returned some(_) and checked == result
+    last checkpoint.encode_checked(search) returned some(checked) and result == checked
   }
 
-  // The bytes hold this search, which is undamaged. So by `checkpoint.reads_back` it resumes as it
-  // was.
-  claim if succeeds {
-    result == checkpoint.encode(search)
-      and every stage in search.stages() { checkpoint.is_intact(stage) }
-  }
-
-  // Any but a plain search is saved only if its own work reads back as it is.
-  claim if succeeds {
-    search.is_plain()
-      or (last checkpoint.decode returned some(restored)
-        and last Search.own_work returned work
-        and restored.has_ledger(work))
-  }
-
-  encoded = checkpoint.encode(search)
-  restored = checkpoint.decode(encoded, search.plan) else fail SaveError.damaged_in_memory
-  if not search.is_plain() and not restored.has_ledger(search.own_work()) {
-    fail SaveError.damaged_in_memory
-  }
-
-  // A checkpoint has only one of a state's two counts, so reading it back can't compare them.
-  if search.jobs.any(job => job.stage is :testing(good, _) and not good.is_intact()) {
-    fail SaveError.damaged_in_memory
-  }
-
-  encoded
+  checkpoint.encode_checked(search) else fail SaveError.damaged_in_memory
 }
 
 // Removes the checkpoint, unless another run has saved tests in it that have to be kept. Then it

@@ -1,5 +1,5 @@
 // These tests save and load on a simulated machine, as runs of one plan would.
-import server/scenarios { check_concurrent, run_command, start_command }
+import server/scenarios { check_concurrent, read_file_bytes, run_command, start_command }
 import ./records
 import ./search { fresh }
 
@@ -68,6 +68,25 @@ test "no save loses any work that an earlier one had" (a: Run, b: Run, c: Run) w
   with_runs([a, b, c], () => {
     for number in 0..3 { expect run_command("{number}").exit_code == 0 }
     expect_furthest_of([a, b, c])
+  })
+}
+
+test "each file gets just the checked bytes, unless it has work that they lack" (a: Run, b: Run)
+    with scenarios {
+  (first, second) = (a.search(), b.search())
+  expected = match second.own_work().beside(first.own_work()) {
+    :has_all => second
+    :behind => first
+    :apart(both) => Search.with_ledger(plan, both)
+  }
+
+  with_runs([a, b], () => {
+    for (command, held) in [("0", first), ("1", expected)] {
+      expect run_command(command).exit_code == 0
+      for kind in ["save", "copy"] {
+        expect read_file_bytes("checkpoints/M61-71-20bits.{kind}") == checkpoint.encode(held)
+      }
+    }
   })
 }
 
