@@ -11,10 +11,10 @@ import ./mersenne { Exponent }
 import ./outcome { Outcome }
 import ./record
 import ./results { Results }
-import ./run { Settings }
-import ./search { Plan, Search }
-import ./trial { Bits }
+import ./run { Run, Settings, Stop }
 import ./saves { Saves }
+import ./search { Plan }
+import ./trial { Bits }
 
 const interrupted: u8 = 130
 
@@ -40,12 +40,12 @@ Options is cli.Cli {
 }
 
 // Nothing else is printed among the findings, and the command line only prints its help.
-claim never uses Stdout except [run.to_end, cli.read, cli.report]
+claim never uses Stdout except [Run.to_end, cli.read, cli.report]
 
 // Nothing is removed but a finished run's checkpoint.
 claim never uses io.remove
 claim never uses file_changes.Snapshot.remove_if_unchanged except [Saves.remove]
-claim never uses Saves.remove except [run.to_end]
+claim never uses Saves.remove except [Run.to_end]
 
 // The results file is only ever added to, except to take back a write that failed.
 claim never uses files except [
@@ -93,20 +93,20 @@ fn until_signal(work: fn() -> u8) -> u8 {
 
 fn run_plan(plan: Plan, settings: Settings) -> u8 {
   // It exits with 0 only if the search for this plan was run to its end.
-  claim before run.to_end(search, _, _, _) { search.plan == plan and not run.to_end called }
-  claim before run.to_end(_, results, _, _) { (results.path is none) == (settings.results is none) }
-  claim if result == 0 { run.to_end returned _ }
+  claim before Run.to_end(run) { run.search.plan == plan and not Run.to_end called }
+  claim before Run.to_end(run) { run.results.has_file() == (settings.results is not none) }
+  claim if result == 0 { Run.to_end returned _ }
 
   // A run that has records keeps a ledger, so `to_end` compares its primes with factors.
-  claim before run.to_end(search, _, _, _) { settings.results is none or not search.is_plain() }
+  claim before Run.to_end(run) { settings.results is none or not run.search.is_plain() }
 
   // A fresh run of short numbers starts with nothing false, and `to_end` keeps it so.
-  claim before run.to_end(search, _, _, _) {
+  claim before Run.to_end(run) {
     plan.last >= 5000
       or not Saves.load returned none
       or settings.results is not none
       or plan.factor_only
-      or search.is_exact()
+      or run.search.is_exact()
   }
 
   results = Results.open(settings.results) catch e {
@@ -114,8 +114,7 @@ fn run_plan(plan: Plan, settings: Settings) -> u8 {
     return io.report(2, "mersenne: can't use the results file: {e}")
   }
 
-  var saves = Saves.new(settings.folder)
-  search = run.resume_or_start(plan, results, edit saves) catch e {
+  var run = Run.resume_or_start(plan, results, settings) catch e {
     if e.reason is :canceled { return interrupted }
     return io.report(2, "mersenne: can't read the checkpoint: {e}")
   }
@@ -123,29 +122,20 @@ fn run_plan(plan: Plan, settings: Settings) -> u8 {
   // The run has done nothing yet, so it has nothing to save.
   if tasks.is_canceled() { return interrupted }
 
-  run_search(search, settings, results, saves)
+  run.to_end() catch stop { return report(stop) }
+  0
 }
 
-fn run_search(
-  take search: Search,
-  settings: Settings,
-  take results: Results = Results.unkept(),
-  take saves: Saves = Saves.new("checkpoints"),
-) -> u8 {
-  run.to_end(edit search, edit results, edit saves, settings) catch stop {
-    return match stop {
-      :interrupted | :interrupted_in_line(_) => interrupted
-      :checks_keep_failing(exponent) => io.report(
-        1,
-        "mersenne: M{exponent} keeps failing its checks, so this machine may be faulty",
-      )
-      :damaged_finding(exponent) =>
-        io.report(1, "mersenne: M{exponent}'s finding was damaged, so this machine may be faulty")
-      :output_lost(e) => io.report(3, "mersenne: output was lost: {e}")
-      :results_not_kept =>
-        io.report(3, "mersenne: some results aren't recorded. Run it again to record them")
-    }
+// Returns the exit code.
+fn report(stop: Stop) -> u8 {
+  match stop {
+    :interrupted => interrupted
+    :checks_keep_failing(exponent) =>
+      io.report(1, "mersenne: M{exponent} keeps failing its checks, so this machine may be faulty")
+    :damaged_finding(exponent) =>
+      io.report(1, "mersenne: M{exponent}'s finding was damaged, so this machine may be faulty")
+    :output_lost(e) => io.report(3, "mersenne: output was lost: {e}")
+    :results_not_kept =>
+      io.report(3, "mersenne: some results aren't recorded. Run it again to record them")
   }
-
-  0
 }

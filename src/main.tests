@@ -12,7 +12,8 @@ import ./lucas_lehmer { State }
 import ./model
 import ./outcome
 import ./results { is_refuted, recorded, records_of }
-import ./search { at_stage, fresh, resume }
+import ./run { run_of }
+import ./search { Search, at_stage, fresh, resume }
 import ./survivor { Survivor }
 
 fn with_tool(scene: fn()) { scenarios.run(main, autostart: false, scene) }
@@ -110,13 +111,15 @@ test "output that can't be written is reported" with scenarios {
   })
 }
 
-// Tests 2^127 - 1 from these states, as if memory had left them so.
-fn run_from(good: State, spare: State) -> u8 {
-  run_search(at_stage(127, :testing(good, spare)), Settings {
-    folder: "checkpoints",
-    save_every: 1m,
-  })
+// Does what main would, if it held this search.
+fn run_search(take search: Search, results: Path? = none) -> u8 {
+  var run = run_of(search, results) catch _ { return 2 }
+  run.to_end() catch stop { return report(stop) }
+  0
 }
+
+// Tests 2^127 - 1 from these states, as if memory had left them so.
+fn run_from(good: State, spare: State) -> u8 { run_search(at_stage(127, :testing(good, spare))) }
 
 const went_back = "mersenne: M127 failed a check, and goes back to its last good state\n"
 
@@ -140,10 +143,7 @@ test "a run that can't recover gives no verdict" with scenarios {
 
 // Runs the plan for one exponent, which has only this finding left to print.
 fn run_with_finding(exponent: Exponent, finding: Finding, factor_only: Bool) -> u8 {
-  run_search(at_stage(exponent, :done(finding), factor_only), Settings {
-    folder: "checkpoints",
-    save_every: 1m,
-  })
+  run_search(at_stage(exponent, :done(finding), factor_only))
 }
 
 fn expect_refused(exponent: Exponent, damaged: Finding, factor_only: Bool = false) {
@@ -728,8 +728,7 @@ test "a finding that's damaged in memory isn't recorded" with scenarios {
   scenarios.run(
     () => {
       search = resume(at_stage(67, :done(:tested(damaged))))
-      kept = Results.open("results.txt") catch _ { return 2 }
-      run_search(search, Settings { folder: "checkpoints", save_every: 1m }, kept)
+      run_search(search, "results.txt")
     },
     autostart: false,
     () => {

@@ -12,7 +12,7 @@ pub type WriteError = damaged_in_memory | disk(io.Error)
 data Write { at: Size, text: Text }
 
 pub type Results {
-  pub readonly path: Path?,  // none for a run that keeps no results
+  path: Path?,  // none for a run that keeps no results
   pub readonly records: Records = Records.new(),
   whole_lines: Size = 0,  // how many ended lines have been read or written
   whole_size: Size = 0,   // where they end
@@ -24,11 +24,11 @@ pub type Results {
   watched_primes: Set<Exponent> = Set(),  // those in the file that no factor has refuted yet
 }
 
-pub fn Results.unkept() -> Results { Results { path: none } }
+pub fn Results.has_file(self) -> Bool { @path is not none }
 
 // Creates the file if it's missing, and fails unless it can be both read and written.
 pub fn Results.open(path: Path?) -> Results {
-  claim if succeeds { (result.path is none) == (path is none) }
+  claim if succeeds { result.has_file() == (path is not none) }
 
   var results = Results { path }
   log = io.open_appender(path else return results)
@@ -39,7 +39,7 @@ pub fn Results.open(path: Path?) -> Results {
 
 // Puts the search's finished work safely on disk, and reads what other runs have added.
 pub fn Results.keep(edit self, search: Search) {
-  claim (@path is none) == (old @path is none)
+  claim @has_file() == (old self).has_file()
   claim if succeeds and old @path is not none { io.Appender.sync returned _ }
   claim before io.Appender.add(_, _) { not io.Appender.sync called }
   claim if succeeds { io.Appender.add never failed }
