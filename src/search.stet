@@ -128,7 +128,7 @@ fn Search.replay(edit self, records: Records) {
   proved require @findings.is_empty() and @jobs.is_empty() and not @is_plain()
   claim @plan == old @plan and not @is_plain()
 
-  :ledger(ledger) = @bookkeeping else return
+  :ledger(ledger) = @bookkeeping else panic("only a ledger is replayed")
   last = ledger.work.keys().max() else @plan.first
   for exponent in @plan.first..=min(last, @plan.last) {
     // These make the proof much quicker.
