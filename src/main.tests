@@ -11,12 +11,26 @@ import ./finding { Finding }
 import ./lucas_lehmer { State }
 import ./model
 import ./outcome
-import ./results { is_refuted, recorded, records_of }
 import ./run { run_of }
+import ./scenes {
+  copy_file, composite, damaged_checkpoint, finished, forty_steps, halfway, keeping, recorded,
+  records_of, refuted_prime, results_file, resuming, save_file, searched, short_command, short_plan,
+  start_until, with_frequent_saves, with_tool,
+}
 import ./search { Search, at_stage, fresh, resume }
 import ./survivor { Survivor }
 
-fn with_tool(scene: fn()) { scenarios.run(main, autostart: false, scene) }
+// Does what main would with a command line that could give these settings.
+pub fn run_with(plan: Plan, settings: Settings) -> u8 {
+  until_signal(() => run_plan(plan, settings))
+}
+
+// Does what main would, if it held this search.
+pub fn run_search(take search: Search, results: Path? = none) -> u8 {
+  var run = run_of(search, results) catch _ { return 2 }
+  run.to_end() catch stop { return report(stop) }
+  0
+}
 
 test "each exponent in the range gets a line" with scenarios {
   with_tool(() => {
@@ -111,13 +125,6 @@ test "output that can't be written is reported" with scenarios {
   })
 }
 
-// Does what main would, if it held this search.
-fn run_search(take search: Search, results: Path? = none) -> u8 {
-  var run = run_of(search, results) catch _ { return 2 }
-  run.to_end() catch stop { return report(stop) }
-  0
-}
-
 // Tests 2^127 - 1 from these states, as if memory had left them so.
 fn run_from(good: State, spare: State) -> u8 { run_search(at_stage(127, :testing(good, spare))) }
 
@@ -189,33 +196,8 @@ test "no survivor with a wrong bit is printed" with scenarios {
   }
 }
 
-const save_file = "checkpoints/M100-101-8bits.save"
-const copy_file = "checkpoints/M100-101-8bits.copy"
-const short_plan = Plan { first: 100, last: 101, factor_bits: 8 }
-const short_command = "100 101 --factor-bits 8"
-const resuming = "mersenne: resuming at M101, step 40 of 99\n"
-const forty_steps = 40 * 456  // in the work that a step of M101 is estimated to take
-
-// Runs the short plan in a few slices, and saves after each.
-fn with_frequent_saves(scene: fn()) {
-  settings = Settings { folder: "checkpoints", save_every: 0s, slice: forty_steps }
-  scenarios.run(() => until_signal(() => run_plan(short_plan, settings)), autostart: false, scene)
-}
-
-fn halfway() -> List<u8> {
-  var search = fresh(short_plan)
-  for _ in 0..2 { search.advance(forty_steps, 1) }
-  checkpoint.encode(search)
-}
-
-fn finished(stderr: Str) -> CommandResult {
-  CommandResult { stdout: model.output(100, 101, 8), stderr }
-}
-
-fn is_damaged(file: Str) -> Text { "mersenne: {file} is damaged, and won't be used\n" }
-
 test "a run saves as it goes, and removes its checkpoint at the end" with scenarios {
-  with_frequent_saves(() => {
+  with_frequent_saves(short_plan, () => {
     saves = [0, 40, 80].map(step => "mersenne: saved at M101, step {step} of 99\n")
     expect run_command("") == finished(saves.join(""))
     expect read_file_bytes(save_file) is none and read_file_bytes(copy_file) is none
@@ -234,11 +216,12 @@ test "a damaged checkpoint gives way to its copy, and then to a fresh start" wit
   with_tool(() => {
     write_file(save_file, halfway()[1..])
     write_file(copy_file, halfway())
-    expect run_command(short_command) == finished(is_damaged(save_file) + resuming)
+    expect run_command(short_command) == finished(damaged_checkpoint(save_file) + resuming)
 
     write_file(save_file, "")
     write_file(copy_file, halfway()[1..])
-    expect run_command(short_command) == finished(is_damaged(save_file) + is_damaged(copy_file))
+    expect run_command(short_command)
+      == finished(damaged_checkpoint(save_file) + damaged_checkpoint(copy_file))
   })
 }
 
@@ -248,7 +231,7 @@ test "files that aren't checkpoints at all count as damaged" with scenarios {
     write_file("kept/M61-61.copy", "nor is this\n")
     expect run_command("61 --checkpoints kept") == CommandResult {
       stdout: "M61 prime residue 0000000000000000\n",
-      stderr: is_damaged("kept/M61-61.save") + is_damaged("kept/M61-61.copy"),
+      stderr: damaged_checkpoint("kept/M61-61.save") + damaged_checkpoint("kept/M61-61.copy"),
     }
   })
 }
@@ -264,7 +247,7 @@ test "a run doesn't start over a checkpoint that it can't read" with scenarios {
 }
 
 test "a full disk is reported, and the run goes on" with scenarios {
-  with_frequent_saves(() => {
+  with_frequent_saves(short_plan, () => {
     set_disk_fault(:full)
     result = run_command("")
     expect result.exit_code == 0 and result.stdout == model.output(100, 101, 8)
@@ -273,7 +256,7 @@ test "a full disk is reported, and the run goes on" with scenarios {
 }
 
 test "no kill, power cut or disk failure changes the next run's output" with scenarios {
-  with_frequent_saves(() => {
+  with_frequent_saves(short_plan, () => {
     first = simulate(() => run_command(""))
     expect model.output(100, 101, 8).starts_with(first.stdout)
 
@@ -286,11 +269,11 @@ test "no kill, power cut or disk failure changes the next run's output" with sce
 }
 
 test "two runs of one plan don't disturb each other" with scenarios {
-  with_frequent_saves(() => check_concurrent("", "", reads: [""]))
+  with_frequent_saves(short_plan, () => check_concurrent("", "", reads: [""]))
 }
 
 test "a signal saves the run, and the next one goes on from there" with scenarios {
-  with_frequent_saves(() => {
+  with_frequent_saves(short_plan, () => {
     set_disk_fault(:slow(1s))
     process = start_command("")
     expect scenarios.becomes_true(1h, () => process.stdout() != "")
@@ -305,7 +288,7 @@ test "a signal saves the run, and the next one goes on from there" with scenario
 test "a forgotten run leaves a later run's checkpoint alone, and says so" with scenarios {
   var later = fresh(short_plan)
   for _ in 0..3 { later.advance(forty_steps, 1) }
-  with_frequent_saves(() => {
+  with_frequent_saves(short_plan, () => {
     forgotten = start_until("step 0 ")
     for file in [save_file, copy_file] { write_file(file, checkpoint.encode(later)) }
     forgotten.signal(:hup)
@@ -351,35 +334,6 @@ test "a run that only factors resumes from a checkpoint of its own" with scenari
   })
 }
 
-const keeping = "--results results.txt"
-const searched = "M101 no factor below 2^8"
-const composite = "M101 composite residue D0DD748DD7817436"
-
-// As with_frequent_saves, but the run keeps results. With arguments, it's the real main.
-fn with_results(plan: Plan, cores: Size = 1, scene: fn()) {
-  settings = Settings {
-    folder: "checkpoints",
-    save_every: 0s,
-    results: "results.txt",
-    cores,
-    slice: forty_steps,
-  }
-
-  scenarios.run(
-    () => if Env.args().is_empty() { until_signal(() => run_plan(plan, settings)) } else { main() },
-    autostart: false,
-    scene,
-  )
-}
-
-// Starts a run on a slow disk, and waits for this much to be said on standard error.
-fn start_until(said: Str) -> scenarios.HostProcess {
-  set_disk_fault(:slow(1s))
-  process = start_command("")
-  expect scenarios.becomes_true(1h, () => process.stderr().contains(said))
-  process
-}
-
 test "a stopped run that's given --results keeps its work, and records it" with scenarios {
   with_tool(() => {
     write_file(save_file, halfway())
@@ -388,7 +342,7 @@ test "a stopped run that's given --results keeps its work, and records it" with 
   })
 }
 
-fn is_kept(exponent: Int, step: Int) -> Text {
+fn kept_test(exponent: Int, step: Int) -> Text {
   "mersenne: kept the unfinished test of M{exponent}, at step {step}. A run without --results resumes it\n"
 }
 
@@ -402,7 +356,7 @@ test "looking up a record keeps a stopped double check" with scenarios {
     write_file("checkpoints/M216090-216092-0bits.save", checkpoint.encode(search))
     for _ in 0..2 {
       lookup = run_command("{command} {keeping}")
-      expect lookup.exit_code == 0 and lookup.stderr.ends_with(is_kept(216_091, good.steps))
+      expect lookup.exit_code == 0 and lookup.stderr.ends_with(kept_test(216_091, good.steps))
       expect lookup.stdout
         == "M216090 composite factor 3\nM216091 prime residue 0000000000000000\nM216092 composite factor 3\n"
     }
@@ -454,7 +408,7 @@ test "a finished run keeps just the tests that it neither finished nor has a fac
     }
   }
 
-  with_results(checked_plan, () => {
+  with_frequent_saves(checked_plan, results_file, () => {
     write_file("results.txt", records_of(lines))
     if not is_saved_meanwhile { write_file(checked_files[0], checkpoint.encode(stopped)) }
     process = if is_saved_meanwhile { start_until("saved") } else { start_command("") }
@@ -464,7 +418,7 @@ test "a finished run keeps just the tests that it neither finished nor has a fac
 
     expect process.wait_for_exit(1h) == 0
     expect process.stderr().count("kept the unfinished") == expected.size
-    expect expected.all(((exponent, step)) => process.stderr().contains(is_kept(exponent, step)))
+    expect expected.all(((exponent, step)) => process.stderr().contains(kept_test(exponent, step)))
     for file in checked_files {
       left = read_file_bytes(file)
         .map(encoded => checkpoint.decode(encoded, checked_plan) else panic("it's good"))
@@ -514,7 +468,7 @@ test "a stopped run's factor outranks a recorded prime, and is recorded too" wit
     write_file("checkpoints/M23-31.save", checkpoint.encode(search))
     resumed = run_command("23 31 {keeping}")
     expect resumed.exit_code == 0 and resumed.stdout == model.output(23, 31, 16)
-    expect resumed.stderr.count(is_refuted(23)) == 1
+    expect resumed.stderr.count(refuted_prime(23)) == 1
     expect recorded().starts_with(given + records_of(["M23 composite factor 47"]))
   })
 }
@@ -537,7 +491,7 @@ test "wherever a factor and a recorded prime come from, they're reported and the
   (factor_line, prime_line) = ("M131 composite factor 263", "M131 prime residue 0000000000000000")
   lines: List<(Source, Text)> = [(of_factor, factor_line), (of_prime, prime_line)]
   plan = Plan { first: 127, last: 251, factor_bits: 9 }
-  with_results(plan, cores: 4, () => {
+  with_frequent_saves(plan, results_file, cores: 4, () => {
     write_file("results.txt", records_from(:in_file, lines))
     if of_factor is :stopped_run {
       var search = fresh(plan)
@@ -556,7 +510,7 @@ test "wherever a factor and a recorded prime come from, they're reported and the
     }
 
     // Only a line that was out before the run had the factor may call the number prime.
-    expect scenarios.becomes_true(1h, () => process.stderr().contains(is_refuted(131)))
+    expect scenarios.becomes_true(1h, () => process.stderr().contains(refuted_prime(131)))
     is_too_late = of_factor == later and process.stdout().contains(prime_line)
     expect process.wait_for_exit(1h) == 0
     expect process.stdout().contains(if is_too_late { prime_line } else { factor_line })
@@ -585,7 +539,7 @@ test "a factor that's pasted in after a run found it gets no copy with a CRC" wi
 
 test "a factor that's pasted in during a run is used, and is left as it was written"
     with scenarios {
-  with_results(Plan { ..short_plan, last: 103 }, () => {
+  with_frequent_saves(Plan { ..short_plan, last: 103 }, results_file, () => {
     process = start_until("step 0 ")
     pasted = "M103 composite factor 3976656429941438590393"
     write_file("results.txt", recorded() + pasted)
@@ -595,7 +549,7 @@ test "a factor that's pasted in during a run is used, and is left as it was writ
 }
 
 test "no record reaches a run that's resumed without it" with scenarios {
-  with_results(Plan { first: 83, last: 101, factor_bits: 8 }, () => {
+  with_frequent_saves(Plan { first: 83, last: 101, factor_bits: 8 }, results_file, () => {
     write_file("results.txt", records_of([
       "M83 no factor below 2^8",  // This is false, since 167 is a factor.
       "M89 composite residue 0000000000000001",
@@ -614,16 +568,8 @@ test "no record reaches a run that's resumed without it" with scenarios {
 }
 
 test "work is on disk by the next save, even if its line is waiting" with scenarios {
-  settings = Settings {
-    folder: "checkpoints",
-    save_every: 0s,
-    results: "results.txt",
-    cores: 4,
-    slice: 2000,
-  }
-
   plan = Plan { first: 127, last: 131, factor_bits: 9 }
-  scenarios.run(() => run_plan(plan, settings), autostart: false, () => {
+  with_frequent_saves(plan, results_file, cores: 4, slice: 2000, () => {
     process = start_until("saved")
     expect process.stdout() == ""
     power_loss()
@@ -632,7 +578,7 @@ test "work is on disk by the next save, even if its line is waiting" with scenar
 }
 
 test "a write that fails is tried again at the next save" with scenarios {
-  with_results(short_plan, () => {
+  with_frequent_saves(short_plan, results_file, () => {
     process = start_until("step 0 ")
     remove_file("results.txt")
     write_file("results.txt/in the way", "")
@@ -645,7 +591,7 @@ test "a write that fails is tried again at the next save" with scenarios {
 }
 
 test "a run that can't record its work keeps its checkpoint, and exits with 3" with scenarios {
-  with_results(short_plan, () => {
+  with_frequent_saves(short_plan, results_file, () => {
     process = start_until("step 0 ")
     remove_file("results.txt")
     write_file("results.txt/in the way", "")
@@ -659,7 +605,7 @@ test "a run that can't record its work keeps its checkpoint, and exits with 3" w
 }
 
 test "what another run records is used for the exponents that haven't begun" with scenarios {
-  with_results(Plan { ..short_plan, last: 103 }, () => {
+  with_frequent_saves(Plan { ..short_plan, last: 103 }, results_file, () => {
     process = start_until("step 0 ")
     expect run_command("103 --factor-bits 32 {keeping}").exit_code == 0
     expect process.wait_for_exit(1h) == 0
@@ -684,7 +630,7 @@ fn expect_each_record_once() {
 // The next three tests don't try a power cut after a failed sync whose run ended before it could
 // cut the bytes off. The next run can't tell those from good records (see README.md).
 test "no kill or power cut loses a record, or has one written twice" with scenarios {
-  with_results(short_plan, () => {
+  with_frequent_saves(short_plan, results_file, () => {
     finish_after(simulate(except: [:error], () => run_command("")))
     power_loss()
     expect_each_record_once()
@@ -692,14 +638,14 @@ test "no kill or power cut loses a record, or has one written twice" with scenar
 }
 
 test "no kill or disk failure loses a record, or has one written twice" with scenarios {
-  with_results(short_plan, () => {
+  with_frequent_saves(short_plan, results_file, () => {
     finish_after(simulate(except: [:power_loss], () => run_command("")))
     expect_each_record_once()
   })
 }
 
 test "no failed sync loses a record to a later power cut" with scenarios {
-  with_results(short_plan, () => {
+  with_frequent_saves(short_plan, results_file, () => {
     syncs = 22  // in a whole run
     fault = "error(Disk.sync_yielding, {each(1..=syncs)}, failed(other))"
     finish_after(simulate(replay: fault, () => run_command("")))
@@ -710,7 +656,7 @@ test "no failed sync loses a record to a later power cut" with scenarios {
 
 test "records whose sync failed are written again, even if they couldn't be cut off"
     with scenarios {
-  with_results(short_plan, () => {
+  with_frequent_saves(short_plan, results_file, () => {
     first = simulate(
       replay: "error(Disk.sync_yielding, 1, failed(other)), error(Disk.truncate_and_reopen, 1, failed(other))",
       () => run_command(""),

@@ -1,30 +1,16 @@
-// These tests run the real main on a simulated machine.
-import server/scenarios { CommandResult, check_concurrent, read_file, run_command, write_file }
-import ./main
+// Whole runs with a results file.
+import server/scenarios { CommandResult, check_concurrent, run_command, write_file }
 import ./record { with_crc }
-
-fn with_tool(scene: fn()) { scenarios.run(main.main, autostart: false, scene) }
+import ./scenes { recorded, records_of, refuted_prime, text_of, with_tool }
 
 fn run(arguments: Str) -> CommandResult { run_command("{arguments} --results results.txt") }
 
-fn text_of(lines: [Text]) -> Text { lines.map(line => "{line}\n").join("") }
-
-pub fn records_of(lines: [Text]) -> Text { text_of(lines.map(line => with_crc(line))) }
-
-pub fn recorded() -> Text {
-  read_file("results.txt") else panic("the run has created it")
-}
-
-fn is_damaged(number: Int) -> Text {
+fn damaged_line(number: Int) -> Text {
   "mersenne: line {number} of results.txt is damaged, and won't be used\n"
 }
 
 fn disagree(exponent: Int) -> Text {
   "mersenne: the tests of M{exponent} in results.txt disagree, so none of them will be used\n"
-}
-
-pub fn is_refuted(exponent: Int) -> Text {
-  "mersenne: M{exponent}'s factor and its record as a prime disagree, so that record won't be used\n"
 }
 
 test "a recorded prime needs no work" with scenarios {
@@ -87,7 +73,7 @@ test "damaged lines are reported by their numbers, and aren't used" with scenari
         "M12 composite factor 3",
         "M13 prime residue 0000000000000000",
       ]),
-      stderr: [1, 2, 3, 4].map(is_damaged).join(""),
+      stderr: [1, 2, 3, 4].map(damaged_line).join(""),
     }
 
     // The last line was cut short, which doesn't spoil the next.
@@ -183,7 +169,7 @@ test "a factor of 128 bits is used, and a larger one is damaged" with scenarios 
         "M166 composite factor 3",
         "M167 no factor below 2^16",
       ]),
-      stderr: is_damaged(2),
+      stderr: damaged_line(2),
     }
   })
 }
@@ -198,7 +184,7 @@ test "a mistyped factor is reported by its line's number, and isn't used" with s
 
     expect run("137") == CommandResult {
       stdout: "M137 composite residue C20B8DA07AEDFF68\n",
-      stderr: [1, 2, 3].map(is_damaged).join(""),
+      stderr: [1, 2, 3].map(damaged_line).join(""),
     }
   })
 }
@@ -208,7 +194,7 @@ test "a test or a depth that has no CRC is damaged" with scenarios {
     write_file("results.txt", "M67 prime residue 0000000000000000\nM67 no factor below 2^40\n")
     expect run("67 --factor-only") == CommandResult {
       stdout: "M67 no factor below 2^16\n",
-      stderr: is_damaged(1) + is_damaged(2),
+      stderr: damaged_line(1) + damaged_line(2),
     }
   })
 }
@@ -220,7 +206,7 @@ test "only blank lines, comments and trailing white space are ignored" with scen
     write_file("results.txt", concat(["#\n \t\r\n{larger} \t\r\n #\n", [0xff, 0], "\n{smaller}"]))
     expect run("29") == CommandResult {
       stdout: "M29 composite factor 1103\n",
-      stderr: is_damaged(4) + is_damaged(5),
+      stderr: damaged_line(4) + damaged_line(5),
     }
   })
 }
@@ -249,14 +235,14 @@ test "a recorded prime that has a factor in the file is reported, in the range o
     ]))
 
     expect run("31")
-      == CommandResult { stdout: "M31 prime residue 0000000000000000\n", stderr: is_refuted(23) }
+      == CommandResult { stdout: "M31 prime residue 0000000000000000\n", stderr: refuted_prime(23) }
 
     write_file(
       "results.txt",
       "M23 prime residue 0000000000000000 DD6569F2\nM23 composite factor 47\n",
     )
     expect run("23")
-      == CommandResult { stdout: "M23 composite factor 47\n", stderr: is_refuted(23) }
+      == CommandResult { stdout: "M23 composite factor 47\n", stderr: refuted_prime(23) }
 
     write_file("results.txt", text_of([
       "M67 composite factor 193707721 712E92EA",
@@ -265,7 +251,7 @@ test "a recorded prime that has a factor in the file is reported, in the range o
 
     expect run("66 68 --factor-only") == CommandResult {
       stdout: "M66 composite factor 3\nM67 composite factor 193707721\nM68 composite factor 3\n",
-      stderr: is_refuted(67),
+      stderr: refuted_prime(67),
     }
   })
 }
