@@ -3,7 +3,7 @@ import ./model
 // Adds the right CRC to any line.
 pub fn with_crc(line: Str) -> Text { "{line} {crc.crc32(0, line).hex(8).upper_ascii()}" }
 
-test "the ticket's records are read" {
+test "a record of each kind reads as its line, without the CRC" {
   for line in [
     "M29 composite factor 233 38C6E7B3",
     "M67 no factor below 2^16 9EF599C4",

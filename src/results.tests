@@ -1,4 +1,4 @@
-// Whole runs with a results file.
+// What whole runs make of a results file, and what they add to it.
 import server/scenarios { CommandResult, check_concurrent, run_command, write_file }
 import ./record { with_crc }
 import ./scenes { recorded, records_of, refuted_prime, text_of, with_tool }
