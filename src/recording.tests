@@ -126,7 +126,16 @@ test "no kill or disk failure loses a record, or has one written twice" with sce
 
 test "no failed sync loses a record to a later power cut" with scenarios {
   with_frequent_saves(short_plan, results_file, () => {
-    syncs = 22  // in a whole run
+    // A run with no faults shows how many syncs there are to fail.
+    expect run_command("").exit_code == 0
+    syncs = Disk.sync_yielding.calls.size
+    expect syncs > 0
+    scenarios.main_host().run_function(() => {
+      for made in [results_file, "checkpoints"] {
+        io.remove_tree(made) catch e { panic("{e}") }
+      }
+    })
+
     fault = "error(Disk.sync_yielding, {each(1..=syncs)}, failed(other))"
     finish_after(simulate(replay: fault, () => run_command("")))
     power_loss()
