@@ -1,19 +1,9 @@
 import big { Integer, Nat }
-import random
+import /test/residues { random_limbs, state_of }
 import ./exact { square_exactly }
 import ./lucas_lehmer { FailedCheck, State }
 import ./model
 import ./reduce { limb_count }
-
-// Returns the state that has these limbs, cut to a residue.
-fn state_of(exponent: Exponent, take limbs: List<u64>) -> State {
-  limbs.grow_to(limb_count(exponent), 0)
-  limbs.truncate(limb_count(exponent))
-  limbs[limbs.size - 1] &= (u64(1) << (exponent % 64)) - 1
-  if limbs.sum(limb => limb.count_ones()) == exponent { limbs[0] -= 1 }
-  check = remainder.of_limbs(limbs)
-  State.from_parts(exponent, 0, limbs, check) else panic("it fits")
-}
 
 fn advance(edit state: State, steps: Size, edit squarer: Squarer) {
   var spare = copy state
@@ -27,15 +17,6 @@ fn expect_exact(edit squarer: Squarer, take limbs: List<u64>) {
   plain.advance(2, square_exactly)
   advance(edit fast, 2, edit squarer)
   expect fast == plain
-}
-
-fn random_limbs(exponent: Exponent) -> List<u64> {
-  var rng = random.new(1), limbs = List<u64>()
-  for _ in 0..limb_count(exponent) {
-    limbs.push((u64(rng.below(1 << 32)) << 32) | u64(rng.below(1 << 32)))
-  }
-
-  limbs
 }
 
 test "agrees with exact multiplication on any number" (limbs: List<u64>, more_bits: u8) {

@@ -4,17 +4,14 @@
 // It stops at 6 million, apart from the largest known prime. slow/longest_numbers.sh gives it an
 // argument, which has it go on from there.
 import io
-import random
 import /src/digits
 import /src/exact { square_exactly }
 import /src/fft { Fft }
 import /src/job { Job, testing_from }
-import /src/lucas_lehmer { State }
 import /src/mersenne { Exponent }
-import /src/reduce { limb_count }
-import /src/remainder
 import /src/shape { Shape, runs }
 import /src/squarer { Squarer }
+import ./residues { random_limbs, state_of }
 
 const max_exponent = 0xffff_ffff
 
@@ -52,21 +49,6 @@ fn largest_like(exponent: Exponent) -> Exponent {
   }
 
   low
-}
-
-fn state_of(exponent: Exponent, take limbs: List<u64>) -> State {
-  limbs[limbs.size - 1] &= (u64(1) << (exponent % 64)) - 1
-  check = remainder.of_limbs(limbs)
-  State.from_parts(exponent, 0, limbs, check) else panic("it fits")
-}
-
-fn random_limbs(exponent: Exponent) -> List<u64> {
-  var rng = random.new(u64(exponent)), limbs = List.filled(limb_count(exponent), u64(0))
-  for edit limb in limbs {
-    limb = (u64(rng.below(1 << 32)) << 32) | u64(rng.below(1 << 32))
-  }
-
-  limbs
 }
 
 fn check_error(exponent: Exponent) {
