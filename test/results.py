@@ -1,23 +1,17 @@
 #!/usr/bin/env python3
 """Tries the built program on large results files, pasted factors, a shared file and a full one."""
-import os
 import pathlib
 import resource
 import subprocess
 import time
 import zlib
+from signal import SIGKILL
+
+import program
 
 
 def record(line):
     return f"{line} {zlib.crc32(line.encode()):08X}\n"
-
-
-def command(arguments):
-    return [os.environ["PROGRAM"], *arguments.split(), "--checkpoints", "results_checkpoints"]
-
-
-def run(arguments, **options):
-    return subprocess.run(command(arguments), capture_output=True, text=True, **options)
 
 
 def primes_between(low, high):
@@ -35,8 +29,7 @@ def a_million_records_take_seconds():
     assert len(lines) > 1_000_000
     pathlib.Path("million.txt").write_text("".join(map(record, lines)))
     began = time.monotonic()
-    done = run("4294967291 --factor-bits 0 --results million.txt", check=True)
-    assert (done.stdout, done.stderr) == (lines[-1] + "\n", "")
+    assert program.run("4294967291 --factor-bits 0 --results million.txt") == (lines[-1] + "\n", "")
     assert time.monotonic() - began < 30
 
 
@@ -53,10 +46,10 @@ def a_hundred_thousand_pasted_factors_take_seconds():
     path = pathlib.Path("pasted.txt")
     path.write_text(pasted)
     began = time.monotonic()
-    done = run("4293418523 --results pasted.txt", check=True, timeout=60)
+    printed, said = program.run("4293418523 --results pasted.txt", timeout=60)
     assert time.monotonic() - began < 10
-    assert done.stdout == lines[0] and path.read_text() == pasted
-    assert done.stderr.splitlines() == [
+    assert printed == lines[0] and path.read_text() == pasted
+    assert said.splitlines() == [
         f"mersenne: line {number} of pasted.txt is damaged, and won't be used"
         for number in range(1, 1001)
     ]
@@ -64,26 +57,26 @@ def a_hundred_thousand_pasted_factors_take_seconds():
 
 def a_pasted_factor_ends_a_stopped_test():
     arguments = "2944999 --factor-bits 0"
-    with subprocess.Popen(command(f"{arguments} --save-every 0s"), stderr=subprocess.PIPE) as first:
-        try:
-            assert b"saved at M2944999, step" in first.stderr.readline()
-        finally:
-            first.kill()
+    first = program.start(f"{arguments} --save-every 0s")
+    assert "saved at M2944999, step" in first.stderr.readline()
+    program.stop(first, SIGKILL)
 
     line = "M2944999 composite factor 314584703073057080643101377\n"
     path = pathlib.Path("published.txt")
     path.write_text(line)
-    resumed = run(f"{arguments} --results published.txt", check=True, timeout=60)
-    assert (resumed.stdout, resumed.stderr) == (line, "mersenne: resuming after M2944999\n")
+    resumed = program.run(f"{arguments} --results published.txt", timeout=60)
+    assert resumed == (line, "mersenne: resuming after M2944999\n")
     assert path.read_text() == line
 
 
 def runs_share_a_file():
     ranges = [(2, 60_000), (30_000, 90_000), (2, 90_000)]
     options = "--factor-only --factor-bits 24 --save-every 0s --results shared.txt"
-    quiet = {"stdout": subprocess.DEVNULL, "stderr": subprocess.DEVNULL}
-    runs = [subprocess.Popen(command(f"{low} {high} {options}"), **quiet) for low, high in ranges]
-    assert [each.wait() for each in runs] == [0, 0, 0]
+    runs = [
+        program.start(f"{low} {high} {options}", stdout=subprocess.DEVNULL) for low, high in ranges
+    ]
+    for run in runs:
+        program.finish(run)
 
     expected = []
     for p in primes_between(2, 90_001):
@@ -99,12 +92,15 @@ def a_failed_write_is_made_good():
     path = pathlib.Path("limited.txt")
     path.write_text(before)
     arguments = "61 67 --results limited.txt"
-    failed = run(arguments, preexec_fn=lambda: resource.setrlimit(resource.RLIMIT_FSIZE, (4000, 4000)))
-    assert failed.returncode == 3 and "limited.txt" in failed.stderr, failed
+    printed, said = program.run(
+        arguments,
+        exit_code=3,
+        preexec_fn=lambda: resource.setrlimit(resource.RLIMIT_FSIZE, (4000, 4000)),
+    )
+    assert "limited.txt" in said, said
     assert path.read_text() == before
 
-    resumed = run(arguments, check=True)
-    assert (resumed.stdout, resumed.stderr) == (failed.stdout, "mersenne: resuming after M67\n")
+    assert program.run(arguments) == (printed, "mersenne: resuming after M67\n")
     assert path.read_text() == before + "".join(map(record, [
         "M61 no factor below 2^16",
         "M61 prime residue 0000000000000000",

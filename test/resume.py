@@ -2,10 +2,11 @@
 """Stops the built program by each signal, and compares the resumed run with Python's integers."""
 import os
 import signal
-import subprocess
+
+import program
 
 EXPONENT = 19991
-COMMAND = [os.environ["PROGRAM"], str(EXPONENT), "--factor-bits", "0"]
+ARGUMENTS = f"{EXPONENT} --factor-bits 0"
 
 
 def expected_line():
@@ -30,27 +31,19 @@ def full_pipe():
 def stop_after_three_saves(stopping_signal):
     # The run can't print its line, so it's still there however late the signal comes.
     reader, writer = full_pipe()
-    run = subprocess.Popen(COMMAND + ["--save-every", "0s"], stdout=writer, stderr=subprocess.PIPE)
-    try:
-        for _ in range(3):
-            assert b"saved" in run.stderr.readline()
-        run.send_signal(stopping_signal)
-        assert run.wait(timeout=60) == -stopping_signal
-    finally:
-        run.kill()
-        os.close(reader)
-        os.close(writer)
+    run = program.start(f"{ARGUMENTS} --save-every 0s", stdout=writer)
+    for _ in range(3):
+        assert "saved" in run.stderr.readline()
+    program.stop(run, stopping_signal)
+    os.close(reader)
+    os.close(writer)
 
-
-# A program inherits the signals that are ignored, as they are under nohup or after a shell's &.
-for inherited in [signal.SIGINT, signal.SIGHUP]:
-    signal.signal(inherited, signal.SIG_DFL)
 
 expected = expected_line()
-assert subprocess.check_output(COMMAND, text=True) == expected
+assert program.run(ARGUMENTS)[0] == expected
 for stopping_signal in [signal.SIGINT, signal.SIGTERM, signal.SIGHUP, signal.SIGKILL]:
     stop_after_three_saves(stopping_signal)
-    resumed = subprocess.run(COMMAND, capture_output=True, text=True, check=True)
-    assert resumed.stdout == expected
-    assert resumed.stderr.startswith("mersenne: resuming"), resumed.stderr
+    printed, said = program.run(ARGUMENTS)
+    assert printed == expected
+    assert said.startswith("mersenne: resuming"), said
     assert not [name for name in os.listdir("checkpoints") if not name.startswith(".")]

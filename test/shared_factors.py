@@ -1,8 +1,8 @@
 #!/usr/bin/env python3
 """Has several cores search for factors, which `stet test` only does in order."""
 import itertools
-import os
-import subprocess
+
+import program
 
 
 def smallest_factor(exponent):
@@ -23,12 +23,5 @@ factors[136_279_249] = 45_671_025_956_125_753
 
 for (exponent, factor), cores in itertools.product(factors.items(), [1, 3, 4]):
     assert pow(2, exponent, factor) == 1
-    run = subprocess.run(
-        [os.environ["PROGRAM"], str(exponent), "--checkpoints", "factors"],
-        env={**os.environ, "STET_CORES": str(cores)},
-        capture_output=True,
-        text=True,
-        check=True,
-        timeout=60,
-    )
-    assert (run.stdout, run.stderr) == (f"M{exponent} composite factor {factor}\n", ""), run
+    result = program.run(str(exponent), cores=cores, timeout=60)
+    assert result == (f"M{exponent} composite factor {factor}\n", ""), (cores, result)

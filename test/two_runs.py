@@ -1,22 +1,14 @@
 #!/usr/bin/env python3
 """Has two runs of the built program save one checkpoint, with real locks and real signals."""
 import os
-import re
 import signal
-import subprocess
 
-COMMAND = [os.environ["PROGRAM"], "1257787", "--factor-bits", "0", "--save-every", "0s"]
-runs = []
+import program
+from program import steps_in
 
 
 def start(folder):
-    command = COMMAND + ["--checkpoints", folder]
-    runs.append(subprocess.Popen(command, stderr=subprocess.PIPE, text=True))
-    return runs[-1]
-
-
-def steps_in(said):
-    return [int(step) for step in re.findall(r"step (\d+)", said)]
+    return program.start(f"1257787 --factor-bits 0 --save-every 0s --checkpoints {folder}")
 
 
 def wait_for_save(run):
@@ -25,18 +17,18 @@ def wait_for_save(run):
     return steps_in(line)[0]
 
 
-def stop(*stopping):
-    """Returns all that each has yet to say."""
+def stop_at_once(*stopping):
+    """Returns all that each has yet to say, even if it was suspended."""
     for run in stopping:
         run.send_signal(signal.SIGTERM)
         run.send_signal(signal.SIGCONT)
-    return [run.stderr.read() for run in stopping]
+    return [program.wait_for_stop(run) for run in stopping]
 
 
 def resumes_at(folder):
     run = start(folder)
     line = run.stderr.readline()
-    run.kill()
+    program.stop(run, signal.SIGKILL)
     assert "resuming" in line, line
     return steps_in(line)[0]
 
@@ -53,21 +45,17 @@ def a_run_that_is_suspended_in_its_save_holds_nothing_up():
 
     later = start("suspended")
     step = [wait_for_save(later) for _ in range(6)][-1]
-    step = max([step, *steps_in(stop(later)[0])])
-    assert "further on" in stop(forgotten)[0]
+    step = max([step, *steps_in(program.stop(later))])
+    assert "further on" in stop_at_once(forgotten)[0]
     assert resumes_at("suspended") == step
 
 
 def runs_that_are_stopped_at_once_keep_the_further_step(folder):
     pair = [start(folder), start(folder)]
-    step = max([wait_for_save(pair[0]), *steps_in("".join(stop(*pair)))])
+    step = max([wait_for_save(pair[0]), *steps_in("".join(stop_at_once(*pair)))])
     assert resumes_at(folder) == step
 
 
-try:
-    a_run_that_is_suspended_in_its_save_holds_nothing_up()
-    for number in range(5):
-        runs_that_are_stopped_at_once_keep_the_further_step(f"at_once_{number}")
-finally:
-    for each in runs:
-        each.kill()
+a_run_that_is_suspended_in_its_save_holds_nothing_up()
+for number in range(5):
+    runs_that_are_stopped_at_once_keep_the_further_step(f"at_once_{number}")

@@ -9,33 +9,27 @@ import os
 import pathlib
 import random
 import re
-import signal
 import subprocess
 import time
 
-
-def start(arguments, **streams):
-    command = [os.environ["PROGRAM"], *arguments.split(), "--checkpoints", "wide_range"]
-    return subprocess.Popen(command, **streams)
+import program
 
 
 def seconds_of_ended_runs():
     return sum(os.times()[2:4])
 
 
-def finish(arguments):
+def timed_run(arguments):
     """Returns the output, and the seconds that it took."""
     before = seconds_of_ended_runs()
-    with start(arguments, stdout=subprocess.PIPE) as run:
-        printed = run.stdout.read()
-    assert run.returncode == 0
+    printed, _ = program.run(arguments)
     return printed, seconds_of_ended_runs() - before
 
 
 def recorded_lines_come_quickly():
     arguments = "4000000000 4002000000 --factor-only --factor-bits 36 --results wide.txt"
-    whole, _ = finish(arguments)
-    again, seconds = finish(arguments)
+    whole, _ = timed_run(arguments)
+    again, seconds = timed_run(arguments)
     assert again == whole and seconds < 5, seconds
 
 
@@ -44,12 +38,10 @@ def seconds_used(run):
     return (int(fields[11]) + int(fields[12])) / os.sysconf("SC_CLK_TCK")
 
 
-def stop(run):
+def timed_stop(run):
     """Returns what the run said, and the seconds that it took after the signal."""
     before = seconds_of_ended_runs() + seconds_used(run)
-    run.send_signal(signal.SIGTERM)
-    said = run.communicate(timeout=600)[1].decode()
-    assert run.returncode == -signal.SIGTERM, said
+    said = program.stop(run, timeout=600)
     return said, seconds_of_ended_runs() - before
 
 
@@ -57,7 +49,7 @@ def read_lines(run, count):
     """Returns a hash of about this many lines, which are some 30 bytes each."""
     digest = hashlib.sha1()
     for _ in range(count // 1000):
-        digest.update(run.stdout.read(30_000))
+        digest.update(run.stdout.read(30_000).encode())
     return digest.digest()
 
 
@@ -67,24 +59,23 @@ def exponent_in(said):
 
 def saved_lines_come_quickly_and_signals_lose_none(first, lines, options):
     arguments = f"{first} {first + 20 * lines} --factor-only --factor-bits 34 {options}"
-    streams = {"stdout": subprocess.PIPE, "stderr": subprocess.PIPE}
-    with start(arguments, **streams) as run:
-        whole = read_lines(run, lines)
-        saved = stop(run)[0].splitlines()[-1]
+    run = program.start(arguments)
+    whole = read_lines(run, lines)
+    saved = timed_stop(run)[0].splitlines()[-1]
 
     # The signals come while it reads its files, replays them and prints.
     for delay in [random.Random(first).uniform(0.05, 0.2) * 2**doubling for doubling in range(4)]:
-        run = start(arguments, stdout=subprocess.DEVNULL, stderr=subprocess.PIPE)
+        run = program.start(arguments, stdout=subprocess.DEVNULL)
         time.sleep(delay)
-        said, seconds = stop(run)
+        said, seconds = timed_stop(run)
         assert seconds < 3, (arguments, delay, seconds)
         assert all(line.split()[1] in ["resuming", "saved"] for line in said.splitlines()), said
         saved = max([saved, *said.splitlines()], key=exponent_in)
 
-    with start(arguments, **streams) as run:
-        assert read_lines(run, lines) == whole
-        assert seconds_used(run) < 3 * lines / 1_000_000, arguments
-        resuming = stop(run)[0].splitlines()[0]
+    run = program.start(arguments)
+    assert read_lines(run, lines) == whole
+    assert seconds_used(run) < 3 * lines / 1_000_000, arguments
+    resuming = timed_stop(run)[0].splitlines()[0]
 
     # Composite exponents aren't saved, so it resumes after the last prime one.
     assert first + 0.9 * lines < exponent_in(saved) < exponent_in(resuming) + 400, (saved, resuming)
